@@ -1,0 +1,113 @@
+// Reads the log, which is CSV with a header and one reading on each line. A bad line never stops
+// the run: it is set aside, and a bad cell becomes `missing`.
+import csv
+import time
+import ./readings { Minute, Reading, Readings, Thousandths, missing, off_scale }
+
+pub table Column | title: Literal {
+  time           | "time"
+  speed          | "speed_kn"
+  power          | "power_kw"
+  wind_speed     | "wind_kn"
+  wind_angle     | "wind_deg"
+  draft          | "draft_m"
+}
+
+pub type HeaderError = not_csv | lacks(Column) | repeats(Column)
+
+HeaderError is Shown {
+  fn text(self) -> LogLine {
+    match self {
+      :not_csv => "the first line isn't a CSV header"
+      :lacks(column) => "the header has no column {column.title}"
+      :repeats(column) => "the header has the column {column.title} twice"
+    }
+  }
+}
+
+// Says which column each cell of a line belongs to. It's none for a cell that isn't needed.
+pub type Layout { columns: List<Column?> }
+
+pub fn Layout.from_header(header: [u8]) -> Layout {
+  titles = cells_of(header) else fail HeaderError.not_csv
+  columns = titles.map(title => Column.all.first_where(column => column.title == title.trim()))
+  for column in Column.all {
+    count = columns.count(each => each == column)
+    if count == 0 { fail HeaderError.lacks(column) }
+    if count > 1 { fail HeaderError.repeats(column) }
+  }
+
+  Layout { columns }
+}
+
+// What some lines of the log held. Blank lines hold nothing.
+pub data Batch { readings: Readings = Readings.new(), unreadable_lines: List<Int> = [] }
+
+pub fn Batch.extend(edit self, more: Batch) {
+  @readings.extend(more.readings)
+  @unreadable_lines.extend(more.unreadable_lines)
+}
+
+// Parses whole lines, of which the first has the number `first_line`.
+pub fn parse_lines(layout: Layout, text: [u8], first_line: Size) -> Batch {
+  var batch = Batch {}, number = first_line
+  for line in text.split('\n') {
+    batch.add_line(layout, line, number)
+    number += 1
+  }
+
+  batch
+}
+
+fn Batch.add_line(edit self, layout: Layout, line: [u8], number: Int) {
+  if line.trim().is_empty() { return }
+  match parse_line(layout, line, number) {
+    some(reading) => @readings.push(reading)
+    none => @unreadable_lines.push(number)
+  }
+}
+
+// Returns none if the line has the wrong number of cells, or no valid time.
+fn parse_line(layout: Layout, line: [u8], number: Int) -> Reading? {
+  cells = try cells_of(line)
+  if cells.size != layout.columns.size { return none }
+
+  var values: [Thousandths; 6] = [missing; 6], minute: Minute? = none
+  for index, column in layout.columns {
+    match column {
+      some(:time) => minute = parse_minute(cells[index])
+      some(sensor) => values[Int(sensor)] = parse_value(cells[index])
+      none => {}
+    }
+  }
+
+  reading_of(number, try minute, values)
+}
+
+// `values` is in the order of Column's cases.
+fn reading_of(line: Int, minute: Minute, values: [Thousandths; 6]) -> Reading {
+  [_, speed, power, wind_speed, wind_angle, draft] = values
+  Reading { line, minute, speed, power, wind_speed, wind_angle, draft }
+}
+
+// Each line is read alone, so that a stray quote can't swallow the lines after it.
+fn cells_of(line: [u8]) -> List<Text>? {
+  var rows = csv.rows(line.trim_end().utf8_lossy(), ',') catch csv.ParseError(_) { return none }
+  rows.pop()
+}
+
+// Takes RFC 3339. It may have a space for its T, and without a zone it's UTC and needs no seconds.
+fn parse_minute(cell: [u8]) -> Minute? {
+  var text = copy cell.trim()
+  if text.get(10) == ' ' { text[10] = 'T' }
+  if text.size == 16 { text.extend(":00") }
+  moment = try (time.parse(text) else time.parse(concat([text, "Z"])))
+  Minute.of(moment.ms().floor_div(60_000))
+}
+
+// Rounds to the nearest thousandth.
+fn parse_value(cell: [u8]) -> Thousandths {
+  number = cell.trim().to_float() else return missing
+  thousandths = (number * 1000.0).round().to_int(1 - off_scale, off_scale - 1) else return off_scale
+  i32(thousandths)
+}

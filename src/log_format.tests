@@ -1,0 +1,64 @@
+const header = "time,speed_kn,power_kw,wind_kn,wind_deg,draft_m"
+
+fn parse(text: [u8]) -> Batch { parse_lines(Layout.from_header(header), text, 2) }
+
+test "columns are found by name, and others are ignored" {
+  layout = Layout.from_header(`draft_m,note,"power_kw", speed_kn,wind_deg,wind_kn,time`)
+  batch = parse_lines(layout, `11.5,"calm, fog",6200,12.25,-30,14,1970-01-02T00:01:59Z`, 7)
+  expect batch.readings.at(0) == Reading {
+    line: 7,
+    minute: 1441,
+    speed: 12_250,
+    power: 6_200_000,
+    wind_speed: 14_000,
+    wind_angle: -30_000,
+    draft: 11_500,
+  }
+}
+
+test "a header needs each column once" {
+  expect Layout.from_header("time,speed_kn") fails HeaderError.lacks(:power)
+  expect Layout.from_header("{header},draft_m") fails HeaderError.repeats(:draft)
+  expect Layout.from_header("\"{header}") fails HeaderError.not_csv
+}
+
+test "a bad line costs only itself, and a blank one is no reading" {
+  batch = parse(
+    [
+      "2026-01-01T00:00:00Z,12,6000,10,0,11\r",
+      "2026-01-01T00:01:00Z,12,6000,10,0",
+      "2026-01-01T00:02:00Z,12,6000,10,0,11,1",
+      " \r",
+      "2026-02-30T00:03:00Z,12,6000,10,0,11",
+      "2026-01-01T00:04:00Z,\"12,6000,10,0,11",
+      header,
+      "2026-01-01T00:05:00Z,,NaN,x,0,11",
+    ].join("\n")
+  )
+  expect batch.readings.line == [2, 9]
+  expect batch.unreadable_lines == [3, 4, 6, 7, 8]
+  expect batch.readings.speed == [12_000, missing]
+}
+
+test parse_minute {
+  "1970-01-01T01:30:00Z"      => 90
+  "1970-01-01 01:30:59.9"     => 90
+  "1970-01-01 01:30"          => 90
+  "1970-01-01T09:30:00+08:00" => 90
+  "4999-12-31T23:59:00Z"      => 1_593_626_399
+  "5000-01-01T00:00:00Z"      => none
+  "1969-12-31T23:59:59Z"      => none
+  "1970-01-01"                => none
+  ""                          => none
+}
+
+test parse_value {
+  " 12.5 "  => 12_500
+  "-.0016"  => -2
+  "6.2e3"   => 6_200_000
+  "1000000" => off_scale
+  "-1e300"  => off_scale
+  ""        => missing
+  "NaN"     => missing
+  "12kn"    => missing
+}

@@ -1,0 +1,74 @@
+// The command line and the files. No other module uses a port.
+import cli
+import cores
+import io
+import streams
+import system
+import ./log_format { Batch, Layout }
+
+// Reveals hull fouling in a ship's power log.
+data Options { log: cli.FileOrDash }
+
+Options is cli.Cli { log as "LOG.csv" }
+
+type Failure = bad_input(LogLine) | read_failed(LogLine) | write_failed(LogLine)
+
+table exit_code(failure: Failure) -> u8 {
+  :bad_input(_)    => 1
+  :read_failed(_)  => 2
+  :write_failed(_) => 3
+}
+
+// The log after its header, which is handed out in pieces of whole lines.
+type LogBody { file: io.Reader, lines: streams.LineReader }
+data Piece { text: List<u8>, first_line: Size }
+
+fn LogBody.next(edit self) -> Piece? {
+  first_line = @lines.number + 2
+  if not @lines.next(() => @file.next()) { return none }
+  Piece { text: @lines.take_line_with_ending(), first_line }
+}
+
+fn parse_log(take file: io.Reader) -> Batch {
+  header = file.read_line() else fail log_format.HeaderError.not_csv
+  layout = Layout.from_header(header)
+  (whole, _) = cores.fold_stream(
+    LogBody { file, lines: streams.LineReader.new_batching(system.no_limit) },
+    LogBody.next,
+    :in_order,
+    Batch {},
+    piece => log_format.parse_lines(layout, piece.text, piece.first_line),
+    (edit whole, take batch) => whole.extend(batch),
+  )
+
+  whole
+}
+
+fn read_log(log: cli.FileOrDash) -> Batch {
+  parse_log(io.reader_or_stdin(log.path())) catch e {
+    fail match e {
+      log_format.HeaderError(problem) => Failure.bad_input("{log}: {problem}")
+      streams.LineTooLong(_) => panic("lines have no limit")
+      io.Error(cause) => Failure.read_failed("{log}: {cause.reason}")
+    }
+  }
+}
+
+fn run(options: Options) {
+  batch = read_log(options.log)
+  report = "{batch.readings.size()} readings, {batch.unreadable_lines.size} unreadable\n"
+  io.write_stdout(report) catch e { fail Failure.write_failed("the report is incomplete: {e}") }
+}
+
+fn main() -> u8 {
+  options = cli.read<Options>("hull") catch e { return cli.report(e) }
+  run(options) catch failure {
+    message = match failure {
+      :bad_input(line) | :read_failed(line) | :write_failed(line) => line
+    }
+
+    return io.report(exit_code(failure), "hull: {message}")
+  }
+
+  0
+}

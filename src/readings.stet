@@ -1,0 +1,83 @@
+// The log's readings, stored a column at a time so that vector loops can run over them.
+import time
+
+// Sensor values are whole thousandths of their unit. That keeps a comparison such as "changed by
+// more than half a knot" exact, where floats would settle a tie by rounding.
+pub type Thousandths = i32 where -off_scale <= it <= off_scale
+
+// Stands for any number of a million or more, which is beyond every sensor's range.
+pub const off_scale = 1_000_000_000
+
+// Stands for a cell that is empty or isn't a number.
+pub const missing = -1_000_000_000
+
+pub const minutes_per_day = 1440
+
+// Minutes since 1970, up to the end of the year 4999.
+pub type Minute = i32 where 0 <= it < 1_106_685 * minutes_per_day
+
+pub fn date_of(minute: Minute) -> time.Date {
+  time.Date.from_day_number(Int(minute) / minutes_per_day)
+}
+
+pub data Reading {
+  line: Int,
+  minute: Minute,
+  speed: Thousandths,       // knots through the water
+  power: Thousandths,       // kW at the shaft
+  wind_speed: Thousandths,  // knots, as felt on board
+  wind_angle: Thousandths,  // degrees off the bow, as felt on board
+  draft: Thousandths,       // meters
+}
+
+pub type Readings {
+  pub readonly line: List<Int> = [],
+  pub readonly minute: List<Minute> = [],
+  pub readonly speed: List<Thousandths> = [],
+  pub readonly power: List<Thousandths> = [],
+  pub readonly wind_speed: List<Thousandths> = [],
+  pub readonly wind_angle: List<Thousandths> = [],
+  pub readonly draft: List<Thousandths> = [],
+}
+  claim @minute.size == @line.size, @speed.size == @line.size, @power.size == @line.size
+  claim @wind_speed.size == @line.size, @wind_angle.size == @line.size, @draft.size == @line.size
+
+pub Readings is Equal
+
+pub fn Readings.new() -> Readings { Readings {} }
+
+pub fn Readings.size(self) -> Size { @line.size }
+
+pub fn Readings.at(self, index: Int) -> Reading {
+  require 0 <= index < @size()
+
+  Reading {
+    line: @line[index],
+    minute: @minute[index],
+    speed: @speed[index],
+    power: @power[index],
+    wind_speed: @wind_speed[index],
+    wind_angle: @wind_angle[index],
+    draft: @draft[index],
+  }
+}
+
+pub fn Readings.push(edit self, reading: Reading) {
+  @line.push(reading.line)
+  @minute.push(reading.minute)
+  @speed.push(reading.speed)
+  @power.push(reading.power)
+  @wind_speed.push(reading.wind_speed)
+  @wind_angle.push(reading.wind_angle)
+  @draft.push(reading.draft)
+}
+
+pub fn Readings.extend(edit self, more: Readings) {
+  @line.extend(more.line)
+  @minute.extend(more.minute)
+  @speed.extend(more.speed)
+  @power.extend(more.power)
+  @wind_speed.extend(more.wind_speed)
+  @wind_angle.extend(more.wind_angle)
+  @draft.extend(more.draft)
+}
