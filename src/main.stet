@@ -5,6 +5,7 @@ import io
 import streams
 import system
 import ./log_format { Batch, Layout }
+import ./logbook { Logbook }
 
 // Reveals hull fouling in a ship's power log.
 data Options { log: cli.FileOrDash }
@@ -55,8 +56,8 @@ fn read_log(log: cli.FileOrDash) -> Batch {
 }
 
 fn run(options: Options) {
-  batch = read_log(options.log)
-  report = "{batch.readings.size()} readings, {batch.unreadable_lines.size} unreadable\n"
+  logbook = Logbook.new(read_log(options.log))
+  report = "{logbook.size()} readings on {logbook.days().size} days\n"
   io.write_stdout(report) catch e { fail Failure.write_failed("the report is incomplete: {e}") }
 }
 

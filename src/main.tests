@@ -11,8 +11,8 @@ fn with_tool(scene: fn()) {
 
 test "the log comes from a file or standard input" with scenarios {
   with_tool(() => {
-    expect run_command("log.csv") == CommandResult { stdout: "1 readings, 1 unreadable\n" }
-    expect run_command("-", input: header) == CommandResult { stdout: "0 readings, 0 unreadable\n" }
+    expect run_command("log.csv") == CommandResult { stdout: "2 readings on 1 days\n" }
+    expect run_command("-", input: header) == CommandResult { stdout: "0 readings on 0 days\n" }
   })
 }
 
