@@ -2,15 +2,17 @@
 import cli
 import cores
 import io
+import json { Json }
 import streams
 import system
 import ./log_format { Batch, Layout }
 import ./logbook { Logbook }
+import ./ship { Ship }
 
 // Reveals hull fouling in a ship's power log.
-data Options { log: cli.FileOrDash }
+data Options { ship: cli.File, log: cli.FileOrDash }
 
-Options is cli.Cli { log as "LOG.csv" }
+Options is cli.Cli { ship as "SHIP.json", log as "LOG.csv" }
 
 type Failure = bad_input(LogLine) | read_failed(LogLine) | write_failed(LogLine)
 
@@ -18,6 +20,11 @@ table exit_code(failure: Failure) -> u8 {
   :bad_input(_)    => 1
   :read_failed(_)  => 2
   :write_failed(_) => 3
+}
+
+fn read_json<T: Json + Owned>(file: cli.File) -> T {
+  bytes = io.read(file.path()) catch e { fail Failure.read_failed("{file}: {e.reason}") }
+  json.decode_strict<T>(bytes) catch e { fail Failure.bad_input("{file}: {e}") }
 }
 
 // The log after its header, which is handed out in pieces of whole lines.
@@ -56,8 +63,9 @@ fn read_log(log: cli.FileOrDash) -> Batch {
 }
 
 fn run(options: Options) {
+  ship = read_json<Ship>(options.ship)
   logbook = Logbook.new(read_log(options.log))
-  report = "{logbook.size()} readings on {logbook.days().size} days\n"
+  report = "{ship.name}: {logbook.size()} readings on {logbook.days().size} days\n"
   io.write_stdout(report) catch e { fail Failure.write_failed("the report is incomplete: {e}") }
 }
 
