@@ -4,7 +4,7 @@ import json { Json }
 import time
 
 // These have the log's precision, so that a reading is exactly on a curve or off it.
-type Exact = Decimal(3)
+pub type Exact = Decimal(3)
 pub type Knots = Exact where 1 <= it <= 40
 pub type Draft = Exact where 1 <= it <= 30
 

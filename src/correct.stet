@@ -1,0 +1,201 @@
+// Corrects power to calm water, still air and the laden draft, in F32 vector loops. They compute
+// every lane, so a rejected reading gets numbers too, which mean nothing and may not be finite.
+// `plain_correction` in correct.tests has the same physics in its textbook form.
+import math { pi }
+import ./logbook { Span }
+import ./readings { Readings, Thousandths }
+import ./ship { Ship }
+import ./verdict { Verdict }
+
+const air_density = 1.225     // kg/m3
+const water_density = 1025.0  // kg/m3
+const gravity = 9.81          // m/s2
+
+// A fully developed sea's significant wave height, over the square of the wind that raises it.
+const wave_height_per_wind_squared = 0.0214
+
+// Converts thousandths of a knot to m/s.
+const speed_unit: F32 = 1.852 / 3600.0
+
+// From Beaufort 6 on, the estimate of the waves is too rough to subtract.
+const max_true_wind: F32 = 10.8
+
+// These three are shares of the clean hull's power.
+const max_weather_share: F32 = 0.5
+const min_calm_share: F32 = 0.6
+const max_calm_share: F32 = 2.5
+
+// A draft may be this far beyond the lightest or the deepest curve.
+const draft_slack_percent = 5
+
+// What's interpolated is power over the cube of speed, which is nearly flat, so a few points are
+// enough. Speeds and drafts stay in thousandths, which an F32 subtracts exactly.
+type Knot { speed: F32, power_per_speed_cubed: F32 }
+type Curve { draft: F32, knots: List<Knot> }
+
+// A ship, in the form that the loops need.
+pub type Model {
+  curves: List<Curve>,
+  slowest: Thousandths,
+  fastest: Thousandths,
+  lightest: Thousandths,
+  deepest: Thousandths,
+  laden_area: F32,
+  area_per_draft: F32,  // the frontal area that a thousandth of a meter of draft hides
+  wind_factor: F32,     // kW, over area * wind^2 * speed
+  wave_factor: F32,     // kW, over wind^4 * speed
+}
+
+pub fn Model.new(ship: Ship) -> Model {
+  (slowest, fastest) = ship.speed_range()
+  kilowatts = 1.0 / (1000.0 * ship.propulsive_efficiency)
+
+  // The STAWAVE-1 formula of ISO 15016, in newtons for waves that are a meter high.
+  wave_drag =
+    water_density * gravity / 16.0 * ship.beam_m * (ship.beam_m / ship.bow_length_m).sqrt()
+  Model {
+    curves: ship.curves.map(curve => Curve {
+      draft: F32(curve.draft_m.units),
+      knots: curve.points.map(point => Knot {
+        speed: F32(point.speed_kn.units),
+        power_per_speed_cubed: F32(point.power_kw / F64(point.speed_kn.units).powi(3)),
+      }),
+    }),
+    slowest: i32(slowest.units),
+    fastest: i32(fastest.units),
+    lightest: i32(ship.lightest_draft().units),
+    deepest: i32(ship.laden_draft().units),
+    laden_area: F32(ship.laden_frontal_area_m2),
+    area_per_draft: F32(ship.beam_m / 1000.0),
+    wind_factor: F32(0.5 * air_density * ship.wind_drag_coefficient * kilowatts),
+    wave_factor: F32(wave_drag * wave_height_per_wind_squared.powi(2) * kilowatts),
+  }
+}
+
+// Each list has an item for each reading of a span.
+pub data Corrections {
+  corrected_kw: List<F32>,  // the power that this speed would take if calm and laden
+  clean_kw: List<F32>,      // a clean hull's power in a calm, at this speed and draft
+  excess: List<F32>,        // the power in a calm, as a share of clean_kw, less 1
+}
+
+// Also rejects each reading that's still `:used` but can't be corrected.
+pub simd fn Model.correct(
+  self,
+  readings: Readings,
+  span: Span,
+  edit verdicts: [Verdict],
+) -> Corrections {
+  require span.end <= readings.size(), verdicts.size == span.size()
+
+  speed = readings.speed[span.start..span.end]
+  power = readings.power[span.start..span.end]
+  wind_speed = readings.wind_speed[span.start..span.end]
+  wind_angle = readings.wind_angle[span.start..span.end]
+  draft = readings.draft[span.start..span.end]
+
+  // These start as power over speed cubed, at the laden draft and at the reading's own.
+  var corrected_kw = List.filled(verdicts.size, F32(0))
+  var clean_kw = List.filled(verdicts.size, F32(0))
+  var excess = List.filled(verdicts.size, F32(0))
+  look_up(@curves, speed, draft, edit corrected_kw, edit clean_kw)
+
+  min_draft = i32(Int(@lightest * (100 - draft_slack_percent)).ceil_div(100))
+  max_draft = @deepest * (100 + draft_slack_percent) / 100
+  for i in 0..verdicts.size {
+    // Past the curves, power goes as displacement to the 2/3, which is straight over so little.
+    nearest_draft = F32(min(max(draft[i], @lightest), @deepest))
+    overhang = 1.0 + (F32(draft[i]) - nearest_draft) / (1.5 * nearest_draft)
+    cube = F32(speed[i]) * F32(speed[i]) * F32(speed[i])
+    clean = clean_kw[i] * overhang * cube
+
+    ship_speed = F32(speed[i]) * speed_unit
+    wind = F32(wind_speed[i]) * speed_unit
+    felt_ahead = wind * cos_degrees(wind_angle[i])
+    true_ahead = max(felt_ahead - ship_speed, 0.0)
+    true_squared = wind * wind + ship_speed * (ship_speed - 2.0 * felt_ahead)
+
+    // The curves already include the drag of still air.
+    area = @laden_area + @area_per_draft * (F32(@deepest) - F32(draft[i]))
+    wind_kw = @wind_factor * area * (wind * felt_ahead - ship_speed * ship_speed) * ship_speed
+    wave_kw = @wave_factor * true_squared * true_ahead * true_ahead * ship_speed
+    weather_kw = wind_kw + wave_kw
+    calm_share = (F32(power[i]) * 0.001 - weather_kw) / clean
+
+    is_covered = (@slowest <= speed[i])
+      & (speed[i] <= @fastest)
+      & (min_draft <= draft[i])
+      & (draft[i] <= max_draft)
+    is_mild = (true_squared <= max_true_wind * max_true_wind)
+      & (weather_kw.abs() <= max_weather_share * clean)
+    is_plausible = (min_calm_share <= calm_share) & (calm_share <= max_calm_share)
+    outcome: Verdict = if not is_covered {
+      :outside_curves
+    } else if not is_mild {
+      :heavy_weather
+    } else if not is_plausible {
+      :implausible_power
+    } else {
+      :used
+    }
+
+    verdicts[i] = if verdicts[i] is :used { outcome } else { verdicts[i] }
+    corrected_kw[i] *= calm_share * cube
+    clean_kw[i] = clean
+    excess[i] = calm_share - 1.0
+  }
+
+  Corrections { corrected_kw, clean_kw, excess }
+}
+
+// Interpolates in speed along each curve, and then in draft between curves. A search would differ
+// from lane to lane, so each interval is tried in turn, and overwrites the lanes that reach it.
+simd fn look_up(
+  curves: [Curve],
+  speed: [Thousandths],
+  draft: [Thousandths],
+  edit laden: [F32],
+  edit own: [F32],
+) {
+  require curves.size >= 1
+  require draft.size == speed.size, laden.size == speed.size, own.size == speed.size
+
+  follow(curves[0].knots, speed, edit laden)
+  own.copy_from(laden)
+
+  var lighter = List.filled(speed.size, F32(0))
+  for index in 1..curves.size {
+    lighter.copy_from(laden)
+    follow(curves[index].knots, speed, edit laden)
+    (low, high) = (curves[index - 1].draft, curves[index].draft)
+    scale = 1.0 / (high - low)
+    for i in 0..speed.size {
+      at = min(F32(draft[i]), high)
+      between = (lighter[i] * (high - at) + laden[i] * (at - low)) * scale
+      own[i] = if at >= low { between } else { own[i] }
+    }
+  }
+}
+
+inline fn follow(knots: [Knot], speed: [Thousandths], edit out: [F32]) {
+  require out.size == speed.size
+
+  for index in 1..knots.size {
+    (low, high) = (knots[index - 1], knots[index])
+    low_weight = low.power_per_speed_cubed / (high.speed - low.speed)
+    high_weight = high.power_per_speed_cubed / (high.speed - low.speed)
+    for i in 0..speed.size {
+      at = F32(speed[i])
+      between = low_weight * (high.speed - at) + high_weight * (at - low.speed)
+      out[i] = if at >= low.speed { between } else { out[i] }
+    }
+  }
+}
+
+// The cosine of -360 to 360 degrees, as the sine's series at the angle off the beam.
+inline fn cos_degrees(angle: Thousandths) -> F32 {
+  x = ((F32(angle).abs() - 180_000.0).abs() - 90_000.0) * F32(pi / 180_000.0)
+  s = x * x
+  tail = 1.0 / 120.0 + s * (-1.0 / 5040.0 + s * (1.0 / 362_880.0 - s * (1.0 / 39_916_800.0)))
+  x * (1.0 + s * (-1.0 / 6.0 + s * tail))
+}

@@ -1,0 +1,197 @@
+import json
+import random
+import ./readings { Reading }
+import ./ship { Draft, Knots, Point }
+
+const tolerance = 0.0001
+const example: [u8] = embed "../example/ship.json"
+
+// A clean hull's power in kW, by searching the ship's own file.
+fn plain_clean_power(ship: Ship, knots: F64, draft: F64) -> F64 {
+  drafts = ship.curves.map(curve => F64(curve.draft_m))
+  powers = ship.curves.map(curve => {
+    speeds = curve.points.map(point => F64(point.speed_kn))
+    ratios = curve.points.map(point => point.power_kw / F64(point.speed_kn).powi(3))
+    interpolate(speeds, ratios, knots) * knots.powi(3)
+  })
+
+  nearest = draft.clamp(drafts[0], drafts[drafts.size - 1])
+  interpolate(drafts, powers, nearest) * (1.0 + 2.0 / 3.0 * (draft / nearest - 1.0))
+}
+
+fn interpolate(xs: [F64], ys: [F64], x: F64) -> F64 {
+  above = xs.find_where(each => each >= x) else panic("x is within xs")
+  if xs[above] == x { return ys[above] }
+  ys[above - 1] + (ys[above] - ys[above - 1]) * (x - xs[above - 1]) / (xs[above] - xs[above - 1])
+}
+
+data Plain { true_wind: F64, weather_share: F64, calm_share: F64, clean_kw: F64, corrected_kw: F64 }
+
+// One reading in F64, with the library's trigonometry and none of the code's constants or helpers.
+// Returns none if the curves don't cover it.
+fn plain_correction(ship: Ship, reading: Reading) -> Plain? {
+  for curve in ship.curves {
+    if curve.points.all(point => point.speed_kn.units < reading.speed) { return none }
+    if curve.points.all(point => point.speed_kn.units > reading.speed) { return none }
+  }
+
+  if ship.curves.all(curve => curve.draft_m.units * 95 > reading.draft * 100) { return none }
+  if ship.curves.all(curve => curve.draft_m.units * 105 < reading.draft * 100) { return none }
+
+  (knots, draft) = (F64(reading.speed) / 1000.0, F64(reading.draft) / 1000.0)
+  speed = knots * 1852.0 / 3600.0
+  wind = F64(reading.wind_speed) / 1000.0 * 1852.0 / 3600.0
+  angle = (F64(reading.wind_angle) / 1000.0).to_radians()
+  (true_ahead, true_abeam) = (wind * angle.cos() - speed, wind * angle.sin())
+  true_wind = true_ahead.hypot(true_abeam)
+
+  laden_draft = F64(ship.curves[ship.curves.size - 1].draft_m)
+  area = ship.laden_frontal_area_m2 + ship.beam_m * (laden_draft - draft)
+  drag = 0.5 * 1.225 * ship.wind_drag_coefficient * area
+  wind_newtons = drag * angle.cos() * wind.powi(2) - drag * speed.powi(2)
+
+  wave_height = 0.0214 * true_wind.powi(2)
+  head_sea_newtons = 1025.0 * 9.81 * wave_height.powi(2) * ship.beam_m / 16.0
+    * (ship.beam_m / ship.bow_length_m).sqrt()
+  wave_newtons = head_sea_newtons * max(true_abeam.atan2(true_ahead).cos(), 0.0).powi(2)
+
+  weather_kw = (wind_newtons + wave_newtons) * speed / ship.propulsive_efficiency / 1000.0
+  calm_kw = F64(reading.power) / 1000.0 - weather_kw
+  clean_kw = plain_clean_power(ship, knots, draft)
+  Plain {
+    true_wind,
+    weather_share: weather_kw.abs() / clean_kw,
+    calm_share: calm_kw / clean_kw,
+    clean_kw,
+    corrected_kw: calm_kw * plain_clean_power(ship, knots, laden_draft) / clean_kw,
+  }
+}
+
+// The verdict, if each limit were wider by the share `slack`.
+fn Plain.verdict(self, slack: F64) -> Verdict {
+  wider = 1.0 + slack
+  if @true_wind > 10.8 * wider or @weather_share > 0.5 * wider { return :heavy_weather }
+  if 0.6 / wider <= @calm_share <= 2.5 * wider { :used } else { :implausible_power }
+}
+
+fn corrected(ship: Ship, log: [Reading]) -> (List<Verdict>, Corrections) {
+  var readings = Readings.new(), verdicts = List.filled(log.size, Verdict.used)
+  for reading in log { readings.push(reading) }
+  corrections = Model.new(ship).correct(readings, Span { start: 0, end: log.size }, edit verdicts)
+  (verdicts, corrections)
+}
+
+// Returns how many readings were used.
+fn expect_agreement(ship: Ship, log: [Reading]) -> Int {
+  (verdicts, fast) = corrected(ship, log)
+  for i, reading in log {
+    plain = plain_correction(ship, reading) else {
+      expect verdicts[i] == :outside_curves
+      continue
+    }
+
+    // Rounding may settle a reading that's within the tolerance of a limit either way.
+    expect verdicts[i] == plain.verdict(tolerance) or verdicts[i] == plain.verdict(-tolerance)
+    if verdicts[i] is not :used { continue }
+    expect (F64(fast.corrected_kw[i]) / plain.corrected_kw - 1.0).abs() <= tolerance
+    expect (F64(fast.clean_kw[i]) / plain.clean_kw - 1.0).abs() <= tolerance
+    expect ((F64(fast.excess[i]) + 1.0) / plain.calm_share - 1.0).abs() <= tolerance
+  }
+
+  verdicts.count(verdict => verdict is :used)
+}
+
+// Some are on the ship's curves and some are off them, in any weather.
+fn any_readings(ship: Ship, edit rng: random.Rng, count: Size) -> List<Reading> {
+  (slowest, fastest) = ship.speed_range()
+  List.filled_by(count, line => {
+    speed = rng.between(slowest.units - 100, fastest.units + 100)
+    draft =
+      rng.between(ship.lightest_draft().units * 93 / 100, ship.laden_draft().units * 107 / 100)
+    knots = F64(speed.clamp(slowest.units, fastest.units)) / 1000.0
+    power = plain_clean_power(ship, knots, F64(draft) / 1000.0) * (0.4 + 2.4 * rng.float())
+    Reading {
+      line,
+      minute: 0,
+      speed: i32(speed),
+      power: i32((power * 1000.0).to_int_clamped(0, 100_000_000)),
+      wind_speed: i32(rng.below(speed + 24_000)),
+      wind_angle: i32(rng.between(-180_000, 360_000) / [1, 10][rng.below(2)]),
+      draft: i32(draft),
+    }
+  })
+}
+
+// From a coaster to a very large carrier, with one to four curves whose points don't line up.
+fn any_ship(edit rng: random.Rng) -> Ship {
+  size = 0.3 + 1.7 * rng.float()
+  curves = List.filled_by(rng.between(1, 4), index => {
+    var speed = rng.between(4000, 9000), power = 900.0 * size.powi(2), points = List<Point>()
+    while points.size < 2 or speed < 16_000 {
+      points.push(Point { speed_kn: Knots.units(speed), power_kw: power })
+      step = [1, rng.between(500, 6000), rng.between(500, 6000)][rng.below(3)]
+      power = power * (F64(speed + step) / F64(speed)).pow(1.5 + rng.float()) + 1.0
+      speed += step
+    }
+
+    ship.Curve { draft_m: Draft.units(3000 + 4000 * index + rng.below(4000)), points }
+  })
+
+  Ship {
+    ..json.decode<Ship>(example),
+    beam_m: 32.0 * size,
+    bow_length_m: 10.0 + 50.0 * rng.float(),
+    laden_frontal_area_m2: 640.0 * size.powi(2),
+    wind_drag_coefficient: 0.5 + rng.float(),
+    propulsive_efficiency: 0.5 + 0.3 * rng.float(),
+    curves,
+  }
+}
+
+test "corrected power agrees with the plain version on the example ship" {
+  var rng = random.new(1)
+  heron = json.decode<Ship>(example)
+  expect expect_agreement(heron, any_readings(heron, edit rng, 5000)) > 1000
+}
+
+test "corrected power agrees with the plain version on any ship" (seed: u32, count: u8) {
+  var rng = random.new(seed)
+  vessel = any_ship(edit rng)
+  _ = expect_agreement(vessel, any_readings(vessel, edit rng, count))
+}
+
+fn reading(
+  speed: Thousandths,
+  power: Thousandths,
+  wind_speed: Thousandths,
+  draft: Thousandths,
+) -> Reading {
+  Reading { line: 2, minute: 0, speed, power, wind_speed, wind_angle: 0, draft }
+}
+
+test "the curves' very ends are covered, and a thousandth more isn't" {
+  speed = each(i32(8999), 9000, 11_000, 14_500, 14_501)
+  draft = each(i32(6649), 6650, 7000, 13_500, 14_175, 14_176)
+  used = expect_agreement(json.decode<Ship>(example), [reading(speed, speed * 550, speed, draft)])
+  if speed is 8999 | 14_501 or draft is 6649 | 14_176 { expect used == 0 }
+}
+
+test "in a calm, a ballast reading on its curve corrects to the laden curve" {
+  (_, result) = corrected(json.decode<Ship>(example), [reading(11_000, 3_230_000, 11_000, 7000)])
+  expect (result.corrected_kw[0] - 4590.0).abs() < 0.01
+  expect result.excess[0].abs() < 1e-5
+}
+
+// By hand: the wind adds 54.23 kN, and waves of 1.274 m add 31.61 kN, which at 6.688 m/s is 820 kW.
+test "a head wind of 15 knots costs what was worked out by hand" {
+  (_, result) = corrected(json.decode<Ship>(example), [reading(13_000, 9_000_000, 28_000, 13_500)])
+  expect (result.corrected_kw[0] - (9000.0 - 820.1)).abs() < 0.1
+}
+
+test "an earlier reason to reject a reading is kept" {
+  var readings = Readings.new(), verdicts: List<Verdict> = [:stuck_sensor]
+  readings.push(reading(2000, 0, 0, 0))
+  _ = Model.new(json.decode<Ship>(example))
+    .correct(readings, Span { start: 0, end: 1 }, edit verdicts)
+  expect verdicts == [:stuck_sensor]
+}
