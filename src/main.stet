@@ -5,14 +5,23 @@ import io
 import json { Json }
 import streams
 import system
+import time
+import ./assess { assess }
 import ./log_format { Batch, Layout }
 import ./logbook { Logbook }
+import ./report
 import ./ship { Ship }
 
 // Reveals hull fouling in a ship's power log.
-data Options { ship: cli.File, log: cli.FileOrDash }
+data Options {
+  ship: cli.File,
+  log: cli.FileOrDash,
+  today: time.Date?,  // judge as of this day, and not the clock's
+}
 
-Options is cli.Cli { ship as "SHIP.json", log as "LOG.csv" }
+Options is cli.Cli {
+  ship as "SHIP.json", log as "LOG.csv", today as "--today DATE"
+}
 
 type Failure = bad_input(LogLine) | read_failed(LogLine) | write_failed(LogLine)
 
@@ -63,10 +72,17 @@ fn read_log(log: cli.FileOrDash) -> Batch {
 }
 
 fn run(options: Options) {
+  today = options.today else time.date(Clock.now())
   ship = read_json<Ship>(options.ship)
+  if ship.last_cleaning() > today {
+    fail Failure.bad_input("{options.ship}: the cleaning on {ship.last_cleaning()} is after today")
+  }
+
   logbook = Logbook.new(read_log(options.log))
-  report = "{ship.name}: {logbook.size()} readings on {logbook.days().size} days\n"
-  io.write_stdout(report) catch e { fail Failure.write_failed("the report is incomplete: {e}") }
+  assessment = assess(ship, logbook, today)
+  io.write_stdout(report.readings_section(assessment.tally)) catch e {
+    fail Failure.write_failed("the report is incomplete: {e}")
+  }
 }
 
 fn main() -> u8 {

@@ -1,21 +1,50 @@
 // These tests run the real main on a simulated machine.
 import server/scenarios { CommandResult, run_command }
-
-const ship_file: [u8] = embed "../example/ship.json"
-const header = "time,speed_kn,power_kw,wind_kn,wind_deg,draft_m\n"
+import ./samples { header, lines_of_every_verdict, ship_file }
 
 fn with_tool(scene: fn()) {
-  log = "\u{feff}{header}2026-01-01T00:00:00Z,12,6000,10,0,11\nnoise\n"
+  log = "\u{feff}{header}\r\n{lines_of_every_verdict()}"
   files: [(Str, [u8])] = [("ship.json", ship_file), ("log.csv", log), ("empty.csv", "")]
   scenarios.run(main, autostart: false, files: files, scene)
 }
 
+const every_verdict = """
+  Readings
+    used                    10
+    unreadable               1  no valid time, or the wrong number of cells
+    duplicate                2  an earlier line has the same minute
+    future                   3  dated after today
+    before_first_cleaning    4  dated before the first cleaning on record
+    cleaning_day             5  on the day of a cleaning
+    missing_value            6  a cell is empty or isn't a number
+    out_of_range             7  a value that no working sensor gives
+    not_under_way            8  in port, at anchor or creeping
+    stuck_sensor            60  a sensor kept repeating one value
+    maneuvering              9  speed or power was changing
+    isolated                 3  too few neighbors to show a steady ship
+    outside_curves          11  a speed or draft that the curves don't cover
+    heavy_weather           12  too rough to correct
+    implausible_power       13  too far from the curves to be fouling
+    total                  154
+
+  """
+
 test "the log comes from a file or standard input" with scenarios {
   with_tool(() => {
-    expect run_command("ship.json log.csv")
-      == CommandResult { stdout: "MV Patient Heron: 2 readings on 1 days\n" }
-    expect run_command("ship.json -", input: header)
-      == CommandResult { stdout: "MV Patient Heron: 0 readings on 0 days\n" }
+    expected = CommandResult { stdout: every_verdict }
+    expect run_command("ship.json log.csv --today 2026-12-01") == expected
+    input = "{header}\n{lines_of_every_verdict()}"
+    expect run_command("ship.json - --today 2026-12-01", input: input) == expected
+  })
+}
+
+test "a cleaning that hasn't happened yet is refused" with scenarios {
+  with_tool(() => {
+    expect run_command("ship.json log.csv --today 2026-02-16").exit_code == 0
+    expect run_command("ship.json log.csv --today 2026-02-15") == CommandResult {
+      exit_code: 1,
+      stderr: "hull: ship.json: the cleaning on 2026-02-16 is after today\n",
+    }
   })
 }
 

@@ -17,3 +17,36 @@ pub table Verdict       | meaning: Str {
   heavy_weather         | "too rough to correct"
   implausible_power     | "too far from the curves to be fouling"
 }
+
+// How many readings got each verdict.
+pub type Tally { counts: [Size; 15] = [0; 15] }
+
+pub fn Tally.new() -> Tally { Tally {} }
+
+pub fn Tally.count(self, verdict: Verdict) -> Size { @counts[Int(verdict)] }
+
+pub fn Tally.total(self) -> Int { @counts.sum() }
+
+pub fn Tally.add(edit self, verdict: Verdict, count: Size) { @counts[Int(verdict)] += count }
+
+pub fn Tally.of(verdicts: [Verdict]) -> Tally {
+  claim every verdict: Verdict {
+    result.count(verdict) == verdicts.count(each => each == verdict)
+  }
+
+  claim result.total() == verdicts.size
+
+  var tally = Tally {}
+  for verdict in verdicts { tally.add(verdict, 1) }
+  tally
+}
+
+pub fn Tally.merge(edit self, other: Tally) {
+  claim every verdict: Verdict {
+    @count(verdict) == old @count(verdict) + other.count(verdict)
+  }
+
+  claim @total() == old @total() + other.total()
+
+  for verdict in Verdict.all { @add(verdict, other.count(verdict)) }
+}

@@ -1,0 +1,39 @@
+import random
+import ./samples { calm_lines, date, heron, lines_of_every_verdict, logbook_of }
+
+fn assess_lines(lines: [u8]) -> Assessment {
+  assess(heron(), logbook_of(lines), date("2026-12-01"))
+}
+
+test "each reason catches its own readings" {
+  tally = assess_lines(lines_of_every_verdict()).tally
+  expect Verdict.all.map(verdict => tally.count(verdict))
+    == [10, 1, 2, 3, 4, 5, 6, 7, 8, 60, 9, 3, 11, 12, 13]
+}
+
+test "however the log is damaged, each line that isn't blank is counted once" (seed: u32) {
+  var rng = random.new(seed), log = copy lines_of_every_verdict().bytes
+  for _ in 0..rng.below(200) {
+    at = rng.below(log.size)
+    log[at] = rng.choice("\n\r,\"-.e 019".bytes) else panic("there are choices")
+  }
+
+  assessment = assess_lines(log)
+  expect assessment.tally.total() == log.split('\n').filter(line => not line.trim().is_empty()).size
+  expect assessment.days.all(day => day.excess_sum.is_finite() and day.clean_kw_sum.is_finite())
+}
+
+test "a day's sums leave out its rejected readings" {
+  [day] = assess_lines(
+    calm_lines(date("2026-12-01"), 20, 0.1) + "2026-12-01 09:00,0,0,0,0,0\n"
+  ).days else panic("there's one day")
+  expect (day.excess_sum / 20.0 - 0.1).abs() < 0.001
+  expect (day.clean_kw_sum / 20.0 - 4590.0).abs() < 1.0
+}
+
+test "readings on both sides of midnight are neighbors" {
+  lines = ["2026-03-01 23:58", "2026-03-01 23:59", "2026-03-02 00:00", "2026-03-02 00:01"].map(
+    when => "{when},11,4590,11,0,13.5\n"
+  )
+  expect assess_lines(lines.join("")).tally.count(:used) == 4
+}

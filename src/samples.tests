@@ -1,0 +1,56 @@
+// Made-up ships and logs, for other modules' tests.
+import json
+import time
+import ./log_format { Layout, parse_lines }
+import ./logbook { Logbook }
+import ./ship { Ship }
+
+pub const ship_file: [u8] = embed "../example/ship.json"
+pub const header = "time,speed_kn,power_kw,wind_kn,wind_deg,draft_m"
+
+// It was cleaned on 2025-01-06 and 2026-02-16.
+pub fn heron() -> Ship {
+  json.decode<Ship>(ship_file) catch e { panic("{e}") }
+}
+
+pub fn date(text: Str) -> time.Date { time.Date.parse(text) else panic("not a date") }
+
+pub fn logbook_of(lines: [u8]) -> Logbook {
+  layout = Layout.from_header(header) catch e { panic("{e}") }
+  Logbook.new(parse_lines(layout, lines, 2))
+}
+
+// Lines for the Heron, laden at 11 knots in a calm, where a clean hull takes 4,590 kW.
+pub fn calm_lines(day: time.Date, minutes: Int, excess: F64) -> Text {
+  var lines = ""
+  power = (4590.0 * (1.0 + excess)).to_fixed(0)
+  for minute in 0..minutes {
+    clock = "{(minute / 60).zero_pad(2)}:{(minute % 60).zero_pad(2)}"
+    flicker = "00{minute % 2}"
+    lines.add("{day} {clock},11.{flicker},{power}.{flicker},11.{flicker},0.{flicker},13.5\n")
+  }
+
+  lines
+}
+
+// One line or more for each verdict, with 2026-12-01 as today.
+pub fn lines_of_every_verdict() -> Text {
+  day = date("2026-03-01")
+  [
+    calm_lines(day, 10, 0.1),
+    "garbage\n",
+    calm_lines(day, 2, 0.5),
+    calm_lines(date("2026-12-02"), 3, 0.1),
+    calm_lines(date("2025-01-05"), 4, 0.1),
+    calm_lines(date("2026-02-16"), 5, 0.1),
+    calm_lines(date("2026-03-02"), 6, 0.1).replace(",13.5", ","),
+    calm_lines(date("2026-03-03"), 7, 0.1).replace(",13.5", ",135"),
+    calm_lines(date("2026-03-04"), 8, 0.1).replace(",11.00", ",0.00"),
+    calm_lines(date("2026-03-05"), 60, 0.0).replace("4590.001", "4590"),
+    calm_lines(date("2026-03-06"), 9, 0.1).replace("5049.001", "6000"),
+    calm_lines(date("2026-03-07"), 3, 0.1),
+    calm_lines(date("2026-03-08"), 11, 0.1).replace(",13.5", ",5"),
+    calm_lines(date("2026-03-09"), 12, 0.1).replace(",0.00", ",180.00"),
+    calm_lines(date("2026-03-10"), 13, 2.0),
+  ].join("")
+}
