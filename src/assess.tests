@@ -1,9 +1,5 @@
 import random
-import ./samples { calm_lines, date, heron, lines_of_every_verdict, logbook_of }
-
-fn assess_lines(lines: [u8]) -> Assessment {
-  assess(heron(), logbook_of(lines), date("2026-12-01"))
-}
+import ./samples { assess_lines, calm_lines, date, lines_of_every_verdict }
 
 test "each reason catches its own readings" {
   tally = assess_lines(lines_of_every_verdict()).tally

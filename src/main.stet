@@ -11,6 +11,7 @@ import ./log_format { Batch, Layout }
 import ./logbook { Logbook }
 import ./report
 import ./ship { Ship }
+import ./trend
 
 // Reveals hull fouling in a ship's power log.
 data Options {
@@ -80,7 +81,13 @@ fn run(options: Options) {
 
   logbook = Logbook.new(read_log(options.log))
   assessment = assess(ship, logbook, today)
-  io.write_stdout(report.readings_section(assessment.tally)) catch e {
+  history = trend.periods(assessment.days, ship.cleanings)
+  sections = [
+    report.readings_section(assessment.tally),
+    report.trend_section(history),
+    report.months_section(history[history.size - 1]),
+  ]
+  io.write_stdout(sections.join("\n")) catch e {
     fail Failure.write_failed("the report is incomplete: {e}")
   }
 }

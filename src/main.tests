@@ -27,6 +27,15 @@ const every_verdict = """
     implausible_power       13  too far from the curves to be fouling
     total                  154
 
+  Power above the clean-hull curves
+    cleaned     usable days  growth in 30 days  excess  on
+    2025-01-06            0     too few to fit
+    2026-02-16            0     too few to fit
+    The log shows no freshly cleaned hull, so a cleaning is taken to bring it to 0%.
+
+  By month since 2026-02-16
+    no usable days
+
   """
 
 test "the log comes from a file or standard input" with scenarios {

@@ -1,6 +1,7 @@
 // Made-up ships and logs, for other modules' tests.
 import json
 import time
+import ./assess { Assessment, assess }
 import ./log_format { Layout, parse_lines }
 import ./logbook { Logbook }
 import ./ship { Ship }
@@ -53,4 +54,20 @@ pub fn lines_of_every_verdict() -> Text {
     calm_lines(date("2026-03-09"), 12, 0.1).replace(",0.00", ",180.00"),
     calm_lines(date("2026-03-10"), 13, 2.0),
   ].join("")
+}
+
+pub fn later(day: time.Date, days: Int) -> time.Date { day.plus_days(days) else panic("too late") }
+
+// Four calm hours, the least that makes a usable day, on each of `days` days from `first`.
+pub fn calm_days(first: time.Date, days: Int, excess_on: fn(Int) -> F64) -> Text {
+  var lines = ""
+  for day in 0..days {
+    lines.add(calm_lines(later(first, day), 240, excess_on(day)))
+  }
+
+  lines
+}
+
+pub fn assess_lines(lines: [u8]) -> Assessment {
+  assess(heron(), logbook_of(lines), date("2026-12-01"))
 }

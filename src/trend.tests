@@ -1,0 +1,74 @@
+import random
+import ./samples { assess_lines, calm_days, calm_lines, date, heron, later }
+
+fn history_of(lines: Str) -> List<Period> { periods(assess_lines(lines).days, heron().cleanings) }
+
+fn line_through(excesses: [F64]) -> Line {
+  first = date("2026-01-01")
+  Line.fit(List.filled_by(excesses.size, i => UsableDay {
+    date: later(first, i),
+    excess: excesses[i],
+    clean_kw: 1.0,
+  }))
+}
+
+// The errors are 0.3, -0.9, 0.9 and -0.3, so their variance is 0.9.
+test "the line and its margin are those worked out by hand" {
+  line = line_through([1.0, 0.6, 3.2, 2.8])
+  expect line.slope.is_near(0.8, 1e-12)
+  expect line.at(date("2026-01-05")).is_near(3.9, 1e-12)
+  expect line.margin(date("2026-01-05")).is_near(2.0 * (0.9 * (0.25 + 1.25)).sqrt(), 1e-12)
+
+  fresh = Fresh { cleaned: date("2025-12-31"), excess: 0.0, day_count: 2 }
+  expect line.margin(date("2026-01-05"), :measured(fresh)).is_near(2.0 * 1.8.sqrt(), 1e-12)
+}
+
+test "days that lie exactly on a line leave no margin" {
+  expect line_through([0.25, 0.25, 0.25]).margin(date("2027-01-01")) == 0.0
+}
+
+test "the margin covers the truth nine times in ten, though errors last for days" {
+  var rng = random.new(1), covered = 0
+  for _ in 0..200 {
+    var error = 0.0
+    line = line_through(List.filled_by(120, day => {
+      error = 0.7 * error + 0.02 * rng.normal()
+      0.001 * F64(day) + error
+    }))
+
+    when = later(date("2026-01-01"), 150)
+    covered += Int((line.at(when) - 0.15).abs() <= line.margin(when))
+  }
+
+  expect covered >= 180
+}
+
+test "each period is fitted to its own days" {
+  [before, after] = history_of(
+    calm_days(date("2026-01-12"), 35, day => 0.2 + 0.002 * F64(day))
+      + calm_days(date("2026-02-17"), 30, day => 0.02 + 0.001 * F64(day))
+  ) else panic("there are two cleanings")
+  expect (before.days.size, after.days.size) == (35, 30)
+  expect before.line is some(line) and line.slope.is_near(0.002, 1e-5)
+  expect after.line is some(line) and line.slope.is_near(0.001, 1e-5)
+  expect Baseline.of([before]) == :curves
+  expect Baseline.of([before, after]).excess().is_near(0.0345, 0.001)
+}
+
+test "a day that's one reading short isn't usable, and 29 days aren't fitted" {
+  period = history_of(
+    calm_days(date("2026-03-01"), 29, _ => 0.2) + calm_lines(date("2026-04-01"), 239, 0.2)
+  )[1]
+  expect period.days.size == 29
+  expect period.line is none
+}
+
+test "the baseline is from the latest cleaning with five usable days in the 30 after it" {
+  earlier = calm_days(date("2025-01-07"), 5, _ => 0.01)
+  seen =
+    history_of(earlier + calm_days(date("2026-03-14"), 6, day => if day < 5 { 0.04 } else { 0.5 }))
+  expect Baseline.of(seen).excess().is_near(0.04, 0.001)
+
+  missed = history_of(earlier + calm_days(date("2026-03-15"), 6, _ => 0.04))
+  expect Baseline.of(missed).excess().is_near(0.01, 0.001)
+}
