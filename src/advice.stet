@@ -1,0 +1,82 @@
+// Compares the cost of cleaning at each port with the fuel that it would save.
+import time
+import ./assess { Day }
+import ./plan { Dollars, Plan, Port }
+import ./ship { Ship }
+import ./trend { Baseline, Line, Period }
+
+// How far past the last usable day the trend is trusted.
+pub const max_days_ahead = 180
+
+// `cautious_usd` is the saving if the fouling is at the low end of its margin.
+pub data Saving { tonnes: F64, usd: Dollars, cautious_usd: Dollars }
+
+pub type Estimate = passed | too_far_ahead | saves(Saving)
+pub data Quote { port: Port, estimate: Estimate }
+
+pub type Decision = too_few_readings | no_port_pays | clean_at(Port, Saving)
+
+// With too few readings there are no quotes.
+pub data Advice { history: List<Period>, quotes: List<Quote>, decision: Decision }
+
+pub fn Advice.current(self) -> read Period { @history[@history.size - 1] }
+
+pub fn advise(ship: Ship, days: [Day], plan: Plan, today: time.Date) -> Advice {
+  history = trend.periods(days, ship.cleanings)
+  current = history[history.size - 1]
+  line = current.line else return Advice { history, quotes: [], decision: :too_few_readings }
+
+  // The ship is taken to go on sailing at the speeds and drafts that it has since the cleaning.
+  clean_kw = current.days.sum(day => day.clean_kw) / F64(current.days.size)
+  outlook = Outlook {
+    line,
+    baseline: Baseline.of(history),
+    last_seen: current.days[current.days.size - 1].date,
+    clean_tonnes_a_day: clean_kw * 24.0 * plan.share_of_days_at_sea * ship.fuel_g_per_kwh / 1e6,
+  }
+
+  quotes = plan.ports
+    .sorted_by(port => port.date)
+    .map(port => Quote { port, estimate: outlook.estimate(plan, port.date, today) })
+  Advice { decision: choose(quotes), history, quotes }
+}
+
+type Outlook { line: Line, baseline: Baseline, last_seen: time.Date, clean_tonnes_a_day: F64 }
+
+// A cleaned hull fouls again at the same rate, so the gap that a cleaning opens stays as it is.
+fn Outlook.estimate(self, plan: Plan, date: time.Date, today: time.Date) -> Estimate {
+  if date < today { return :passed }
+  if time.days_between(@last_seen, date) > max_days_ahead { return :too_far_ahead }
+
+  clean_tonnes = @clean_tonnes_a_day * F64(max(time.days_between(date, plan.savings_until), 0))
+  gap = @line.at(date) - @baseline.excess()
+
+  // A cleaning that removes nothing saves nothing, and doesn't add to the fuel bill.
+  tonnes = clean_tonnes * max(gap, 0.0)
+  cautious_tonnes = clean_tonnes * max(gap - @line.margin(date, @baseline), 0.0)
+  :saves(Saving {
+    tonnes,
+    usd: whole_dollars(tonnes * plan.fuel_usd_per_tonne),
+    cautious_usd: whole_dollars(cautious_tonnes * plan.fuel_usd_per_tonne),
+  })
+}
+
+fn whole_dollars(amount: F64) -> Dollars {
+  amount.to_int(0, Int.max_value()) else panic("the inputs' ranges keep a saving finite")
+}
+
+// Of the ports that pay even by the cautious estimate, returns the one that gains most, and of
+// several that gain the same, the first.
+fn choose(quotes: [Quote]) -> Decision {
+  var decision = Decision.no_port_pays, best_gain = 0
+  for quote in quotes {
+    :saves(saving) = quote.estimate else continue
+    gain = saving.usd - quote.port.cleaning_usd
+    if saving.cautious_usd > quote.port.cleaning_usd and gain > best_gain {
+      decision = :clean_at(quote.port, saving)
+      best_gain = gain
+    }
+  }
+
+  decision
+}

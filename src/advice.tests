@@ -1,0 +1,103 @@
+import ./samples { assess_lines, calm_days, calm_lines, date, heron, later }
+
+fn port(when: Str, cleaning_usd: Dollars) -> Port {
+  Port { name: when, date: date(when), cleaning_usd }
+}
+
+fn advice_for(lines: Str, take ports: List<Port>) -> Advice {
+  plan = Plan {
+    fuel_usd_per_tonne: 500.0,
+    share_of_days_at_sea: 0.5,
+    savings_until: date("2027-03-11"),
+    ports,
+  }
+
+  advise(heron(), assess_lines(lines).days, plan, date("2026-12-01"))
+}
+
+// The last of these days is 2026-11-30, and the excess reaches 20% on the day after.
+fn fouled(days: Int) -> Text {
+  calm_days(later(date("2026-12-01"), -days), days, day => 0.2 - 0.001 * F64(days - day))
+}
+
+fn Advice.chosen(self) -> Text? {
+  if @decision is :clean_at(chosen, _) { chosen.name } else { none }
+}
+
+fn Advice.saving(self, index: Int) -> Saving {
+  :saves(saving) = @quotes[index].estimate else panic("it has no estimate")
+  saving
+}
+
+// A clean hull burns 4,590 kW * 12 h * 175 g = 9.639 t a day. 20% of that for 100 days is 192.8 t.
+test "a saving is the one worked out by hand" {
+  saving = advice_for(fouled(30), [port("2026-12-01", 0)]).saving(0)
+  expect saving.tonnes.is_near(192.8, 0.2)
+  expect (saving.usd - 96_390).abs() < 100
+  expect 0 <= saving.usd - saving.cautious_usd < 100
+}
+
+test "one reading too few means no cleaning, even a free one" {
+  ports: List<Port> = [port("2026-12-01", 0)]
+  first_day = date("2026-11-01")
+  expect advice_for(calm_lines(first_day, 240, 0.17) + fouled(29), ports).chosen() == "2026-12-01"
+  expect advice_for(calm_lines(first_day, 239, 0.17) + fouled(29), ports).decision
+    == :too_few_readings
+  expect advice_for("", ports).decision == :too_few_readings
+}
+
+test "fouling from before the last cleaning counts for nothing" {
+  before = calm_days(date("2026-01-10"), 35, _ => 0.5)
+  ports: List<Port> = [port("2026-12-01", 1000)]
+  expect advice_for(before, ports).decision == :too_few_readings
+  expect advice_for(before + calm_days(date("2026-11-01"), 30, _ => 0.0), ports).decision
+    == :no_port_pays
+}
+
+test "a meter that always reads high isn't taken for fouling" {
+  lines = calm_days(date("2026-02-17"), 5, _ => 0.1) + calm_days(date("2026-11-01"), 30, _ => 0.1)
+  expect advice_for(lines, [port("2026-12-01", 1000)]).decision == :no_port_pays
+}
+
+test "a saving that's lost in the noise isn't acted on" {
+  noisy = calm_days(date("2026-11-01"), 30, day => [0.25, -0.15, -0.15, 0.25][day % 4])
+  advice = advice_for(noisy, [port("2026-12-01", 5000)])
+  expect advice.saving(0).usd > 5000
+  expect advice.decision == :no_port_pays
+}
+
+test "ports that are past, too far ahead or after the savings end are never chosen" {
+  advice = advice_for(fouled(30), [
+    port("2027-05-30", 0),
+    port("9999-12-31", 0),
+    port("2027-05-29", 0),
+    port("2026-11-30", 0),
+  ])
+  nothing = Saving { tonnes: 0.0, usd: 0, cautious_usd: 0 }
+  expect advice.quotes.map(quote => quote.estimate)
+    == [:passed, :saves(nothing), :too_far_ahead, :too_far_ahead]
+  expect advice.decision == :no_port_pays
+}
+
+test "the port that gains most wins, and not the first or the cheapest" {
+  ports: List<Port> = [
+    port("2027-03-01", 1000),
+    port("2026-12-02", 60_000),
+    port("2026-12-20", 20_000),
+  ]
+  expect advice_for(fouled(30), ports).chosen() == "2026-12-20"
+}
+
+test "breaking even doesn't pay, and a tie goes to the earlier port" {
+  saving = Saving { tonnes: 1.0, usd: 600, cautious_usd: 500 }
+  expect choose([]) == :no_port_pays
+  expect choose([Quote { port: port("2027-01-01", 500), estimate: :saves(saving) }])
+    == :no_port_pays
+
+  tied = ["2027-01-01", "2027-01-02"].map(when => Quote {
+    port: port(when, 499),
+    estimate: :saves(saving),
+  })
+
+  expect choose(tied) == :clean_at(tied[0].port, saving)
+}
