@@ -6,22 +6,24 @@ import json { Json }
 import streams
 import system
 import time
+import ./advice { advise }
 import ./assess { assess }
 import ./log_format { Batch, Layout }
 import ./logbook { Logbook }
-import ./report
+import ./plan { Plan }
+import ./report { report }
 import ./ship { Ship }
-import ./trend
 
-// Reveals hull fouling in a ship's power log.
+// Reveals hull fouling in a ship's power log, and judges where cleaning pays.
 data Options {
   ship: cli.File,
   log: cli.FileOrDash,
+  plan: cli.File,
   today: time.Date?,  // judge as of this day, and not the clock's
 }
 
 Options is cli.Cli {
-  ship as "SHIP.json", log as "LOG.csv", today as "--today DATE"
+  ship as "SHIP.json", log as "LOG.csv", plan as "PLAN.json", today as "--today DATE"
 }
 
 type Failure = bad_input(LogLine) | read_failed(LogLine) | write_failed(LogLine)
@@ -79,15 +81,15 @@ fn run(options: Options) {
     fail Failure.bad_input("{options.ship}: the cleaning on {ship.last_cleaning()} is after today")
   }
 
+  plan = read_json<Plan>(options.plan)
+  if plan.is_too_long(today) {
+    fail Failure.bad_input("{options.plan}: savings_until is more than ten years from today")
+  }
+
   logbook = Logbook.new(read_log(options.log))
   assessment = assess(ship, logbook, today)
-  history = trend.periods(assessment.days, ship.cleanings)
-  sections = [
-    report.readings_section(assessment.tally),
-    report.trend_section(history),
-    report.months_section(history[history.size - 1]),
-  ]
-  io.write_stdout(sections.join("\n")) catch e {
+  advice = advise(ship, assessment.days, plan, today)
+  io.write_stdout(report(ship, plan, assessment.tally, advice)) catch e {
     fail Failure.write_failed("the report is incomplete: {e}")
   }
 }

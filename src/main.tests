@@ -1,14 +1,23 @@
 // These tests run the real main on a simulated machine.
 import server/scenarios { CommandResult, run_command }
-import ./samples { header, lines_of_every_verdict, ship_file }
+import ./samples { calm_days, date, header, lines_of_every_verdict, ship_file }
+
+const plan_file: [u8] = embed "../example/plan.json"
 
 fn with_tool(scene: fn()) {
   log = "\u{feff}{header}\r\n{lines_of_every_verdict()}"
-  files: [(Str, [u8])] = [("ship.json", ship_file), ("log.csv", log), ("empty.csv", "")]
+  files: [(Str, [u8])] = [
+    ("ship.json", ship_file),
+    ("log.csv", log),
+    ("plan.json", plan_file),
+    ("empty.csv", ""),
+  ]
   scenarios.run(main, autostart: false, files: files, scene)
 }
 
 const every_verdict = """
+  MV Patient Heron
+
   Readings
     used                    10
     unreadable               1  no valid time, or the wrong number of cells
@@ -33,24 +42,24 @@ const every_verdict = """
     2026-02-16            0     too few to fit
     The log shows no freshly cleaned hull, so a cleaning is taken to bring it to 0%.
 
-  By month since 2026-02-16
-    no usable days
+  No cleaning is recommended: too few usable readings remain.
+  It takes 30 days with 240 used readings each, and the log has 0 since 2026-02-16.
 
   """
 
 test "the log comes from a file or standard input" with scenarios {
   with_tool(() => {
     expected = CommandResult { stdout: every_verdict }
-    expect run_command("ship.json log.csv --today 2026-12-01") == expected
+    expect run_command("ship.json log.csv plan.json --today 2026-12-01") == expected
     input = "{header}\n{lines_of_every_verdict()}"
-    expect run_command("ship.json - --today 2026-12-01", input: input) == expected
+    expect run_command("ship.json - plan.json --today 2026-12-01", input: input) == expected
   })
 }
 
 test "a cleaning that hasn't happened yet is refused" with scenarios {
   with_tool(() => {
-    expect run_command("ship.json log.csv --today 2026-02-16").exit_code == 0
-    expect run_command("ship.json log.csv --today 2026-02-15") == CommandResult {
+    expect run_command("ship.json log.csv plan.json --today 2026-02-16").exit_code == 0
+    expect run_command("ship.json log.csv plan.json --today 2026-02-15") == CommandResult {
       exit_code: 1,
       stderr: "hull: ship.json: the cleaning on 2026-02-16 is after today\n",
     }
@@ -59,14 +68,73 @@ test "a cleaning that hasn't happened yet is refused" with scenarios {
 
 test "a log that can't be used is named, with the reason" with scenarios {
   with_tool(() => {
-    expect run_command("ship.json empty.csv") == CommandResult {
+    expect run_command("ship.json empty.csv plan.json") == CommandResult {
       exit_code: 1,
       stderr: "hull: empty.csv: the first line isn't a CSV header\n",
     }
 
-    expect run_command("ship.json -", input: "time\n")
+    expect run_command("ship.json - plan.json", input: "time\n")
       == CommandResult { exit_code: 1, stderr: "hull: -: the header has no column speed_kn\n" }
-    expect run_command("ship.json none.csv")
+    expect run_command("ship.json none.csv plan.json")
       == CommandResult { exit_code: 2, stderr: "hull: none.csv: no such file or folder\n" }
+  })
+}
+
+fn report_on(excess_on: fn(Int) -> F64) -> Text {
+  input = "{header}\n{calm_days(date("2026-12-08"), 30, excess_on)}"
+  run_command("ship.json - plan.json --today 2027-01-08", input: input).stdout
+}
+
+// For Qingdao, a clean hull burns 13.49 t a day, and 13.7% of that for 230 days is 425 t.
+const fouled_ending = """
+  Power above the clean-hull curves
+    cleaned     usable days  growth in 30 days       excess  on
+    2025-01-06            0     too few to fit
+    2026-02-16           30             +3.00%  +12.9% ±0.0  2027-01-06
+    The log shows no freshly cleaned hull, so a cleaning is taken to bring it to 0%.
+
+  By month since 2026-02-16
+    2026-12  +11.1%  ###########
+    2027-01  +12.6%  #############
+
+  Fuel that a cleaning would save by 2027-09-01
+    port          date           cost  tonnes     saves  at least      gain
+    Port Hedland  2026-12-28  $61,000                                        already passed
+    Qingdao       2027-01-14  $54,000     425  $237,877  $237,763  $183,877
+    Singapore     2027-01-29  $27,000     441  $246,735  $246,565  $219,735
+    Santos        2027-03-08  $33,000     453  $253,957  $253,680  $220,957
+    Rotterdam     2027-06-20  $92,000     289  $162,114  $161,845   $70,114
+    Norfolk       2027-07-19  $40,000                                        over 180 days past the last usable day
+
+  Clean at Santos on 2027-03-08, to gain about $220,957.
+
+  """
+
+test "a fouled hull's report ends with its trend, each port and the advice" with scenarios {
+  with_tool(
+    () => expect report_on(day => 0.1 + 0.001 * F64(day)).cut_text("7,200\n\n").1 == fouled_ending
+  )
+}
+
+test "a clean hull's report recommends nothing" with scenarios {
+  with_tool(() => {
+    expect report_on(_ => 0.0)
+      .ends_with("\nNo cleaning is recommended: at no coming port is it shown to pay.\n")
+  })
+}
+
+test "a mistake in the plan is named" with scenarios {
+  with_tool(() => {
+    scenarios.write_file("far.json", plan_file.replace("2027-09-01", "2072-09-01"))
+    expect run_command("ship.json log.csv far.json") == CommandResult {
+      exit_code: 1,
+      stderr: "hull: far.json: savings_until is more than ten years from today\n",
+    }
+
+    scenarios.write_file("percent.json", plan_file.replace("0.7", "70"))
+    expect run_command("ship.json log.csv percent.json") == CommandResult {
+      exit_code: 1,
+      stderr: "hull: percent.json: \"share_of_days_at_sea\": must be above 0, up to 1\n",
+    }
   })
 }

@@ -1,12 +1,28 @@
 // Words the results for a terminal.
+import printf
 import unicode
-import ./trend { Baseline, Period }
+import ./advice { Advice, Quote, max_days_ahead }
+import ./plan { Plan }
+import ./ship { Ship }
+import ./trend { Baseline, Period, min_days, min_readings_a_day }
 import ./verdict { Tally, Verdict }
 
 const max_bar = 60
 
+pub fn report(ship: Ship, plan: Plan, tally: Tally, advice: Advice) -> Text {
+  var sections: List<Text> = [
+    "{printf.replace_control_chars(ship.name)}\n",
+    readings_section(tally),
+    trend_section(advice.history),
+  ]
+  if not advice.current().days.is_empty() { sections.push(months_section(advice.current())) }
+  if not advice.quotes.is_empty() { sections.push(ports_section(plan, advice.quotes)) }
+  sections.push("{conclusion(advice)}\n")
+  sections.join("\n")
+}
+
 // Lists every verdict, even one that no reading got, so that two runs line up.
-pub fn readings_section(tally: Tally) -> Text {
+fn readings_section(tally: Tally) -> Text {
   var rows = List<List<Text>>()
   for verdict in Verdict.all {
     rows.push([verdict.name, tally.count(verdict).with_commas(), verdict.meaning])
@@ -16,7 +32,7 @@ pub fn readings_section(tally: Tally) -> Text {
   section("Readings", unicode.format_table(rows, [:left, :right]))
 }
 
-pub fn trend_section(history: [Period]) -> Text {
+fn trend_section(history: [Period]) -> Text {
   var rows: List<List<Text>> = [["cleaned", "usable days", "growth in 30 days", "excess", "on"]]
   for period in history {
     var row: List<Text> = ["{period.cleaned}", period.days.size.with_commas()]
@@ -43,7 +59,7 @@ fn baseline_line(baseline: Baseline) -> Text {
 }
 
 // A bar for each month that has a usable day, with a mark for each percent.
-pub fn months_section(period: Period) -> Text {
+fn months_section(period: Period) -> Text {
   var rows = List<List<Text>>()
   for days in period.days.chunks_by(day => day.date.year_month()) {
     excess = days.sum(day => day.excess) / F64(days.size)
@@ -51,8 +67,51 @@ pub fn months_section(period: Period) -> Text {
     rows.push(["{days[0].date.year_month()}", percent(excess), bar])
   }
 
-  if rows.is_empty() { rows.push(["no usable days"]) }
   section("By month since {period.cleaned}", unicode.format_table(rows, [:left, :right]))
+}
+
+fn ports_section(plan: Plan, quotes: [Quote]) -> Text {
+  var rows: List<List<Text>> = [["port", "date", "cost", "tonnes", "saves", "at least", "gain"]]
+  for quote in quotes {
+    cost = quote.port.cleaning_usd
+    var row: List<Text> = [quote.port.name, "{quote.port.date}", dollars(cost)]
+    match quote.estimate {
+      :passed => row.extend(["", "", "", "", "already passed"])
+      :too_far_ahead =>
+        row.extend(["", "", "", "", "over {max_days_ahead} days past the last usable day"])
+      :saves(saving) => row.extend([
+        saving.tonnes.to_fixed(0),
+        dollars(saving.usd),
+        dollars(saving.cautious_usd),
+        dollars(saving.usd - cost),
+      ])
+    }
+
+    rows.push(row)
+  }
+
+  body = unicode.format_table(rows, [:left, :left, :right, :right, :right, :right, :right])
+  section("Fuel that a cleaning would save by {plan.savings_until}", body)
+}
+
+fn conclusion(advice: Advice) -> Text {
+  match advice.decision {
+    :clean_at(port, saving) => {
+      where_and_when = "{printf.replace_control_chars(port.name)} on {port.date}"
+      "Clean at {where_and_when}, to gain about {dollars(saving.usd - port.cleaning_usd)}."
+    }
+    :no_port_pays => "No cleaning is recommended: at no coming port is it shown to pay."
+    :too_few_readings => {
+      current = advice.current()
+      "No cleaning is recommended: too few usable readings remain.\n"
+        + "It takes {min_days} days with {min_readings_a_day} used readings each, "
+        + "and the log has {current.days.size} since {current.cleaned}."
+    }
+  }
+}
+
+fn dollars(amount: Int) -> Text {
+  "{if amount < 0 { "-" } else { "" }}${amount.abs().with_commas()}"
 }
 
 fn percent(share: F64, places: Int = 1) -> Text {
