@@ -73,9 +73,12 @@ fn assess_day(
 }
 
 simd fn sum_of_used(verdicts: [Verdict], values: [F32]) -> F64 {
-  math.sum_of_pairs(verdicts, values, (verdict, value) => if verdict is :used {
-    F64(value)
-  } else {
-    0.0
-  })
+  require values.size == verdicts.size
+
+  var masked = List.filled(values.size, 0.0)
+  for i in 0..values.size {
+    masked[i] = if verdicts[i] is :used { F64(values[i]) } else { 0.0 }
+  }
+
+  math.sum(masked)
 }

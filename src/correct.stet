@@ -98,6 +98,7 @@ pub simd fn Model.correct(
   var corrected_kw = List.filled(verdicts.size, F32(0))
   var clean_kw = List.filled(verdicts.size, F32(0))
   var excess = List.filled(verdicts.size, F32(0))
+  var outcomes = List.filled(verdicts.size, Verdict.used)
   look_up(@curves, speed, draft, edit corrected_kw, edit clean_kw)
 
   min_draft = i32(Int(@lightest * (100 - draft_slack_percent)).ceil_div(100))
@@ -129,7 +130,7 @@ pub simd fn Model.correct(
     is_mild = (true_squared <= max_true_wind * max_true_wind)
       & (weather_kw.abs() <= max_weather_share * clean)
     is_plausible = (min_calm_share <= calm_share) & (calm_share <= max_calm_share)
-    outcome: Verdict = if not is_covered {
+    outcomes[i] = if not is_covered {
       :outside_curves
     } else if not is_mild {
       :heavy_weather
@@ -139,12 +140,12 @@ pub simd fn Model.correct(
       :used
     }
 
-    verdicts[i] = if verdicts[i] is :used { outcome } else { verdicts[i] }
     corrected_kw[i] *= calm_share * cube
     clean_kw[i] = clean
     excess[i] = calm_share - 1.0
   }
 
+  verdict.add_reasons(edit verdicts, outcomes)
   Corrections { corrected_kw, clean_kw, excess }
 }
 

@@ -9,7 +9,7 @@ pub type Thousandths = i32 where -off_scale <= it <= off_scale
 pub const off_scale = 1_000_000_000
 
 // Stands for a cell that is empty or isn't a number.
-pub const missing = -1_000_000_000
+pub const missing: i32 = -1_000_000_000
 
 pub const minutes_per_day = 1440
 

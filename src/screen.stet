@@ -4,7 +4,7 @@ import ./logbook { Span }
 import ./readings { Readings, Thousandths, missing }
 import ./verdict { Verdict }
 
-const slowest_under_way = 4000
+const slowest_under_way: i32 = 4000
 
 // A sensor is stuck if it gives the same value in this many readings in a row. Draft is exempt,
 // since it's often typed in once for a whole voyage.
@@ -12,9 +12,9 @@ const stuck_run = 60
 
 // A reading is compared with its neighbors, which are those up to this many minutes either side.
 const reach = 5
-const min_neighbors = 3
-const max_speed_change = 500
-const max_power_change_divisor = 10
+const min_neighbors: u32 = 3
+const max_speed_change: u32 = 500
+const max_power_change_divisor: u32 = 10
 
 // Returns a verdict for each reading in `span`. Those that pass are `:used`, for now.
 pub fn screen(readings: Readings, span: Span) -> List<Verdict> {
@@ -113,17 +113,18 @@ simd fn reject_unsteady(readings: Readings, span: Span, edit verdicts: [Verdict]
     )
   }
 
+  var steadiness = List.filled(verdicts.size, Verdict.used)
   for i in 0..verdicts.size {
-    steadiness: Verdict = if changes[i] > 0 {
+    steadiness[i] = if changes[i] > 0 {
       :maneuvering
     } else if neighbors[i] < min_neighbors {
       :isolated
     } else {
       :used
     }
-
-    verdicts[i] = if verdicts[i] is :used { steadiness } else { verdicts[i] }
   }
+
+  verdict.add_reasons(edit verdicts, steadiness)
 }
 
 type Motion { minute: [readings.Minute], speed: [Thousandths], power: [Thousandths] }
@@ -143,7 +144,7 @@ inline fn compare(own: Motion, other: Motion, edit neighbors: [u32], edit change
   require changes.size == neighbors.size
 
   for i in 0..neighbors.size {
-    is_neighbor = ((own.minute[i] - other.minute[i]).abs() <= reach)
+    is_neighbor = ((own.minute[i] - other.minute[i]).abs() <= u32(reach))
       & is_motion_in_range(other.speed[i], other.power[i])
     differs = ((own.speed[i] - other.speed[i]).abs() > max_speed_change)
       | ((own.power[i] - other.power[i]).abs() > own.power[i].abs() / max_power_change_divisor)

@@ -18,6 +18,16 @@ pub table Verdict       | meaning: Str {
   implausible_power     | "too far from the curves to be fouling"
 }
 
+// Gives each reading that's still used its verdict from a later check. It's a pass of its own,
+// because a check's loop doesn't vectorize if it reads the verdicts too.
+pub simd fn add_reasons(edit verdicts: [Verdict], later: [Verdict]) {
+  require later.size == verdicts.size
+
+  for i in 0..verdicts.size {
+    verdicts[i] = if verdicts[i] is :used { later[i] } else { verdicts[i] }
+  }
+}
+
 // How many readings got each verdict.
 pub type Tally { counts: [Size; 15] = [0; 15] }
 
