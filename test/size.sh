@@ -1,0 +1,25 @@
+#!/bin/sh
+# Runs ten years of minutes, 5.3 million readings, through the built program. The newest year comes
+# first, so they have to be sorted too.
+set -e
+example=$(dirname "$0")/../example
+
+python3 - > log.csv <<'PY'
+import datetime
+day = "".join(
+    f"DATET{m // 60:02}:{m % 60:02}:00Z,11.0{m % 3},{5000 + m % 7},11.{m % 5},{m % 4},13.5\n"
+    for m in range(1440)
+)
+print("time,speed_kn,power_kw,wind_kn,wind_deg,draft_m")
+dates = [datetime.date(2017, 1, 1) + datetime.timedelta(n) for n in range(3652)]
+for date in sorted(dates, key=lambda date: -date.year):
+    print(day.replace("DATE", str(date)), end="")
+PY
+sed 's/2025-01-06/2016-12-31/' "$example/ship.json" > ship.json
+
+start=$(date +%s)
+"$PROGRAM" ship.json log.csv "$example/plan.json" --today 2027-01-08 > report
+echo "ten years of readings took $(( $(date +%s) - start )) s"
+grep -q '^  used  *5,257,440$' report
+grep -q '^  cleaning_day  *1,440 ' report
+grep -q '^  total  *5,258,880$' report
