@@ -138,3 +138,42 @@ test "a mistake in the plan is named" with scenarios {
     }
   })
 }
+
+test "--audit has a row for each reading, in the log's order" with scenarios {
+  with_tool(() => {
+    lines = [
+      header,
+      "2026-03-01 00:03,11,3553,11,0,7",
+      "2026-03-01 00:00,11,3553,11,0,7",
+      "",
+      "2026-03-01 00:01,11,3391.5,11,0,7",
+      "2026-03-01 00:00,11,3553,11,0,7",
+      "2026-03-01",
+      "2026-03-01 00:02,11,3553,11,0,7",
+    ]
+    expect run_command("ship.json - plan.json --audit audit.csv", input: lines.join("\n")).exit_code
+      == 0
+    expect scenarios.read_file("audit.csv") == """
+      line,verdict,corrected_kw,excess_percent
+      2,used,5049.00,10.00
+      3,used,5049.00,10.00
+      5,used,4819.50,5.00
+      6,duplicate,,
+      7,unreadable,,
+      8,used,5049.00,10.00
+
+      """
+  })
+}
+
+test "--audit won't overwrite an input, and says if it can't be written" with scenarios {
+  with_tool(() => {
+    input = each("ship.json", "log.csv", "plan.json")
+    before = scenarios.read_file(input)
+    refusal = run_command("ship.json log.csv plan.json --audit ./{input}")
+    expect refusal.exit_code == 2 and refusal.stderr.contains("--audit is one of the inputs")
+    expect scenarios.read_file(input) == before
+    expect run_command("ship.json log.csv plan.json --audit none/audit.csv")
+      == CommandResult { exit_code: 3, stderr: "hull: none/audit.csv: no such file or folder\n" }
+  })
+}

@@ -1,0 +1,23 @@
+#!/bin/sh
+# Checks what only real descriptors show: a redirected log, and output that can't be written.
+set -e
+example=$(dirname "$0")/../example
+
+expect_exit() {
+  expected=$1
+  shift
+  code=0
+  "$PROGRAM" "$example/ship.json" - "$example/plan.json" --today 2027-01-08 "$@" || code=$?
+  [ "$code" = "$expected" ] || { echo "$*: exited with $code, not $expected" >&2; exit 1; }
+}
+
+printf 'time,speed_kn,power_kw,wind_kn,wind_deg,draft_m\nnoise\n' > log.csv
+cp log.csv before.csv
+
+expect_exit 0 --audit audit.csv < log.csv > report
+grep -qx '2,unreadable,,' audit.csv
+
+expect_exit 2 --audit log.csv < log.csv
+cmp log.csv before.csv
+
+[ ! -c /dev/full ] || expect_exit 3 < log.csv > /dev/full
