@@ -21,7 +21,35 @@ pub data Advice { history: List<Period>, quotes: List<Quote>, decision: Decision
 
 pub fn Advice.current(self) -> read Period { @history[@history.size - 1] }
 
+// No quote that surely pays gains more than the decision does, and if none is chosen, none pays.
+spec fn is_best(decision: Decision, quotes: [Quote]) -> Bool {
+  every quote in quotes {
+    if quote.estimate is :saves(other)
+        and min(other.usd, other.cautious_usd) > quote.port.cleaning_usd {
+      decision is :clean_at(port, saving)
+        and saving.usd - port.cleaning_usd >= other.usd - quote.port.cleaning_usd
+    }
+  }
+}
+
 pub fn advise(ship: Ship, days: [Day], plan: Plan, today: time.Date) -> Advice {
+  claim (result.decision is :too_few_readings)
+    == (trend.usable_days(days, ship.cleanings[ship.cleanings.size - 1], none) < 30)
+
+  // The harm: paying more than is saved, or being sent to a port that isn't ahead.
+  claim if result.decision is :clean_at(port, saving) {
+    min(saving.usd, saving.cautious_usd) > port.cleaning_usd
+      and port.date >= today
+      and plan.ports.has(port)
+  }
+
+  claim if result.decision is not :too_few_readings { is_best(result.decision, result.quotes) }
+  claim if result.decision is not :too_few_readings {
+    every port in plan.ports {
+      any quote in result.quotes { quote.port == port }
+    }
+  }
+
   history = trend.periods(days, ship.cleanings)
   current = history[history.size - 1]
   line = current.line else return Advice { history, quotes: [], decision: :too_few_readings }
@@ -68,8 +96,18 @@ fn whole_dollars(amount: F64) -> Dollars {
 // Of the ports that pay even by the cautious estimate, returns the one that gains most, and of
 // several that gain the same, the first.
 fn choose(quotes: [Quote]) -> Decision {
+  claim result is not :too_few_readings and is_best(result, quotes)
+  claim if result is :clean_at(port, saving) {
+    min(saving.usd, saving.cautious_usd) > port.cleaning_usd
+      and any quote in quotes { quote.port == port and quote.estimate is :saves(_) }
+  }
+
   var decision = Decision.no_port_pays, best_gain = 0
-  for quote in quotes {
+  for at, quote in quotes {
+    invariant is_best(decision, quotes[..at])
+    invariant best_gain
+      == if decision is :clean_at(port, saving) { saving.usd - port.cleaning_usd } else { 0 }
+
     :saves(saving) = quote.estimate else continue
     gain = saving.usd - quote.port.cleaning_usd
     if saving.cautious_usd > quote.port.cleaning_usd and gain > best_gain {

@@ -20,11 +20,17 @@ pub type Day {
   pub readonly excess_sum: F64,
   pub readonly clean_kw_sum: F64,
 }
+  claim @tally.total() == @verdicts.size
+  claim every verdict: Verdict {
+    @tally.count(verdict) == @verdicts.count(each => each == verdict)
+  }
 
 pub data Assessment { days: List<Day>, tally: Tally }
 
 pub fn assess(ship: Ship, logbook: Logbook, today: time.Date) -> Assessment {
   claim result.tally.total() == logbook.size()
+  claim result.days.sum(day => day.verdicts.size) == logbook.readings.size()
+  claim result.tally.count(:used) == result.days.sum(day => day.tally.count(:used))
 
   model = Model.new(ship)
   days = parallel.map(logbook.days(), span => {
@@ -35,7 +41,16 @@ pub fn assess(ship: Ship, logbook: Logbook, today: time.Date) -> Assessment {
   var tally = Tally.new()
   tally.add(:unreadable, logbook.unreadable_lines.size)
   tally.add(:duplicate, logbook.duplicate_lines.size)
-  for day in days { tally.merge(day.tally) }
+  for at, day in days {
+    invariant tally.total()
+      == logbook.unreadable_lines.size
+        + logbook.duplicate_lines.size
+        + days[..at].sum(each => each.verdicts.size)
+    invariant tally.count(:used) == days[..at].sum(each => each.tally.count(:used))
+
+    tally.merge(day.tally)
+  }
+
   Assessment { days, tally }
 }
 
@@ -54,6 +69,7 @@ fn assess_day(
   problem: Verdict?,
 ) -> Day {
   require span.end <= readings.size()
+  claim result.verdicts.size == span.size()
 
   var verdicts = match problem {
     some(reason) => List.filled(span.size(), reason)

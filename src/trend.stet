@@ -67,7 +67,18 @@ pub type Period {
 }
   claim (@line is not none) == (@days.size >= 30)
 
+// The numbers in claims are written out, so that a slip in a constant can't change them too.
+pub spec fn usable_days(days: [Day], after: time.Date, before: time.Date?) -> Int {
+  days.count(
+    day => day.date > after
+      and not (before is some(end) and day.date >= end)
+      and day.verdicts.count(verdict => verdict == :used) >= 240
+  )
+}
+
 pub fn Period.new(days: [Day], cleaned: time.Date, next_cleaning: time.Date?) -> Period {
+  claim result.days.size == usable_days(days, cleaned, next_cleaning)
+
   var usable = List<UsableDay>()
   for day in days {
     used = day.tally.count(:used)
@@ -87,7 +98,22 @@ pub fn Period.new(days: [Day], cleaned: time.Date, next_cleaning: time.Date?) ->
 
 // Returns a period for each cleaning.
 pub fn periods(days: [Day], cleanings: [time.Date]) -> List<Period> {
-  List.filled_by(cleanings.size, i => Period.new(days, cleanings[i], cleanings.get(i + 1)))
+  claim result.size == cleanings.size
+  claim if cleanings.last() is some(cleaned) {
+    result[result.size - 1].days.size == usable_days(days, cleaned, none)
+  }
+
+  var history = List<Period>()
+  for i, cleaned in cleanings {
+    invariant history.size == i
+    invariant if i > 0 {
+      history[i - 1].days.size == usable_days(days, cleanings[i - 1], cleanings.get(i))
+    }
+
+    history.push(Period.new(days, cleaned, cleanings.get(i + 1)))
+  }
+
+  history
 }
 
 // The excess that a cleaning leaves behind. Measuring it keeps worn paint, or a meter that reads
