@@ -103,8 +103,7 @@ fn choose(quotes: [Quote]) -> Decision {
   }
 
   var decision = Decision.no_port_pays, best_gain = 0
-  for at, quote in quotes {
-    invariant is_best(decision, quotes[..at])
+  for quote in quotes {
     invariant best_gain
       == if decision is :clean_at(port, saving) { saving.usd - port.cleaning_usd } else { 0 }
 

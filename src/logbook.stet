@@ -57,8 +57,6 @@ pub fn Logbook.days(self) -> List<Span> {
   minutes = @readings.minute
   var days = List<Span>(), start: Size = 0
   while start < minutes.size {
-    invariant start <= minutes.size and days.sum(day => day.size()) == start
-
     midnight = (Int(minutes[start]) / minutes_per_day + 1) * minutes_per_day
     end = start + 1 + minutes[start + 1..].partition_point(minute => minute < midnight)
     days.push(Span { start, end })

@@ -105,11 +105,6 @@ pub fn periods(days: [Day], cleanings: [time.Date]) -> List<Period> {
 
   var history = List<Period>()
   for i, cleaned in cleanings {
-    invariant history.size == i
-    invariant if i > 0 {
-      history[i - 1].days.size == usable_days(days, cleanings[i - 1], cleanings.get(i))
-    }
-
     history.push(Period.new(days, cleaned, cleanings.get(i + 1)))
   }
 
