@@ -4,10 +4,9 @@
 import math { pi }
 import ./logbook { Span }
 import ./readings { Readings, Thousandths }
-import ./ship { Ship }
+import ./ship { Ship, air_density }
 import ./verdict { Verdict }
 
-const air_density = 1.225     // kg/m3
 const water_density = 1025.0  // kg/m3
 const gravity = 9.81          // m/s2
 
@@ -112,13 +111,18 @@ pub simd fn Model.correct(
 
     ship_speed = F32(speed[i]) * speed_unit
     wind = F32(wind_speed[i]) * speed_unit
-    felt_ahead = wind * cos_degrees(wind_angle[i])
-    true_ahead = max(felt_ahead - ship_speed, 0.0)
-    true_squared = wind * wind + ship_speed * (ship_speed - 2.0 * felt_ahead)
+
+    // In a calm the wind that's felt is the ship's own, and these terms nearly cancel. So they
+    // start from the difference, which is exact, and from what the angle takes off the head wind.
+    surplus = (F32(wind_speed[i]) - F32(speed[i])) * speed_unit
+    turned_aside = wind * one_minus_cos(wind_angle[i])
+    true_ahead = max(surplus - turned_aside, 0.0)
+    true_squared = surplus * surplus + 2.0 * ship_speed * turned_aside
 
     // The curves already include the drag of still air.
     area = @laden_area + @area_per_draft * (F32(@deepest) - F32(draft[i]))
-    wind_kw = @wind_factor * area * (wind * felt_ahead - ship_speed * ship_speed) * ship_speed
+    wind_kw =
+      @wind_factor * area * (surplus * (wind + ship_speed) - wind * turned_aside) * ship_speed
     wave_kw = @wave_factor * true_squared * true_ahead * true_ahead * ship_speed
     weather_kw = wind_kw + wave_kw
     calm_share = (F32(power[i]) * 0.001 - weather_kw) / clean
@@ -193,10 +197,12 @@ inline fn follow(knots: [Knot], speed: [Thousandths], edit out: [F32]) {
   }
 }
 
-// The cosine of -360 to 360 degrees, as the sine's series at the angle off the beam.
-inline fn cos_degrees(angle: Thousandths) -> F32 {
-  x = ((F32(angle).abs() - 180_000.0).abs() - 90_000.0) * F32(pi / 180_000.0)
+// For -360 to 360 degrees. It's twice the square of the half angle's sine, which is from its
+// series.
+inline fn one_minus_cos(angle: Thousandths) -> F32 {
+  x = (180_000.0 - (F32(angle).abs() - 180_000.0).abs()) * F32(pi / 360_000.0)
   s = x * x
   tail = 1.0 / 120.0 + s * (-1.0 / 5040.0 + s * (1.0 / 362_880.0 - s * (1.0 / 39_916_800.0)))
-  x * (1.0 + s * (-1.0 / 6.0 + s * tail))
+  sine = x * (1.0 + s * (-1.0 / 6.0 + s * tail))
+  2.0 * sine * sine
 }

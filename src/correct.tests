@@ -126,7 +126,8 @@ fn any_readings(ship: Ship, edit rng: random.Rng, count: Size) -> List<Reading> 
 fn any_ship(edit rng: random.Rng) -> Ship {
   size = 0.3 + 1.7 * rng.float()
   curves = List.filled_by(rng.between(1, 4), index => {
-    var speed = rng.between(4000, 9000), power = 900.0 * size.powi(2), points = List<Point>()
+    var speed = rng.between(4000, 9000), points = List<Point>()
+    var power = 2000.0 * size * (F64(speed) / 9000.0).pow(1.5)
     while points.size < 2 or speed < 16_000 {
       points.push(Point { speed_kn: Knots.units(speed), power_kw: power })
       step = [1, rng.between(500, 6000), rng.between(500, 6000)][rng.below(3)]
@@ -194,4 +195,38 @@ test "an earlier reason to reject a reading is kept" {
   _ = Model.new(json.decode<Ship>(example))
     .correct(readings, Span { start: 0, end: 1 }, edit verdicts)
   expect verdicts == [:stuck_sensor]
+}
+
+// Rounding matters most where the wind's drag is huge beside the hull's, and still air's nearly
+// cancels it. So this tries the ends of each range, with curves down to the lowest that's accepted.
+fn expect_agreement_on_lopsided_ship(seed: u32) {
+  var rng = random.new(seed)
+  knots = rng.between(4, 39)
+  power = 10.0 * 9000.0.pow(rng.float())
+  text = """
+    \{"name": "", "fuel_g_per_kwh": 175, "cleanings": ["2025-01-06"],
+    "beam_m": {[1, 200][rng.below(2)]}, "bow_length_m": {[1, 200][rng.below(2)]},
+    "laden_frontal_area_m2": {[10, 10_000][rng.below(2)]},
+    "wind_drag_coefficient": {[0.1, 2.0][rng.below(2)]},
+    "propulsive_efficiency": {[0.2, 1.0][rng.below(2)]},
+    "curves": [\{"draft_m": {[1, 30][rng.below(2)]}, "points": [
+    \{"speed_kn": {knots}, "power_kw": {power}}, \{"speed_kn": {knots + 1}, "power_kw": {power * 1.1}}]}]}
+    """
+  vessel = json.try_decode<Ship>(text) else return
+
+  var log = any_readings(vessel, edit rng, 200)
+  for edit each_one in log[..100] {
+    each_one.wind_speed = each_one.speed + i32(rng.below(3))
+    each_one.wind_angle = i32(rng.below(1000))
+  }
+
+  _ = expect_agreement(vessel, log)
+}
+
+test "corrected power agrees with the plain version on the most lopsided ships" (seed: u32) {
+  expect_agreement_on_lopsided_ship(seed)
+}
+
+test "the lopsided ships that once missed the tolerance" {
+  expect_agreement_on_lopsided_ship(each(u32(3_874_667_665), 2_253_567_964))
 }

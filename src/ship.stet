@@ -3,6 +3,8 @@
 import json { Json }
 import time
 
+pub const air_density = 1.225  // kg/m3
+
 // These have the log's precision, so that a reading is exactly on a curve or off it.
 pub type Exact = Decimal(3)
 pub type Knots = Exact where 1 <= it <= 40
@@ -43,6 +45,24 @@ pub data Ship is Json {
   fuel_g_per_kwh: FuelRate,
   cleanings: Cleanings,
   curves: Curves,
+}
+  where curves_include_air(
+    curves,
+    beam_m,
+    laden_frontal_area_m2,
+    wind_drag_coefficient / propulsive_efficiency,
+  ), "a curve has less power than still air alone would take"
+
+// A curve that's lower than this is a mistake, and would leave the correction to rounding errors.
+fn curves_include_air(curves: [Curve], beam: F64, laden_area: F64, drag: F64) -> Bool {
+  laden = curves.last() else return true
+  curves.all(curve => {
+    area = laden_area + beam * (F64(laden.draft_m) - F64(curve.draft_m))
+    curve.points.all(point => {
+      speed = F64(point.speed_kn) * 1852.0 / 3600.0
+      0.5 * air_density * drag * area * speed.powi(3) <= point.power_kw * 1000.0
+    })
+  })
 }
 
 fn points_rise(points: [Point]) -> Bool {

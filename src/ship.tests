@@ -18,6 +18,7 @@ test "a mistake in the file is named" {
   expect refusal("3230", "3.23") == `"curves[0].points[1].power_kw": must be 10 to 100000`
   expect refusal("3230", "1750")
     == `"curves[0].points": speed and power must rise from each point to the next`
+  expect refusal("1750", "60").contains("a curve has less power than still air alone would take")
   expect refusal("13.5", "7") == `"curves": the draft must rise from each curve to the next`
   expect refusal("2026-02-16", "2025-01-06")
     == `"cleanings": each date must be later than the one before`
