@@ -177,3 +177,11 @@ test "--audit won't overwrite an input, and says if it can't be written" with sc
       == CommandResult { exit_code: 3, stderr: "hull: none/audit.csv: no such file or folder\n" }
   })
 }
+
+test "a missing operand or file exits with 2" with scenarios {
+  with_tool(() => {
+    expect run_command("ship.json log.csv").exit_code == 2
+    expect run_command("none.json log.csv plan.json")
+      == CommandResult { exit_code: 2, stderr: "hull: none.json: no such file or folder\n" }
+  })
+}
