@@ -20,3 +20,33 @@
    port that the ship has already left.
 5. Weather and cargo don't pass for fouling: a clean hull in a stormy, laden season is left alone.
 6. Fouling that has already been cleaned off never counts toward the next cleaning.
+
+## Other rules that a user would notice
+A reading that has several faults gets the reason that the report lists first.
+
+- A reading is one line, so a quoted cell can't hold a line break. Blank lines aren't readings.
+- Values are rounded to thousandths, and times are cut to the minute. The log may be in any order.
+- `unreadable` includes a time outside the years 1970 to 4999.
+- `duplicate`: of several lines in one minute, the first in the file is kept, even if it's faulty.
+- `future`, `before_first_cleaning` and `cleaning_day` go by whole days in UTC.
+- `out_of_range`: outside -10 to 40 kn, ±100,000 kW, 0 to 150 kn of wind, -180 to 360 degrees, or
+  0.5 to 35 m of draft.
+- `not_under_way`: under 4 kn.
+- `stuck_sensor`: speed, power, wind speed or wind angle is the same in 60 readings in a row or more,
+  even across a gap. The whole run is rejected. Draft may stay the same.
+- A reading's neighbors are those within 5 minutes whose speed and power are in range.
+  `maneuvering`: one differs by over 0.5 kn or 10% of the reading's power. `isolated`: there are
+  fewer than 3, so a log with a reading only every 3 minutes or more is of no use.
+- `outside_curves`: a speed that isn't on every curve, or a draft over 5% beyond the outermost ones.
+- `heavy_weather`: a true wind over 10.8 m/s, or a correction of over half the clean hull's power.
+- `implausible_power`: under 60% or over 250% of the clean hull's power, once it's corrected.
+- Each usable day weighs the same in the fit. The trend is one straight line, so a sudden jump, as
+  after weeks at anchor, shows in the monthly bars before the line catches up.
+- A cleaning is taken to bring the excess to the mean of the 30 days after the latest cleaning that
+  has 5 usable days in them, or to 0% if there's none. The hull then fouls at the same rate again.
+- Savings assume the mean clean-hull power of the usable days since the last cleaning.
+- A port is still ahead on its own day. One that's over 180 days past the last usable day isn't
+  priced, so a stale log recommends nothing. Of ports that gain the same, the earliest wins.
+- These are refused: a cleaning that's dated after today, `savings_until` over ten years away, a
+  curve with less power than the ship's drag in still air, an unknown field or an absurd number in a
+  JSON file, and an `--audit` file that's one of the inputs.

@@ -1,4 +1,84 @@
 # When to Clean the Hull
 
-`hull` strips wind, waves and cargo weight out of a ship's power log to reveal fouling, and judges
-when cleaning pays. SPEC.md has the brief.
+`hull` strips wind, waves and cargo weight out of a ship's minute-by-minute power log, fits the
+fouling that remains between cleanings, and says at which coming port a cleaning pays best.
+
+    stet build -o tmp/hull
+    python3 example/make_log.py > tmp/log.csv    # two made-up years, in about 20 seconds
+    tmp/hull example/ship.json tmp/log.csv example/plan.json --today 2027-01-08
+
+The report counts the readings that were used and those rejected for each reason, and goes on:
+
+    Power above the clean-hull curves
+      cleaned     usable days  growth in 30 days       excess  on
+      2025-01-06          287             +1.14%  +16.8% ±1.0  2026-02-15
+      2026-02-16          234             +1.17%  +13.4% ±0.9  2027-01-06
+      A cleaning should bring it to +0.8%, as the one on 2026-02-16 did.
+
+    …
+
+    Fuel that a cleaning would save by 2027-09-01
+      port          date           cost  tonnes     saves  at least      gain
+      Port Hedland  2026-12-28  $61,000                                        already passed
+      Qingdao       2027-01-14  $54,000     433  $242,672  $212,264  $188,672
+      Singapore     2027-01-29  $27,000     423  $237,142  $208,114  $210,142
+      Santos        2027-03-08  $33,000     387  $216,704  $191,417  $183,704
+      Rotterdam     2027-06-20  $92,000     203  $113,615  $101,304   $21,615
+      Norfolk       2027-07-19  $40,000                                        over 180 days past the last usable day
+
+    Clean at Singapore on 2027-01-29, to gain about $210,142.
+
+`--today` defaults to the clock's date in UTC. `--audit FILE` writes a CSV row for each reading, with
+its line in the log, its verdict and, if it was used, its corrected power. A log of `-` is standard
+input. The exit code is 0 whatever the advice, 1 for a mistake in an input, 2 for a wrong option or
+a file that can't be read, and 3 if output can't be written.
+
+On four cores, 24 years of minutes (12.6 million readings, 565 MB) take 0.7 s and 620 MB of memory.
+
+## The three files
+**The log** is CSV. It has these columns in any order, and may have others.
+
+| Column | Meaning |
+|-|-|
+| `time` | `2026-03-01T09:30:00Z`, with any offset, or `2026-03-01 09:30` in UTC |
+| `speed_kn` | speed through the water, not over the ground |
+| `power_kw` | shaft power |
+| `wind_kn`, `wind_deg` | the wind as it's felt on board, where 0 degrees is dead ahead |
+| `draft_m` | mean draft |
+
+**The ship** is like [example/ship.json](example/ship.json). `curves` has the clean hull's power in a
+calm, at one draft or more, lightest first. `laden_frontal_area_m2` is the area above water at the
+deepest of them, and `bow_length_m` runs from the stem to where the waterline reaches 95% of the
+beam. `cleanings` lists past cleanings and dry docks, from one that's before the log begins.
+
+**The plan** is like [example/plan.json](example/plan.json). A port's `cleaning_usd` is the whole cost
+in whole dollars, with any lost hire. Savings count up to `savings_until`, such as the next dry dock.
+
+## How it judges
+1. Vector loops mask out bad sensors and maneuvering. [NOTES.md](NOTES.md) has the limits.
+2. They subtract the wind's drag, and that of the waves which such a wind raises (STAWAVE-1, fading
+   to nothing on the beam). *Corrected power* is what remains, scaled to the deepest curve's draft.
+   *Excess* is how far that is above the curve.
+3. A straight line is fitted to the daily excess from each cleaning to the next. Its margin is two
+   standard errors, widened where one day's error resembles the last.
+4. A cleaning brings the excess back to what it was after an earlier one. It's recommended only if
+   the fuel that's saved is worth more than it costs even at the low end of the margin ("at least").
+
+## What's proved, and what's tested
+Proved, for every input:
+- The counts of used and rejected readings add up to the number of readings that were parsed, and
+  each day's counts are those of its readings' verdicts, of which each reading has one. That every
+  line which isn't blank is parsed as one reading, and the printing, are only tested.
+- The advice is "too few usable readings" exactly when fewer than 30 of the assessed days since the
+  last cleaning have 240 used readings each. Splitting the log into days is only tested.
+- A recommended port is in the plan and isn't in the past, and both estimates of its saving are more
+  than its cost. No other port that pays by both estimates gains more, and if one pays, one is
+  recommended. The estimates themselves are only tested.
+
+Only tested:
+- Corrected power is within 0.01% of a plain F64 version's, on generated ships and weather.
+- The masks and the fast parser give the same answers as plain versions of them.
+- The fit and the savings match cases worked out by hand, and fouling from before the last cleaning
+  isn't counted.
+- On simulated voyages, the true rate of fouling is found, and a clean hull in a stormy, laden winter
+  is left alone. It hasn't been tried on a real ship's log.
