@@ -72,8 +72,8 @@ Proved, for every input:
 - The advice is "too few usable readings" exactly when fewer than 30 of the assessed days since the
   last cleaning have 240 used readings each. Splitting the log into days is only tested.
 - A recommended port is in the plan and isn't in the past, and both estimates of its saving are more
-  than its cost. No other port that pays by both estimates gains more, and if one pays, one is
-  recommended. The estimates themselves are only tested.
+  than its cost. No other port that pays by both estimates gains more, and with enough readings, if
+  one pays, one is recommended. The estimates themselves are only tested.
 
 Only tested:
 - Corrected power is within 0.01% of a plain F64 version's, on generated ships and weather.

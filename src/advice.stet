@@ -21,6 +21,12 @@ pub data Advice { history: List<Period>, quotes: List<Quote>, decision: Decision
 
 pub fn Advice.current(self) -> read Period { @history[@history.size - 1] }
 
+spec fn is_quoted(port: Port, saving: Saving, quotes: [Quote]) -> Bool {
+  any quote in quotes {
+    quote.port == port and quote.estimate is :saves(quoted) and identical(quoted, saving)
+  }
+}
+
 // No quote that surely pays gains more than the decision does, and if none is chosen, none pays.
 spec fn is_best(decision: Decision, quotes: [Quote]) -> Bool {
   every quote in quotes {
@@ -41,6 +47,7 @@ pub fn advise(ship: Ship, days: [Day], plan: Plan, today: time.Date) -> Advice {
     min(saving.usd, saving.cautious_usd) > port.cleaning_usd
       and port.date >= today
       and plan.ports.has(port)
+      and is_quoted(port, saving, result.quotes)
   }
 
   claim if result.decision is not :too_few_readings { is_best(result.decision, result.quotes) }
@@ -98,8 +105,7 @@ fn whole_dollars(amount: F64) -> Dollars {
 fn choose(quotes: [Quote]) -> Decision {
   claim result is not :too_few_readings and is_best(result, quotes)
   claim if result is :clean_at(port, saving) {
-    min(saving.usd, saving.cautious_usd) > port.cleaning_usd
-      and any quote in quotes { quote.port == port and quote.estimate is :saves(_) }
+    min(saving.usd, saving.cautious_usd) > port.cleaning_usd and is_quoted(port, saving, quotes)
   }
 
   var decision = Decision.no_port_pays, best_gain = 0
