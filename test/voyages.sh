@@ -5,7 +5,14 @@ example=$(dirname "$0")/../example
 
 judge() {
   python3 "$example/make_log.py" $2 > "$1.csv"
-  "$PROGRAM" "$example/ship.json" "$1.csv" "$example/plan.json" --today 2027-01-08 > "$1"
+  "$PROGRAM" "$example/ship.json" "$1.csv" "$example/plan.json" --today 2027-01-08 \
+    --audit "$1.audit" > "$1"
+
+  # The log is parsed in many pieces, and each of its lines still gets one row, under its number.
+  awk -F, -v lines="$(wc -l < "$1.csv")" '
+    NR > 1 && $1 != NR { failed = 1 }
+    END { exit failed || NR != lines + 0 }
+  ' "$1.audit"
 }
 
 # Checks a report against the growth in percent for 30 days, and the last line that it should have.
