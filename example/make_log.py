@@ -29,9 +29,9 @@ def weather_kw(knots, draft, wind, off_bow):
     return (air + waves) * speed / 700, felt / KNOT, math.degrees(math.atan2(abeam, ahead))
 
 
-def schedule(rng, always_laden_from):
+def schedule(rng, first_day, always_laden_from):
     """Yields each day, the speed that's ordered and the draft."""
-    day, laden = FIRST_DAY, False
+    day, laden = first_day, False
     while True:
         laden = not laden or day >= always_laden_from
         draft = rng.uniform(12.4, 13.6) if laden else rng.uniform(7.0, 7.8)
@@ -46,14 +46,17 @@ def main():
     parser = argparse.ArgumentParser(description=__doc__)
     parser.add_argument("--growth", type=float, default=1.2, help="percent of power in 30 days")
     parser.add_argument("--hard-winter", action="store_true", help="end laden, in head winds")
+    parser.add_argument("--first-day", type=datetime.date.fromisoformat, default=FIRST_DAY)
+    parser.add_argument("--cleanings", type=datetime.date.fromisoformat, default=CLEANINGS, nargs="+")
+    parser.add_argument("--seed", type=int, default=1)
     options = parser.parse_args()
     winter = datetime.date(2026, 9, 1) if options.hard_winter else datetime.date.max
 
-    rng = random.Random(1)
+    rng = random.Random(options.seed)
     knots, wind, off_bow, unexplained = 0.0, 6.0, 0.0, 0.0
     print("time,speed_kn,power_kw,wind_kn,wind_deg,draft_m")
-    for day, ordered, draft in schedule(rng, winter):
-        fouling = options.growth / 3000 * min((day - c).days for c in CLEANINGS if c <= day)
+    for day, ordered, draft in schedule(rng, options.first_day, winter):
+        fouling = options.growth / 3000 * min((day - c).days for c in options.cleanings if c <= day)
         unexplained = 0.6 * unexplained + rng.gauss(0, 0.015)
         usual_wind = rng.weibullvariate(8.5 if day >= winter else 7.0, 2.2)
         slowdown = rng.randrange(3000)
