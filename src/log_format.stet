@@ -2,7 +2,6 @@
 // the run: it is set aside, and a bad cell becomes `missing`.
 import csv
 import time
-import ./quick_cells { QuickClock, quick_value }
 import ./readings { Minute, Reading, Readings, Thousandths, missing, off_scale }
 
 pub table Column | title: Literal {
@@ -27,7 +26,7 @@ HeaderError is Shown {
 }
 
 // Says which column each cell of a line belongs to. It's none for a cell that isn't needed.
-pub type Layout { columns: List<Column?> }
+pub type Layout { pub readonly columns: List<Column?> }
 
 pub fn Layout.from_header(header: [u8]) -> Layout {
   titles = cells_of(header) else fail HeaderError.not_csv
@@ -49,72 +48,8 @@ pub fn Batch.extend(edit self, more: Batch) {
   @unreadable_lines.extend(more.unreadable_lines)
 }
 
-// Parses whole lines, of which the first has the number `first_line`.
-pub fn parse_lines(layout: Layout, text: [u8], first_line: Size) -> Batch {
-  var batch = Batch {}, clock = QuickClock.new(), number = first_line, at: Size = 0
-  while at < text.size {
-    if quick_line(layout, text, at, number, edit clock) is some((reading, next)) {
-      batch.readings.push(reading)
-      at = next
-    } else {
-      end = at + text[at..].find_or_end('\n')
-      batch.add_line(layout, text[at..end], number)
-      at = end + 1
-    }
-
-    number += 1
-  }
-
-  batch
-}
-
-const unquoted = ascii_set_where(c => c is not ',' | '"' | '\r' | '\n')
-
-// Reads a line in place, and returns where the next begins. Returns none unless the line is a
-// reading, in ASCII, with no quotes and with a line ending.
-inline fn quick_line(
-  layout: Layout,
-  text: [u8],
-  start: Size,
-  number: Int,
-  edit clock: QuickClock,
-) -> (Reading, Size)? {
-  var values: [Thousandths; 6] = [missing; 6], minute: Minute? = none, at = start
-  for index, column in layout.columns {
-    if index > 0 {
-      if text.get(at) != ',' { return none }
-      at += 1
-    }
-
-    match column {
-      some(:time) => if clock.read(text, at) is some((found, end)) and ends_cell(text, end) {
-        (minute, at) = (found, end)
-      } else {
-        minute = parse_minute(take_cell(text, edit at))
-      }
-      some(sensor) => if quick_value(text, at) is some((found, end)) and ends_cell(text, end) {
-        (values[Int(sensor)], at) = (found, end)
-      } else {
-        values[Int(sensor)] = parse_value(take_cell(text, edit at))
-      }
-      none => at = text.skip(at, unquoted)
-    }
-  }
-
-  if text.get(at) == '\r' { at += 1 }
-  if text.get(at) != '\n' { return none }
-  (reading_of(number, try minute, values), at + 1)
-}
-
-inline fn ends_cell(text: [u8], at: Size) -> Bool { text.get(at) is some(',' | '\n' | '\r') }
-
-fn take_cell(text: [u8], edit at: Size) -> [u8] {
-  start = at
-  at = text.skip(start, unquoted)
-  text[start..at]
-}
-
-fn Batch.add_line(edit self, layout: Layout, line: [u8], number: Int) {
+// Takes any line, through the CSV library. The module `parser` is faster on usual ones.
+pub fn Batch.add_line(edit self, layout: Layout, line: [u8], number: Int) {
   if line.trim().is_empty() { return }
   match parse_line(layout, line, number) {
     some(reading) => @readings.push(reading)
@@ -152,7 +87,7 @@ fn cells_of(line: [u8]) -> List<Text>? {
 }
 
 // Takes RFC 3339. It may have a space for its T, and without a zone it's UTC and needs no seconds.
-fn parse_minute(cell: [u8]) -> Minute? {
+pub fn parse_minute(cell: [u8]) -> Minute? {
   var text = copy cell.trim()
   if text.get(10) == ' ' { text[10] = 'T' }
   if text.size == 16 { text.extend(":00") }
@@ -161,7 +96,7 @@ fn parse_minute(cell: [u8]) -> Minute? {
 }
 
 // Rounds to the nearest thousandth.
-fn parse_value(cell: [u8]) -> Thousandths {
+pub fn parse_value(cell: [u8]) -> Thousandths {
   number = cell.trim().to_float() else return missing
   thousandths = (number * 1000.0).round().to_int(1 - off_scale, off_scale - 1) else return off_scale
   i32(thousandths)

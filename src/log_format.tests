@@ -1,4 +1,4 @@
-import random
+import ./parser { parse_lines }
 
 const header = "time,speed_kn,power_kw,wind_kn,wind_deg,draft_m"
 
@@ -63,55 +63,4 @@ test parse_value {
   ""        => missing
   "NaN"     => missing
   "12kn"    => missing
-}
-
-// The plain version, which sends every line through the CSV library.
-fn plain_parse(layout: Layout, text: [u8]) -> Batch {
-  var batch = Batch {}
-  for index, line in text.split('\n').list() { batch.add_line(layout, line, 2 + index) }
-  batch
-}
-
-fn any_digits(edit rng: random.Rng, most: Int) -> Text {
-  List.filled_by(rng.below(most + 1), _ => "{[0, 9, rng.below(10)][rng.below(3)]}").join("")
-}
-
-fn any_cell(edit rng: random.Rng, column: Column?) -> Text {
-  if column != :time {
-    sign = ["", "", "-", "+"][rng.below(4)]
-    return "{sign}{any_digits(edit rng, 8)}{if rng.chance(0.7) { ".{any_digits(edit rng, 5)}" } else { "" }}"
-  }
-
-  date = ["2026-01-31", "2026-01-30", "2026-02-30", "1969-12-31", "4999-12-31"][rng.below(5)]
-  clock = "{[0, 9, 23, 24][rng.below(4)].zero_pad(2)}:{rng.between(55, 60)}"
-  ending = ["", "Z", ":00", ":59Z", ":60Z", ":61", ":30.5Z", ":00-03:30"][rng.below(8)]
-  "{date}{["T", " ", "t"][rng.below(3)]}{clock}{ending}"
-}
-
-test "the quick paths read what the plain version does" (seed: u32) {
-  var rng = random.new(seed), titles = "{header},note".split(',').list()
-  rng.shuffle(edit titles)
-  layout = Layout.from_header(titles.join(","))
-
-  var text = List<u8>()
-  for _ in 0..40 {
-    text.extend(layout.columns.map(column => any_cell(edit rng, column)).join(","))
-    text.extend(["\n", "\r\n"][rng.below(2)])
-  }
-
-  for _ in 0..rng.below(30) {
-    at = rng.below(text.size)
-    text[at] = [rng.bytes(1)[0], "\n\r,\"-.e :/".bytes[rng.below(10)]][rng.below(2)]
-  }
-
-  text.truncate(text.size - rng.below(4))
-  expect parse_lines(layout, text, 2) == plain_parse(layout, text)
-}
-
-test "a usual line takes the quick path" {
-  var clock = QuickClock.new()
-  line = "2026-01-01T00:00:00Z,12.25,6000,10,-5,11.5\n2026-01-01"
-  expect clock.read(line, 0) == (29_453_760, 20)
-  expect quick_value(line, 21) == (12_250, 26)
-  expect quick_line(Layout.from_header(header), line, 0, 2, edit clock) is some((_, 43))
 }

@@ -12,6 +12,7 @@ import ./assess { assess }
 import ./audit { write_audit }
 import ./log_format { Batch, Layout }
 import ./logbook { Logbook }
+import ./parser
 import ./plan { Plan }
 import ./report { report }
 import ./ship { Ship }
@@ -87,7 +88,7 @@ fn parse_log(take file: io.Reader) -> Batch {
     LogBody.next,
     :in_order,
     Batch {},
-    piece => log_format.parse_lines(layout, piece.text, piece.first_line),
+    piece => parser.parse_lines(layout, piece.text, piece.first_line),
     (edit whole, take batch) => whole.extend(batch),
   )
 

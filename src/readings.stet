@@ -14,7 +14,8 @@ pub const missing: i32 = -1_000_000_000
 pub const minutes_per_day = 1440
 
 // Minutes since 1970, up to the end of the year 4999.
-pub type Minute = i32 where 0 <= it < 1_106_685 * minutes_per_day
+pub type Minute = i32 where 0 <= it <= last_minute
+pub const last_minute = 1_106_685 * minutes_per_day - 1
 
 pub fn date_of(minute: Minute) -> time.Date {
   time.Date.from_day_number(Int(minute) / minutes_per_day)
@@ -80,4 +81,27 @@ pub fn Readings.extend(edit self, more: Readings) {
   @wind_speed.extend(more.wind_speed)
   @wind_angle.extend(more.wind_angle)
   @draft.extend(more.draft)
+}
+
+// Adds the readings of consecutive lines.
+pub simd fn Readings.extend_from(
+  edit self,
+  first_line: Size,
+  minute: [Minute],
+  speed: [Thousandths],
+  power: [Thousandths],
+  wind_speed: [Thousandths],
+  wind_angle: [Thousandths],
+  draft: [Thousandths],
+) {
+  require speed.size == minute.size, power.size == minute.size, draft.size == minute.size
+  require wind_speed.size == minute.size, wind_angle.size == minute.size
+
+  for index in 0..minute.size { @line.push(first_line + index) }
+  @minute.extend(minute)
+  @speed.extend(speed)
+  @power.extend(power)
+  @wind_speed.extend(wind_speed)
+  @wind_angle.extend(wind_angle)
+  @draft.extend(draft)
 }

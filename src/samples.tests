@@ -2,8 +2,9 @@
 import json
 import time
 import ./assess { Assessment, assess }
-import ./log_format { Layout, parse_lines }
+import ./log_format { Layout }
 import ./logbook { Logbook }
+import ./parser { parse_lines }
 import ./ship { Ship }
 
 pub const ship_file: [u8] = embed "../example/ship.json"
