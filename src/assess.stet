@@ -1,91 +1,97 @@
-// Gives every reading its verdict, a day at a time on all cores. A day's readings fit in the
-// fastest cache, so the passes over them cost little more than one would.
+// Gives readings their verdicts, a day at a time. A day's readings fit in the fastest cache, so the
+// passes over them cost little more than one would.
 import math
-import parallel
 import time
 import ./correct { Corrections, Model }
-import ./logbook { Logbook, Span }
-import ./readings { Readings, date_of }
+import ./logbook { Span }
+import ./readings { Readings, date_of, minutes_per_day }
 import ./screen { screen }
 import ./ship { Ship }
 import ./verdict { Tally, Verdict }
 
-pub type Day {
-  pub readonly date: time.Date,
-  pub readonly span: Span,
-  pub readonly verdicts: List<Verdict>,
-  pub readonly corrections: Corrections,
-  pub readonly tally: Tally,
-  // These add up the used readings alone.
-  pub readonly excess_sum: F64,
-  pub readonly clean_kw_sum: F64,
-}
-  claim @tally.total() == @verdicts.size
-  claim every verdict: Verdict {
-    @tally.count(verdict) == @verdicts.count(each => each == verdict)
-  }
+// The count and the sums of a day's used readings. They're F32s of so narrow a range that an F64
+// adds them exactly, so a day that's assessed in parts has the same sums as one that's whole.
+pub data Day { date: time.Date, used: Size, excess_sum: F64, clean_kw_sum: F64 }
 
-pub data Assessment { days: List<Day>, tally: Tally }
+pub data Assessment { days: List<Day> = [], tally: Tally = Tally.new() }
 
-pub fn assess(ship: Ship, logbook: Logbook, today: time.Date) -> Assessment {
-  claim result.tally.total() == logbook.size()
-  claim result.days.sum(day => day.verdicts.size) == logbook.readings.size()
-  claim result.tally.count(:used) == result.days.sum(day => day.tally.count(:used))
+pub fn Assessment.add(edit self, judge: Judge, readings: Readings, span: Span) {
+  require span.end <= readings.size()
+  tested claim @tally.total() == old @tally.total() + span.size()
+  tested claim @tally.count(:used) - @days.sum(day => day.used)
+    == old (@tally.count(:used) - @days.sum(day => day.used))
 
-  model = Model.new(ship)
-  days = parallel.map(logbook.days(), span => {
-    date = date_of(logbook.readings.minute[span.start])
-    assess_day(model, logbook.readings, span, date, date_problem(date, ship.cleanings, today))
+  judge.each_day(readings, span, (day, verdicts, corrections) => {
+    tally = Tally.of(verdicts)
+    @tally.merge(tally)
+    @days.push(Day {
+      date: date_of(readings.minute[day.start]),
+      used: tally.count(:used),
+      excess_sum: sum_of_used(verdicts, corrections.excess),
+      clean_kw_sum: sum_of_used(verdicts, corrections.clean_kw),
+    })
   })
+}
 
-  var tally = Tally.new()
-  tally.add(:unreadable, logbook.unreadable_lines.size)
-  tally.add(:duplicate, logbook.duplicate_lines.size)
-  for at, day in days {
-    invariant tally.total()
-      == logbook.unreadable_lines.size
-        + logbook.duplicate_lines.size
-        + days[..at].sum(each => each.verdicts.size)
-    invariant tally.count(:used) == days[..at].sum(each => each.tally.count(:used))
+pub fn Assessment.merge(edit self, other: Assessment) {
+  @days.extend(other.days)
+  @tally.merge(other.tally)
+}
 
-    tally.merge(day.tally)
+// Puts the days in order, and joins the parts of each.
+pub fn Assessment.join_days(edit self) {
+  @days.sort_by_int(day => day.date.day_number())
+  @days = @days.chunks_by(day => day.date).map(parts => Day {
+    date: parts[0].date,
+    used: parts.sum(part => part.used),
+    excess_sum: parts.sum(part => part.excess_sum),
+    clean_kw_sum: parts.sum(part => part.clean_kw_sum),
+  })
+}
+
+// All that a verdict depends on, apart from the log.
+pub type Judge { model: Model, cleanings: List<time.Date>, today: time.Date }
+
+pub fn Judge.new(ship: Ship, today: time.Date) -> Judge {
+  Judge { model: Model.new(ship), cleanings: ship.cleanings, today }
+}
+
+// Visits the part of `span` that's on each UTC day, in order.
+pub fn Judge.each_day(
+  self,
+  readings: Readings,
+  span: Span,
+  visit: fn(Span, [Verdict], Corrections),
+) {
+  require span.end <= readings.size()
+
+  var start = span.start
+  while start < span.end {
+    day = day_from(readings.minute[..span.end], start)
+    var verdicts = match @date_problem(date_of(readings.minute[start])) {
+      some(reason) => List.filled(day.size(), reason)
+      none => screen(readings, day)
+    }
+
+    corrections = @model.correct(readings, day, edit verdicts)
+    visit(day, verdicts, corrections)
+    start = day.end
   }
+}
 
-  Assessment { days, tally }
+// The readings from `start` up to the next midnight.
+fn day_from(minutes: [readings.Minute], start: Size) -> Span {
+  require start < minutes.size
+
+  midnight = (Int(minutes[start]) / minutes_per_day + 1) * minutes_per_day
+  Span { start, end: start + 1 + minutes[start + 1..].partition_point(minute => minute < midnight) }
 }
 
 // On the day of a cleaning, nothing says whether a reading came before it or after.
-fn date_problem(date: time.Date, cleanings: [time.Date], today: time.Date) -> Verdict? {
-  if date > today { return :future }
-  if cleanings.all(cleaning => date < cleaning) { return :before_first_cleaning }
-  if cleanings.has(date) { :cleaning_day } else { none }
-}
-
-fn assess_day(
-  model: Model,
-  readings: Readings,
-  span: Span,
-  date: time.Date,
-  problem: Verdict?,
-) -> Day {
-  require span.end <= readings.size()
-  claim result.verdicts.size == span.size()
-
-  var verdicts = match problem {
-    some(reason) => List.filled(span.size(), reason)
-    none => screen(readings, span)
-  }
-
-  corrections = model.correct(readings, span, edit verdicts)
-  Day {
-    date,
-    span,
-    tally: Tally.of(verdicts),
-    excess_sum: sum_of_used(verdicts, corrections.excess),
-    clean_kw_sum: sum_of_used(verdicts, corrections.clean_kw),
-    verdicts,
-    corrections,
-  }
+fn Judge.date_problem(self, date: time.Date) -> Verdict? {
+  if date > @today { return :future }
+  if @cleanings.all(cleaning => date < cleaning) { return :before_first_cleaning }
+  if @cleanings.has(date) { :cleaning_day } else { none }
 }
 
 simd fn sum_of_used(verdicts: [Verdict], values: [F32]) -> F64 {

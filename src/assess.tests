@@ -1,5 +1,5 @@
 import random
-import ./samples { assess_lines, calm_lines, date, lines_of_every_verdict }
+import ./samples { assess_lines, calm_lines, date, judge, logbook_of, lines_of_every_verdict }
 
 test "each reason catches its own readings" {
   tally = assess_lines(lines_of_every_verdict()).tally
@@ -32,4 +32,20 @@ test "readings on both sides of midnight are neighbors" {
     when => "{when},11,4590,11,0,13.5\n"
   )
   expect assess_lines(lines.join("")).tally.count(:used) == 4
+}
+
+test "days end at midnight, and one with no readings is left out" {
+  expect assess_lines("").days == []
+
+  var lines = ""
+  for minute in [0, 1439, 1440, 9000, 9001] {
+    lines.add("{Moment.from_ms(minute * 60_000)},,,,,\n")
+  }
+
+  var days = List<Span>()
+  judge().each_day(logbook_of(lines).readings, Span { start: 0, end: 5 }, (day, _, _) => {
+    days.push(day)
+  })
+
+  expect days == [Span { start: 0, end: 2 }, Span { start: 2, end: 3 }, Span { start: 3, end: 5 }]
 }

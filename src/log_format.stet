@@ -40,16 +40,17 @@ pub fn Layout.from_header(header: [u8]) -> Layout {
   Layout { columns }
 }
 
-// What some lines of the log held. Blank lines hold nothing.
-pub data Batch { readings: Readings = Readings.new(), unreadable_lines: List<Int> = [] }
-
-pub fn Batch.extend(edit self, more: Batch) {
-  @readings.extend(more.readings)
-  @unreadable_lines.extend(more.unreadable_lines)
+// What some lines of the log held. They're numbered from 0, and blank ones hold nothing.
+pub data Batch {
+  readings: Readings = Readings.new(),
+  unreadable_lines: List<Int> = [],
+  line_count: Size = 0,
 }
 
 // Takes any line, through the CSV library. The module `parser` is faster on usual ones.
-pub fn Batch.add_line(edit self, layout: Layout, line: [u8], number: Int) {
+pub fn Batch.add_line(edit self, layout: Layout, line: [u8]) {
+  number = @line_count
+  @line_count += 1
   if line.trim().is_empty() { return }
   match parse_line(layout, line, number) {
     some(reading) => @readings.push(reading)

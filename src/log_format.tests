@@ -2,13 +2,13 @@ import ./parser { parse_lines }
 
 const header = "time,speed_kn,power_kw,wind_kn,wind_deg,draft_m"
 
-fn parse(text: [u8]) -> Batch { parse_lines(Layout.from_header(header), text, 2) }
+fn parse(text: [u8]) -> Batch { parse_lines(Layout.from_header(header), text) }
 
 test "columns are found by name, and others are ignored" {
   layout = Layout.from_header(`draft_m,note,"power_kw", speed_kn,wind_deg,wind_kn,time`)
-  batch = parse_lines(layout, `11.5,"calm, fog",6200,12.25,-30,14,1970-01-02T00:01:59Z`, 7)
+  batch = parse_lines(layout, `11.5,"calm, fog",6200,12.25,-30,14,1970-01-02T00:01:59Z`)
   expect batch.readings.at(0) == Reading {
-    line: 7,
+    line: 0,
     minute: 1441,
     speed: 12_250,
     power: 6_200_000,
@@ -37,8 +37,8 @@ test "a bad line costs only itself, and a blank one is no reading" {
       "2026-01-01T00:05:00Z,,NaN,x,0,11",
     ].join("\n")
   )
-  expect batch.readings.line == [2, 9]
-  expect batch.unreadable_lines == [3, 4, 6, 7, 8]
+  expect batch.readings.line == [0, 7]
+  expect batch.unreadable_lines == [1, 2, 4, 5, 6]
   expect batch.readings.speed == [12_000, missing]
 }
 

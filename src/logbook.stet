@@ -1,12 +1,14 @@
 // Puts the log in order of time, with one reading for each minute. Sorting, and not rejecting
 // whatever goes backward, means that one wild timestamp can't cost the readings after it.
 import ./log_format { Batch }
-import ./readings { Readings, minutes_per_day }
+import ./readings { Readings }
+import ./verdict { Tally }
 
 pub type Logbook {
   pub readonly readings: Readings,
   pub readonly unreadable_lines: List<Int>,
   pub readonly duplicate_lines: List<Int>,
+  pub readonly line_count: Size,
 }
 
 // How many readings the log had, whatever became of them.
@@ -14,13 +16,21 @@ pub fn Logbook.size(self) -> Int {
   @readings.size() + @unreadable_lines.size + @duplicate_lines.size
 }
 
+// Counts the lines that aren't among `readings`.
+pub fn Logbook.tally_of_dropped(self) -> Tally {
+  var tally = Tally.new()
+  tally.add(:unreadable, @unreadable_lines.size)
+  tally.add(:duplicate, @duplicate_lines.size)
+  tally
+}
+
 // Of several readings in one minute, it keeps the one that's first in the file.
 pub fn Logbook.new(take batch: Batch) -> Logbook {
   claim result.size() == batch.readings.size() + batch.unreadable_lines.size
 
-  Batch { readings: given, unreadable_lines } = take batch
+  Batch { readings: given, unreadable_lines, line_count } = take batch
   if rises_strictly(given.minute) {
-    return Logbook { readings: given, unreadable_lines, duplicate_lines: [] }
+    return Logbook { readings: given, unreadable_lines, duplicate_lines: [], line_count }
   }
 
   var order = List.filled_by(given.size(), index => index)
@@ -36,7 +46,7 @@ pub fn Logbook.new(take batch: Batch) -> Logbook {
     }
   }
 
-  Logbook { readings: kept, unreadable_lines, duplicate_lines }
+  Logbook { readings: kept, unreadable_lines, duplicate_lines, line_count }
 }
 
 simd fn rises_strictly(minutes: [readings.Minute]) -> Bool {
@@ -49,19 +59,3 @@ simd fn rises_strictly(minutes: [readings.Minute]) -> Bool {
 pub data Span { start: Size, end: Size } where start <= end
 
 pub fn Span.size(self) -> Size { @end - @start }
-
-// Returns a span for each UTC day that has readings, in order.
-pub fn Logbook.days(self) -> List<Span> {
-  claim result.sum(day => day.size()) == @readings.size()
-
-  minutes = @readings.minute
-  var days = List<Span>(), start: Size = 0
-  while start < minutes.size {
-    midnight = (Int(minutes[start]) / minutes_per_day + 1) * minutes_per_day
-    end = start + 1 + minutes[start + 1..].partition_point(minute => minute < midnight)
-    days.push(Span { start, end })
-    start = end
-  }
-
-  days
-}

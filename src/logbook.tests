@@ -31,9 +31,3 @@ test "the first reading of each minute is kept, in order of time" (given: List<u
   expect logbook.readings.line == firsts.sorted_by(line => given[line])
   expect logbook.duplicate_lines.sorted() == lines.filter(line => not firsts.has(line))
 }
-
-test "days end at midnight, and one with no readings is left out" {
-  expect logbook_at([]).days() == []
-  expect logbook_at([0, 1439, 1440, 9000, 9001]).days()
-    == [Span { start: 0, end: 2 }, Span { start: 2, end: 3 }, Span { start: 3, end: 5 }]
-}

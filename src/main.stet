@@ -1,20 +1,17 @@
-// The command line and the files. No other module uses a port.
+// The command line and the files.
 import cli
-import cores
 import file_details
 import io
 import json { Json }
-import streams
-import system
 import time
 import ./advice { advise }
-import ./assess { assess }
-import ./audit { write_audit }
-import ./log_format { Batch, Layout }
-import ./logbook { Logbook }
-import ./parser
+import ./assess { Judge }
+import ./audit { LogUnreadable, write_audit }
+import ./log_file { Log }
+import ./log_format { HeaderError }
 import ./plan { Plan }
 import ./report { report }
+import ./review { Review }
 import ./ship { Ship }
 
 // Reveals hull fouling in a ship's power log, and judges where cleaning pays.
@@ -47,8 +44,8 @@ table exit_code(failure: Failure) -> u8 {
   :write_failed(_) => 3
 }
 
-// Returns a reader for an input, unless --audit would overwrite it.
-fn Options.reader(self, take input: io.File) -> io.Reader {
+// Returns the input, unless --audit would overwrite it.
+fn Options.checked(self, take input: io.File) -> io.File {
   if @audit is some(out) {
     target = file_details.metadata(out.path(), true) catch e {
       fail Failure.write_failed("{out}: {e.reason}")
@@ -59,57 +56,37 @@ fn Options.reader(self, take input: io.File) -> io.Reader {
     }
   }
 
-  (take input).into_reader()
+  input
 }
 
 fn Options.read_json<T: Json + Owned>(self, file: cli.File) -> T {
-  bytes = @reader(io.open(file.path())).read_all() catch io.Error(e) {
+  bytes = @checked(io.open(file.path())).into_reader().read_all() catch io.Error(e) {
     fail Failure.read_failed("{file}: {e.reason}")
   }
 
   json.decode_strict<T>(bytes) catch e { fail Failure.bad_input("{file}: {e}") }
 }
 
-// The log after its header, which is handed out in pieces of whole lines.
-type LogBody { file: io.Reader, lines: streams.LineReader }
-data Piece { text: List<u8>, first_line: Size }
-
-fn LogBody.next(edit self) -> Piece? {
-  first_line = @lines.number + 2
-  if not @lines.next(() => @file.next()) { return none }
-  Piece { text: @lines.take_line_with_ending(), first_line }
+fn Options.open_log(self) -> Log {
+  if @log.path() is some(path) { return Log.open(@checked(io.open(path))) }
+  redirected = io.open_stdin() else return Log.hold(io.stdin())
+  Log.open(@checked(redirected))
 }
 
-fn parse_log(take file: io.Reader) -> Batch {
-  header = file.read_line() else fail log_format.HeaderError.not_csv
-  layout = Layout.from_header(header)
-  (whole, _) = cores.fold_stream(
-    LogBody { file, lines: streams.LineReader.new_batching(system.no_limit) },
-    LogBody.next,
-    :in_order,
-    Batch {},
-    piece => parser.parse_lines(layout, piece.text, piece.first_line),
-    (edit whole, take batch) => whole.extend(batch),
-  )
-
-  whole
-}
-
-fn Options.open_log(self) -> io.Reader {
-  if @log.path() is some(path) { return @reader(io.open(path)) }
-  redirected = io.open_stdin() else return io.stdin()
-  @reader(redirected)
-}
-
-fn Options.read_log(self) -> Batch {
-  parse_log(@open_log()) catch e {
-    fail match e {
-      Failure(failure) => failure
-      log_format.HeaderError(problem) => Failure.bad_input("{@log}: {problem}")
-      streams.LineTooLong(_) => panic("lines have no limit")
-      io.Error(cause) => Failure.read_failed("{@log}: {cause.reason}")
+// Writes the audit too, if there's to be one.
+fn Options.review_log(self, judge: Judge) -> Review {
+  log = @open_log()
+  review = Review.new(judge, log)
+  if @audit is some(out) {
+    io.save_or_print(out.path(), add => write_audit(judge, log, review, add)) catch e {
+      match e {
+        LogUnreadable(failure) => fail failure.cause
+        io.Error(cause) => fail Failure.write_failed("{out}: {cause.reason}")
+      }
     }
   }
+
+  review
 }
 
 fn run(options: Options) {
@@ -124,16 +101,16 @@ fn run(options: Options) {
     fail Failure.bad_input("{options.plan}: savings_until is more than ten years from today")
   }
 
-  logbook = Logbook.new(options.read_log())
-  assessment = assess(ship, logbook, today)
-  if options.audit is some(out) {
-    io.save_or_print(out.path(), add => write_audit(logbook, assessment.days, add)) catch e {
-      fail Failure.write_failed("{out}: {e.reason}")
+  review = options.review_log(Judge.new(ship, today)) catch e {
+    fail match e {
+      Failure(failure) => failure
+      HeaderError(problem) => Failure.bad_input("{options.log}: {problem}")
+      io.Error(cause) => Failure.read_failed("{options.log}: {cause.reason}")
     }
   }
 
-  advice = advise(ship, assessment.days, plan, today)
-  io.write_stdout(report(ship, plan, assessment.tally, advice)) catch e {
+  advice = advise(ship, review.assessment.days, plan, today)
+  io.write_stdout(report(ship, plan, review.assessment.tally, advice)) catch e {
     fail Failure.write_failed("the report is incomplete: {e}")
   }
 }

@@ -14,14 +14,12 @@ pub type Parser {
   long_line: List<u8> = [],  // the start of a line that didn't fit in the window
   block: Block = Block {},
   batch: Batch = Batch {},
-  next_line: Size,
 }
 
 type End = Int where 1 <= it <= 65_536
 
-// The first line that it's given has the number `first_line`.
-pub fn Parser.new(take layout: Layout, first_line: Size) -> Parser {
-  var parser = Parser { layout, next_line: first_line }
+pub fn Parser.new(take layout: Layout) -> Parser {
+  var parser = Parser { layout }
   parser.window[margin] = '\n'
   parser
 }
@@ -51,8 +49,8 @@ pub fn Parser.finish(take self) -> Batch {
   take @batch
 }
 
-pub fn parse_lines(layout: Layout, text: [u8], first_line: Size) -> Batch {
-  var parser = Parser.new(layout, first_line)
+pub fn parse_lines(layout: Layout, text: [u8]) -> Batch {
+  var parser = Parser.new(layout)
   parser.add(text)
   parser.finish()
 }
@@ -62,8 +60,7 @@ fn Parser.parse_window(edit self) {
   var start: Size = 1
   if not @long_line.is_empty() and @window[margin + 1..margin + @filled].find('\n') is some(size) {
     @long_line.extend(@window[margin + 1..margin + 1 + size])
-    @batch.add_line(@layout, @long_line.take(), @next_line)
-    @next_line += 1
+    @batch.add_line(@layout, @long_line.take())
     start = size + 2
   }
 
@@ -88,15 +85,14 @@ fn Parser.parse_window(edit self) {
 fn Parser.keep_block(edit self, start: Size, count: Size) {
   var kept: Size = 0
   each_doubt(@block.irregular, count, line => {
-    @block.copy_to(edit @batch, kept, line, @next_line)
+    @block.copy_to(edit @batch, kept, line)
     from = if line == 0 { start } else { Int(@block.breaks[line - 1]) + 1 }
     text = @window[margin + from..margin + Int(@block.breaks[line])]
-    @batch.add_line(@layout, text, @next_line + line)
+    @batch.add_line(@layout, text)
     kept = line + 1
   })
 
-  @block.copy_to(edit @batch, kept, count, @next_line)
-  @next_line += count
+  @block.copy_to(edit @batch, kept, count)
 }
 
 // Visits the doubtful lines among a block's first `count`.
@@ -125,9 +121,9 @@ type Block {
   shape: TimeShape? = none,
 }
 
-fn Block.copy_to(self, edit batch: Batch, start: Size, end: Size, first_line: Size) {
+fn Block.copy_to(self, edit batch: Batch, start: Size, end: Size) {
   batch.readings.extend_from(
-    first_line + start,
+    batch.line_count,
     @minutes[start..end],
     @values[0][start..end],
     @values[1][start..end],
@@ -135,6 +131,7 @@ fn Block.copy_to(self, edit batch: Batch, start: Size, end: Size, first_line: Si
     @values[3][start..end],
     @values[4][start..end],
   )
+  batch.line_count += end - start
 }
 
 // Reads the `count` lines that end at `breaks`.

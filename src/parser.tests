@@ -4,7 +4,8 @@ import ./samples { header }
 // The plain version, which sends every line through the CSV library.
 fn plain_parse(layout: Layout, text: [u8]) -> Batch {
   var batch = Batch {}
-  for index, line in text.split('\n').list() { batch.add_line(layout, line, 2 + index) }
+  if text.is_empty() { return batch }
+  for line in (text.strip_suffix("\n") else text).split('\n') { batch.add_line(layout, line) }
   batch
 }
 
@@ -41,7 +42,7 @@ test "the quick paths read what the plain version does" (seed: u32) {
   }
 
   text.truncate(text.size - rng.below(4))
-  expect parse_lines(layout, text, 2) == plain_parse(layout, text)
+  expect parse_lines(layout, text) == plain_parse(layout, text)
 }
 
 // How one logger writes a column. Most cells follow it, so that whole rows take the vector code.
@@ -95,7 +96,7 @@ test "the vector code reads a logger's lines as the plain version does" (seed: u
   }
 
   // It's read in pieces that end anywhere.
-  var parser = Parser.new(layout, 2)
+  var parser = Parser.new(layout)
   for piece in text.chunks(rng.between(50, 2 * text.size)) { parser.add(piece) }
   expect parser.finish() == plain_parse(layout, text)
 }
@@ -109,7 +110,7 @@ test "each byte of a usual line is checked" {
   var text = copy line.repeat(20).bytes
   at = 17 * line.size + each(0..line.size)
   text[at] = each("\n\r,\"-.:036x".bytes.list())
-  expect parse_lines(layout, text, 2) == plain_parse(layout, text)
+  expect parse_lines(layout, text) == plain_parse(layout, text)
 }
 
 test "a line may be longer than the window, and lines may be very short" {
@@ -117,8 +118,8 @@ test "a line may be longer than the window, and lines may be very short" {
   usual = "2026-01-01T00:00:00Z,12.25,6000,10,-5,11.5,"
   long = usual + "x".repeat(each(65_534, 65_535, 65_536, 140_000) - usual.size)
   text = "{long}\n{usual}\n{"\n".repeat(700)}{usual}\nx\n{long}"
-  batch = parse_lines(layout, text, 2)
-  expect batch.readings.line == [2, 3, 704, 706]
+  batch = parse_lines(layout, text)
+  expect batch.readings.line == [0, 1, 702, 704]
   expect batch == plain_parse(layout, text)
 }
 
@@ -127,7 +128,7 @@ test "usual lines take the quick path" {
     "2026-01-01T00:00:00Z,12.25,6000,10,-5,11.5,\n",
     "\"2026-01-01T08:00:00+08:00\",12.25,6000,10,-5,11.5,\"rain, then fog\"\r\n",
   )
-  var parser = Parser.new(Layout.from_header("{header},note"), 2)
+  var parser = Parser.new(Layout.from_header("{header},note"))
   parser.add(line.repeat(lanes))
   expect parser.block.irregular == [0; block_rows]
 

@@ -73,14 +73,33 @@ pub fn Readings.push(edit self, reading: Reading) {
   @draft.push(reading.draft)
 }
 
-pub fn Readings.extend(edit self, more: Readings) {
-  @line.extend(more.line)
-  @minute.extend(more.minute)
-  @speed.extend(more.speed)
-  @power.extend(more.power)
-  @wind_speed.extend(more.wind_speed)
-  @wind_angle.extend(more.wind_angle)
-  @draft.extend(more.draft)
+pub fn Readings.reserve(edit self, more: Size) {
+  @line.reserve_exact(more)
+  @minute.reserve_exact(more)
+  @speed.reserve_exact(more)
+  @power.reserve_exact(more)
+  @wind_speed.reserve_exact(more)
+  @wind_angle.reserve_exact(more)
+  @draft.reserve_exact(more)
+}
+
+pub fn Readings.extend(edit self, from: Readings, start: Size, end: Size) {
+  require start <= end <= from.size()
+
+  @line.extend(from.line[start..end])
+  @minute.extend(from.minute[start..end])
+  @speed.extend(from.speed[start..end])
+  @power.extend(from.power[start..end])
+  @wind_speed.extend(from.wind_speed[start..end])
+  @wind_angle.extend(from.wind_angle[start..end])
+  @draft.extend(from.draft[start..end])
+}
+
+// Adds readings whose lines are numbered from `first_line` here, and from 0 in `more`.
+pub fn Readings.append(edit self, take more: Readings, first_line: Size) {
+  start = @size()
+  @extend(more, 0, more.size())
+  for edit line in @line[start..] { line += first_line }
 }
 
 // Adds the readings of consecutive lines.

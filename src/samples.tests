@@ -1,10 +1,12 @@
 // Made-up ships and logs, for other modules' tests.
 import json
 import time
-import ./assess { Assessment, assess }
+import ./assess { Assessment, Judge }
+import ./log_file { Log }
 import ./log_format { Layout }
 import ./logbook { Logbook }
 import ./parser { parse_lines }
+import ./review { Review }
 import ./ship { Ship }
 
 pub const ship_file: [u8] = embed "../example/ship.json"
@@ -19,7 +21,7 @@ pub fn date(text: Str) -> time.Date { time.Date.parse(text) else panic("not a da
 
 pub fn logbook_of(lines: [u8]) -> Logbook {
   layout = Layout.from_header(header) catch e { panic("{e}") }
-  Logbook.new(parse_lines(layout, lines, 2))
+  Logbook.new(parse_lines(layout, lines))
 }
 
 // Lines for the Heron, laden at 11 knots in a calm, where a clean hull takes 4,590 kW.
@@ -69,6 +71,10 @@ pub fn calm_days(first: time.Date, days: Int, excess_on: fn(Int) -> F64) -> Text
   lines
 }
 
-pub fn assess_lines(lines: [u8]) -> Assessment {
-  assess(heron(), logbook_of(lines), date("2026-12-01"))
+pub fn assess_lines(lines: [u8]) -> Assessment { review_of([logbook_of(lines)]).assessment }
+
+pub fn judge() -> Judge { Judge.new(heron(), date("2026-12-01")) }
+
+pub fn review_of(take pieces: List<Logbook>) -> Review {
+  Review.new(judge(), Log.held(pieces)) catch e { panic("{e}") }
 }

@@ -30,6 +30,28 @@ pub fn screen(readings: Readings, span: Span) -> List<Verdict> {
   verdicts
 }
 
+pub const max_reach = stuck_run - 1
+
+pub table Direction | step: Int {
+  earlier           | -1
+  later             | 1
+}
+
+// How many readings past the one at `index` bear on its verdict, or on those on its other side.
+// They're its neighbors, and any run of equal values as far as the reading that ends it.
+pub fn reach_from(readings: Readings, index: Size, direction: Direction) -> Size {
+  require 0 <= index + direction.step * max_reach < readings.size(), index < readings.size()
+
+  var farthest: Size = reach
+  for values in [readings.speed[..], readings.power, readings.wind_speed, readings.wind_angle] {
+    var run = 1
+    while run < max_reach and values[index + direction.step * run] == values[index] { run += 1 }
+    farthest = max(farthest, run)
+  }
+
+  farthest
+}
+
 inline fn is_within(value: Thousandths, low: Thousandths, high: Thousandths) -> Bool {
   (low <= value) & (value <= high)
 }

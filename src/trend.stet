@@ -70,9 +70,7 @@ pub type Period {
 // The numbers in claims are written out, so that a slip in a constant can't change them too.
 pub spec fn usable_days(days: [Day], after: time.Date, before: time.Date?) -> Int {
   days.count(
-    day => day.date > after
-      and not (before is some(end) and day.date >= end)
-      and day.verdicts.count(verdict => verdict == :used) >= 240
+    day => day.date > after and not (before is some(end) and day.date >= end) and day.used >= 240
   )
 }
 
@@ -81,13 +79,12 @@ pub fn Period.new(days: [Day], cleaned: time.Date, next_cleaning: time.Date?) ->
 
   var usable = List<UsableDay>()
   for day in days {
-    used = day.tally.count(:used)
     is_within = day.date > cleaned and not (next_cleaning is some(next) and day.date >= next)
-    if is_within and used >= min_readings_a_day {
+    if is_within and day.used >= min_readings_a_day {
       usable.push(UsableDay {
         date: day.date,
-        excess: day.excess_sum / F64(used),
-        clean_kw: day.clean_kw_sum / F64(used),
+        excess: day.excess_sum / F64(day.used),
+        clean_kw: day.clean_kw_sum / F64(day.used),
       })
     }
   }

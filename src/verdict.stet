@@ -31,6 +31,8 @@ pub simd fn add_reasons(edit verdicts: [Verdict], later: [Verdict]) {
 // How many readings got each verdict.
 pub type Tally { counts: [Size; 15] = [0; 15] }
 
+pub Tally is Equal
+
 pub fn Tally.new() -> Tally { Tally {} }
 
 pub fn Tally.count(self, verdict: Verdict) -> Size { @counts[Int(verdict)] }
