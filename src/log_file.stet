@@ -82,6 +82,7 @@ fn Body.parse_piece(self, index: Size) -> Batch {
 
   end = @line_start(to, @end)
   var lines = Parser.new(@layout)
+  lines.reserve(min(end - at, @piece_bytes))
   while at < end {
     at += lines.read_with(end - at, (edit space) => {
       @read_exactly(at, edit space)

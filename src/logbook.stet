@@ -1,7 +1,7 @@
 // Puts the log in order of time, with one reading for each minute. Sorting, and not rejecting
 // whatever goes backward, means that one wild timestamp can't cost the readings after it.
 import ./log_format { Batch }
-import ./readings { Readings }
+import ./readings { Minute, Readings }
 import ./verdict { Tally }
 
 pub type Logbook {
@@ -26,33 +26,60 @@ pub fn Logbook.tally_of_dropped(self) -> Tally {
 
 // Of several readings in one minute, it keeps the one that's first in the file.
 pub fn Logbook.new(take batch: Batch) -> Logbook {
-  claim result.size() == batch.readings.size() + batch.unreadable_lines.size
+  tested claim result.size() == batch.readings.size() + batch.unreadable_lines.size
 
   Batch { readings: given, unreadable_lines, line_count } = take batch
-  if rises_strictly(given.minute) {
-    return Logbook { readings: given, unreadable_lines, duplicate_lines: [], line_count }
-  }
-
-  var order = List.filled_by(given.size(), index => index)
-  order.sort_by_int(index => given.minute[index])
-
-  var kept = Readings.new(), duplicate_lines = List<Int>()
-  for index in order {
-    reading = given.at(index)
-    if kept.minute.last() == reading.minute {
-      duplicate_lines.push(reading.line)
-    } else {
-      kept.push(reading)
-    }
-  }
-
-  Logbook { readings: kept, unreadable_lines, duplicate_lines, line_count }
+  var logbook = Logbook { readings: given, unreadable_lines, duplicate_lines: [], line_count }
+  if not logbook.drop_repeats() { logbook.sort() }
+  logbook
 }
 
-simd fn rises_strictly(minutes: [readings.Minute]) -> Bool {
-  var falls: u32 = 0
-  for index in 1..minutes.size { falls |= u32(minutes[index] <= minutes[index - 1]) }
-  falls == 0
+// A log seldom goes backward except to repeat itself, which needs no sort. Returns false, with the
+// job half done, at the first reading that goes backward to a new minute.
+fn Logbook.drop_repeats(edit self) -> Bool {
+  var kept = rising_count(@readings.minute), at = kept, original: Size = 0
+  while at < @readings.size() {
+    minute = @readings.minute[at]
+    if minute > @readings.minute[kept - 1] {
+      count = rising_count(@readings.minute[at..])
+      @readings.copy_items(at, kept, count)
+      (kept, at) = (kept + count, at + count)
+      continue
+    }
+
+    earlier = @readings.minute[..kept]
+    if earlier.get(original) != minute { original = earlier.partition_point(each => each < minute) }
+    if earlier[original] != minute { break }
+    @duplicate_lines.push(@readings.line[at])
+    (original, at) = (original + 1, at + 1)
+  }
+
+  is_done = at == @readings.size()
+  @readings.remove_range(kept, at)
+  is_done
+}
+
+// How many of the first minutes rise strictly.
+simd fn rising_count(minutes: [Minute]) -> Size {
+  for index in 1..minutes.size {
+    if minutes[index] <= minutes[index - 1] { return index }
+  }
+
+  minutes.size
+}
+
+fn Logbook.sort(edit self) {
+  minutes = @readings.minute
+  var order = List.filled_by(minutes.size, index => index), last: Minute? = none
+  order.sort_by_int(index => minutes[index])
+  order.retain(index => {
+    is_first = minutes[index] != last
+    if not is_first { @duplicate_lines.push(@readings.line[index]) }
+    last = minutes[index]
+    is_first
+  })
+
+  @readings.pick(order)
 }
 
 // The readings from index `start` up to, but not including, `end`.

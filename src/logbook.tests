@@ -31,3 +31,10 @@ test "the first reading of each minute is kept, in order of time" (given: List<u
   expect logbook.readings.line == firsts.sorted_by(line => given[line])
   expect logbook.duplicate_lines.sorted() == lines.filter(line => not firsts.has(line))
 }
+
+test "repeats are dropped, whether or not the log has to be sorted after them" {
+  logbook = logbook_at([1, 2, 3, 2, 3, 5, 5, 1, each(i32(4), 6), 7])
+  expect logbook.duplicate_lines == [3, 4, 6, 7]
+  expect logbook.readings.line.sorted() == [0, 1, 2, 5, 8, 9]
+  expect logbook.readings.minute.is_sorted()
+}

@@ -24,6 +24,9 @@ pub fn Parser.new(take layout: Layout) -> Parser {
   parser
 }
 
+// Makes room for the readings in this many bytes, unless their lines are unusually short.
+pub fn Parser.reserve(edit self, bytes: Size) { @batch.readings.reserve(bytes / 36) }
+
 // Has `read` put up to `most` more bytes in the window, and returns how many it put there.
 pub fn Parser.read_with<E>(edit self, most: Size, read: fn(edit [u8]) -> Size fails E) -> Size {
   start = margin + @filled

@@ -124,3 +124,38 @@ pub simd fn Readings.extend_from(
   @wind_angle.extend(wind_angle)
   @draft.extend(draft)
 }
+
+pub fn Readings.copy_items(edit self, from: Size, to: Size, count: Size) {
+  require from + count <= @size(), to + count <= @size()
+
+  @line.copy_items(from, to, count)
+  @minute.copy_items(from, to, count)
+  @speed.copy_items(from, to, count)
+  @power.copy_items(from, to, count)
+  @wind_speed.copy_items(from, to, count)
+  @wind_angle.copy_items(from, to, count)
+  @draft.copy_items(from, to, count)
+}
+
+pub fn Readings.remove_range(edit self, start: Size, end: Size) {
+  require start <= end <= @size()
+
+  @line.remove_range(start, end)
+  @minute.remove_range(start, end)
+  @speed.remove_range(start, end)
+  @power.remove_range(start, end)
+  @wind_speed.remove_range(start, end)
+  @wind_angle.remove_range(start, end)
+  @draft.remove_range(start, end)
+}
+
+// Keeps the readings at these indexes, in this order.
+pub fn Readings.pick(edit self, indexes: [Int]) {
+  @line = indexes.map(index => @line[index])
+  @minute = indexes.map(index => @minute[index])
+  @speed = indexes.map(index => @speed[index])
+  @power = indexes.map(index => @power[index])
+  @wind_speed = indexes.map(index => @wind_speed[index])
+  @wind_angle = indexes.map(index => @wind_angle[index])
+  @draft = indexes.map(index => @draft[index])
+}
