@@ -1,7 +1,7 @@
 // Gives readings their verdicts, a day at a time. A day's readings fit in the fastest cache, so the
 // passes over them cost little more than one would.
-import math
 import time
+import cpu/simd512
 import ./correct { Corrections, Model }
 import ./logbook { Span }
 import ./readings { Readings, date_of, minutes_per_day }
@@ -65,7 +65,7 @@ pub fn Judge.each_day(
 ) {
   require span.end <= readings.size()
 
-  var start = span.start
+  var start = span.start, corrections = Corrections {}
   while start < span.end {
     day = day_from(readings.minute[..span.end], start)
     var verdicts = match @date_problem(date_of(readings.minute[start])) {
@@ -73,7 +73,7 @@ pub fn Judge.each_day(
       none => screen(readings, day)
     }
 
-    corrections = @model.correct(readings, day, edit verdicts)
+    @model.correct(readings, day, edit verdicts, edit corrections)
     visit(day, verdicts, corrections)
     start = day.end
   }
@@ -95,12 +95,26 @@ fn Judge.date_problem(self, date: time.Date) -> Verdict? {
 }
 
 simd fn sum_of_used(verdicts: [Verdict], values: [F32]) -> F64 {
-  require values.size == verdicts.size
+  require values.size >= verdicts.size
 
-  var masked = List.filled(values.size, 0.0)
-  for i in 0..values.size {
-    masked[i] = if verdicts[i] is :used { F64(values[i]) } else { 0.0 }
+  simd512.enable()
+
+  var sums = [0.0; 16], at: Size = 0
+  while at + 16 <= verdicts.size {
+    var kept = [F32(0); 16]
+    for k in 0..16 { kept[k] = values[at + k] }
+    for k in 0..16 {
+      kept[k] = if verdicts[at + k] is :used { kept[k] } else { 0.0 }
+    }
+
+    for k in 0..16 { sums[k] += F64(kept[k]) }
+    at += 16
   }
 
-  math.sum(masked)
+  var sum = sums.sum()
+  for i in at..verdicts.size {
+    if verdicts[i] is :used { sum += F64(values[i]) }
+  }
+
+  sum
 }

@@ -2,10 +2,11 @@
 // every lane, so a rejected reading gets numbers too, which mean nothing and may not be finite.
 // `plain_correction` in correct.tests has the same physics in its textbook form.
 import math { pi }
+import cpu/simd512
 import ./logbook { Span }
-import ./readings { Readings, Thousandths }
+import ./readings { Readings, Thousandths, off_scale }
 import ./ship { Ship, air_density }
-import ./verdict { Verdict }
+import ./verdict { Verdict, any_used }
 
 const water_density = 1025.0  // kg/m3
 const gravity = 9.81          // m/s2
@@ -71,11 +72,11 @@ pub fn Model.new(ship: Ship) -> Model {
   }
 }
 
-// Each list has an item for each reading of a span.
+// Each list begins with an item for each reading of a span, and is used again for the next span.
 pub data Corrections {
-  corrected_kw: List<F32>,  // the power that this speed would take if calm and laden
-  clean_kw: List<F32>,      // a clean hull's power in a calm, at this speed and draft
-  excess: List<F32>,        // the power in a calm, as a share of clean_kw, less 1
+  corrected_kw: List<F32> = [],  // the power that this speed would take if calm and laden
+  clean_kw: List<F32> = [],      // a clean hull's power in a calm, at this speed and draft
+  excess: List<F32> = [],        // the power in a calm, as a share of clean_kw, less 1
 }
 
 // Also rejects each reading that's still `:used` but can't be corrected.
@@ -84,8 +85,16 @@ pub simd fn Model.correct(
   readings: Readings,
   span: Span,
   edit verdicts: [Verdict],
-) -> Corrections {
+  edit out: Corrections,
+) {
   require span.end <= readings.size(), verdicts.size == span.size()
+
+  simd512.enable()
+
+  out.corrected_kw.grow_to(verdicts.size, 0.0)
+  out.clean_kw.grow_to(verdicts.size, 0.0)
+  out.excess.grow_to(verdicts.size, 0.0)
+  if not any_used(verdicts) { return }
 
   speed = readings.speed[span.start..span.end]
   power = readings.power[span.start..span.end]
@@ -94,12 +103,12 @@ pub simd fn Model.correct(
   draft = readings.draft[span.start..span.end]
 
   // These start as power over speed cubed, at the laden draft and at the reading's own.
-  var corrected_kw = List.filled(verdicts.size, F32(0))
-  var clean_kw = List.filled(verdicts.size, F32(0))
-  var excess = List.filled(verdicts.size, F32(0))
-  var outcomes = List.filled(verdicts.size, Verdict.used)
-  look_up(@curves, speed, draft, edit corrected_kw, edit clean_kw)
+  edit corrected_kw = out.corrected_kw[..verdicts.size]
+  edit clean_kw = out.clean_kw[..verdicts.size]
+  edit excess = out.excess[..verdicts.size]
+  look_up(@curves, verdicts, speed, draft, edit corrected_kw, edit clean_kw, edit excess)
 
+  var outcomes = List.filled(verdicts.size, Verdict.used)
   min_draft = i32(Int(@lightest * (100 - draft_slack_percent)).ceil_div(100))
   max_draft = @deepest * (100 + draft_slack_percent) / 100
   for i in 0..verdicts.size {
@@ -150,29 +159,54 @@ pub simd fn Model.correct(
   }
 
   verdict.add_reasons(edit verdicts, outcomes)
-  Corrections { corrected_kw, clean_kw, excess }
+}
+
+// The least and the greatest value among the used readings.
+data Extent { least: F32, most: F32 }
+
+inline fn extent_of_used(verdicts: [Verdict], values: [Thousandths]) -> Extent {
+  require values.size == verdicts.size
+
+  var least: Thousandths = off_scale, most: Thousandths = -off_scale
+  for i in 0..values.size {
+    least = min(least, if verdicts[i] is :used { values[i] } else { off_scale })
+    most = max(most, if verdicts[i] is :used { values[i] } else { -off_scale })
+  }
+
+  Extent { least: F32(least), most: F32(most) }
 }
 
 // Interpolates in speed along each curve, and then in draft between curves. A search would differ
-// from lane to lane, so each interval is tried in turn, and overwrites the lanes that reach it.
+// from lane to lane, so each interval that a used reading may be in is tried in turn, and
+// overwrites the lanes that reach it. A day's readings are usually all in one.
 simd fn look_up(
   curves: [Curve],
+  verdicts: [Verdict],
   speed: [Thousandths],
   draft: [Thousandths],
   edit laden: [F32],
   edit own: [F32],
+  edit lighter: [F32],
 ) {
-  require curves.size >= 1
+  require curves.size >= 1, verdicts.size == speed.size, lighter.size == speed.size
   require draft.size == speed.size, laden.size == speed.size, own.size == speed.size
 
-  follow(curves[0].knots, speed, edit laden)
-  own.copy_from(laden)
+  simd512.enable()
 
-  var lighter = List.filled(speed.size, F32(0))
+  speeds = extent_of_used(verdicts, speed)
+  drafts = extent_of_used(verdicts, draft)
+  last = curves.size - 1
+  if last == 0 or drafts.least < curves[0].draft {
+    follow(curves[0].knots, speeds, speed, edit own)
+  }
+
+  var followed: Int? = none  // the curve that's in `laden`
   for index in 1..curves.size {
-    lighter.copy_from(laden)
-    follow(curves[index].knots, speed, edit laden)
     (low, high) = (curves[index - 1].draft, curves[index].draft)
+    if drafts.most < low or (drafts.least >= high and index < last) { continue }
+    follow(curves[index - 1].knots, speeds, speed, edit lighter)
+    follow(curves[index].knots, speeds, speed, edit laden)
+    followed = index
     scale = 1.0 / (high - low)
     for i in 0..speed.size {
       at = min(F32(draft[i]), high)
@@ -180,13 +214,19 @@ simd fn look_up(
       own[i] = if at >= low { between } else { own[i] }
     }
   }
+
+  if followed != last { follow(curves[last].knots, speeds, speed, edit laden) }
 }
 
-inline fn follow(knots: [Knot], speed: [Thousandths], edit out: [F32]) {
+// What it leaves for a speed that's below the curve means nothing.
+simd fn follow(knots: [Knot], speeds: Extent, speed: [Thousandths], edit out: [F32]) {
   require out.size == speed.size
+
+  simd512.enable()
 
   for index in 1..knots.size {
     (low, high) = (knots[index - 1], knots[index])
+    if speeds.most < low.speed or speeds.least > high.speed { continue }
     low_weight = low.power_per_speed_cubed / (high.speed - low.speed)
     high_weight = high.power_per_speed_cubed / (high.speed - low.speed)
     for i in 0..speed.size {

@@ -77,7 +77,9 @@ fn Plain.verdict(self, slack: F64) -> Verdict {
 fn corrected(ship: Ship, log: [Reading]) -> (List<Verdict>, Corrections) {
   var readings = Readings.new(), verdicts = List.filled(log.size, Verdict.used)
   for reading in log { readings.push(reading) }
-  corrections = Model.new(ship).correct(readings, Span { start: 0, end: log.size }, edit verdicts)
+  var corrections = Corrections {}
+  Model.new(ship)
+    .correct(readings, Span { start: 0, end: log.size }, edit verdicts, edit corrections)
   (verdicts, corrections)
 }
 
@@ -161,6 +163,20 @@ test "corrected power agrees with the plain version on any ship" (seed: u32, cou
   _ = expect_agreement(vessel, any_readings(vessel, edit rng, count))
 }
 
+test "a reading's numbers don't depend on the others in its span" (seed: u32) {
+  var rng = random.new(seed)
+  vessel = any_ship(edit rng)
+  log = any_readings(vessel, edit rng, 40)
+  (verdicts, together) = corrected(vessel, log)
+  for i, one in log {
+    (verdict, alone) = corrected(vessel, [one])
+    expect verdict[0] == verdicts[i]
+    if verdicts[i] is not :used { continue }
+    expect alone.corrected_kw[0] == together.corrected_kw[i]
+    expect alone.clean_kw[0] == together.clean_kw[i] and alone.excess[0] == together.excess[i]
+  }
+}
+
 fn reading(
   speed: Thousandths,
   power: Thousandths,
@@ -192,8 +208,9 @@ test "a head wind of 15 knots costs what was worked out by hand" {
 test "an earlier reason to reject a reading is kept" {
   var readings = Readings.new(), verdicts: List<Verdict> = [:stuck_sensor]
   readings.push(reading(2000, 0, 0, 0))
-  _ = Model.new(json.decode<Ship>(example))
-    .correct(readings, Span { start: 0, end: 1 }, edit verdicts)
+  var corrections = Corrections {}
+  Model.new(json.decode<Ship>(example))
+    .correct(readings, Span { start: 0, end: 1 }, edit verdicts, edit corrections)
   expect verdicts == [:stuck_sensor]
 }
 

@@ -1,8 +1,9 @@
 // Masks out bad sensors and maneuvering, which needs no knowledge of the ship. The loops use `&`
 // and `|` so that they have no branches, and compile to vector instructions.
+import cpu/simd512
 import ./logbook { Span }
-import ./readings { Readings, Thousandths, missing }
-import ./verdict { Verdict }
+import ./readings { Readings, Thousandths, missing, off_scale }
+import ./verdict { Verdict, any_used }
 
 const slowest_under_way: i32 = 4000
 
@@ -22,6 +23,8 @@ pub fn screen(readings: Readings, span: Span) -> List<Verdict> {
 
   var verdicts = List.filled(span.size(), Verdict.used)
   check_sensors(readings, span, edit verdicts)
+  if not any_used(verdicts) { return verdicts }
+
   reject_stuck(readings.speed, span, edit verdicts)
   reject_stuck(readings.power, span, edit verdicts)
   reject_stuck(readings.wind_speed, span, edit verdicts)
@@ -42,14 +45,19 @@ pub table Direction | step: Int {
 pub fn reach_from(readings: Readings, index: Size, direction: Direction) -> Size {
   require 0 <= index + direction.step * max_reach < readings.size(), index < readings.size()
 
-  var farthest: Size = reach
-  for values in [readings.speed[..], readings.power, readings.wind_speed, readings.wind_angle] {
-    var run = 1
-    while run < max_reach and values[index + direction.step * run] == values[index] { run += 1 }
-    farthest = max(farthest, run)
-  }
+  engine =
+    max(run_from(readings.speed, index, direction), run_from(readings.power, index, direction))
+  wind = max(
+    run_from(readings.wind_speed, index, direction),
+    run_from(readings.wind_angle, index, direction),
+  )
+  max(reach, max(engine, wind))
+}
 
-  farthest
+fn run_from(values: [Thousandths], index: Size, direction: Direction) -> Size {
+  var run = 1
+  while run < max_reach and values[index + direction.step * run] == values[index] { run += 1 }
+  run
 }
 
 inline fn is_within(value: Thousandths, low: Thousandths, high: Thousandths) -> Bool {
@@ -63,6 +71,8 @@ inline fn is_motion_in_range(speed: Thousandths, power: Thousandths) -> Bool {
 
 simd fn check_sensors(readings: Readings, span: Span, edit verdicts: [Verdict]) {
   require span.end <= readings.size(), verdicts.size == span.size()
+
+  simd512.enable()
 
   speed = readings.speed[span.start..span.end]
   power = readings.power[span.start..span.end]
@@ -101,7 +111,7 @@ fn reject_stuck(values: [Thousandths], span: Span, edit verdicts: [Verdict]) {
   var probe = first
   while probe + stride < limit {
     var from = probe, to = probe + 1
-    if values[probe] == values[probe + stride] {
+    if (values[probe] == values[probe + stride]) & (values[probe] == values[probe + 1]) {
       while from > first and values[from - 1] == values[probe] { from -= 1 }
       while to < limit and values[to] == values[probe] { to += 1 }
     }
@@ -117,62 +127,116 @@ fn reject_stuck(values: [Thousandths], span: Span, edit verdicts: [Verdict]) {
   }
 }
 
-// There's at most one reading a minute, so every neighbor is within `reach` indexes too.
+// Steadiness is judged a block at a time, with a margin that holds its readings' neighbors. There's
+// at most one reading a minute, so every neighbor is within `reach` indexes too.
+const block = 64
+const margin = 8
+const padded = margin + block + margin
+
 simd fn reject_unsteady(readings: Readings, span: Span, edit verdicts: [Verdict]) {
   require span.end <= readings.size(), verdicts.size == span.size()
 
-  // How many neighbors each reading has, and how many of those differ from it.
-  var neighbors = List.filled(verdicts.size, u32(0)), changes = List.filled(verdicts.size, u32(0))
-  for offset in -reach..=reach {
-    start = max(span.start, -offset)
-    end = min(span.end, readings.size() - offset)
-    if offset == 0 or start >= end { continue }
-    compare(
-      motion(readings, start, end),
-      motion(readings, start + offset, end + offset),
-      edit neighbors[start - span.start..end - span.start],
-      edit changes[start - span.start..end - span.start],
-    )
+  simd512.enable()
+
+  for start in span.start..span.end by block {
+    if is_plainly_steady(readings, start) { continue }
+    count = min(block, span.end - start)
+    edit own = verdicts[start - span.start..start - span.start + count]
+    if any_used(own) {
+      verdict.add_reasons(edit own, steadiness(readings, start)[..count])
+    }
+  }
+}
+
+// True if the padded block lacks two minutes at most, and no two of its readings differ.
+inline fn is_plainly_steady(readings: Readings, start: Size) -> Bool {
+  first = start - margin
+  if first < 0 or first + padded > readings.size() { return false }
+
+  (slowest, fastest) = extremes(readings.speed[first..first + padded])
+  (weakest, strongest) = extremes(readings.power[first..first + padded])
+  (readings.minute[first + padded - 1] - readings.minute[first] < padded + 2)
+    & is_motion_in_range(slowest, weakest)
+    & is_motion_in_range(fastest, strongest)
+    & (Int(fastest) - slowest <= max_speed_change)
+    & (max_power_change_divisor * (Int(strongest) - weakest) <= weakest)
+}
+
+inline fn extremes(values: [Thousandths]) -> (Thousandths, Thousandths) {
+  require values.size == padded
+
+  var least: [Thousandths; 16] = [off_scale; 16], most: [Thousandths; 16] = [-off_scale; 16]
+  for row in 0..padded / 16 {
+    for k in 0..16 { least[k] = min(least[k], values[16 * row + k]) }
+    for k in 0..16 { most[k] = max(most[k], values[16 * row + k]) }
   }
 
-  var steadiness = List.filled(verdicts.size, Verdict.used)
-  for i in 0..verdicts.size {
-    steadiness[i] = if changes[i] > 0 {
+  var low: Thousandths = off_scale, high: Thousandths = -off_scale
+  for k in 0..16 { low = min(low, least[k]) }
+  for k in 0..16 { high = max(high, most[k]) }
+  (low, high)
+}
+
+// Compares each reading of the block with each of its neighbors.
+simd fn steadiness(readings: Readings, start: Size) -> [Verdict; block] {
+  require start < readings.size()
+
+  simd512.enable()
+
+  // A reading that's absent or out of range is moved to a time that's near no other.
+  var minute: [Placed; padded] = [nowhere; padded]
+  var speed: [Thousandths; padded] = [0; padded], power: [Thousandths; padded] = [0; padded]
+  from = max(start - margin, 0)
+  to = min(start + block + margin, readings.size())
+  (first, last) = (from + margin - start, to + margin - start)
+  speed[first..last].copy_from(readings.speed[from..to])
+  power[first..last].copy_from(readings.power[from..to])
+  for i, given in readings.minute[from..to] { minute[first + i] = given }
+  for i in 0..padded {
+    minute[i] = if is_motion_in_range(speed[i], power[i]) { minute[i] } else { nowhere }
+  }
+
+  var counts = [u32(0); block], differs = [u32(0); block]
+  for row in 0..block / 16 {
+    own = margin + 16 * row
+
+    // How many neighbors each reading has, and the most that one of them differs from it.
+    var neighbors = [u32(0); 16], speed_change = [u32(0); 16], power_change = [u32(0); 16]
+    for step in 0..2 * reach {
+      other = own + step - reach + Int(step >= reach)
+      for k in 0..16 {
+        is_neighbor = (minute[own + k] - minute[other + k]).abs() <= u32(reach)
+        speeds = max(speed_change[k], (speed[own + k] - speed[other + k]).abs())
+        powers = max(power_change[k], (power[own + k] - power[other + k]).abs())
+        speed_change[k] = if is_neighbor { speeds } else { speed_change[k] }
+        power_change[k] = if is_neighbor { powers } else { power_change[k] }
+
+        // It never passes 2 * reach. A plain + would put a guard in the vector loop.
+        neighbors[k] = neighbors[k] +% u32(is_neighbor)
+      }
+    }
+
+    for k in 0..16 {
+      counts[16 * row + k] = neighbors[k]
+      differs[16 * row + k] = u32(speed_change[k] > max_speed_change)
+        | u32(power_change[k] > power[own + k].abs() / max_power_change_divisor)
+    }
+  }
+
+  var verdicts = [Verdict.used; block]
+  for i in 0..block {
+    verdicts[i] = if differs[i] != 0 {
       :maneuvering
-    } else if neighbors[i] < min_neighbors {
+    } else if counts[i] < min_neighbors {
       :isolated
     } else {
       :used
     }
   }
 
-  verdict.add_reasons(edit verdicts, steadiness)
+  verdicts
 }
 
-type Motion { minute: [readings.Minute], speed: [Thousandths], power: [Thousandths] }
-  where speed.size == minute.size, power.size == minute.size
-
-inline fn motion(readings: Readings, start: Int, end: Int) -> Motion {
-  Motion {
-    minute: readings.minute[start..end],
-    speed: readings.speed[start..end],
-    power: readings.power[start..end],
-  }
-}
-
-// Counts `other[i]` if it's a neighbor of `own[i]`, and again if its speed or power differs.
-inline fn compare(own: Motion, other: Motion, edit neighbors: [u32], edit changes: [u32]) {
-  require own.minute.size == neighbors.size, other.minute.size == neighbors.size
-  require changes.size == neighbors.size
-
-  for i in 0..neighbors.size {
-    is_neighbor = ((own.minute[i] - other.minute[i]).abs() <= u32(reach))
-      & is_motion_in_range(other.speed[i], other.power[i])
-    differs = ((own.speed[i] - other.speed[i]).abs() > max_speed_change)
-      | ((own.power[i] - other.power[i]).abs() > own.power[i].abs() / max_power_change_divisor)
-
-    // Neither count passes 2 * reach. A plain + would put a guard in the vector loop.
-    neighbors[i] = neighbors[i] +% u32(is_neighbor)
-    changes[i] = changes[i] +% u32(is_neighbor & differs)
-  }
-}
+// A minute, or one long before the first.
+type Placed = i32 where nowhere <= it <= readings.last_minute
+const nowhere = -100

@@ -110,6 +110,14 @@ test "each sensor's limits are the plain version's" {
   expect screened(log) == List.filled_by(log.size, at => plain_verdict(log, at))
 }
 
+test "a block is called plainly steady only within each limit" {
+  var log = cruise(200)
+  at = each(58, 59, 63, 64, 127, 128, 132, 133)
+  sensor = each(0..2)
+  log[at].set(sensor, edges[sensor][each(0..8)])
+  expect screened(log) == List.filled_by(log.size, index => plain_verdict(log, index))
+}
+
 test "a change of speed masks five minutes on each side, if it's over half a knot" {
   var log = cruise(40)
   for edit reading in log[20..] { reading.speed += 499 }

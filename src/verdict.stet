@@ -1,3 +1,5 @@
+import cpu/simd512
+
 // What becomes of a reading. If several reasons to reject it apply, it gets the first in this
 // table.
 pub table Verdict       | meaning: Str {
@@ -17,6 +19,8 @@ pub table Verdict       | meaning: Str {
   heavy_weather         | "too rough to correct"
   implausible_power     | "too far from the curves to be fouling"
 }
+
+pub simd fn any_used(verdicts: [Verdict]) -> Bool { verdicts.any(verdict => verdict is :used) }
 
 // Gives each reading that's still used its verdict from a later check. It's a pass of its own,
 // because a check's loop doesn't vectorize if it reads the verdicts too.
@@ -41,15 +45,28 @@ pub fn Tally.total(self) -> Int { @counts.sum() }
 
 pub fn Tally.add(edit self, verdict: Verdict, count: Size) { @counts[Int(verdict)] += count }
 
-pub fn Tally.of(verdicts: [Verdict]) -> Tally {
-  claim every verdict: Verdict {
+pub simd fn Tally.of(verdicts: [Verdict]) -> Tally {
+  tested claim every verdict: Verdict {
     result.count(verdict) == verdicts.count(each => each == verdict)
   }
 
-  claim result.total() == verdicts.size
+  tested claim result.total() == verdicts.size
+
+  simd512.enable()
 
   var tally = Tally {}
-  for verdict in verdicts { tally.add(verdict, 1) }
+  for part in verdicts.chunks(u16.max_value()) {
+    // A pass for each verdict is quicker than a count for each reading, and most days have few.
+    var left: Int = part.size
+    for verdict in Verdict.all {
+      if left == 0 { break }
+      var count: u16 = 0
+      for each in part { count = count +% u16(each == verdict) }
+      tally.add(verdict, Int(count))
+      left -= count
+    }
+  }
+
   tally
 }
 
