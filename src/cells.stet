@@ -48,6 +48,12 @@ inline fn each_lane(word_for: fn(masks.Lane16) -> u64) -> Words {
   words
 }
 
+inline fn words_before(text: Window, ends: Offsets, row: Int) -> Words {
+  require 0 <= row < block_rows
+
+  each_lane(k => text.load_be64(margin - 8 + Int(ends[row * lanes + k])))
+}
+
 // Has 0xff for each byte that passes the test, and 0 for the others.
 inline fn mark(words: Words, passes: fn(u8) -> Bool) -> Words {
   var bytes = bytes_of(words)
@@ -130,9 +136,12 @@ pub simd fn read_values(
   too_long: u64 = if usual_places == 0 { 0xffff << 48 } else { 0xff << 56 }
 
   var doubts = [u16(0); block_rows]
-  for row in 0..rows {
+  var next = [u64(0); lanes]
+  for row in -1..rows {
+    words = next
+    next = words_before(text, ends, (row + 1) % block_rows)
+    if row < 0 { continue }
     first = row * lanes
-    words = each_lane(k => text.load_be64(margin - 8 + Int(ends[first + k])))
     stops = mark(words, byte => byte == opener)
     cell = each_lane(k => below(stops[k]))
     for k in 0..lanes {

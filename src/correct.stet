@@ -4,7 +4,7 @@
 import math { pi }
 import cpu/simd512
 import ./logbook { Span }
-import ./readings { Readings, Thousandths, off_scale }
+import ./readings { Readings, Thousandths, beyond, off_scale }
 import ./ship { Ship, air_density }
 import ./verdict { Verdict, any_used }
 
@@ -136,10 +136,8 @@ pub simd fn Model.correct(
     weather_kw = wind_kw + wave_kw
     calm_share = (F32(power[i]) * 0.001 - weather_kw) / clean
 
-    is_covered = (@slowest <= speed[i])
-      & (speed[i] <= @fastest)
-      & (min_draft <= draft[i])
-      & (draft[i] <= max_draft)
+    is_covered =
+      (beyond(speed[i], @slowest, @fastest) | beyond(draft[i], min_draft, max_draft)) == 0
     is_mild = (true_squared <= max_true_wind * max_true_wind)
       & (weather_kw.abs() <= max_weather_share * clean)
     is_plausible = (min_calm_share <= calm_share) & (calm_share <= max_calm_share)

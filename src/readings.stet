@@ -11,6 +11,12 @@ pub const off_scale = 1_000_000_000
 // Stands for a cell that is empty or isn't a number.
 pub const missing: i32 = -1_000_000_000
 
+// It's 0 if the value is within the limits. A vector loop can join several of these with `|` and
+// test them once, which costs much less than joining as many Bools.
+pub inline fn beyond(value: Thousandths, low: i32, high: i32) -> i32 {
+  value ^ min(max(value, low), high)
+}
+
 pub const minutes_per_day = 1440
 
 // Minutes since 1970, up to the end of the year 4999.

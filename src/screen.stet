@@ -2,7 +2,7 @@
 // and `|` so that they have no branches, and compile to vector instructions.
 import cpu/simd512
 import ./logbook { Span }
-import ./readings { Readings, Thousandths, missing, off_scale }
+import ./readings { Readings, Thousandths, beyond, missing, off_scale }
 import ./verdict { Verdict, any_used }
 
 const slowest_under_way: i32 = 4000
@@ -60,13 +60,13 @@ fn run_from(values: [Thousandths], index: Size, direction: Direction) -> Size {
   run
 }
 
-inline fn is_within(value: Thousandths, low: Thousandths, high: Thousandths) -> Bool {
-  (low <= value) & (value <= high)
+// A ship that goes astern logs negative values.
+inline fn motion_beyond(speed: Thousandths, power: Thousandths) -> i32 {
+  beyond(speed, -10_000, 40_000) | beyond(power, -100_000_000, 100_000_000)
 }
 
-// A ship that goes astern logs negative values.
 inline fn is_motion_in_range(speed: Thousandths, power: Thousandths) -> Bool {
-  is_within(speed, -10_000, 40_000) & is_within(power, -100_000_000, 100_000_000)
+  motion_beyond(speed, power) == 0
 }
 
 simd fn check_sensors(readings: Readings, span: Span, edit verdicts: [Verdict]) {
@@ -80,18 +80,15 @@ simd fn check_sensors(readings: Readings, span: Span, edit verdicts: [Verdict]) 
   wind_angle = readings.wind_angle[span.start..span.end]
   draft = readings.draft[span.start..span.end]
   for i in 0..verdicts.size {
-    is_missing = (speed[i] == missing)
-      | (power[i] == missing)
-      | (wind_speed[i] == missing)
-      | (wind_angle[i] == missing)
-      | (draft[i] == missing)
-    is_in_range = is_motion_in_range(speed[i], power[i])
-      & is_within(wind_speed[i], 0, 150_000)
-      & is_within(wind_angle[i], -180_000, 360_000)
-      & is_within(draft[i], 500, 35_000)
-    verdicts[i] = if is_missing {
+    // No value is lower than `missing`.
+    lowest = min(min(min(speed[i], power[i]), min(wind_speed[i], wind_angle[i])), draft[i])
+    out_of_range = motion_beyond(speed[i], power[i])
+      | beyond(wind_speed[i], 0, 150_000)
+      | beyond(wind_angle[i], -180_000, 360_000)
+      | beyond(draft[i], 500, 35_000)
+    verdicts[i] = if lowest == missing {
       :missing_value
-    } else if not is_in_range {
+    } else if out_of_range != 0 {
       :out_of_range
     } else if speed[i] < slowest_under_way {
       :not_under_way
