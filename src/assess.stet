@@ -4,6 +4,7 @@ import time
 import cpu/simd512
 import ./correct { Corrections, Model }
 import ./logbook { Span }
+import ./outcomes { Outcomes }
 import ./readings { Readings, date_of, minutes_per_day }
 import ./screen { screen }
 import ./ship { Ship }
@@ -15,13 +16,24 @@ pub data Day { date: time.Date, used: Size, excess_sum: F64, clean_kw_sum: F64 }
 
 pub data Assessment { days: List<Day> = [], tally: Tally = Tally.new() }
 
-pub fn Assessment.add(edit self, judge: Judge, readings: Readings, span: Span) {
+// Also records each reading in `outcomes`, if they're being kept.
+pub fn Assessment.add(
+  edit self,
+  judge: Judge,
+  readings: Readings,
+  span: Span,
+  edit outcomes: Outcomes?,
+) {
   require span.end <= readings.size()
   tested claim @tally.total() == old @tally.total() + span.size()
   tested claim @tally.count(:used) - @days.sum(day => day.used)
     == old (@tally.count(:used) - @days.sum(day => day.used))
 
   judge.each_day(readings, span, (day, verdicts, corrections) => {
+    if edit outcomes is some(kept) {
+      kept.record(readings.line[day.start..day.end], verdicts, corrections)
+    }
+
     tally = Tally.of(verdicts)
     @tally.merge(tally)
     @days.push(Day {

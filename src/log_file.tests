@@ -1,7 +1,5 @@
 import system { FakeDisk }
-import ./audit { LogUnreadable, write_audit }
-import ./review { Review }
-import ./samples { calm_lines, date, header, judge, logbook_of }
+import ./samples { calm_lines, date, header, logbook_of }
 
 with Fs, Disk, FileInfo, FileControl = FakeDisk.new()
 
@@ -31,13 +29,4 @@ test "a log that becomes shorter fails" {
   log = log_of(calm_lines(date("2026-03-01"), 10, 0.1), 5000)
   io.open_to_write("log.csv").resize(100)
   expect log.piece(0) fails io.Error { reason: :busy, .. }
-}
-
-test "an audit fails if its counts would no longer be the report's" {
-  log = log_of(calm_lines(date("2026-03-01"), 300, 0.1), 50_000)
-  review = Review.new(judge(), log)
-  io.open_to_write("log.csv").write_at(7000, ",,")
-  expect write_audit(judge(), log, review, _ => {}) fails LogUnreadable {
-    cause: io.Error { reason: :changed, .. },
-  }
 }

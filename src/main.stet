@@ -6,7 +6,7 @@ import json { Json }
 import time
 import ./advice { advise }
 import ./assess { Judge }
-import ./audit { LogUnreadable, write_audit }
+import ./audit { write_audit }
 import ./log_file { Log }
 import ./log_format { HeaderError }
 import ./plan { Plan }
@@ -73,20 +73,14 @@ fn Options.open_log(self) -> Log {
   Log.open(@checked(redirected))
 }
 
-// Writes the audit too, if there's to be one.
 fn Options.review_log(self, judge: Judge) -> Review {
-  log = @open_log()
-  review = Review.new(judge, log)
-  if @audit is some(out) {
-    io.save_or_print(out.path(), add => write_audit(judge, log, review, add)) catch e {
-      match e {
-        LogUnreadable(failure) => fail failure.cause
-        io.Error(cause) => fail Failure.write_failed("{out}: {cause.reason}")
-      }
+  Review.new(judge, @open_log(), @audit is not none) catch e {
+    fail match e {
+      Failure(failure) => failure
+      HeaderError(problem) => Failure.bad_input("{@log}: {problem}")
+      io.Error(cause) => Failure.read_failed("{@log}: {cause.reason}")
     }
   }
-
-  review
 }
 
 fn run(options: Options) {
@@ -101,11 +95,10 @@ fn run(options: Options) {
     fail Failure.bad_input("{options.plan}: savings_until is more than ten years from today")
   }
 
-  review = options.review_log(Judge.new(ship, today)) catch e {
-    fail match e {
-      Failure(failure) => failure
-      HeaderError(problem) => Failure.bad_input("{options.log}: {problem}")
-      io.Error(cause) => Failure.read_failed("{options.log}: {cause.reason}")
+  review = options.review_log(Judge.new(ship, today))
+  if options.audit is some(out) {
+    io.save_or_print(out.path(), add => write_audit(review.outcomes, add)) catch e {
+      fail Failure.write_failed("{out}: {e.reason}")
     }
   }
 

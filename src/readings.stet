@@ -101,11 +101,18 @@ pub fn Readings.extend(edit self, from: Readings, start: Size, end: Size) {
   @draft.extend(from.draft[start..end])
 }
 
-// Adds readings whose lines are numbered from `first_line` here, and from 0 in `more`.
-pub fn Readings.append(edit self, take more: Readings, first_line: Size) {
-  start = @size()
-  @extend(more, 0, more.size())
-  for edit line in @line[start..] { line += first_line }
+// Adds readings with their new indexes as their lines, and returns the lines that they had.
+pub fn Readings.append_renumbered(edit self, take more: Readings) -> List<Int> {
+  @extend_from(
+    @size(),
+    more.minute,
+    more.speed,
+    more.power,
+    more.wind_speed,
+    more.wind_angle,
+    more.draft,
+  )
+  take more.line
 }
 
 // Adds the readings of consecutive lines.

@@ -8,7 +8,8 @@ fn plain_review(lines: [Text]) -> (Assessment, Text) {
   whole = logbook_of(lines.join(""))
   all = Span { start: 0, end: whole.readings.size() }
   var assessment = Assessment { tally: whole.tally_of_dropped() }
-  assessment.add(judge(), whole.readings, all)
+  var unkept: Outcomes? = none
+  assessment.add(judge(), whole.readings, all, edit unkept)
 
   var rows = List<(Int, Text)>()
   for line in whole.unreadable_lines { rows.push((line, "unreadable,,")) }
@@ -30,7 +31,7 @@ fn expect_plain_answers(lines: [Text], cuts: [Size]) -> Review {
   pieces = List.filled_by(cuts.size + 1, k => logbook_of(lines[bounds[k]..bounds[k + 1]].join("")))
   review = review_of(pieces)
   var audit = List<u8>()
-  write_audit(judge(), Log.held(pieces), review, bytes => audit.extend(bytes))
+  write_audit(review.outcomes, bytes => audit.extend(bytes))
   (assessment, text) = plain_review(lines)
   expect review.assessment == assessment
   expect audit.utf8() == text
@@ -106,6 +107,6 @@ test "a late line is a neighbor of the readings that another piece had settled" 
 
 test "only the ends of the pieces, and what two of them repeat, are kept in memory" {
   lines = cruise(900)
-  expect expect_plain_answers(lines, [450]).seams.logbook.size() == 40
-  expect expect_plain_answers(lines[..450] + lines[420..], [450]).seams.logbook.size() == 100
+  expect expect_plain_answers(lines, [450]).loose_count == 40
+  expect expect_plain_answers(lines[..450] + lines[420..], [450]).loose_count == 100
 }

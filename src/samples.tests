@@ -76,5 +76,5 @@ pub fn assess_lines(lines: [u8]) -> Assessment { review_of([logbook_of(lines)]).
 pub fn judge() -> Judge { Judge.new(heron(), date("2026-12-01")) }
 
 pub fn review_of(take pieces: List<Logbook>) -> Review {
-  Review.new(judge(), Log.held(pieces)) catch e { panic("{e}") }
+  Review.new(judge(), Log.held(pieces), true) catch e { panic("{e}") }
 }

@@ -8,6 +8,7 @@
 import ./assess { Assessment, Judge }
 import ./log_format { Batch }
 import ./logbook { Logbook, Span }
+import ./outcomes { Outcomes }
 import ./readings { Minute, Readings, minutes_per_day }
 import ./screen { max_reach, reach_from }
 
@@ -25,20 +26,26 @@ fn range_of(minutes: [Minute], span: Span) -> TimeRange {
 }
 
 pub data Survey {
-  line_count: Size,
   reading_count: Size,
   stretches: List<TimeRange> = [],  // in order, and with every reading in one
   settled: List<TimeRange> = [],
   assessment: Assessment = Assessment {},  // of all but the readings that are left unsettled
   loose: Readings = Readings.new(),        // those, and the settled ones that they depend on
+  outcomes: Outcomes? = none,              // for an audit, of the same lines as the assessment
 }
 
 // `contested` must be in order, with no overlaps.
-pub fn Survey.new(judge: Judge, piece: Logbook, contested: [TimeRange]) -> Survey {
+pub fn Survey.new(
+  judge: Judge,
+  piece: Logbook,
+  contested: [TimeRange],
+  is_audited: Bool,
+) -> Survey {
   tested claim result.assessment.tally.total() + result.unsettled_count() == piece.size()
 
-  var survey = Survey { line_count: piece.line_count, reading_count: piece.size() }
+  var survey = Survey { reading_count: piece.size() }
   survey.assessment.tally = piece.tally_of_dropped()
+  if is_audited { survey.outcomes = Outcomes.new(piece) }
 
   minutes = piece.readings.minute
   var start: Size = 0
@@ -92,7 +99,7 @@ fn Survey.settle(edit self, judge: Judge, readings: Readings, span: Span) {
     end: span.end - reach_from(readings, span.end - 1, :earlier),
   }
 
-  @assessment.add(judge, readings, inside)
+  @assessment.add(judge, readings, inside, edit @outcomes)
   @settled.push(range_of(readings.minute, inside))
   @loose.extend(readings, span.start, inside.start + reach_from(readings, inside.start - 1, :later))
   @loose.extend(readings, inside.end - reach_from(readings, inside.end, :earlier), span.end)
@@ -127,18 +134,23 @@ pub fn contested_times(surveys: [Survey]) -> List<TimeRange> {
   contested
 }
 
-// Every piece's loose readings, as one log whose lines count from the first piece's.
-pub type Seams { pub readonly logbook: Logbook, pub readonly unsettled: List<Span> }
+// Every piece's loose readings, as one log. Its lines are numbered by their places in `origins`.
+pub type Seams {
+  pub readonly logbook: Logbook,
+  pub readonly unsettled: List<Span>,
+  origins: List<List<Int>>,  // for each piece, the lines that were loose
+}
 
 // Takes the loose readings out of the surveys, none of which may be upset.
 pub fn Seams.gather(edit surveys: [Survey]) -> Seams {
   var all = Batch {}
   all.readings.reserve(surveys.sum(survey => survey.loose.size()))
+  var origins = List<List<Int>>()
   for edit survey in surveys {
-    all.readings.append(replace(edit survey.loose, Readings.new()), all.line_count)
-    all.line_count += survey.line_count
+    origins.push(all.readings.append_renumbered(replace(edit survey.loose, Readings.new())))
   }
 
+  all.line_count = all.readings.size()
   logbook = Logbook.new(all)
   var settled = surveys.flat_map(survey => survey.settled)
   settled.sort_by_int(range => range.first)
@@ -151,5 +163,21 @@ pub fn Seams.gather(edit surveys: [Survey]) -> Seams {
   }
 
   unsettled.push(Span { start, end: logbook.readings.size() })
-  Seams { logbook, unsettled }
+  Seams { logbook, unsettled, origins }
+}
+
+// Completes each piece's outcomes with those of its unsettled lines.
+pub fn Seams.hand_back(self, found: Outcomes, edit pieces: [Outcomes]) {
+  var at: Size = 0
+  for index, lines in @origins {
+    edit piece = pieces[index]
+    for line in lines {
+      if found.codes[at] != outcomes.blank {
+        piece.codes[line] = found.codes[at]
+        piece.corrected_kw[line] = found.corrected_kw[at]
+      }
+
+      at += 1
+    }
+  }
 }
