@@ -6,11 +6,16 @@ import ./outcomes { Outcomes }
 
 // Writes CSV with a row for each reading, in the order of the log's lines. All the writes come
 // from this core, since only then does the runtime send them to the disk before the save's sync.
-pub fn write_audit(outcomes: [Outcomes], add: fn([u8]) fails io.Error) {
+pub fn write_audit(take outcomes: List<Outcomes>, add: fn([u8]) fails io.Error) {
   add(audit_rows.header)
   for batch in pieces_of(outcomes).chunks(8) {
     texts = parallel.map(batch, piece => text_of(outcomes[piece.index], piece.first_line))
     for text in texts { add(text) }
+
+    // The next batch's text can have their memory.
+    for piece in batch {
+      outcomes[piece.index] = Outcomes { codes: [], corrected_kw: [] }
+    }
   }
 }
 

@@ -95,9 +95,9 @@ fn run(options: Options) {
     fail Failure.bad_input("{options.plan}: savings_until is more than ten years from today")
   }
 
-  review = options.review_log(Judge.new(ship, today))
+  var review = options.review_log(Judge.new(ship, today))
   if options.audit is some(out) {
-    io.save_or_print(out.path(), add => write_audit(review.outcomes, add)) catch e {
+    io.save_or_print(out.path(), add => write_audit(review.outcomes.take(), add)) catch e {
       fail Failure.write_failed("{out}: {e.reason}")
     }
   }
