@@ -10,6 +10,7 @@ pub type Logbook {
   pub readonly duplicate_lines: List<Int>,
   pub readonly line_count: Size,
 }
+  tested claim every i in 1..@readings.size() { @readings.minute[i - 1] < @readings.minute[i] }
 
 // How many readings the log had, whatever became of them.
 pub fn Logbook.size(self) -> Int {
@@ -28,34 +29,39 @@ pub fn Logbook.tally_of_dropped(self) -> Tally {
 pub fn Logbook.new(take batch: Batch) -> Logbook {
   tested claim result.size() == batch.readings.size() + batch.unreadable_lines.size
 
-  Batch { readings: given, unreadable_lines, line_count } = take batch
-  var logbook = Logbook { readings: given, unreadable_lines, duplicate_lines: [], line_count }
-  if not logbook.drop_repeats() { logbook.sort() }
-  logbook
+  var given = take batch.readings
+  var duplicate_lines = List<Int>()
+  if not drop_repeats(edit given, edit duplicate_lines) { sort(edit given, edit duplicate_lines) }
+  Logbook {
+    readings: given,
+    unreadable_lines: take batch.unreadable_lines,
+    duplicate_lines,
+    line_count: batch.line_count,
+  }
 }
 
 // A log seldom goes backward except to repeat itself, which needs no sort. Returns false, with the
 // job half done, at the first reading that goes backward to a new minute.
-fn Logbook.drop_repeats(edit self) -> Bool {
-  var kept = rising_count(@readings.minute), at = kept, original: Size = 0
-  while at < @readings.size() {
-    minute = @readings.minute[at]
-    if minute > @readings.minute[kept - 1] {
-      count = rising_count(@readings.minute[at..])
-      @readings.copy_items(at, kept, count)
+fn drop_repeats(edit log: Readings, edit duplicate_lines: List<Int>) -> Bool {
+  var kept = rising_count(log.minute), at = kept, original: Size = 0
+  while at < log.size() {
+    minute = log.minute[at]
+    if minute > log.minute[kept - 1] {
+      count = rising_count(log.minute[at..])
+      log.copy_items(at, kept, count)
       (kept, at) = (kept + count, at + count)
       continue
     }
 
-    earlier = @readings.minute[..kept]
+    earlier = log.minute[..kept]
     if earlier.get(original) != minute { original = earlier.partition_point(each => each < minute) }
     if earlier[original] != minute { break }
-    @duplicate_lines.push(@readings.line[at])
+    duplicate_lines.push(log.line[at])
     (original, at) = (original + 1, at + 1)
   }
 
-  is_done = at == @readings.size()
-  @readings.remove_range(kept, at)
+  is_done = at == log.size()
+  log.remove_range(kept, at)
   is_done
 }
 
@@ -68,18 +74,18 @@ simd fn rising_count(minutes: [Minute]) -> Size {
   minutes.size
 }
 
-fn Logbook.sort(edit self) {
-  minutes = @readings.minute
+fn sort(edit log: Readings, edit duplicate_lines: List<Int>) {
+  minutes = log.minute
   var order = List.filled_by(minutes.size, index => index), last: Minute? = none
   order.sort_by_int(index => minutes[index])
   order.retain(index => {
     is_first = minutes[index] != last
-    if not is_first { @duplicate_lines.push(@readings.line[index]) }
+    if not is_first { duplicate_lines.push(log.line[index]) }
     last = minutes[index]
     is_first
   })
 
-  @readings.pick(order)
+  log.pick(order)
 }
 
 // The readings from index `start` up to, but not including, `end`.

@@ -3,7 +3,7 @@ import cores
 import ./assess { Assessment, Judge }
 import ./log_file { Log }
 import ./outcomes { Outcomes }
-import ./survey { Seams, Survey }
+import ./survey { Seams, Survey, TimeRange }
 
 pub data Review {
   assessment: Assessment,
@@ -17,13 +17,8 @@ pub fn Review.new(judge: Judge, log: Log, is_audited: Bool) -> Review {
 
   contested = survey.contested_times(surveys)
   upset = pieces.filter(index => surveys[index].is_upset_by(contested))
-  for at, again in take cores.map(
-    upset,
-    index => Survey.new(judge, log.piece(index), contested, is_audited),
-  ) {
-    if again.stretches != surveys[upset[at]].stretches { fail log.changed_error() }
-    surveys[upset[at]] = again
-  }
+  again = cores.map(upset, index => survey_again(judge, log, index, surveys[index], contested))
+  for at, corrected in take again { surveys[upset[at]] = corrected }
 
   seams = Seams.gather(edit surveys)
   var assessment = Assessment { tally: seams.logbook.tally_of_dropped() }
@@ -45,4 +40,17 @@ pub fn Review.new(judge: Judge, log: Log, is_audited: Bool) -> Review {
 
   if found is some(of_seams) { seams.hand_back(of_seams, edit outcomes) }
   Review { assessment, outcomes, loose_count: seams.logbook.size() }
+}
+
+// The contested times are only right if the piece still has the stretches that it `first` had.
+fn survey_again(
+  judge: Judge,
+  log: Log,
+  index: Size,
+  first: Survey,
+  contested: [TimeRange],
+) -> Survey {
+  again = Survey.new(judge, log.piece(index), contested, first.outcomes is not none)
+  if again.stretches != first.stretches { fail log.changed_error() }
+  again
 }

@@ -1,7 +1,9 @@
+import io
 import random
+import system { FakeDisk }
 import ./audit { write_audit }
 import ./logbook { Logbook, Span }
-import ./samples { judge, logbook_of, review_of }
+import ./samples { header, judge, logbook_of, review_of }
 
 // The plain version, which judges the whole log at once. Returns its assessment and its audit.
 fn plain_review(lines: [Text]) -> (Assessment, Text) {
@@ -109,4 +111,15 @@ test "only the ends of the pieces, and what two of them repeat, are kept in memo
   lines = cruise(900)
   expect expect_plain_answers(lines, [450]).loose_count == 40
   expect expect_plain_answers(lines[..450] + lines[420..], [450]).loose_count == 100
+}
+
+test "a piece whose times have changed since it was first read fails"
+    with Fs, Disk, FileInfo, FileControl = FakeDisk.new() {
+  io.save("log.csv", "{header}\n{cruise(10).join("")}")
+  log = Log.open(io.open("log.csv"))
+  first = Survey.new(judge(), log.piece(0), [], false)
+  expect survey_again(judge(), log, 0, first, []).reading_count == 10
+
+  io.open_to_write("log.csv").write_at(header.size + 1, "2025")
+  expect survey_again(judge(), log, 0, first, []) fails io.Error { reason: :changed, .. }
 }

@@ -23,3 +23,10 @@ echo "ten years of readings took $(( $(date +%s) - start )) s"
 grep -q '^  used  *5,257,440$' report
 grep -q '^  cleaning_day  *1,440 ' report
 grep -q '^  total  *5,258,880$' report
+
+# A pipe is cut into other pieces than a file is, and can't be read again.
+"$PROGRAM" ship.json log.csv "$example/plan.json" --today 2027-01-08 --audit audit.csv | cmp - report
+cat log.csv | "$PROGRAM" ship.json - "$example/plan.json" --today 2027-01-08 --audit piped.csv \
+  | cmp - report
+cmp audit.csv piped.csv
+[ "$(grep -c '^[0-9]*,used,' audit.csv)" = 5257440 ]
