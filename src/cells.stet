@@ -135,8 +135,8 @@ pub simd fn read_values(
   shortest = (u64(0x100) << (8 * usual_places)) - 1
   too_long: u64 = if usual_places == 0 { 0xffff << 48 } else { 0xff << 56 }
 
-  var doubts = [u16(0); block_rows]
-  var next = [u64(0); lanes]
+  // Each pass fetches the next row's words, so that they've arrived by the time they're needed.
+  var doubts = [u16(0); block_rows], next = [u64(0); lanes]
   for row in -1..rows {
     words = next
     next = words_before(text, ends, (row + 1) % block_rows)

@@ -7,7 +7,8 @@ fn parse(text: [u8]) -> Batch { parse_lines(Layout.from_header(header), text) }
 test "columns are found by name, and others are ignored" {
   layout = Layout.from_header(`draft_m,note,"power_kw", speed_kn,wind_deg,wind_kn,time`)
   batch = parse_lines(layout, `11.5,"calm, fog",6200,12.25,-30,14,1970-01-02T00:01:59Z`)
-  expect batch.readings.at(0) == Reading {
+  var expected = Readings.new()
+  expected.push(Reading {
     line: 0,
     minute: 1441,
     speed: 12_250,
@@ -15,7 +16,9 @@ test "columns are found by name, and others are ignored" {
     wind_speed: 14_000,
     wind_angle: -30_000,
     draft: 11_500,
-  }
+  })
+
+  expect batch.readings == expected
 }
 
 test "a header needs each column once" {

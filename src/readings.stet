@@ -55,20 +55,6 @@ pub fn Readings.new() -> Readings { Readings {} }
 
 pub fn Readings.size(self) -> Size { @line.size }
 
-pub fn Readings.at(self, index: Int) -> Reading {
-  require 0 <= index < @size()
-
-  Reading {
-    line: @line[index],
-    minute: @minute[index],
-    speed: @speed[index],
-    power: @power[index],
-    wind_speed: @wind_speed[index],
-    wind_angle: @wind_angle[index],
-    draft: @draft[index],
-  }
-}
-
 pub fn Readings.push(edit self, reading: Reading) {
   @line.push(reading.line)
   @minute.push(reading.minute)

@@ -8,7 +8,7 @@ import ./survey { Seams, Survey, TimeRange }
 pub data Review {
   assessment: Assessment,
   outcomes: List<Outcomes>,  // for each piece if there's to be an audit, and otherwise empty
-  loose_count: Size,         // how many readings were in memory together
+  loose_count: Size,         // how many readings were in memory together, which tests watch
 }
 
 pub fn Review.new(judge: Judge, log: Log, is_audited: Bool) -> Review {
