@@ -25,6 +25,8 @@
 A reading that has several faults gets the reason that the report lists first.
 
 - A reading is one line, so a quoted cell can't hold a line break. Blank lines aren't readings.
+- A log file is read up to the size that it had when it was opened, and parts of it may be read twice.
+  If it's found to have shrunk, or its times to have changed in between, the run fails with code 2.
 - Values are rounded to thousandths, and times are cut to the minute. The log may be in any order.
 - `unreadable` includes a time outside the years 1970 to 4999.
 - `duplicate`: of several lines in one minute, the first in the file is kept, even if it's faulty.

@@ -33,7 +33,13 @@ its line in the log, its verdict and, if it was used, its corrected power. A log
 input. The exit code is 0 whatever the advice, 1 for a mistake in an input, 2 for a wrong option or
 a file that can't be read, and 3 if output can't be written.
 
-On four cores, 24 years of minutes (12.6 million readings, 565 MB) take 0.7 s and 620 MB of memory.
+On four cores with AVX-512, five years of minutes (2.6 million readings, 120 MB) take about 30 ms
+and 9 MB of memory. With `--audit` it's 90 ms, half of it the disk's, and 30 MB. A log takes about
+its own size in memory if it comes through a pipe, and up to twice that if it's shuffled or repeated
+throughout. To time a fleet of 40 such logs, which takes about 2 s:
+
+    python3 bench/make_fleet.py tmp/fleet        # 6 GB, in about two minutes
+    python3 bench/review.py tmp/fleet tmp/hull
 
 ## The three files
 **The log** is CSV. It has these columns in any order, and may have others.
@@ -66,18 +72,23 @@ in whole dollars, with any lost hire. Savings count up to `savings_until`, such 
 
 ## What's proved, and what's tested
 Proved, for every input:
-- The counts of used and rejected readings add up to the number of readings that were parsed, and
-  each day's counts are those of its readings' verdicts, of which each reading has one. That every
-  line which isn't blank is parsed as one reading, and the printing, are only tested.
 - The advice is "too few usable readings" exactly when fewer than 30 of the assessed days since the
-  last cleaning have 240 used readings each. Splitting the log into days is only tested.
+  last cleaning have a count of 240 used readings or more. Splitting the log into days, and counting
+  each day's used readings, are only tested.
 - A recommended port is in the plan and isn't in the past, and both estimates of its saving are more
   than its cost. No other port that pays by both estimates gains more, and with enough readings, if
   one pays, one is recommended. The estimates themselves are only tested.
 
+Checked on every run:
+- The counts of used and rejected readings add up to the number of readings that were parsed. If they
+  didn't, the program would stop before it wrote anything.
+
 Only tested:
+- Every line that isn't blank is parsed as one reading, and each count is that of its verdict.
+- The log is judged in pieces, on all cores. However it's ordered and cut, the counts, the days and
+  the audit are exactly those of judging it whole.
 - Corrected power is within 0.01% of a plain F64 version's, on generated ships and weather.
-- The masks and the fast parser give the same answers as plain versions of them.
+- The masks, the fast parser and the audit's wording give the same answers as plain versions of them.
 - The fit and the savings match cases worked out by hand, and fouling from before the last cleaning
   isn't counted.
 - On simulated voyages, the true rate of fouling is found, and a clean hull in a stormy, laden winter
