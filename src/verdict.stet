@@ -43,31 +43,72 @@ pub fn Tally.count(self, verdict: Verdict) -> Size { @counts[Int(verdict)] }
 
 pub fn Tally.total(self) -> Int { @counts.sum() }
 
-pub fn Tally.add(edit self, verdict: Verdict, count: Size) { @counts[Int(verdict)] += count }
+pub fn Tally.add(edit self, verdict: Verdict, count: Size) {
+  claim every each: Verdict {
+    @count(each) == old @count(each) + if each == verdict { count } else { 0 }
+  }
+
+  claim @total() == old @total() + count
+
+  @counts[Int(verdict)] += count
+}
 
 pub simd fn Tally.of(verdicts: [Verdict]) -> Tally {
-  tested claim every verdict: Verdict {
+  claim every verdict: Verdict {
     result.count(verdict) == verdicts.count(each => each == verdict)
   }
 
-  tested claim result.total() == verdicts.size
+  claim result.total() == verdicts.size
 
   simd512.enable()
 
   var tally = Tally {}
+  spec var done = 0
   for part in verdicts.chunks(u16.max_value()) {
-    // A pass for each verdict is quicker than a count for each reading, and most days have few.
-    var left: Int = part.size
-    for verdict in Verdict.all {
-      if left == 0 { break }
-      var count: u16 = 0
-      for each in part { count = count +% u16(each == verdict) }
-      tally.add(verdict, Int(count))
-      left -= count
+    invariant 0 <= done <= verdicts.size
+      and _rest.remaining().flat_map(each => each) == verdicts[done..]
+    invariant tally.total() == done
+    invariant every verdict: Verdict {
+      tally.count(verdict) == verdicts[..done].count(each => each == verdict)
     }
+
+    tally.add_part(part)
+    spec done += part.size
   }
 
   tally
+}
+
+// A pass for each verdict is quicker than a count for each reading, and most days have few.
+inline fn Tally.add_part(edit self, part: [Verdict]) {
+  proved require part.size <= u16.max_value()
+  claim every verdict: Verdict {
+    @count(verdict) == old @count(verdict) + part.count(each => each == verdict)
+  }
+
+  claim @total() == old @total() + part.size
+
+  var left: Int = part.size
+  for index, verdict in Verdict.all {
+    invariant left == part.count(each => Int(each) >= index)
+    invariant @total() + left == old @total() + part.size
+    invariant every other: Verdict {
+      @count(other)
+        == old @count(other)
+          + if Int(other) < index { part.count(each => each == other) } else { 0 }
+    }
+
+    if left == 0 { break }
+    var count: u16 = 0
+    for at, each in part {
+      invariant count == part[..at].count(one => one == verdict)
+
+      count = count +% u16(each == verdict)
+    }
+
+    @add(verdict, Int(count))
+    left -= count
+  }
 }
 
 pub fn Tally.merge(edit self, other: Tally) {
