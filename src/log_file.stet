@@ -78,7 +78,7 @@ fn Body.parse_piece(self, index: Size) -> Batch {
   from = @start + index * @piece_bytes
   to = min(from + @piece_bytes, @end)
   var at = @line_start(from, to)
-  if at == to { return Batch {} }
+  if at == to { return Batch.new() }
 
   end = @line_start(to, @end)
   var lines = Parser.new(@layout)

@@ -41,10 +41,28 @@ pub fn Layout.from_header(header: [u8]) -> Layout {
 }
 
 // What some lines of the log held. They're numbered from 0, and blank ones hold nothing.
-pub data Batch {
-  readings: Readings = Readings.new(),
-  unreadable_lines: List<Int> = [],
-  line_count: Size = 0,
+pub type Batch {
+  pub readonly readings: Readings = Readings.new(),
+  pub readonly unreadable_lines: List<Int> = [],
+  pub readonly line_count: Size = 0,
+}
+  claim every line: Int { @times_listed(line) <= Int(0 <= line < @line_count) }
+
+pub Batch is Equal
+
+pub spec fn Batch.times_listed(self, line: Int) -> Int {
+  @readings.line.count_of(line) + @unreadable_lines.count_of(line)
+}
+
+// How many readings it has, whether or not they could be read.
+pub spec fn Batch.size(self) -> Int { @readings.size() + @unreadable_lines.size }
+
+pub fn Batch.new() -> Batch { Batch {} }
+
+pub fn Batch.reserve(edit self, readings: Size) { @readings.reserve(readings) }
+
+pub fn Batch.into_parts(take self) -> (Readings, List<Int>) {
+  (take @readings, take @unreadable_lines)
 }
 
 // Takes any line, through the CSV library. The module `parser` is faster on usual ones.
@@ -58,8 +76,34 @@ pub fn Batch.add_line(edit self, layout: Layout, line: [u8]) {
   }
 }
 
+// Adds a line for each of these readings.
+pub fn Batch.add_columns(
+  edit self,
+  minute: [Minute],
+  speed: [Thousandths],
+  power: [Thousandths],
+  wind_speed: [Thousandths],
+  wind_angle: [Thousandths],
+  draft: [Thousandths],
+) {
+  claim @line_count == old @line_count + minute.size
+  claim @readings.minute == old @readings.minute + minute
+  claim @unreadable_lines == old @unreadable_lines
+
+  @readings.extend_from(@line_count, minute, speed, power, wind_speed, wind_angle, draft)
+  @line_count += minute.size
+}
+
+// Adds a line for each of these readings, and returns the lines that they had.
+pub fn Batch.add_renumbered(edit self, take more: Readings) -> List<Int> {
+  @add_columns(more.minute, more.speed, more.power, more.wind_speed, more.wind_angle, more.draft)
+  more.into_lines()
+}
+
 // Returns none if the line has the wrong number of cells, or no valid time.
 fn parse_line(layout: Layout, line: [u8], number: Int) -> Reading? {
+  claim if result is some(reading) { reading.line == number }
+
   cells = try cells_of(line)
   if cells.size != layout.columns.size { return none }
 

@@ -16,6 +16,9 @@ pub data Outcomes { codes: List<Code>, corrected_kw: List<F32> }
 
 // Each line is blank until it's recorded, apart from those that the logbook dropped.
 pub fn Outcomes.new(logbook: Logbook) -> Outcomes {
+  claim result.codes.size == logbook.line_count
+  claim never panics
+
   var codes = List.filled(logbook.line_count, blank)
   for line in logbook.unreadable_lines { codes[line] = code_of(:unreadable, 0.0) }
   for line in logbook.duplicate_lines { codes[line] = code_of(:duplicate, 0.0) }

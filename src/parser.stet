@@ -13,7 +13,7 @@ pub type Parser {
   filled: End = 1,           // the offset where the text ends
   long_line: List<u8> = [],  // the start of a line that didn't fit in the window
   block: Block = Block {},
-  batch: Batch = Batch {},
+  batch: Batch = Batch.new(),
 }
 
 type End = Int where 1 <= it <= 65_536
@@ -25,7 +25,7 @@ pub fn Parser.new(take layout: Layout) -> Parser {
 }
 
 // Makes room for the readings in this many bytes, unless their lines are unusually short.
-pub fn Parser.reserve(edit self, bytes: Size) { @batch.readings.reserve(bytes / 36) }
+pub fn Parser.reserve(edit self, bytes: Size) { @batch.reserve(bytes / 36) }
 
 // Has `read` put up to `most` more bytes in the window, and returns how many it put there.
 pub fn Parser.read_with<E>(edit self, most: Size, read: fn(edit [u8]) -> Size fails E) -> Size {
@@ -125,8 +125,7 @@ type Block {
 }
 
 fn Block.copy_to(self, edit batch: Batch, start: Size, end: Size) {
-  batch.readings.extend_from(
-    batch.line_count,
+  batch.add_columns(
     @minutes[start..end],
     @values[0][start..end],
     @values[1][start..end],
@@ -134,7 +133,6 @@ fn Block.copy_to(self, edit batch: Batch, start: Size, end: Size) {
     @values[3][start..end],
     @values[4][start..end],
   )
-  batch.line_count += end - start
 }
 
 // Reads the `count` lines that end at `breaks`.

@@ -3,7 +3,7 @@ import ./samples { header }
 
 // The plain version, which sends every line through the CSV library.
 fn plain_parse(layout: Layout, text: [u8]) -> Batch {
-  var batch = Batch {}
+  var batch = Batch.new()
   if text.is_empty() { return batch }
   for line in (text.strip_suffix("\n") else text).split('\n') { batch.add_line(layout, line) }
   batch

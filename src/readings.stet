@@ -87,19 +87,7 @@ pub fn Readings.extend(edit self, from: Readings, start: Size, end: Size) {
   @draft.extend(from.draft[start..end])
 }
 
-// Adds readings with their new indexes as their lines, and returns the lines that they had.
-pub fn Readings.append_renumbered(edit self, take more: Readings) -> List<Int> {
-  @extend_from(
-    @size(),
-    more.minute,
-    more.speed,
-    more.power,
-    more.wind_speed,
-    more.wind_angle,
-    more.draft,
-  )
-  take more.line
-}
+pub fn Readings.into_lines(take self) -> List<Int> { take @line }
 
 // Adds the readings of consecutive lines.
 pub simd fn Readings.extend_from(
@@ -114,8 +102,22 @@ pub simd fn Readings.extend_from(
 ) {
   require speed.size == minute.size, power.size == minute.size, draft.size == minute.size
   require wind_speed.size == minute.size, wind_angle.size == minute.size
+  claim @minute == old @minute + minute
+  claim every line: Int {
+    @line.count_of(line)
+      == (old @line).count_of(line) + Int(first_line <= line < first_line + minute.size)
+  }
 
-  for index in 0..minute.size { @line.push(first_line + index) }
+  for index in 0..minute.size {
+    invariant @line.size == old @line.size + index
+    invariant every line: Int {
+      @line.count_of(line)
+        == (old @line).count_of(line) + Int(first_line <= line < first_line + index)
+    }
+
+    @line.push(first_line + index)
+  }
+
   @minute.extend(minute)
   @speed.extend(speed)
   @power.extend(power)

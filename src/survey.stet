@@ -143,14 +143,13 @@ pub type Seams {
 
 // Takes the loose readings out of the surveys, none of which may be upset.
 pub fn Seams.gather(edit surveys: [Survey]) -> Seams {
-  var all = Batch {}
-  all.readings.reserve(surveys.sum(survey => survey.loose.size()))
+  var all = Batch.new()
+  all.reserve(surveys.sum(survey => survey.loose.size()))
   var origins = List<List<Int>>()
   for edit survey in surveys {
-    origins.push(all.readings.append_renumbered(replace(edit survey.loose, Readings.new())))
+    origins.push(all.add_renumbered(replace(edit survey.loose, Readings.new())))
   }
 
-  all.line_count = all.readings.size()
   logbook = Logbook.new(all)
   var settled = surveys.flat_map(survey => survey.settled)
   settled.sort_by_int(range => range.first)
