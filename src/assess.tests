@@ -42,10 +42,9 @@ test "days end at midnight, and one with no readings is left out" {
     lines.add("{Moment.from_ms(minute * 60_000)},,,,,\n")
   }
 
-  var days = List<Span>()
-  judge().each_day(logbook_of(lines).readings, Span { start: 0, end: 5 }, (day, _, _) => {
-    days.push(day)
-  })
+  expect assess_lines(lines).days.map(day => day.date.day_number()) == [0, 1, 6]
 
-  expect days == [Span { start: 0, end: 2 }, Span { start: 2, end: 3 }, Span { start: 3, end: 5 }]
+  minutes = logbook_of(lines).readings.minute
+  expect [0, 2, 3].map(start => day_from(minutes, start))
+    == [Span { start: 0, end: 2 }, Span { start: 2, end: 3 }, Span { start: 3, end: 5 }]
 }

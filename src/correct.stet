@@ -6,7 +6,7 @@ import cpu/simd512
 import ./logbook { Span }
 import ./readings { Readings, Thousandths, beyond, off_scale }
 import ./ship { Ship, air_density }
-import ./verdict { Verdict, any_used }
+import ./verdict { Verdict, any_used, are_judged }
 
 const water_density = 1025.0  // kg/m3
 const gravity = 9.81          // m/s2
@@ -88,6 +88,7 @@ pub simd fn Model.correct(
   edit out: Corrections,
 ) {
   require span.end <= readings.size(), verdicts.size == span.size()
+  claim if are_judged(old verdicts) { are_judged(verdicts) }
 
   simd512.enable()
 

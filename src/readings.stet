@@ -24,6 +24,8 @@ pub type Minute = i32 where 0 <= it <= last_minute
 pub const last_minute = 1_106_685 * minutes_per_day - 1
 
 pub fn date_of(minute: Minute) -> time.Date {
+  claim time.epoch_day(result) == minute / 1440
+
   time.Date.from_day_number(Int(minute) / minutes_per_day)
 }
 

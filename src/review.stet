@@ -21,7 +21,7 @@ pub fn Review.new(judge: Judge, log: Log, is_audited: Bool) -> Review {
   for at, corrected in take again { surveys[upset[at]] = corrected }
 
   seams = Seams.gather(edit surveys)
-  var assessment = Assessment { tally: seams.logbook.tally_of_dropped() }
+  var assessment = Assessment.new(seams.logbook)
   var found = if is_audited { some(Outcomes.new(seams.logbook)) } else { none }
   for span in seams.unsettled {
     assessment.add(judge, seams.logbook.readings, span, edit found)

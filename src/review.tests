@@ -2,27 +2,35 @@ import io
 import random
 import system { FakeDisk }
 import ./audit { write_audit }
+import ./correct { Corrections }
 import ./logbook { Logbook, Span }
 import ./samples { header, judge, logbook_of, review_of }
 
 // The plain version, which judges the whole log at once. Returns its assessment and its audit.
 fn plain_review(lines: [Text]) -> (Assessment, Text) {
   whole = logbook_of(lines.join(""))
-  all = Span { start: 0, end: whole.readings.size() }
-  var assessment = Assessment { tally: whole.tally_of_dropped() }
-  var unkept: Outcomes? = none
-  assessment.add(judge(), whole.readings, all, edit unkept)
+  var assessment = Assessment.new(whole), unkept: Outcomes? = none
+  assessment.add(
+    judge(),
+    whole.readings,
+    Span { start: 0, end: whole.readings.size() },
+    edit unkept,
+  )
 
-  var rows = List<(Int, Text)>()
+  var rows = List<(Int, Text)>(), start: Size = 0
   for line in whole.unreadable_lines { rows.push((line, "unreadable,,")) }
   for line in whole.duplicate_lines { rows.push((line, "duplicate,,")) }
-  judge().each_day(whole.readings, all, (day, verdicts, numbers) => {
-    for i, verdict in verdicts {
+  for minutes in whole.readings.minute.chunks_by(minute => minute / 1440) {
+    day = Span { start, end: start + minutes.size }
+    var numbers = Corrections {}
+    for i, verdict in judge().verdicts(whole.readings, day, edit numbers) {
       percent = (numbers.excess[i] * 100.0).round_to(2).to_fixed(2)
       cells = if verdict is :used { "{numbers.corrected_kw[i].to_fixed(2)},{percent}" } else { "," }
-      rows.push((whole.readings.line[day.start + i], "{verdict.name},{cells}"))
+      rows.push((whole.readings.line[start + i], "{verdict.name},{cells}"))
     }
-  })
+
+    start = day.end
+  }
 
   body = rows.sorted().map(((line, cells)) => "{line + 2},{cells}\n").join("")
   (assessment, "line,verdict,corrected_kw,excess_percent\n{body}")
@@ -35,7 +43,8 @@ fn expect_plain_answers(lines: [Text], cuts: [Size]) -> Review {
   var audit = List<u8>()
   write_audit(review.outcomes, bytes => audit.extend(bytes))
   (assessment, text) = plain_review(lines)
-  expect review.assessment == assessment
+  expect review.assessment.tally == assessment.tally
+  expect review.assessment.days == assessment.days
   expect audit.utf8() == text
   review
 }

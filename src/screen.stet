@@ -1,9 +1,9 @@
 // Masks out bad sensors and maneuvering, which needs no knowledge of the ship. The loops use `&`
 // and `|` so that they have no branches, and compile to vector instructions.
 import cpu/simd512
-import ./logbook { Span }
+import ./logbook { Span, rises }
 import ./readings { Readings, Thousandths, beyond, missing, off_scale }
-import ./verdict { Verdict, any_used }
+import ./verdict { Verdict, any_used, are_judged }
 
 const slowest_under_way: i32 = 4000
 
@@ -20,6 +20,8 @@ const max_power_change_divisor: u32 = 10
 // Returns a verdict for each reading in `span`. Those that pass are `:used`, for now.
 pub fn screen(readings: Readings, span: Span) -> List<Verdict> {
   require span.end <= readings.size()
+  proved require rises(readings.minute)
+  claim result.size == span.size() and are_judged(result)
 
   var verdicts = List.filled(span.size(), Verdict.used)
   check_sensors(readings, span, edit verdicts)
@@ -71,6 +73,7 @@ inline fn is_motion_in_range(speed: Thousandths, power: Thousandths) -> Bool {
 
 simd fn check_sensors(readings: Readings, span: Span, edit verdicts: [Verdict]) {
   require span.end <= readings.size(), verdicts.size == span.size()
+  claim are_judged(verdicts)
 
   simd512.enable()
 
@@ -101,6 +104,7 @@ simd fn check_sensors(readings: Readings, span: Span, edit verdicts: [Verdict]) 
 // A long run has to cover two probes in a row, so the values between probes are seldom read.
 fn reject_stuck(values: [Thousandths], span: Span, edit verdicts: [Verdict]) {
   require span.end <= values.size, verdicts.size == span.size()
+  claim if are_judged(old verdicts) { are_judged(verdicts) }
 
   stride = stuck_run / 2
   first = max(span.start - stuck_run, 0)
@@ -132,6 +136,7 @@ const padded = margin + block + margin
 
 simd fn reject_unsteady(readings: Readings, span: Span, edit verdicts: [Verdict]) {
   require span.end <= readings.size(), verdicts.size == span.size()
+  claim if are_judged(old verdicts) { are_judged(verdicts) }
 
   simd512.enable()
 
@@ -177,6 +182,7 @@ inline fn extremes(values: [Thousandths]) -> (Thousandths, Thousandths) {
 // Compares each reading of the block with each of its neighbors.
 simd fn steadiness(readings: Readings, start: Size) -> [Verdict; block] {
   require start < readings.size()
+  claim are_judged(result)
 
   simd512.enable()
 

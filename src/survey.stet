@@ -29,9 +29,9 @@ pub data Survey {
   reading_count: Size,
   stretches: List<TimeRange> = [],  // in order, and with every reading in one
   settled: List<TimeRange> = [],
-  assessment: Assessment = Assessment {},  // of all but the readings that are left unsettled
-  loose: Readings = Readings.new(),        // those, and the settled ones that they depend on
-  outcomes: Outcomes? = none,              // for an audit, of the same lines as the assessment
+  assessment: Assessment,            // of all but the readings that are left unsettled
+  loose: Readings = Readings.new(),  // those, and the settled ones that they depend on
+  outcomes: Outcomes? = none,        // for an audit, of the same lines as the assessment
 }
 
 // `contested` must be in order, with no overlaps.
@@ -43,8 +43,7 @@ pub fn Survey.new(
 ) -> Survey {
   tested claim result.assessment.tally.total() + result.unsettled_count() == piece.size()
 
-  var survey = Survey { reading_count: piece.size() }
-  survey.assessment.tally = piece.tally_of_dropped()
+  var survey = Survey { reading_count: piece.size(), assessment: Assessment.new(piece) }
   if is_audited { survey.outcomes = Outcomes.new(piece) }
 
   minutes = piece.readings.minute
@@ -89,6 +88,8 @@ fn touching(ranges: [TimeRange], target: TimeRange) -> [TimeRange] {
 
 // Assesses the readings whose verdicts depend on nothing outside `span`, and keeps the others.
 fn Survey.settle(edit self, judge: Judge, readings: Readings, span: Span) {
+  proved require logbook.rises(readings.minute)
+
   if span.size() < 4 * max_reach {
     @loose.extend(readings, span.start, span.end)
     return

@@ -20,12 +20,22 @@ pub table Verdict       | meaning: Str {
   implausible_power     | "too far from the curves to be fouling"
 }
 
+// A logbook drops these lines, so they're never judged.
+pub spec fn is_dropped(verdict: Verdict) -> Bool { verdict is :unreadable | :duplicate }
+
+pub spec fn are_judged(verdicts: [Verdict]) -> Bool {
+  every verdict in verdicts { not is_dropped(verdict) }
+}
+
 pub simd fn any_used(verdicts: [Verdict]) -> Bool { verdicts.any(verdict => verdict is :used) }
 
 // Gives each reading that's still used its verdict from a later check. It's a pass of its own,
 // because a check's loop doesn't vectorize if it reads the verdicts too.
 pub simd fn add_reasons(edit verdicts: [Verdict], later: [Verdict]) {
   require later.size == verdicts.size
+  claim every i, was in old verdicts {
+    verdicts[i] == if was is :used { later[i] } else { was }
+  }
 
   for i in 0..verdicts.size {
     verdicts[i] = if verdicts[i] is :used { later[i] } else { verdicts[i] }
