@@ -3,6 +3,7 @@ import cores
 import ./assess { Assessment, Judge }
 import ./log_file { Log }
 import ./outcomes { Outcomes }
+import ./readings { Minute }
 import ./survey { Seams, Survey, TimeRange }
 
 pub data Review {
@@ -12,13 +13,66 @@ pub data Review {
 }
 
 pub fn Review.new(judge: Judge, log: Log, is_audited: Bool) -> Review {
+  Review.of(judge, survey_pieces(judge, log, is_audited), is_audited)
+}
+
+// Returns a survey of each piece, none of which has settled a time that another piece has.
+fn survey_pieces(judge: Judge, log: Log, is_audited: Bool) -> List<Survey> {
+  claim if succeeds {
+    result.size == log.piece_count() and survey.fit_together(result)
+  }
+
   pieces = List.filled_by(log.piece_count(), index => index)
   var surveys = cores.map(pieces, index => Survey.new(judge, log.piece(index), [], is_audited))
+  prove every each in surveys { each.is_sound() }
+  spec first = surveys
 
   contested = survey.contested_times(surveys)
   upset = pieces.filter(index => surveys[index].is_upset_by(contested))
-  again = cores.map(upset, index => survey_again(judge, log, index, surveys[index], contested))
-  for at, corrected in take again { surveys[upset[at]] = corrected }
+  again = survey_each_again(judge, log, upset, surveys, contested)
+  prove every index, each in first { upset.has(index) or each.stays_out_of(contested) }
+  for at, corrected in take again {
+    invariant surveys.size == first.size
+    invariant every index, each in surveys {
+      each.is_sound()
+        and each.stretches == first[index].stretches
+        and (upset[at..].has(index) or each.stays_out_of(contested))
+    }
+
+    surveys[upset[at]] = corrected
+  }
+
+  prove every minute: Minute {
+    survey.is_shared(surveys, minute) == survey.is_shared(first, minute)
+  }
+
+  surveys
+}
+
+fn survey_each_again(
+  judge: Judge,
+  log: Log,
+  upset: [Int],
+  first: [Survey],
+  contested: [TimeRange],
+) -> List<Survey> {
+  proved require survey.in_order(contested), every index in upset { 0 <= index < first.size }
+  claim if succeeds { result.size == upset.size }
+  claim if succeeds {
+    every at in 0..upset.size { corrects(result[at], first[upset[at]], contested) }
+  }
+
+  cores.map(upset, index => survey_again(judge, log, index, first[index], contested))
+}
+
+spec fn corrects(again: Survey, first: Survey, contested: [TimeRange]) -> Bool {
+  opaque
+
+  again.is_sound() and again.stays_out_of(contested) and again.stretches == first.stretches
+}
+
+fn Review.of(judge: Judge, take surveys: List<Survey>, is_audited: Bool) -> Review {
+  proved require survey.fit_together(surveys)
 
   seams = Seams.gather(edit surveys)
   var assessment = Assessment.new(seams.logbook)
@@ -50,6 +104,9 @@ fn survey_again(
   first: Survey,
   contested: [TimeRange],
 ) -> Survey {
+  proved require survey.in_order(contested)
+  claim if succeeds { corrects(result, first, contested) }
+
   again = Survey.new(judge, log.piece(index), contested, first.outcomes is not none)
   if again.stretches != first.stretches { fail log.changed_error() }
   again
