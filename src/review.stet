@@ -4,7 +4,8 @@ import ./assess { Assessment, Judge }
 import ./log_file { Log }
 import ./outcomes { Outcomes }
 import ./readings { Minute }
-import ./survey { Seams, Survey, TimeRange }
+import ./seams { Seams }
+import ./survey { Survey, TimeRange }
 
 pub data Review {
   assessment: Assessment,
