@@ -21,6 +21,11 @@ pub spec fn rises(minutes: [Minute]) -> Bool {
   }
 }
 
+pub proof fn rising_has_no_repeats(minutes: [Minute], minute: Minute) {
+  require rises(minutes)
+  claim minutes.count_of(minute) == Int(minutes.has(minute))
+}
+
 pub spec fn Logbook.times_listed(self, line: Int) -> Int {
   @readings.line.count_of(line) + @unreadable_lines.count_of(line) + @duplicate_lines.count_of(line)
 }

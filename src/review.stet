@@ -1,10 +1,13 @@
 // Assesses a whole log, a piece at a time on all cores.
+part proofs/review
+
 import cores
 import ./assess { Assessment, Judge }
 import ./log_file { Log }
+import ./logbook
 import ./outcomes { Outcomes }
 import ./readings { Minute }
-import ./seams { Seams }
+import ./seams { Seams, is_settled, loose_in }
 import ./survey { Survey, TimeRange }
 
 pub data Review {
@@ -72,21 +75,40 @@ spec fn corrects(again: Survey, first: Survey, contested: [TimeRange]) -> Bool {
   again.is_sound() and again.stays_out_of(contested) and again.stretches == first.stretches
 }
 
+spec fn minutes_of(surveys: [Survey]) -> [Minute] { surveys.flat_map(each => each.minutes) }
+
 fn Review.of(judge: Judge, take surveys: List<Survey>, is_audited: Bool) -> Review {
   proved require survey.fit_together(surveys)
+  claim result.assessment.tally.total() == (old surveys).sum(piece => piece.reading_count)
+  claim every minute: Minute {
+    result.assessment.minutes().count_of(minute) == Int(minutes_of(old surveys).has(minute))
+  }
 
+  claim assess.dates_rise(result.assessment.days)
+
+  spec given = surveys
   seams = Seams.gather(edit surveys)
-  var assessment = Assessment.new(seams.logbook)
   var found = if is_audited { some(Outcomes.new(seams.logbook)) } else { none }
-  for span in seams.unsettled {
-    assessment.add(judge, seams.logbook.readings, span, edit found)
+  var assessment = seams.assess(judge, edit found)
+  spec at_seams = assessment
+  for at, piece in surveys {
+    invariant assessment.minutes() == at_seams.minutes() + judged_by(given[..at])
+    invariant assessment.tally.total()
+      == at_seams.tally.total() + given[..at].sum(each => each.assessment.tally.total())
+
+    assessment.merge(piece.assessment)
   }
 
-  for piece in surveys { assessment.merge(piece.assessment) }
   assessment.join_days()
-  if assessment.tally.total() != surveys.sum(piece => piece.reading_count) {
-    panic("each reading has one verdict")
+  prove identical(given[..given.size], given)
+  prove assessment.minutes() == at_seams.minutes() + judged_by(given)
+  spec kept = seams.logbook.readings.minute
+  prove every minute: Minute { kept.count_of(minute) == Int(kept.has(minute)) } by {
+    logbook.rising_has_no_repeats(kept, minute)
   }
+
+  proof totals_add_up(given)
+  proof judges_each_minute_once(given, kept, at_seams.minutes())
 
   var outcomes = List<Outcomes>()
   for piece in take surveys {

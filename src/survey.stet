@@ -120,7 +120,7 @@ pub fn Survey.new(
 
   prove minutes[..start] == minutes
   prove every minute: Minute { minutes.count_of(minute) == Int(minutes.has(minute)) } by {
-    rising_has_no_repeats(minutes, minute)
+    logbook.rising_has_no_repeats(minutes, minute)
   }
 
   survey

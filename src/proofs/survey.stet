@@ -11,11 +11,6 @@ spec fn Survey.has_reached(self, end: Int) -> Bool {
     and every minute: Minute { @accounts_for(minute, @minutes[..end].count_of(minute)) }
 }
 
-proof fn rising_has_no_repeats(minutes: [Minute], minute: Minute) {
-  require rises(minutes)
-  claim minutes.count_of(minute) == Int(minutes.has(minute))
-}
-
 // Splits the count of a minute at an index.
 proof fn split_count(minutes: [Minute], start: Int, middle: Int, end: Int, minute: Minute) {
   require 0 <= start <= middle <= end <= minutes.size
