@@ -5,6 +5,8 @@
 // or in the first column the line break. That's where the next column's cells end. It reads only
 // the shapes that loggers usually write, and marks the other lanes as doubtful. What it writes for
 // those means nothing, and may have wrapped.
+part proofs/cells
+
 import masks
 import cpu/simd
 import cpu/simd512
@@ -364,26 +366,63 @@ inline fn go_back_to(text: Window, edit at: [Offset; lanes], is_stop: fn(u8) -> 
   }
 }
 
+// The offset where a line begins, if the first begins at `start` and they end at `breaks`.
+pub spec fn start_of(line: Int, start: Int, breaks: [Offset]) -> Int {
+  if 0 < line <= breaks.size { breaks[line - 1] + 1 } else { start }
+}
+
+spec fn is_break(text: Window, at: Int) -> Bool { 0 <= at < 65_536 and text[margin + at] == '\n' }
+
+pub spec fn lacks_breaks(text: Window, start: Int, end: Int) -> Bool {
+  every at in start..end { not is_break(text, at) }
+}
+
+// These are the first line breaks from `start` on, and they're before `end`.
+pub spec fn are_first_breaks(text: Window, start: Int, end: Int, breaks: [Offset]) -> Bool {
+  every line in 0..breaks.size {
+    start <= start_of(line, start, breaks) <= breaks[line] < end
+      and is_break(text, breaks[line])
+      and lacks_breaks(text, start_of(line, start, breaks), breaks[line])
+  }
+}
+
 // Finds the first line breaks in `start..end`, up to a block of them, and returns how many.
 pub simd fn find_breaks(text: Window, start: Size, end: Size, edit breaks: Breaks) -> Int {
   require start <= end <= 65_536
+  claim 0 <= result <= block_lines and are_first_breaks(text, start, end, breaks[..result])
+  claim result > 0 or lacks_breaks(text, start, end)
 
   simd512.enable()
 
   var count: Size = 0, at = start
   while count < block_lines and at + 64 <= end {
+    invariant count <= breaks.size
+      and at <= end
+      and are_all_breaks(text, start, at, breaks[..count])
+
     var found = masks.bitmask_x64(k => text[margin + at + k] == '\n')
 
     // Two are written whether they're there or not, since a branch on that would be unpredictable.
     next = count + found.count_ones()
+    prove is_listed_up_to(found, text, start, at, breaks, next)
     for k in 0..2 {
+      invariant is_listed_up_to(found, text, start, at, breaks, next)
+      invariant min(count + k, next) + found.count_ones() == next
+
+      spec before = breaks
       breaks[count + k] = u16.wrap(at + masks.first_set_bit(found))
+      proof lists_one_more(found, text, start, at, before, breaks, next, count + k)
       found = masks.clear_first_set_bit(found)
     }
 
     var extra = count + 2
     while found != 0 {
+      invariant is_listed_up_to(found, text, start, at, breaks, next)
+      invariant min(extra, next) + found.count_ones() == next
+
+      spec before = breaks
       breaks[extra] = u16(at + masks.first_set_bit(found))
+      proof lists_one_more(found, text, start, at, before, breaks, next, extra)
       found = masks.clear_first_set_bit(found)
       extra += 1
     }
@@ -392,6 +431,10 @@ pub simd fn find_breaks(text: Window, start: Size, end: Size, edit breaks: Break
   }
 
   while count < block_lines and at < end {
+    invariant count <= breaks.size
+      and at <= end
+      and are_all_breaks(text, start, at, breaks[..count])
+
     breaks[count] = u16(at)
     count += Int(text[margin + at] == '\n')
     at += 1
