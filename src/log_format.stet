@@ -3,6 +3,7 @@
 import csv
 import time
 import ./readings { Minute, Reading, Readings, Thousandths, missing, off_scale }
+import ./text_lines { is_blank }
 
 pub table Column | title: Literal {
   time           | "time"
@@ -57,7 +58,37 @@ pub spec fn Batch.times_listed(self, line: Int) -> Int {
 // How many readings it has, whether or not they could be read.
 pub spec fn Batch.size(self) -> Int { @readings.size() + @unreadable_lines.size }
 
-pub fn Batch.new() -> Batch { Batch {} }
+// Each of these lines that isn't blank is one reading, under its own number, and there's no other.
+pub spec fn Batch.is_of(self, lines: [List<u8>]) -> Bool {
+  opaque
+
+  @line_count == lines.size
+    and @size() == lines.count(line => not is_blank(line))
+    and every number, line in lines { @times_listed(number) == Int(not is_blank(line)) }
+}
+
+pub proof fn adds_lines(before: Batch, after: Batch, earlier: [List<u8>], lines: [List<u8>]) {
+  require before.is_of(earlier),
+    after.has_added(before, lines.size, lines.all(line => not is_blank(line)))
+  require lines.size == 1 or lines.all(line => not is_blank(line))
+  claim after.is_of(earlier + lines)
+}
+
+// It has `count` more lines than it had `before`, which are all readings or all blank.
+pub spec fn Batch.has_added(self, before: Batch, count: Int, are_readings: Bool) -> Bool {
+  @line_count == before.line_count + count
+    and @size() == before.size() + (if are_readings { count } else { 0 })
+    and every line: Int {
+      @times_listed(line)
+        == before.times_listed(line) + Int(are_readings and before.line_count <= line < @line_count)
+    }
+}
+
+pub fn Batch.new() -> Batch {
+  claim result.is_of([])
+
+  Batch {}
+}
 
 pub fn Batch.reserve(edit self, readings: Size) { @readings.reserve(readings) }
 
@@ -67,6 +98,8 @@ pub fn Batch.into_parts(take self) -> (Readings, List<Int>) {
 
 // Takes any line, through the CSV library. The module `parser` is faster on usual ones.
 pub fn Batch.add_line(edit self, layout: Layout, line: [u8]) {
+  claim @has_added(old self, 1, not is_blank(line))
+
   number = @line_count
   @line_count += 1
   if line.trim().is_empty() { return }
@@ -86,7 +119,7 @@ pub fn Batch.add_columns(
   wind_angle: [Thousandths],
   draft: [Thousandths],
 ) {
-  claim @line_count == old @line_count + minute.size
+  claim @has_added(old self, minute.size, true)
   claim @readings.minute == old @readings.minute + minute
   claim @unreadable_lines == old @unreadable_lines
 

@@ -1,11 +1,14 @@
 // Parses the log as it's read, a block of lines at a time and a column at a time. A cell that the
 // vector code doubts is read alone, and a line that is still in doubt goes to the CSV library.
+part proofs/parser
+
 import masks
 import ./cells {
   Breaks, Doubts, Minutes, Offset, Offsets, RowCount, TimeShape, Values, Window, block_lines,
-  block_rows, lanes, margin, window_size,
+  block_rows, lanes, margin, start_of, window_size,
 }
 import ./log_format { Batch, Column, Layout, parse_minute, parse_value }
+import ./text_lines { has_no_break, is_blank, is_whole_lines, lines_of }
 
 pub type Parser {
   layout: Layout,
@@ -14,11 +17,28 @@ pub type Parser {
   long_line: List<u8> = [],  // the start of a line that didn't fit in the window
   block: Block = Block {},
   batch: Batch = Batch.new(),
+  parsed: ProofOnly<List<u8>> = proof_only([]),  // the text that the batch came from
 }
 
 type End = Int where 1 <= it <= 65_536
 
+// It has been given this text, and has parsed every whole line of it.
+pub spec fn Parser.has_read(self, text: [u8]) -> Bool {
+  @is_at(1, text) and has_no_break(between(@window, 1, @filled))
+}
+
+// Of this text, it has yet to parse any long line, and the window from `start` on.
+spec fn Parser.is_at(self, start: Int, text: [u8]) -> Bool {
+  1 <= start <= @filled
+    and text == @parsed + @long_line + between(@window, start, @filled)
+    and is_whole_lines(@parsed)
+    and has_no_break(@long_line)
+    and @batch.is_of(lines_of(@parsed))
+}
+
 pub fn Parser.new(take layout: Layout) -> Parser {
+  claim result.has_read([])
+
   var parser = Parser { layout }
   parser.window[margin] = '\n'
   parser
@@ -36,9 +56,16 @@ pub fn Parser.read_with<E>(edit self, most: Size, read: fn(edit [u8]) -> Size fa
   count
 }
 
+pub spec fn Parser.text(self) -> [u8] { @parsed + @long_line + between(@window, 1, @filled) }
+
 pub fn Parser.add(edit self, text: [u8]) {
+  proved require @has_read(@text())
+  claim @has_read(old @text() + text)
+
   var at: Size = 0
   while at < text.size {
+    invariant at <= text.size and @has_read(old @text() + text[..at])
+
     at += @read_with(text.size - at, (edit space) => {
       space.copy_from(text[at..at + space.size])
       space.size
@@ -48,11 +75,30 @@ pub fn Parser.add(edit self, text: [u8]) {
 
 // The last line needs no line ending.
 pub fn Parser.finish(take self) -> Batch {
-  if @filled > 1 or not @long_line.is_empty() { @add("\n") }
+  proved require @has_read(@text())
+  claim result.is_of(lines_of(old @text()))
+
+  spec parsed = @parsed
+  spec rest = @long_line + between(@window, 1, @filled)
+  prove @text() == parsed + rest
+  proof text_lines.one_line(rest)
+  proof text_lines.lines_join(parsed, rest)
+  proof text_lines.lines_join(parsed, rest + ['\n'])
+  if @filled > 1 or not @long_line.is_empty() {
+    @add("\n")
+    prove @text() == parsed + (rest + ['\n'])
+    spec left = @long_line + between(@window, 1, @filled)
+    prove has_no_break(left) and @text() == @parsed + left
+    prove left.is_empty() or left[left.size - 1] == @text()[@text().size - 1]
+    prove @parsed == parsed + (rest + ['\n'])
+  }
+
   take @batch
 }
 
 pub fn parse_lines(layout: Layout, text: [u8]) -> Batch {
+  claim result.is_of(lines_of(text))
+
   var parser = Parser.new(layout)
   parser.add(text)
   parser.finish()
@@ -60,50 +106,150 @@ pub fn parse_lines(layout: Layout, text: [u8]) -> Batch {
 
 // Parses the whole lines in the window, and moves what's left to its front.
 fn Parser.parse_window(edit self) {
-  var start: Size = 1
-  if not @long_line.is_empty() and @window[margin + 1..margin + @filled].find('\n') is some(size) {
-    @long_line.extend(@window[margin + 1..margin + 1 + size])
-    @batch.add_line(@layout, @long_line.take())
-    start = size + 2
-  }
+  proved require @is_at(1, @text())
+  claim @has_read(old @text())
 
+  spec text = @text()
+  var start = @end_long_line()
   loop {
+    invariant @is_at(start, text)
+    invariant @long_line.is_empty() or (start == 1 and cells.lacks_breaks(@window, 1, @filled))
+
     count = cells.find_breaks(@window, start, @filled, edit @block.breaks)
     if count == 0 { break }
-    @block.read(@layout, @window, count)
-    @keep_block(start, count)
-    start = Int(@block.breaks[count - 1]) + 1
+    start = @parse_block(start, count)
   }
 
+  proof no_break_between(@window, start, @filled)
+  spec rest = between(@window, start, @filled)
   if start == 1 and margin + @filled == window_size {
     @long_line.extend(@window[margin + 1..])
     start = @filled
+    prove @is_at(start, text)
   }
 
+  spec left = between(@window, start, @filled)
   @window.copy_items(margin + start, margin + 1, @filled - start)
   @filled -= start - 1
+  prove between(@window, 1, @filled) == left
+}
+
+// Parses any long line that ends in the window, and returns the offset of what comes after it.
+fn Parser.end_long_line(edit self) -> Size {
+  proved require @is_at(1, @text())
+  claim @is_at(result, old @text())
+  claim @long_line.is_empty() or (result == 1 and cells.lacks_breaks(@window, 1, @filled))
+
+  if @long_line.is_empty() { return 1 }
+  proof no_break_between(@window, 1, @filled)
+  size = @window[margin + 1..margin + @filled].find('\n') else return 1
+  @long_line.extend(@window[margin + 1..margin + 1 + size])
+  spec line = @long_line
+  spec before = @batch
+  @batch.add_line(@layout, @long_line.take())
+  proof log_format.adds_lines(before, @batch, lines_of(@parsed), [line])
+  proof text_lines.one_line(line)
+  proof text_lines.lines_join(@parsed, line + ['\n'])
+  prove between(@window, 1, @filled)
+    == between(@window, 1, 1 + size) + ['\n'] + between(@window, size + 2, @filled)
+  @parsed = proof_only(@parsed + (line + ['\n']))
+  size + 2
+}
+
+// Parses the `count` lines from the offset `start`, and returns the offset of what comes after
+// them.
+fn Parser.parse_block(edit self, start: Size, count: Size) -> Size {
+  proved require 0 < count <= block_lines,
+    @long_line.is_empty(),
+    @is_at(start, @parsed + between(@window, start, @filled))
+  proved require cells.are_first_breaks(@window, start, @filled, @block.breaks[..count])
+  claim @long_line.is_empty() and @is_at(result, old (@parsed + between(@window, start, @filled)))
+
+  @block.read(@layout, @window, count)
+  @keep_block(start, count)
+  end = Int(@block.breaks[count - 1]) + 1
+  proof block_is_lines(@window, start, @block.breaks[..count])
+  proof text_lines.lines_join(@parsed, between(@window, start, end))
+  prove between(@window, start, @filled)
+    == between(@window, start, end) + between(@window, end, @filled)
+  @parsed = proof_only(@parsed + between(@window, start, end))
+  end
 }
 
 // Adds the block's lines to the batch. The first of them begins at the offset `start`.
 fn Parser.keep_block(edit self, start: Size, count: Size) {
-  var kept: Size = 0
-  each_doubt(@block.irregular, count, line => {
-    @block.copy_to(edit @batch, kept, line)
-    from = if line == 0 { start } else { Int(@block.breaks[line - 1]) + 1 }
-    text = @window[margin + from..margin + Int(@block.breaks[line])]
-    @batch.add_line(@layout, text)
-    kept = line + 1
-  })
+  proved require count <= block_lines, @batch.is_of(lines_of(@parsed))
+  claim @batch.is_of(lines_of(@parsed) + block_of(@window, start, @block.breaks[..count]))
+  claim identical(self, Parser { ..old self, batch: @batch })
 
-  @block.copy_to(edit @batch, kept, count)
+  spec earlier = lines_of(@parsed)
+  spec lines = block_of(@window, start, @block.breaks[..count])
+  var kept: Size = 0
+  while kept < count {
+    invariant kept <= count and @batch.is_of(earlier + lines[..kept])
+
+    doubt = @block.next_doubt(@window, start, kept, count)
+    spec before = @batch
+    @block.copy_to(edit @batch, kept, doubt)
+    prove every i in kept..doubt {
+      lines[i] == line_at(@window, start, @block.breaks[..count], i)
+    }
+
+    prove lines[kept..doubt].all(line => not is_blank(line))
+    proof log_format.adds_lines(before, @batch, earlier + lines[..kept], lines[kept..doubt])
+    prove earlier + lines[..doubt] == earlier + lines[..kept] + lines[kept..doubt]
+    if doubt == count { return }
+
+    spec copied = @batch
+    @batch.add_line(@layout, @block.line(@window, start, doubt))
+    proof log_format.adds_lines(copied, @batch, earlier + lines[..doubt], [lines[doubt]])
+    prove earlier + lines[..doubt + 1] == earlier + lines[..doubt] + [lines[doubt]]
+    kept = doubt + 1
+  }
 }
 
-// Visits the doubtful lines among a block's first `count`.
-inline fn each_doubt(doubts: Doubts, count: Size, visit: fn(Size)) {
-  if doubts == [0; block_rows] { return }
-  for row, doubtful in doubts {
-    each_lane(row, doubtful, line => if line < count { visit(line) })
+// Returns the first line from `first` on that's left to the CSV library, or else `count`. The
+// vector code doubts every blank line too, but only this test of it is proved.
+fn Block.next_doubt(self, text: Window, start: Size, first: Size, count: Size) -> Size {
+  require first <= count <= block_lines
+  claim first <= result <= count
+  claim every line in first..result { not is_blank(line_at(text, start, @breaks[..count], line)) }
+
+  end = min(first_marked(@irregular, first), count)
+  for line in first..end {
+    invariant every earlier in first..line {
+      not is_blank(line_at(text, start, @breaks[..count], earlier))
+    }
+
+    bytes = @line(text, start, line)
+    if bytes.is_empty() or (bytes[0] <= ' ' and bytes.trim().is_empty()) { return line }
   }
+
+  end
+}
+
+inline fn Block.line(self, text: Window, start: Size, line: Size) -> [u8] {
+  from = if line == 0 { start } else { Int(@breaks[line - 1]) + 1 }
+  text[margin + from..margin + Int(@breaks[line])]
+}
+
+// Returns the first doubtful line from `first` on, or else `block_lines`.
+fn first_marked(doubts: Doubts, first: Size) -> Size {
+  claim result >= min(first, block_lines)
+
+  for row in first / lanes..block_rows {
+    from = max(first, row * lanes)
+    left = u64(doubts[row]) >> (from % lanes)
+    if left != 0 { return from + masks.first_set_bit(left) }
+  }
+
+  block_lines
+}
+
+// Visits a block's doubtful lines.
+inline fn each_doubt(doubts: Doubts, visit: fn(Size)) {
+  if doubts == [0; block_rows] { return }
+  for row, doubtful in doubts { each_lane(row, doubtful, visit) }
 }
 
 inline fn each_lane(row: Size, mask: u16, visit: fn(Size)) {
@@ -154,7 +300,7 @@ fn Block.read(edit self, layout: Layout, text: Window, count: Size) {
       some(sensor) => @read_values(text, opener, rows, Int(sensor) - 1)
       none => {
         doubts = cells.skip_cells(text, opener, rows, @ends, edit @openers)
-        each_doubt(doubts, block_lines, line => @give_up(line))
+        each_doubt(doubts, line => @give_up(line))
       }
     }
 
@@ -193,7 +339,7 @@ fn Block.find_cell(edit self, text: Window, opener: u8, line: Size) -> (Size, Si
 fn Block.read_values(edit self, text: Window, opener: u8, rows: RowCount, sensor: Size) {
   places = places_before(text, @ends[0])
   doubts = cells.read_values(text, opener, places, rows, @ends, edit @openers, edit @values[sensor])
-  each_doubt(doubts, block_lines, line => {
+  each_doubt(doubts, line => {
     if @find_cell(text, opener, line) is some((start, end)) {
       @values[sensor][line] = parse_value(text[start..end])
     }

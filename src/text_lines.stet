@@ -1,0 +1,39 @@
+// What the claims mean by a text's lines. None of this runs.
+
+// The last line needs no line break.
+pub spec fn lines_of(text: [u8]) -> [List<u8>] {
+  decreases text.size
+
+  if text.is_empty() { return [] }
+  end = text.find_where(byte => byte == '\n') else return [text]
+  [text[..end]] + lines_of(text[end + 1..])
+}
+
+pub spec fn is_blank(line: [u8]) -> Bool {
+  every byte in line { byte is ' ' | '\t' | '\n' | '\r' | 12 }
+}
+
+pub spec fn has_no_break(text: [u8]) -> Bool {
+  every byte in text { byte != '\n' }
+}
+
+pub spec fn is_whole_lines(text: [u8]) -> Bool { text.is_empty() or text[text.size - 1] == '\n' }
+
+pub proof fn one_line(line: [u8]) {
+  require has_no_break(line)
+  claim lines_of(line + ['\n']) == [line]
+  claim line.is_empty() or lines_of(line) == [line]
+}
+
+pub proof fn lines_join(first: [u8], second: [u8]) {
+  require is_whole_lines(first)
+  decreases first.size
+  claim lines_of(first + second) == lines_of(first) + lines_of(second)
+
+  if first.find_where(byte => byte == '\n') is some(end) {
+    prove (first + second).find_where(byte => byte == '\n') == end
+    prove (first + second)[end + 1..] == first[end + 1..] + second
+    prove (first + second)[..end] == first[..end]
+    lines_join(first[end + 1..], second)
+  }
+}
