@@ -1,4 +1,6 @@
 // Hands out the log in pieces of whole lines, any of which can be asked for again.
+part proofs/log_file
+
 import cores
 import io
 import streams
@@ -6,6 +8,7 @@ import system
 import ./log_format { Batch, Layout }
 import ./logbook { Logbook }
 import ./parser { Parser }
+import ./text_lines { lines_of, reading_count }
 
 // A piece's readings fit in a core's own cache.
 const usual_piece_bytes = 512 * 1024
@@ -16,6 +19,44 @@ pub type Log = file(Body) | held(List<Logbook>)
 // The file from the end of its header up to the size that it had when it was opened.
 pub type Body { file: io.File, layout: Layout, start: Size, end: Size, piece_bytes: PieceBytes }
 type PieceBytes = Size where it > 0
+
+// The contents have room for it, and it starts where a line does.
+spec fn Body.is_within(self, contents: [u8]) -> Bool {
+  @start <= @end <= contents.size and (@start == @end or contents.get(@start - 1) == '\n')
+}
+
+// Every read of the file has agreed with these contents, so it hasn't been seen to change.
+spec fn Body.is_read_from(self, contents: [u8]) -> Bool {
+  io.holds(@file.name, contents) and @is_within(contents)
+}
+
+// A piece has the lines that begin in its share of the bytes.
+spec fn Body.piece_lines(self, contents: [u8], index: Int) -> [List<u8>] {
+  @lines_in(contents, @start + index * @piece_bytes, @start + (index + 1) * @piece_bytes)
+}
+
+// These four take what the file holds, which means nothing to a log that's held.
+pub spec fn Log.is_read_from(self, contents: [u8]) -> Bool {
+  if self is :file(body) { body.is_read_from(contents) }
+}
+
+pub spec fn Log.fits(self, contents: [u8]) -> Bool {
+  if self is :file(body) { body.is_within(contents) }
+}
+
+pub spec fn Log.size(self, contents: [u8]) -> Int {
+  match self {
+    :file(body) => reading_count(lines_of(contents.slice(body.start, body.end) else []))
+    :held(pieces) => pieces.sum(piece => piece.size())
+  }
+}
+
+pub spec fn Log.piece_size(self, contents: [u8], index: Int) -> Int {
+  match self {
+    :file(body) => reading_count(body.piece_lines(contents, index))
+    :held(pieces) => if pieces.get(index) is some(piece) { piece.size() } else { 0 }
+  }
+}
 
 pub fn Log.open(take file: io.File, piece_bytes: PieceBytes = usual_piece_bytes) -> Log {
   var reader = file.reader()
@@ -53,6 +94,25 @@ fn Stream.next(edit self) -> List<u8>? {
 }
 
 pub fn Log.piece_count(self) -> Size {
+  // Between them, the pieces have each of the log's readings.
+  claim every contents: List<u8> {
+    if @fits(contents) {
+      range_list(0, result).sum(index => @piece_size(contents, index)) == @size(contents)
+    }
+  }
+
+  prove every contents: List<u8> {
+    if self is :file(body) and body.is_within(contents) {
+      range_list(0, (body.end - body.start).ceil_div(body.piece_bytes))
+          .sum(index => @piece_size(contents, index))
+        == @size(contents)
+    }
+  } by {
+    if self is :file(body) {
+      pieces_have_every_line(body, contents, (body.end - body.start).ceil_div(body.piece_bytes))
+    }
+  }
+
   match self {
     :file(body) => (body.end - body.start).ceil_div(body.piece_bytes)
     :held(pieces) => pieces.size
@@ -61,6 +121,11 @@ pub fn Log.piece_count(self) -> Size {
 
 // A piece's lines are numbered from 0.
 pub fn Log.piece(self, index: Size) -> Logbook {
+  claim never uses files except [files.read]
+  claim every contents: List<u8> {
+    if succeeds and @is_read_from(contents) { result.size() == @piece_size(contents, index) }
+  }
+
   match self {
     :file(body) => Logbook.new(body.parse_piece(index))
     :held(pieces) => pieces[index]
@@ -73,17 +138,32 @@ pub fn Log.changed_error(self) -> io.Error {
   body.file.error(:changed)
 }
 
-// A piece has the lines that begin in its share of the bytes.
 fn Body.parse_piece(self, index: Size) -> Batch {
+  claim every contents: List<u8> {
+    if succeeds and @is_read_from(contents) { result.is_of(@piece_lines(contents, index)) }
+  }
+
   from = @start + index * @piece_bytes
   to = min(from + @piece_bytes, @end)
-  var at = @line_start(from, to)
-  if at == to { return Batch.new() }
+  start = @line_start(from, to)
+  if start == to { return Batch.new() }
 
   end = @line_start(to, @end)
-  var lines = Parser.new(@layout)
+  prove every contents: List<u8> {
+    if @is_read_from(contents) {
+      start == next_line(contents, from, @end)
+        and end == next_line(contents, from + @piece_bytes, @end)
+    }
+  }
+
+  var lines = Parser.new(@layout), at = start
   lines.reserve(min(end - at, @piece_bytes))
   while at < end {
+    invariant start <= at <= end and lines.has_read(lines.text())
+    invariant every contents: List<u8> {
+      if @is_read_from(contents) { lines.text() == contents[start..at] }
+    }
+
     at += lines.read_with(end - at, (edit space) => {
       @read_exactly(at, edit space)
       space.size
@@ -95,11 +175,34 @@ fn Body.parse_piece(self, index: Size) -> Batch {
 
 // Returns the first offset in `from..to` where a line begins, or else `to`.
 fn Body.line_start(self, from: Size, to: Size) -> Size {
-  var buffer = [u8(0); 512]
-  for at in from..to by buffer.size {
+  claim if succeeds { min(from, to) <= result <= to }
+  claim every contents: List<u8> {
+    if succeeds and io.holds(@file.name, contents) { result == next_line(contents, from, to) }
+  }
+
+  var buffer = [u8(0); 512], at = from
+  while at < to {
+    invariant from <= at
+    invariant every contents: List<u8> {
+      if io.holds(@file.name, contents) {
+        next_line(contents, from, to) == next_line(contents, at, to)
+      }
+    }
+
     size = min(buffer.size, to - at)
     @read_exactly(at - 1, edit buffer[..size])
-    if buffer[..size].find('\n') is some(found) { return at + found }
+    found = buffer[..size].find('\n')
+    prove every contents: List<u8> {
+      if io.holds(@file.name, contents) {
+        next_line(contents, at, to)
+          == if found is some(offset) { at + offset } else { next_line(contents, at + size, to) }
+      }
+    } by {
+      if io.holds(@file.name, contents) { searches_ahead(contents, at, to, buffer[..size]) }
+    }
+
+    if found is some(offset) { return at + offset }
+    at += size
   }
 
   to
@@ -107,5 +210,11 @@ fn Body.line_start(self, from: Size, to: Size) -> Size {
 
 // A file that has become shorter is `busy`, as it is for an io.Reader.
 fn Body.read_exactly(self, at: Size, edit into: [u8]) {
+  claim every contents: List<u8> {
+    if succeeds and io.holds(@file.name, contents) {
+      every i, byte in into { contents.get(at + i) == byte }
+    }
+  }
+
   if @file.read_at(at, edit into) < into.size { fail @file.error(:busy) }
 }

@@ -3,7 +3,7 @@
 import csv
 import time
 import ./readings { Minute, Reading, Readings, Thousandths, missing, off_scale }
-import ./text_lines { is_blank }
+import ./text_lines { is_blank, reading_count }
 
 pub table Column | title: Literal {
   time           | "time"
@@ -63,7 +63,7 @@ pub spec fn Batch.is_of(self, lines: [List<u8>]) -> Bool {
   opaque
 
   @line_count == lines.size
-    and @size() == lines.count(line => not is_blank(line))
+    and @size() == reading_count(lines)
     and every number, line in lines { @times_listed(number) == Int(not is_blank(line)) }
 }
 

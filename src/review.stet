@@ -17,18 +17,31 @@ pub data Review {
 }
 
 pub fn Review.new(judge: Judge, log: Log, is_audited: Bool) -> Review {
+  claim never uses files except [files.read]
+
+  // The counts add up to the log's readings, unless the file changes while it's read.
+  claim every contents: List<u8> {
+    if succeeds and log.is_read_from(contents) {
+      result.assessment.tally.total() == log.size(contents)
+    }
+  }
+
+  // The harm: a minute or a day that counts twice, because two pieces had it.
+  claim if succeeds {
+    every minute: Minute { result.assessment.minutes().count_of(minute) <= 1 }
+  }
+
+  claim if succeeds { assess.dates_rise(result.assessment.days) }
+
   Review.of(judge, survey_pieces(judge, log, is_audited), is_audited)
 }
 
 // Returns a survey of each piece, none of which has settled a time that another piece has.
 fn survey_pieces(judge: Judge, log: Log, is_audited: Bool) -> List<Survey> {
-  claim if succeeds {
-    result.size == log.piece_count() and survey.fit_together(result)
-  }
+  claim if succeeds { survey.fit_together(result) }
 
   pieces = List.filled_by(log.piece_count(), index => index)
-  var surveys = cores.map(pieces, index => Survey.new(judge, log.piece(index), [], is_audited))
-  prove every each in surveys { each.is_sound() }
+  var surveys = survey_each(judge, log, pieces, is_audited)
   spec first = surveys
 
   contested = survey.contested_times(surveys)
@@ -43,7 +56,27 @@ fn survey_pieces(judge: Judge, log: Log, is_audited: Bool) -> List<Survey> {
         and (upset[at..].has(index) or each.stays_out_of(contested))
     }
 
+    invariant every contents: List<u8> {
+      if log.is_read_from(contents) {
+        every index, each in surveys { each.reading_count == log.piece_size(contents, index) }
+      }
+    }
+
     surveys[upset[at]] = corrected
+  }
+
+  prove every contents: List<u8> {
+    if log.is_read_from(contents) {
+      surveys.sum(piece => piece.reading_count)
+        == range_list(0, surveys.size).sum(index => log.piece_size(contents, index))
+    }
+  }
+
+  prove every contents: List<u8> {
+    if log.fits(contents) {
+      range_list(0, surveys.size).sum(index => log.piece_size(contents, index))
+        == log.size(contents)
+    }
   }
 
   prove every minute: Minute {
@@ -51,6 +84,22 @@ fn survey_pieces(judge: Judge, log: Log, is_audited: Bool) -> List<Survey> {
   }
 
   surveys
+}
+
+fn survey_each(judge: Judge, log: Log, pieces: [Int], is_audited: Bool) -> List<Survey> {
+  claim if succeeds {
+    result.size == pieces.size and every each in result { each.is_sound() }
+  }
+
+  claim every contents: List<u8> {
+    if succeeds and log.is_read_from(contents) {
+      every at in 0..pieces.size {
+        result[at].reading_count == log.piece_size(contents, pieces[at])
+      }
+    }
+  }
+
+  cores.map(pieces, index => Survey.new(judge, log.piece(index), [], is_audited))
 }
 
 fn survey_each_again(
@@ -64,6 +113,14 @@ fn survey_each_again(
   claim if succeeds { result.size == upset.size }
   claim if succeeds {
     every at in 0..upset.size { corrects(result[at], first[upset[at]], contested) }
+  }
+
+  claim every contents: List<u8> {
+    if succeeds and log.is_read_from(contents) {
+      every at in 0..upset.size {
+        result[at].reading_count == log.piece_size(contents, upset[at])
+      }
+    }
   }
 
   cores.map(upset, index => survey_again(judge, log, index, first[index], contested))
@@ -129,6 +186,11 @@ fn survey_again(
 ) -> Survey {
   proved require survey.in_order(contested)
   claim if succeeds { corrects(result, first, contested) }
+  claim every contents: List<u8> {
+    if succeeds and log.is_read_from(contents) {
+      result.reading_count == log.piece_size(contents, index)
+    }
+  }
 
   again = Survey.new(judge, log.piece(index), contested, first.outcomes is not none)
   if again.stretches != first.stretches { fail log.changed_error() }

@@ -13,6 +13,9 @@ pub spec fn is_blank(line: [u8]) -> Bool {
   every byte in line { byte is ' ' | '\t' | '\n' | '\r' | 12 }
 }
 
+// Each line that isn't blank is a reading.
+pub spec fn reading_count(lines: [List<u8>]) -> Int { lines.count(line => not is_blank(line)) }
+
 pub spec fn has_no_break(text: [u8]) -> Bool {
   every byte in text { byte != '\n' }
 }
