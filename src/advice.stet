@@ -39,6 +39,9 @@ spec fn is_best(decision: Decision, quotes: [Quote]) -> Bool {
 }
 
 pub fn advise(ship: Ship, days: [Day], plan: Plan, today: time.Date) -> Advice {
+  // A date that was there twice would count twice toward the 30.
+  proved require assess.dates_rise(days)
+
   claim (result.decision is :too_few_readings)
     == (trend.usable_days(days, ship.cleanings[ship.cleanings.size - 1], none) < 30)
 

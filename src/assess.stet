@@ -53,9 +53,16 @@ pub spec fn dates_rise(days: [Day]) -> Bool {
   }
 }
 
+// Each date is there once, with the number of readings that were judged used on it.
+pub spec fn Assessment.has_whole_days(self) -> Bool {
+  dates_rise(@days)
+    and every day in @days { day.used == used_on(@judged, time.epoch_day(day.date)) }
+}
+
 // Counts the lines that the logbook dropped, and none of its readings yet.
 pub fn Assessment.new(logbook: Logbook) -> Assessment {
   claim result.judged.is_empty()
+  claim result.tally.count(:unreadable) == logbook.unreadable_lines.size
   claim result.tally.total() + logbook.readings.size() == logbook.size()
 
   Assessment { tally: logbook.tally_of_dropped() }
@@ -136,11 +143,21 @@ pub fn Assessment.merge(edit self, other: Assessment) {
 
 // Puts the days in order, and joins the parts of each.
 pub fn Assessment.join_days(edit self) {
-  claim dates_rise(@days)
+  claim @has_whole_days()
   claim @judged == old @judged and @tally == old @tally
 
   @days.sort_by_int(day => day.date.day_number())
   @days = joined(@days)
+  prove every at in 0..@days.size {
+    @days[at].used == counted_on(@days, time.epoch_day(@days[at].date))
+  } by {
+    is_alone_on_its_date(@days, at)
+  }
+}
+
+proof fn is_alone_on_its_date(days: [Day], at: Int) {
+  require dates_rise(days), 0 <= at < days.size
+  claim days[at].used == counted_on(days, time.epoch_day(days[at].date))
 }
 
 fn joined(parts: [Day]) -> List<Day> {

@@ -31,7 +31,7 @@ pub fn Review.new(judge: Judge, log: Log, is_audited: Bool) -> Review {
     every minute: Minute { result.assessment.minutes().count_of(minute) <= 1 }
   }
 
-  claim if succeeds { assess.dates_rise(result.assessment.days) }
+  claim if succeeds { result.assessment.has_whole_days() }
 
   Review.of(judge, survey_pieces(judge, log, is_audited), is_audited)
 }
@@ -141,7 +141,7 @@ fn Review.of(judge: Judge, take surveys: List<Survey>, is_audited: Bool) -> Revi
     result.assessment.minutes().count_of(minute) == Int(minutes_of(old surveys).has(minute))
   }
 
-  claim assess.dates_rise(result.assessment.days)
+  claim result.assessment.has_whole_days()
 
   spec given = surveys
   seams = Seams.gather(edit surveys)

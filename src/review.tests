@@ -1,39 +1,47 @@
 import io
 import random
 import system { FakeDisk }
+import time
+import ./assess { Day }
 import ./audit { write_audit }
 import ./correct { Corrections }
 import ./logbook { Logbook, Span }
 import ./samples { header, judge, logbook_of, review_of }
+import ./verdict { Verdict }
 
-// The plain version, which judges the whole log at once. Returns its assessment and its audit.
-fn plain_review(lines: [Text]) -> (Assessment, Text) {
+data PlainReview { counts: List<Int>, days: List<Day>, audit: Text }
+
+// The plain version, which judges the whole log at once, and counts a reading at a time.
+fn plain_review(lines: [Text]) -> PlainReview {
   whole = logbook_of(lines.join(""))
-  var assessment = Assessment.new(whole), unkept: Outcomes? = none
-  assessment.add(
-    judge(),
-    whole.readings,
-    Span { start: 0, end: whole.readings.size() },
-    edit unkept,
-  )
-
-  var rows = List<(Int, Text)>(), start: Size = 0
-  for line in whole.unreadable_lines { rows.push((line, "unreadable,,")) }
-  for line in whole.duplicate_lines { rows.push((line, "duplicate,,")) }
+  var rows = List<(Int, Verdict, Text)>(), days = List<Day>(), start: Size = 0
+  for line in whole.unreadable_lines { rows.push((line, :unreadable, ",")) }
+  for line in whole.duplicate_lines { rows.push((line, :duplicate, ",")) }
   for minutes in whole.readings.minute.chunks_by(minute => minute / 1440) {
-    day = Span { start, end: start + minutes.size }
-    var numbers = Corrections {}
-    for i, verdict in judge().verdicts(whole.readings, day, edit numbers) {
+    span = Span { start, end: start + minutes.size }
+    date = time.date(Moment.from_ms(Int(minutes[0]) * 60_000))
+    var numbers = Corrections {}, day = Day { date, used: 0, excess_sum: 0.0, clean_kw_sum: 0.0 }
+    for i, verdict in judge().verdicts(whole.readings, span, edit numbers) {
       percent = (numbers.excess[i] * 100.0).round_to(2).to_fixed(2)
       cells = if verdict is :used { "{numbers.corrected_kw[i].to_fixed(2)},{percent}" } else { "," }
-      rows.push((whole.readings.line[start + i], "{verdict.name},{cells}"))
+      rows.push((whole.readings.line[start + i], verdict, cells))
+      if verdict is not :used { continue }
+      day.used += 1
+      day.excess_sum += F64(numbers.excess[i])
+      day.clean_kw_sum += F64(numbers.clean_kw[i])
     }
 
-    start = day.end
+    days.push(day)
+    start = span.end
   }
 
-  body = rows.sorted().map(((line, cells)) => "{line + 2},{cells}\n").join("")
-  (assessment, "line,verdict,corrected_kw,excess_percent\n{body}")
+  rows.sort_by(row => row.0)
+  body = rows.map(((line, verdict, cells)) => "{line + 2},{verdict.name},{cells}\n").join("")
+  PlainReview {
+    counts: Verdict.all.map(verdict => rows.count(row => row.1 == verdict)),
+    days,
+    audit: "line,verdict,corrected_kw,excess_percent\n{body}",
+  }
 }
 
 fn expect_plain_answers(lines: [Text], cuts: [Size]) -> Review {
@@ -42,10 +50,10 @@ fn expect_plain_answers(lines: [Text], cuts: [Size]) -> Review {
   review = review_of(pieces)
   var audit = List<u8>()
   write_audit(review.outcomes, bytes => audit.extend(bytes))
-  (assessment, text) = plain_review(lines)
-  expect review.assessment.tally == assessment.tally
-  expect review.assessment.days == assessment.days
-  expect audit.utf8() == text
+  plain = plain_review(lines)
+  expect Verdict.all.map(verdict => Int(review.assessment.tally.count(verdict))) == plain.counts
+  expect review.assessment.days == plain.days
+  expect audit.utf8() == plain.audit
   review
 }
 
@@ -107,6 +115,18 @@ test "a stuck sensor is seen wherever a piece ends" {
   for at in start..start + length { lines[at] = line_at(at, 4650) }
   review = expect_plain_answers(lines, [300])
   expect review.assessment.tally.count(:stuck_sensor) == if length == 60 { 60 } else { 0 }
+}
+
+test "a day that's split between pieces, or that two of them have, is one day" {
+  day = cruise(840)[240..]
+  review = match each(0..3) {
+    0 => expect_plain_answers(day, [300])
+    1 => expect_plain_answers(day[300..] + day[..300], [300])
+    else => expect_plain_answers(day + day, [600])
+  }
+
+  expect review.assessment.days.map(each => ("{each.date}", Int(each.used)))
+    == [("2026-03-02", 600)]
 }
 
 test "a late line is a neighbor of the readings that another piece had settled" {
