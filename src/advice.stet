@@ -3,7 +3,7 @@ import time
 import ./assess { Day }
 import ./plan { Dollars, Plan, Port }
 import ./ship { Ship }
-import ./trend { Baseline, Line, Period }
+import ./trend { Baseline, Line, Period, still_matters }
 
 // How far past the last usable day the trend is trusted.
 pub const max_days_ahead = 180
@@ -43,7 +43,7 @@ pub fn advise(ship: Ship, days: [Day], plan: Plan, today: time.Date) -> Advice {
   proved require assess.dates_rise(days)
 
   claim (result.decision is :too_few_readings)
-    == (trend.usable_days(days, ship.cleanings[ship.cleanings.size - 1], none) < 30)
+    == (trend.usable_days(days, ship.cleanings[ship.cleanings.size - 1], none).size < 30)
 
   // The harm: paying more than is saved, or being sent to a port that isn't ahead.
   claim if result.decision is :clean_at(port, saving) {
@@ -60,23 +60,75 @@ pub fn advise(ship: Ship, days: [Day], plan: Plan, today: time.Date) -> Advice {
     }
   }
 
+  // The quotes come from the days since the last cleaning and the baseline, and from no other days.
+  claim trend.is_history(result.history, days, ship.cleanings)
+  claim identical(
+    result.quotes,
+    quote_ports(
+      ship,
+      result.history[ship.cleanings.size - 1],
+      Baseline.of(result.history),
+      plan,
+      today,
+    ) else [],
+  )
+  claim result.decision is :too_few_readings or identical(result.decision, choose(result.quotes))
+
   history = trend.periods(days, ship.cleanings)
-  current = history[history.size - 1]
-  line = current.line else return Advice { history, quotes: [], decision: :too_few_readings }
+  quotes = quote_ports(ship, history[history.size - 1], Baseline.of(history), plan, today)
+    else return Advice { history, quotes: [], decision: :too_few_readings }
+
+  Advice { decision: choose(quotes), history, quotes }
+}
+
+// Returns none if the period has too few days to fit.
+fn quote_ports(
+  ship: Ship,
+  current: Period,
+  baseline: Baseline,
+  plan: Plan,
+  today: time.Date,
+) -> List<Quote>? {
+  line = try current.line
 
   // The ship is taken to go on sailing at the speeds and drafts that it has since the cleaning.
   clean_kw = current.days.sum(day => day.clean_kw) / F64(current.days.size)
   outlook = Outlook {
     line,
-    baseline: Baseline.of(history),
+    baseline,
     last_seen: current.days[current.days.size - 1].date,
     clean_tonnes_a_day: clean_kw * 24.0 * plan.share_of_days_at_sea * ship.fuel_g_per_kwh / 1e6,
   }
 
-  quotes = plan.ports
+  plan.ports
     .sorted_by(port => port.date)
     .map(port => Quote { port, estimate: outlook.estimate(plan, port.date, today) })
-  Advice { decision: choose(quotes), history, quotes }
+}
+
+// Rule 6. Whatever the log says of the hull before its last cleaning, the advice is the same,
+// unless that's in the 30 days after an earlier one, which show how clean a cleaning gets it.
+pub proof fn cleaned_fouling_is_forgotten(
+  ship: Ship,
+  days: [Day],
+  others: [Day],
+  plan: Plan,
+  today: time.Date,
+) {
+  require assess.dates_rise(days), assess.dates_rise(others)
+  require identical(
+    days.filter(day => still_matters(day, ship.cleanings)),
+    others.filter(day => still_matters(day, ship.cleanings)),
+  )
+
+  claim if advise(ship, days, plan, today) returns one
+      and advise(ship, others, plan, today) returns other {
+    identical(one.quotes, other.quotes) and identical(one.decision, other.decision)
+  }
+
+  if advise(ship, days, plan, today) returns one
+      and advise(ship, others, plan, today) returns other {
+    trend.forgets(days, others, ship.cleanings, one.history, other.history)
+  }
 }
 
 type Outlook { line: Line, baseline: Baseline, last_seen: time.Date, clean_tonnes_a_day: F64 }

@@ -54,6 +54,16 @@ test "fouling from before the last cleaning counts for nothing" {
     == :no_port_pays
 }
 
+test "however foul the hull was before its last cleaning, the advice is the same" {
+  ports: List<Port> = [port("2026-12-01", 1000), port("2027-01-01", 0)]
+  fresh = calm_days(date("2025-01-07"), 5, _ => 0.01)
+  before = calm_days(each(date("2025-02-06"), date("2026-02-12")), 5, _ => 1.0)
+  (with_it, without) =
+    (advice_for(fresh + before + fouled(30), ports), advice_for(fresh + fouled(30), ports))
+  expect with_it.history[0].days.size > without.history[0].days.size
+  expect with_it.quotes == without.quotes and with_it.chosen() == "2026-12-01"
+}
+
 test "a meter that always reads high isn't taken for fouling" {
   lines = calm_days(date("2026-02-17"), 5, _ => 0.1) + calm_days(date("2026-11-01"), 30, _ => 0.1)
   expect advice_for(lines, [port("2026-12-01", 1000)]).decision == :no_port_pays

@@ -1,5 +1,7 @@
 // Fits a straight line to the excess power between each cleaning and the next. It's fitted to
 // days and not to minutes, since a day's minutes share one sea and so one error.
+part proofs/trend
+
 import time
 import ./assess { Day }
 
@@ -66,16 +68,33 @@ pub type Period {
   pub readonly line: Line?,
 }
   claim (@line is not none) == (@days.size >= 30)
+  claim every day in @days { day.date > @cleaned }
+  claim identical(@line, trend_of(@days))
+
+fn trend_of(days: [UsableDay]) -> Line? {
+  if days.size >= min_days { Line.fit(days) } else { none }
+}
 
 // The numbers in claims are written out, so that a slip in a constant can't change them too.
-pub spec fn usable_days(days: [Day], after: time.Date, before: time.Date?) -> Int {
-  days.count(
-    day => day.date > after and not (before is some(end) and day.date >= end) and day.used >= 240
-  )
+spec fn is_usable(day: Day, after: time.Date, before: time.Date?) -> Bool {
+  day.date > after and not (before is some(end) and day.date >= end) and day.used >= 240
+}
+
+pub spec fn usable_days(days: [Day], after: time.Date, before: time.Date?) -> [UsableDay] {
+  days.filter(day => is_usable(day, after, before)).map(day => UsableDay {
+    date: day.date,
+    excess: day.excess_sum / F64(day.used),
+    clean_kw: day.clean_kw_sum / F64(day.used),
+  })
+}
+
+// It has the usable days between the two cleanings, and no others.
+pub spec fn Period.is_of(self, days: [Day], cleaned: time.Date, next_cleaning: time.Date?) -> Bool {
+  @cleaned == cleaned and identical(@days, usable_days(days, cleaned, next_cleaning))
 }
 
 pub fn Period.new(days: [Day], cleaned: time.Date, next_cleaning: time.Date?) -> Period {
-  claim result.days.size == usable_days(days, cleaned, next_cleaning)
+  claim result.is_of(days, cleaned, next_cleaning)
 
   var usable = List<UsableDay>()
   for day in days {
@@ -89,16 +108,17 @@ pub fn Period.new(days: [Day], cleaned: time.Date, next_cleaning: time.Date?) ->
     }
   }
 
-  line = if usable.size >= min_days { some(Line.fit(usable)) } else { none }
-  Period { cleaned, days: usable, line }
+  Period { cleaned, line: trend_of(usable), days: usable }
+}
+
+pub spec fn is_history(history: [Period], days: [Day], cleanings: [time.Date]) -> Bool {
+  history.size == cleanings.size
+    and every i, period in history { period.is_of(days, cleanings[i], cleanings.get(i + 1)) }
 }
 
 // Returns a period for each cleaning.
 pub fn periods(days: [Day], cleanings: [time.Date]) -> List<Period> {
-  claim result.size == cleanings.size
-  claim if cleanings.last() is some(cleaned) {
-    result[result.size - 1].days.size == usable_days(days, cleaned, none)
-  }
+  claim is_history(result, days, cleanings)
 
   var history = List<Period>()
   for i, cleaned in cleanings {
@@ -115,15 +135,38 @@ pub type Baseline = curves | measured(Fresh)
 pub data Fresh { cleaned: time.Date, excess: F64, day_count: Size }
 
 pub fn Baseline.of(history: [Period]) -> Baseline {
-  for period in reverse history {
+  claim identical(result, baseline_of(history))
+
+  for at, period in reverse history {
+    invariant identical(baseline_of(history), baseline_of(history[..at]))
+
     fresh = period.days.filter(day => time.days_between(period.cleaned, day.date) <= fresh_days)
-    if fresh.size >= min_fresh_days {
-      excess = fresh.sum(day => day.excess) / F64(fresh.size)
-      return :measured(Fresh { cleaned: period.cleaned, excess, day_count: fresh.size })
-    }
+    if fresh.size >= min_fresh_days { return :measured(Fresh.of(period.cleaned, fresh)) }
   }
 
   :curves
+}
+
+fn Fresh.of(cleaned: time.Date, days: [UsableDay]) -> Fresh {
+  Fresh { cleaned, excess: days.sum(day => day.excess) / F64(days.size), day_count: days.size }
+}
+
+spec fn is_fresh(date: time.Date, cleaned: time.Date) -> Bool {
+  time.epoch_day(date) - time.epoch_day(cleaned) <= 30
+}
+
+spec fn Period.fresh(self) -> [UsableDay] { @days.filter(day => is_fresh(day.date, @cleaned)) }
+
+spec fn baseline_of(history: [Period]) -> Baseline {
+  latest = history.last() else return :curves
+  if latest.fresh().size >= 5 { return :measured(Fresh.of(latest.cleaned, latest.fresh())) }
+  baseline_of(history[..history.size - 1])
+}
+
+// A day since the last cleaning, or one that shows the hull fresh from an earlier one.
+pub spec fn still_matters(day: Day, cleanings: [time.Date]) -> Bool {
+  (cleanings.last() is some(latest) and day.date > latest)
+    or any cleaned in cleanings { day.date > cleaned and is_fresh(day.date, cleaned) }
 }
 
 pub fn Baseline.excess(self) -> F64 {
