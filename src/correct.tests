@@ -177,6 +177,29 @@ test "a reading's numbers don't depend on the others in its span" (seed: u32) {
   }
 }
 
+// As in a run, the span starts partway, some of it is already rejected, and the lists were in use.
+test "nor on rejected readings, or on what an earlier span left behind" (seed: u32) {
+  var rng = random.new(seed)
+  vessel = any_ship(edit rng)
+  log = any_readings(vessel, edit rng, 80)
+  (all_verdicts, all_numbers) = corrected(vessel, log)
+  var readings = Readings.new(), (_, numbers) = corrected(vessel, log.reversed())
+  for one in log { readings.push(one) }
+
+  start = rng.below(40)
+  used_share = [0.05, 0.5][rng.below(2)]
+  given = List.filled_by(40, _ => if rng.chance(used_share) { Verdict.used } else { :isolated })
+  var verdicts = copy given
+  Model.new(vessel).correct(readings, Span { start, end: start + 40 }, edit verdicts, edit numbers)
+  for i, verdict in verdicts {
+    expect verdict == if given[i] is :used { all_verdicts[start + i] } else { :isolated }
+    if verdict is not :used { continue }
+    expect numbers.corrected_kw[i] == all_numbers.corrected_kw[start + i]
+    expect numbers.clean_kw[i] == all_numbers.clean_kw[start + i]
+    expect numbers.excess[i] == all_numbers.excess[start + i]
+  }
+}
+
 fn reading(
   speed: Thousandths,
   power: Thousandths,

@@ -48,13 +48,17 @@ fn expect_plain_answers(lines: [Text], cuts: [Size]) -> Review {
   bounds = ([0] + cuts + [lines.size]).sorted()
   pieces = List.filled_by(cuts.size + 1, k => logbook_of(lines[bounds[k]..bounds[k + 1]].join("")))
   review = review_of(pieces)
+  expect_as_plain(review, lines)
+  review
+}
+
+fn expect_as_plain(review: Review, lines: [Text]) {
   var audit = List<u8>()
   write_audit(review.outcomes, bytes => audit.extend(bytes))
   plain = plain_review(lines)
   expect Verdict.all.map(verdict => Int(review.assessment.tally.count(verdict))) == plain.counts
   expect review.assessment.days == plain.days
   expect audit.utf8() == plain.audit
-  review
 }
 
 // Minute 0 is 20:00 on 2026-03-01. The sensors flicker, unless `power` stays the same.
@@ -106,6 +110,21 @@ test "however a log is ordered and cut, its pieces give the plain version's answ
 
   for _ in 0..rng.below(4) { cuts.push(rng.below(lines.size + 1)) }
   _ = expect_plain_answers(lines, cuts.map(cut => min(cut, lines.size)))
+}
+
+test "a file that repeats itself gives the plain version's answers, and the same without an audit" (
+  seed: u32,
+) with Fs, Disk, FileInfo, FileControl = FakeDisk.new() {
+  var rng = random.new(seed), lines = any_voyage(edit rng, 700)
+  start = rng.below(lines.size)
+  lines.append(copy lines[start..min(start + rng.below(100), lines.size)])
+  io.save("log.csv", "{header}{["\n", "\r\n"][rng.below(2)]}{lines.join("").trim_end()}")
+  log = Log.open(io.open("log.csv"), Size(rng.between(1000, 30_000)))
+  audited = Review.new(judge(), log, true)
+  expect_as_plain(audited, lines)
+
+  quick = Review.new(judge(), log, false).assessment
+  expect quick.tally == audited.assessment.tally and quick.days == audited.assessment.days
 }
 
 test "a stuck sensor is seen wherever a piece ends" {
