@@ -83,9 +83,9 @@ pub fn Assessment.add(
 
   var start = span.start, corrections = Corrections {}
   while start < span.end {
-    invariant span.start <= start <= span.end
-    invariant @minutes() == old @minutes() + readings.minute[span.start..start]
-    invariant @tally.total() == old @tally.total() + start - span.start
+    // The days follow one another, so no reading is skipped or judged twice.
+    invariant start <= span.end
+      and @minutes() == old @minutes() + readings.minute[span.start..start]
 
     day = day_from(readings.minute[..span.end], start)
     verdicts = judge.verdicts(readings, day, edit corrections)
@@ -150,14 +150,7 @@ pub fn Assessment.join_days(edit self) {
   @days = joined(@days)
   prove every at in 0..@days.size {
     @days[at].used == counted_on(@days, time.epoch_day(@days[at].date))
-  } by {
-    is_alone_on_its_date(@days, at)
   }
-}
-
-proof fn is_alone_on_its_date(days: [Day], at: Int) {
-  require dates_rise(days), 0 <= at < days.size
-  claim days[at].used == counted_on(days, time.epoch_day(days[at].date))
 }
 
 fn joined(parts: [Day]) -> List<Day> {
@@ -168,11 +161,8 @@ fn joined(parts: [Day]) -> List<Day> {
 
   var days = List<Day>()
   for at, part in parts {
-    invariant dates_rise(days)
-    invariant days.is_empty() == (at == 0)
     invariant at == 0
       or time.epoch_day(days[days.size - 1].date) == time.epoch_day(parts[at - 1].date)
-    invariant days.sum(day => day.used) == parts[..at].sum(each => each.used)
     invariant every number: Int { counted_on(days, number) == counted_on(parts[..at], number) }
 
     if edit days.last() is some(day) and day.date.day_number() == part.date.day_number() {

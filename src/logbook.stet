@@ -145,12 +145,10 @@ fn sort(edit log: Readings, edit duplicate_lines: List<Int>) {
   spec unsorted = order
   order.sort_by_int(index => minutes[index])
   spec sorted = order
-  prove every index in sorted { 0 <= index < minutes.size }
   spec lines = sorted.map(index => log.line[index])
   spec times = sorted.map(index => minutes[index])
   prove is_permutation(lines, log.line)
   prove is_permutation(times, minutes)
-  prove have_same_minutes(times, minutes)
 
   var kept: Size = 0
   spec var kept_lines = lines[..0]

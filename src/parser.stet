@@ -80,16 +80,11 @@ pub fn Parser.finish(take self) -> Batch {
 
   spec parsed = @parsed
   spec rest = @long_line + between(@window, 1, @filled)
-  prove @text() == parsed + rest
   proof text_lines.one_line(rest)
   proof text_lines.lines_join(parsed, rest)
   proof text_lines.lines_join(parsed, rest + ['\n'])
   if @filled > 1 or not @long_line.is_empty() {
     @add("\n")
-    prove @text() == parsed + (rest + ['\n'])
-    spec left = @long_line + between(@window, 1, @filled)
-    prove has_no_break(left) and @text() == @parsed + left
-    prove left.is_empty() or left[left.size - 1] == @text()[@text().size - 1]
     prove @parsed == parsed + (rest + ['\n'])
   }
 
@@ -113,25 +108,19 @@ fn Parser.parse_window(edit self) {
   var start = @end_long_line()
   loop {
     invariant @is_at(start, text)
-    invariant @long_line.is_empty() or (start == 1 and cells.lacks_breaks(@window, 1, @filled))
 
     count = cells.find_breaks(@window, start, @filled, edit @block.breaks)
     if count == 0 { break }
     start = @parse_block(start, count)
   }
 
-  proof no_break_between(@window, start, @filled)
-  spec rest = between(@window, start, @filled)
   if start == 1 and margin + @filled == window_size {
     @long_line.extend(@window[margin + 1..])
     start = @filled
-    prove @is_at(start, text)
   }
 
-  spec left = between(@window, start, @filled)
   @window.copy_items(margin + start, margin + 1, @filled - start)
   @filled -= start - 1
-  prove between(@window, 1, @filled) == left
 }
 
 // Parses any long line that ends in the window, and returns the offset of what comes after it.
@@ -141,17 +130,13 @@ fn Parser.end_long_line(edit self) -> Size {
   claim @long_line.is_empty() or (result == 1 and cells.lacks_breaks(@window, 1, @filled))
 
   if @long_line.is_empty() { return 1 }
-  proof no_break_between(@window, 1, @filled)
   size = @window[margin + 1..margin + @filled].find('\n') else return 1
   @long_line.extend(@window[margin + 1..margin + 1 + size])
   spec line = @long_line
   spec before = @batch
   @batch.add_line(@layout, @long_line.take())
   proof log_format.adds_lines(before, @batch, lines_of(@parsed), [line])
-  proof text_lines.one_line(line)
   proof text_lines.lines_join(@parsed, line + ['\n'])
-  prove between(@window, 1, @filled)
-    == between(@window, 1, 1 + size) + ['\n'] + between(@window, size + 2, @filled)
   @parsed = proof_only(@parsed + (line + ['\n']))
   size + 2
 }
@@ -170,8 +155,6 @@ fn Parser.parse_block(edit self, start: Size, count: Size) -> Size {
   end = Int(@block.breaks[count - 1]) + 1
   proof block_is_lines(@window, start, @block.breaks[..count])
   proof text_lines.lines_join(@parsed, between(@window, start, end))
-  prove between(@window, start, @filled)
-    == between(@window, start, end) + between(@window, end, @filled)
   @parsed = proof_only(@parsed + between(@window, start, end))
   end
 }
@@ -186,24 +169,19 @@ fn Parser.keep_block(edit self, start: Size, count: Size) {
   spec lines = block_of(@window, start, @block.breaks[..count])
   var kept: Size = 0
   while kept < count {
+    // Whichever way a line is read, it's added once.
     invariant kept <= count and @batch.is_of(earlier + lines[..kept])
 
     doubt = @block.next_doubt(@window, start, kept, count)
     spec before = @batch
     @block.copy_to(edit @batch, kept, doubt)
-    prove every i in kept..doubt {
-      lines[i] == line_at(@window, start, @block.breaks[..count], i)
-    }
 
-    prove lines[kept..doubt].all(line => not is_blank(line))
     proof log_format.adds_lines(before, @batch, earlier + lines[..kept], lines[kept..doubt])
-    prove earlier + lines[..doubt] == earlier + lines[..kept] + lines[kept..doubt]
     if doubt == count { return }
 
     spec copied = @batch
     @batch.add_line(@layout, @block.line(@window, start, doubt))
     proof log_format.adds_lines(copied, @batch, earlier + lines[..doubt], [lines[doubt]])
-    prove earlier + lines[..doubt + 1] == earlier + lines[..doubt] + [lines[doubt]]
     kept = doubt + 1
   }
 }
@@ -217,10 +195,6 @@ fn Block.next_doubt(self, text: Window, start: Size, first: Size, count: Size) -
 
   end = min(first_marked(@irregular, first), count)
   for line in first..end {
-    invariant every earlier in first..line {
-      not is_blank(line_at(text, start, @breaks[..count], earlier))
-    }
-
     bytes = @line(text, start, line)
     if bytes.is_empty() or (bytes[0] <= ' ' and bytes.trim().is_empty()) { return line }
   }

@@ -110,16 +110,7 @@ pub simd fn Readings.extend_from(
       == (old @line).count_of(line) + Int(first_line <= line < first_line + minute.size)
   }
 
-  for index in 0..minute.size {
-    invariant @line.size == old @line.size + index
-    invariant every line: Int {
-      @line.count_of(line)
-        == (old @line).count_of(line) + Int(first_line <= line < first_line + index)
-    }
-
-    @line.push(first_line + index)
-  }
-
+  for index in 0..minute.size { @line.push(first_line + index) }
   @minute.extend(minute)
   @speed.extend(speed)
   @power.extend(power)

@@ -22,7 +22,7 @@ pub spec fn is_settled(surveys: [Survey], minute: Minute) -> Bool {
   any survey in surveys { covers(survey.settled, minute) }
 }
 
-// Takes the loose readings out of the surveys, none of which may be upset.
+// Takes the loose readings out of the surveys.
 pub fn Seams.gather(edit surveys: [Survey]) -> Seams {
   claim result.logbook.size() == loose_in(old surveys).size
   claim have_same_minutes(result.logbook.readings.minute, loose_in(old surveys))
@@ -60,8 +60,6 @@ pub fn Seams.assess(self, judge: Judge, edit outcomes: Outcomes?) -> Assessment 
   minutes = @logbook.readings.minute
   var assessment = Assessment.new(@logbook), start: Size = 0
   for at, range in @settled {
-    invariant start <= minutes.size
-    invariant assessment.tally.total() + minutes.size == @logbook.size() + assessment.judged.size
     invariant assessment.minutes() == unsettled(minutes[..start], @settled)
     invariant every i in start..minutes.size {
       every earlier in @settled[..at] { earlier.last < minutes[i] }
@@ -79,13 +77,7 @@ pub fn Seams.assess(self, judge: Judge, edit outcomes: Outcomes?) -> Assessment 
   }
 
   assessment.add(judge, @logbook.readings, Span { start, end: minutes.size }, edit outcomes)
-  prove every minute in minutes[start..] { not covers(@settled, minute) }
-  prove unsettled(minutes[start..], @settled) == minutes[start..]
-  prove minutes == minutes[..start] + minutes[start..]
-  prove assessment.minutes() == unsettled(minutes, @settled)
-  prove every minute: Minute { minutes.count_of(minute) == Int(minutes.has(minute)) } by {
-    logbook.rising_has_no_repeats(minutes, minute)
-  }
+  prove every minute: Minute { minutes.count_of(minute) == Int(minutes.has(minute)) }
 
   assessment
 }

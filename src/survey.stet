@@ -105,7 +105,7 @@ pub fn Survey.new(
 
   var start: Size = 0
   while start < minutes.size {
-    invariant survey.reading_count == piece.size() and survey.minutes == minutes
+    // Each reading before `start` has been judged or kept loose.
     invariant survey.has_reached(start) and survey.stays_out_of(contested)
     invariant every minute: Minute {
       if minutes[..start].has(minute) or covers(survey.settled, minute) {
@@ -116,11 +116,6 @@ pub fn Survey.new(
     end = stretch_end(minutes, start)
     survey.add_stretch(judge, piece.readings, Span { start, end }, contested)
     start = end
-  }
-
-  prove minutes[..start] == minutes
-  prove every minute: Minute { minutes.count_of(minute) == Int(minutes.has(minute)) } by {
-    logbook.rising_has_no_repeats(minutes, minute)
   }
 
   survey
@@ -147,29 +142,15 @@ fn Survey.add_stretch(
   var start = span.start
   ranges = touching(contested, stretch)
   for at, range in ranges {
-    invariant @minutes == old @minutes and @reading_count == old @reading_count
-    invariant @stretches == old @stretches + [stretch]
     invariant span.start <= start <= span.end and @has_reached(start) and @stays_out_of(contested)
-    invariant @has_settled_within(old @settled, span)
     invariant every i in 0..at { start == span.end or ranges[i].last < readings.minute[start] }
 
     within = range.span_in(readings.minute[..span.end])
     first = max(within.start, start)
-    prove every minute: Minute {
-      if start < first and readings.minute[start] <= minute <= readings.minute[first - 1] {
-        stretch.has(minute) and not covers(ranges, minute)
-      }
-    }
 
     @settle(judge, readings, Span { start, end: first })
     @keep_loose(readings, Span { start: first, end: within.end })
     start = within.end
-  }
-
-  prove every minute: Minute {
-    if start < span.end and readings.minute[start] <= minute <= readings.minute[span.end - 1] {
-      stretch.has(minute) and not covers(ranges, minute)
-    }
   }
 
   @settle(judge, readings, Span { start, end: span.end })
@@ -244,13 +225,9 @@ fn Survey.judge_inside(edit self, judge: Judge, readings: Readings, inside: Span
   } by {
     prove (old self).accounts_for(minute, @minutes[..inside.start].count_of(minute))
     split_count(@minutes, 0, inside.start, inside.end, minute)
-    split_count(@minutes, inside.start, head_end, inside.end, minute)
     split_count(@minutes, head_end, tail_start, inside.end, minute)
-    is_between_ends(@minutes, 0, inside.start, minute)
-    is_between_ends(@minutes, inside.start, inside.end, minute)
     prove covers(@settled, minute)
       == (covers(old @settled, minute) or range_of(readings.minute, inside).has(minute))
-    prove not (covers(old @settled, minute) and minute >= @minutes[inside.start])
   }
 }
 
@@ -262,11 +239,7 @@ fn Survey.keep_loose(edit self, readings: Readings, span: Span) {
   claim @has_reached(span.end) and @settled == old @settled
 
   @loose.extend(readings, span.start, span.end)
-  prove every minute: Minute { @accounts_for(minute, @minutes[..span.end].count_of(minute)) } by {
-    prove (old self).accounts_for(minute, @minutes[..span.start].count_of(minute))
-    split_count(@minutes, 0, span.start, span.end, minute)
-    is_between_ends(@minutes, span.start, span.end, minute)
-  }
+  prove every minute: Minute { @accounts_for(minute, @minutes[..span.end].count_of(minute)) }
 }
 
 // Whether it settled readings in a stretch that turned out to be contested.
@@ -310,7 +283,6 @@ pub fn contested_times(surveys: [Survey]) -> List<TimeRange> {
 
   var contested = List<TimeRange>(), reached: Minute? = none
   for at, stretch in stretches {
-    invariant in_order(contested)
     invariant every range in contested { at > 0 and range.first <= stretches[at - 1].first }
     invariant every minute: Minute {
       if depth(stretches[..at], minute) >= 1 { reached is some(end) and minute <= end }

@@ -33,10 +33,5 @@ pub proof fn lines_join(first: [u8], second: [u8]) {
   decreases first.size
   claim lines_of(first + second) == lines_of(first) + lines_of(second)
 
-  if first.find_where(byte => byte == '\n') is some(end) {
-    prove (first + second).find_where(byte => byte == '\n') == end
-    prove (first + second)[end + 1..] == first[end + 1..] + second
-    prove (first + second)[..end] == first[..end]
-    lines_join(first[end + 1..], second)
-  }
+  if first.find_where(byte => byte == '\n') is some(end) { lines_join(first[end + 1..], second) }
 }

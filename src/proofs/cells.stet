@@ -49,14 +49,10 @@ proof fn lists_one_more(
   claim min(slot + 1, total) + left.count_ones() == total
 
   clears_one(found)
-  if found == 0 {
-    prove after[..total] == before[..total]
-  } else {
+  if found != 0 {
     (first, second) = (masks.first_set_bit(found), masks.first_set_bit(left))
     prove first < second
-    prove every k in first + 1..second { not is_break(text, at + k) }
     prove lacks_breaks(text, at + first + 1, at + second)
-    prove after[..slot + 1] == before[..slot] + [after[slot]]
     prove are_all_breaks(text, start, at + second, after[..slot + 1])
   }
 }

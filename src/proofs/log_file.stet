@@ -40,9 +40,7 @@ proof fn shares_join(body: Body, contents: [u8], from: Int, middle: Int, to: Int
   first = next_line(contents, from, body.end)
   cut = next_line(contents, middle, body.end)
   last = next_line(contents, to, body.end)
-  prove first <= cut <= last
   if cut < body.end {
-    prove contents[first..last] == contents[first..cut] + contents[cut..last]
     text_lines.lines_join(contents[first..cut], contents[cut..last])
   }
 }
@@ -72,6 +70,4 @@ proof fn pieces_have_every_line(body: Body, contents: [u8], count: Int) {
     == reading_count(lines_of(contents[body.start..body.end]))
 
   pieces_tile(body, contents, count)
-  prove body.start + count * body.piece_bytes >= body.end
-  prove next_line(contents, body.start, body.end) == body.start
 }

@@ -28,11 +28,9 @@ proof fn block_is_lines(window: Window, start: Int, breaks: [Offset]) {
   if breaks.last() is some(last) {
     earlier = breaks[..breaks.size - 1]
     from = start_of(earlier.size, start, earlier)
-    prove start <= from <= last and cells.lacks_breaks(window, from, last)
     line = between(window, from, last)
     block_is_lines(window, start, earlier)
     no_break_between(window, from, last)
-    text_lines.one_line(line)
     text_lines.lines_join(between(window, start, from), line + ['\n'])
     prove text == between(window, start, from) + (line + ['\n'])
     prove block_of(window, start, breaks) == block_of(window, start, earlier) + [line]

@@ -25,10 +25,7 @@ proof fn is_settled_or_loose(surveys: [Survey], minute: Minute) {
 
   if surveys.last() is some(last) {
     rest = surveys[..surveys.size - 1]
-    prove identical(surveys, rest + [last])
     prove last.accounts_for(minute, last.minutes.count_of(minute))
-    prove is_settled(surveys, minute)
-      == (is_settled(rest, minute) or survey.covers(last.settled, minute))
     is_settled_or_loose(rest, minute)
   }
 }
@@ -63,8 +60,6 @@ proof fn judges_each_minute_once(surveys: [Survey], kept: [Minute], at_seams: [M
         == (minutes_of(surveys) + kept).count_of(minute)
   } by {
     count_of_positive(loose_in(surveys), minute)
-    count_of_positive(minutes_of(surveys), minute)
-    count_of_positive(kept, minute)
     is_settled_or_loose(surveys, minute)
   }
 

@@ -16,15 +16,6 @@ proof fn split_count(minutes: [Minute], start: Int, middle: Int, end: Int, minut
   require 0 <= start <= middle <= end <= minutes.size
   claim minutes[start..end].count_of(minute)
     == minutes[start..middle].count_of(minute) + minutes[middle..end].count_of(minute)
-
-  prove minutes[start..end] == minutes[start..middle] + minutes[middle..end]
-}
-
-proof fn is_between_ends(minutes: [Minute], start: Int, end: Int, minute: Minute) {
-  require rises(minutes), 0 <= start <= end <= minutes.size
-  claim if minutes[start..end].count_of(minute) > 0 {
-    start < end and minutes[start] <= minute <= minutes[end - 1]
-  }
 }
 
 // Any time that's settled now, and wasn't `before`, is within the span.
