@@ -101,20 +101,12 @@ pub fn Log.piece_count(self) -> Size {
     }
   }
 
-  prove every contents: List<u8> {
-    if self is :file(body) and body.is_within(contents) {
-      range_list(0, (body.end - body.start).ceil_div(body.piece_bytes))
-          .sum(index => @piece_size(contents, index))
-        == @size(contents)
-    }
-  } by {
-    if self is :file(body) {
-      pieces_have_every_line(body, contents, (body.end - body.start).ceil_div(body.piece_bytes))
-    }
-  }
-
   match self {
-    :file(body) => (body.end - body.start).ceil_div(body.piece_bytes)
+    :file(body) => {
+      count = (body.end - body.start).ceil_div(body.piece_bytes)
+      proof pieces_have_every_line(body, count)
+      count
+    }
     :held(pieces) => pieces.size
   }
 }

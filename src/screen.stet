@@ -46,6 +46,7 @@ pub table Direction | step: Int {
 // They're its neighbors, and any run of equal values as far as the reading that ends it.
 pub fn reach_from(readings: Readings, index: Size, direction: Direction) -> Size {
   require 0 <= index + direction.step * max_reach < readings.size(), index < readings.size()
+  claim result <= max_reach
 
   engine =
     max(run_from(readings.speed, index, direction), run_from(readings.power, index, direction))

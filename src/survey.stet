@@ -225,6 +225,9 @@ fn Survey.judge_inside(edit self, judge: Judge, readings: Readings, inside: Span
   } by {
     prove (old self).accounts_for(minute, @minutes[..inside.start].count_of(minute))
     split_count(@minutes, 0, inside.start, inside.end, minute)
+
+    // The head and the tail don't overlap, so no reading is loose twice.
+    split_count(@minutes, inside.start, head_end, inside.end, minute)
     split_count(@minutes, head_end, tail_start, inside.end, minute)
     prove covers(@settled, minute)
       == (covers(old @settled, minute) or range_of(readings.minute, inside).has(minute))

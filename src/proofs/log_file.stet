@@ -64,10 +64,14 @@ proof fn pieces_tile(body: Body, contents: [u8], count: Int) {
   }
 }
 
-proof fn pieces_have_every_line(body: Body, contents: [u8], count: Int) {
-  require body.is_within(contents), count == (body.end - body.start).ceil_div(body.piece_bytes)
-  claim range_list(0, count).sum(index => reading_count(body.piece_lines(contents, index)))
-    == reading_count(lines_of(contents[body.start..body.end]))
-
-  pieces_tile(body, contents, count)
+proof fn pieces_have_every_line(body: Body, count: Int) {
+  require count == (body.end - body.start).ceil_div(body.piece_bytes)
+  claim every contents: List<u8> {
+    if body.is_within(contents) {
+      range_list(0, count).sum(index => reading_count(body.piece_lines(contents, index)))
+        == reading_count(lines_of(contents[body.start..body.end]))
+    }
+  } by {
+    if body.is_within(contents) { pieces_tile(body, contents, count) }
+  }
 }
