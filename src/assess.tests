@@ -7,6 +7,20 @@ test "each reason catches its own readings" {
     == [10, 1, 2, 3, 4, 5, 6, 7, 8, 60, 9, 3, 11, 12, 13]
 }
 
+test "a date is usable from the day after the first cleaning up to today" {
+  (when, verdict) = each(
+    ("2025-01-05", Verdict.before_first_cleaning),
+    ("2025-01-06", :cleaning_day),
+    ("2025-01-07", :used),
+    ("2026-02-15", :used),
+    ("2026-02-16", :cleaning_day),
+    ("2026-02-17", :used),
+    ("2026-12-01", :used),
+    ("2026-12-02", :future),
+  )
+  expect assess_lines(calm_lines(date(when), 10, 0.1)).tally.count(verdict) == 10
+}
+
 test "however the log is damaged, each line that isn't blank is counted once" (seed: u32) {
   var rng = random.new(seed), log = copy lines_of_every_verdict().bytes
   for _ in 0..rng.below(200) {

@@ -252,7 +252,10 @@ fn expect_agreement_on_lopsided_ship(seed: u32) {
     "curves": [\{"draft_m": {[1, 30][rng.below(2)]}, "points": [
     \{"speed_kn": {knots}, "power_kw": {power}}, \{"speed_kn": {knots + 1}, "power_kw": {power * 1.1}}]}]}
     """
-  vessel = json.try_decode<Ship>(text) else return
+  vessel = json.decode<Ship>(text) catch e {
+    expect "{e}".contains("a curve has less power than still air")
+    return
+  }
 
   var log = any_readings(vessel, edit rng, 200)
   for edit each_one in log[..100] {

@@ -136,6 +136,19 @@ test "a stuck sensor is seen wherever a piece ends" {
   expect review.assessment.tally.count(:stuck_sensor) == if length == 60 { 60 } else { 0 }
 }
 
+test "so is each of the other sensors" {
+  var lines = cruise(600)
+  (column, value) = each((1, "11.009"), (3, "11.009"), (4, "0.009"))
+  start = 300 + each(-59, -30, -1)
+  for edit line in lines[start..start + 60] {
+    var cells: List<Text> = line.split(',').map(cell => copy cell)
+    cells[column] = value
+    line = cells.join(",")
+  }
+
+  expect expect_plain_answers(lines, [300]).assessment.tally.count(:stuck_sensor) == 60
+}
+
 test "a day that's split between pieces, or that two of them have, is one day" {
   day = cruise(840)[240..]
   review = match each(0..3) {

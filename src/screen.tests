@@ -118,6 +118,12 @@ test "a block is called plainly steady only within each limit" {
   expect screened(log) == List.filled_by(log.size, index => plain_verdict(log, index))
 }
 
+test "a cruise takes the quick path" {
+  var readings = Readings.new()
+  for reading in cruise(200) { readings.push(reading) }
+  expect is_plainly_steady(readings, 64)
+}
+
 test "a change of speed masks five minutes on each side, if it's over half a knot" {
   var log = cruise(40)
   for edit reading in log[20..] { reading.speed += 499 }

@@ -26,6 +26,13 @@ test "a mistake in the file is named" {
     == `"cleanings": list at least the last cleaning, dry dock or delivery`
 }
 
+test "a speed can't be on a curve twice, which would leave nothing to interpolate over" {
+  expect refusal(`"speed_kn": 11,`, `"speed_kn": 9,`)
+    == `"curves[0].points": speed and power must rise from each point to the next`
+}
+
+test "one cleaning is enough" { expect refusal(`"2025-01-06", `, "") == "accepted" }
+
 test "curves that only touch have no speeds in common" {
   curve = Curve {
     draft_m: 7,

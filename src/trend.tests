@@ -23,6 +23,20 @@ test "the line and its margin are those worked out by hand" {
   expect line.margin(date("2026-01-05"), :measured(fresh)).is_near(2.0 * 1.8.sqrt(), 1e-12)
 }
 
+// The line is flat, and the errors' squares add up to 8 and their neighbors' products to 3.
+test "errors that last widen the margin by what was worked out by hand" {
+  line = line_through([1.0, 1.0, -1.0, -1.0, -1.0, -1.0, 1.0, 1.0])
+  variance = 8.0 / 6.0 * (1.0 + 3.0 / 8.0) / (1.0 - 3.0 / 8.0)
+  expect line.margin(date("2026-01-08"))
+    .is_near(2.0 * (variance * (1.0 / 8.0 + 12.25 / 42.0)).sqrt(), 1e-12)
+}
+
+// Here they add up to 100 and 95.
+test "the variance is widened 19 times at most" {
+  line = line_through(List.filled_by(100, day => if 25 <= day < 75 { -1.0 } else { 1.0 }))
+  expect line.variance.is_near(100.0 / 98.0 * 19.0, 1e-9)
+}
+
 test "days that lie exactly on a line leave no margin" {
   expect line_through([0.25, 0.25, 0.25]).margin(date("2027-01-01")) == 0.0
 }
