@@ -443,4 +443,29 @@ pub simd fn find_breaks(text: Window, start: Size, end: Size, edit breaks: Break
   min(count, block_lines)
 }
 
+// Whether the byte after each of these breaks is above the space, as no blank line's first byte is.
+pub simd fn begin_with_text(text: Window, breaks: [Offset]) -> Bool {
+  claim if result {
+    every at in breaks { at == 65_535 or text[margin + at + 1] > ' ' }
+  }
+
+  simd512.enable()
+  simd.enable_gathers()
+
+  var first: Size = 0
+  while first + lanes <= breaks.size {
+    var starts = [u16(0); lanes], words = [u32(0); lanes]
+    for k in 0..lanes { starts[k] = breaks[first + k] +% 1 }
+    for k in 0..lanes {
+      words[k] = u32.wrap(text.load_le32(margin - 3 + Int(starts[k])))
+    }
+
+    if masks.bitmask_x16(k => words[k] >> 24 <= ' ') != 0 { return false }
+    prove every k in 0..lanes { text[margin + Int(breaks[first + k] +% 1)] > ' ' }
+    first += lanes
+  }
+
+  breaks[first..].all(at => text[margin + Int(at +% 1)] > ' ')
+}
+
 pub type Breaks = [Offset; block_lines + 64]

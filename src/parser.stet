@@ -162,6 +162,7 @@ fn Parser.parse_block(edit self, start: Size, count: Size) -> Size {
 // Adds the block's lines to the batch. The first of them begins at the offset `start`.
 fn Parser.keep_block(edit self, start: Size, count: Size) {
   proved require count <= block_lines, @batch.is_of(lines_of(@parsed))
+  proved require cells.are_first_breaks(@window, start, 65_536, @block.breaks[..count])
   claim @batch.is_of(lines_of(@parsed) + block_of(@window, start, @block.breaks[..count]))
   claim identical(self, Parser { ..old self, batch: @batch })
 
@@ -189,14 +190,25 @@ fn Parser.keep_block(edit self, start: Size, count: Size) {
 // Returns the first line from `first` on that's left to the CSV library, or else `count`. The
 // vector code doubts every blank line too, but only this test of it is proved.
 fn Block.next_doubt(self, text: Window, start: Size, first: Size, count: Size) -> Size {
-  require first <= count <= block_lines
+  require first < count <= block_lines
+  proved require cells.are_first_breaks(text, start, 65_536, @breaks[..count])
   claim first <= result <= count
   claim every line in first..result { not is_blank(line_at(text, start, @breaks[..count], line)) }
 
   end = min(first_marked(@irregular, first), count)
-  for line in first..end {
-    bytes = @line(text, start, line)
-    if bytes.is_empty() or (bytes[0] <= ' ' and bytes.trim().is_empty()) { return line }
+  if end == first or @line(text, start, first).trim().is_empty() { return first }
+  if cells.begin_with_text(text, @breaks[first..end - 1]) {
+    prove every line in first + 1..end {
+      text[margin + start_of(line, start, @breaks[..count])] > ' '
+        and line_at(text, start, @breaks[..count], line).first()
+          == text[margin + start_of(line, start, @breaks[..count])]
+    }
+
+    return end
+  }
+
+  for line in first + 1..end {
+    if @line(text, start, line).trim().is_empty() { return line }
   }
 
   end

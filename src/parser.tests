@@ -123,6 +123,16 @@ test "a line may be longer than the window, and lines may be very short" {
   expect batch == plain_parse(layout, text)
 }
 
+test "a line that begins with a space is still a reading, unless it's blank" {
+  layout = Layout.from_header(header)
+  usual = "2026-01-01T00:00:00Z,12.25,6000,10,-5,11.5\n"
+  (odd, readings) = each((" {usual}", 41), ("\n", 40), (" \t\r\n", 40))
+  before = each(0, 1, 16, 17, 39, 40)
+  text = usual.repeat(before) + odd + usual.repeat(40 - before)
+  batch = parse_lines(layout, text)
+  expect batch.readings.size() == readings and batch == plain_parse(layout, text)
+}
+
 test "usual lines take the quick path" {
   line = each(
     "2026-01-01T00:00:00Z,12.25,6000,10,-5,11.5,\n",
