@@ -461,7 +461,6 @@ pub simd fn begin_with_text(text: Window, breaks: [Offset]) -> Bool {
     }
 
     if masks.bitmask_x16(k => words[k] >> 24 <= ' ') != 0 { return false }
-    prove every k in 0..lanes { text[margin + Int(breaks[first + k] +% 1)] > ' ' }
     first += lanes
   }
 

@@ -80,7 +80,6 @@ pub fn Parser.finish(take self) -> Batch {
 
   spec parsed = @parsed
   spec rest = @long_line + between(@window, 1, @filled)
-  proof text_lines.one_line(rest)
   proof text_lines.lines_join(parsed, rest)
   proof text_lines.lines_join(parsed, rest + ['\n'])
   if @filled > 1 or not @long_line.is_empty() {
@@ -197,15 +196,7 @@ fn Block.next_doubt(self, text: Window, start: Size, first: Size, count: Size) -
 
   end = min(first_marked(@irregular, first), count)
   if end == first or @line(text, start, first).trim().is_empty() { return first }
-  if cells.begin_with_text(text, @breaks[first..end - 1]) {
-    prove every line in first + 1..end {
-      text[margin + start_of(line, start, @breaks[..count])] > ' '
-        and line_at(text, start, @breaks[..count], line).first()
-          == text[margin + start_of(line, start, @breaks[..count])]
-    }
-
-    return end
-  }
+  if cells.begin_with_text(text, @breaks[first..end - 1]) { return end }
 
   for line in first + 1..end {
     if @line(text, start, line).trim().is_empty() { return line }

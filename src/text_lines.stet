@@ -22,12 +22,6 @@ pub spec fn has_no_break(text: [u8]) -> Bool {
 
 pub spec fn is_whole_lines(text: [u8]) -> Bool { text.is_empty() or text[text.size - 1] == '\n' }
 
-pub proof fn one_line(line: [u8]) {
-  require has_no_break(line)
-  claim lines_of(line + ['\n']) == [line]
-  claim line.is_empty() or lines_of(line) == [line]
-}
-
 pub proof fn lines_join(first: [u8], second: [u8]) {
   require is_whole_lines(first)
   decreases first.size

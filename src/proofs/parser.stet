@@ -13,11 +13,6 @@ spec fn block_of(window: Window, start: Int, breaks: [Offset]) -> [List<u8>] {
   range_list(0, breaks.size).map(line => line_at(window, start, breaks, line))
 }
 
-proof fn no_break_between(window: Window, start: Int, end: Int) {
-  require 0 <= start <= end <= 65_536
-  claim has_no_break(between(window, start, end)) == cells.lacks_breaks(window, start, end)
-}
-
 proof fn block_is_lines(window: Window, start: Int, breaks: [Offset]) {
   require 0 <= start <= 65_536, cells.are_first_breaks(window, start, 65_536, breaks)
   decreases breaks.size
@@ -30,9 +25,7 @@ proof fn block_is_lines(window: Window, start: Int, breaks: [Offset]) {
     from = start_of(earlier.size, start, earlier)
     line = between(window, from, last)
     block_is_lines(window, start, earlier)
-    no_break_between(window, from, last)
     text_lines.lines_join(between(window, start, from), line + ['\n'])
-    prove text == between(window, start, from) + (line + ['\n'])
     prove block_of(window, start, breaks) == block_of(window, start, earlier) + [line]
   }
 }
