@@ -71,25 +71,37 @@ in whole dollars, with any lost hire. Savings count up to `savings_until`, such 
    the fuel that's saved is worth more than it costs even at the low end of the margin ("at least").
 
 ## What's proved, and what's tested
-Proved, for every input:
-- The advice is "too few usable readings" exactly when fewer than 30 of the assessed days since the
-  last cleaning have a count of 240 used readings or more. Splitting the log into days, and counting
-  each day's used readings, are only tested.
-- A recommended port is in the plan and isn't in the past, and both estimates of its saving are more
-  than its cost. No other port that pays by both estimates gains more, and with enough readings, if
-  one pays, one is recommended. The estimates themselves are only tested.
+Proved, for every run that finishes:
+- **The counts add up.** For a log file that doesn't change during the run, the counts of used and
+  rejected readings add up to the number of lines after the header that aren't blank. That covers
+  cutting the file into pieces, the fast parser, the sort, and joining the pieces again. Finding the
+  header's end and the file's size, cutting a pipe into pieces, and printing the counts are only tested.
+- **No minute is judged twice,** however the log is ordered, repeated or cut. Each count is the number
+  of readings that were judged to have that verdict, and the rest of the total is `unreadable` or
+  `duplicate`. Which verdict a reading deserves, even between those two, is only tested.
+- **Too few readings.** The advice is "too few usable readings" exactly when fewer than 30 different
+  dates after the last cleaning each have 240 readings or more that were judged used.
+- **Cleaned fouling is forgotten.** Each trend is fitted to the usable days between its cleaning and
+  the next, and to no others. The savings and the recommendation stay the same whatever the days up
+  to the last cleaning were like, apart from the 30 days after an earlier cleaning, which can set
+  how clean a cleaning is taken to get the hull. This starts from each day's count and sums. Adding
+  up a day's excess and power is only tested.
+- **A cleaning pays.** A recommended port is in the plan and isn't in the past, and both estimates of
+  its saving are more than its cost. No other port that pays by both estimates gains more, and with
+  enough readings, if one pays, one is recommended. The estimates themselves are only tested.
+- The masks are only given readings whose minutes rise strictly, as they assume.
 
-Checked on every run:
-- The counts of used and rejected readings add up to the number of readings that were parsed. If they
-  didn't, the program would stop before it wrote anything.
+Checked as it runs:
+- Any index, range or sum that the compiler couldn't prove safe. A bug there stops the program, and
+  nothing proves that it never stops that way.
+- A piece of the file that's read twice must still cover the same times, or the run fails.
 
 Only tested:
-- Every line that isn't blank is parsed as one reading, and each count is that of its verdict.
-- The log is judged in pieces, on all cores. However it's ordered and cut, the counts, the days and
-  the audit are exactly those of judging it whole.
+- The log is judged in pieces, on all cores. However it's ordered and cut, the verdicts, the days'
+  sums and the audit are exactly those of judging it whole. Nothing about the audit's rows is proved.
+- Of several lines in one minute, the first is the one that's kept, with its own values.
 - Corrected power is within 0.01% of a plain F64 version's, on generated ships and weather.
-- The masks, the fast parser and the audit's wording give the same answers as plain versions of them.
-- The fit and the savings match cases worked out by hand, and fouling from before the last cleaning
-  isn't counted.
+- The masks, the fast parser's times and values, and the audit's wording are those of plain versions.
+- The fit, its margin and the savings match cases worked out by hand.
 - On simulated voyages, the true rate of fouling is found, and a clean hull in a stormy, laden winter
   is left alone. It hasn't been tried on a real ship's log.
