@@ -97,6 +97,7 @@ Checked as it runs:
 - A piece of the file that's read twice must still cover the same times, or the run fails.
 
 Only tested:
+- `main` hands the log's days to the advice, and the report prints what they came to.
 - The log is judged in pieces, on all cores. However it's ordered and cut, the verdicts, the days'
   sums and the audit are exactly those of judging it whole. Nothing about the audit's rows is proved.
 - Of several lines in one minute, the first is the one that's kept, with its own values.
