@@ -185,3 +185,24 @@ test "a missing operand or file exits with 2" with scenarios {
       == CommandResult { exit_code: 2, stderr: "hull: none.json: no such file or folder\n" }
   })
 }
+
+// Read by the first header, the second export's speed over the ground makes a clean hull look foul.
+test "a log whose columns change partway is refused" with scenarios {
+  with_tool(() => {
+    first = calm_days(date("2026-11-01"), 5, _ => 0.0).replace("\n", ",10.5\n")
+    second = calm_days(date("2026-11-06"), 55, _ => 0.0)
+      .replace(",11.000,4590", ",10.5,4590")
+      .replace(",11.001,4590", ",10.501,4590")
+      .replace("0.000,13.5", "0.000,13.5,11.000")
+      .replace("0.001,13.5", "0.001,13.5,11.001")
+    moved = "time,sog_kn,power_kw,wind_kn,wind_deg,draft_m,speed_kn"
+    log = "{header},sog_kn\n{first}{moved}\n{second}"
+    scenarios.write_file("joined.csv", log)
+    (name, input) = each(("joined.csv", ""), ("-", log))
+    expect run_command("ship.json {name} plan.json --today 2027-01-08", input: input)
+      == CommandResult {
+        exit_code: 1,
+        stderr: "hull: {name}: a later header has different columns from the first\n",
+      }
+  })
+}
