@@ -42,7 +42,8 @@ throughout. To time a fleet of 40 such logs, which takes about 2 s:
     python3 bench/review.py tmp/fleet tmp/hull
 
 ## The three files
-**The log** is CSV. It has these columns in any order, and may have others.
+**The log** is CSV. It has these columns in any order, and may have others. Exports can be joined
+end to end if they have the same columns in the same order.
 
 | Column | Meaning |
 |-|-|

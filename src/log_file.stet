@@ -5,7 +5,7 @@ import cores
 import io
 import streams
 import system
-import ./log_format { Batch, Layout }
+import ./log_format { Batch, HeaderError, Layout }
 import ./logbook { Logbook }
 import ./parser { Parser }
 import ./text_lines { lines_of, reading_count }
@@ -72,7 +72,7 @@ pub fn Log.hold(take reader: io.Reader) -> Log {
     Stream.next,
     :in_order,
     List<Logbook>(),
-    text => Logbook.new(parser.parse_lines(layout, text)),
+    text => logbook_from(parser.parse_lines(layout, text)),
     (edit pieces, take piece) => pieces.push(piece),
   )
 
@@ -80,7 +80,15 @@ pub fn Log.hold(take reader: io.Reader) -> Log {
 }
 
 fn read_header(edit reader: io.Reader) -> Layout {
-  Layout.from_header(reader.read_line() else fail log_format.HeaderError.not_csv)
+  Layout.from_header(reader.read_line() else fail HeaderError.not_csv)
+}
+
+// Each piece is read by the log's first header, so no piece may have one that differs.
+fn logbook_from(take batch: Batch) -> Logbook {
+  claim if succeeds { result.size() == batch.size() }
+
+  if batch.has_other_header { fail HeaderError.changes }
+  Logbook.new(batch)
 }
 
 type Stream { reader: io.Reader, lines: streams.LineReader }
@@ -119,7 +127,7 @@ pub fn Log.piece(self, index: Size) -> Logbook {
   }
 
   match self {
-    :file(body) => Logbook.new(body.parse_piece(index))
+    :file(body) => logbook_from(body.parse_piece(index))
     :held(pieces) => pieces[index]
   }
 }

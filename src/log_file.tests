@@ -84,7 +84,7 @@ test "in joined exports, a value is read as its own header says, or the log is r
   }
 
   text = any_export(edit rng, first, 0) + any_export(edit rng, second, 3)
-  pieces = pieces_of(text, is_piped, Size(rng.between(1, 400))) catch log_format.HeaderError(_) {
+  pieces = pieces_of(text, is_piped, Size(rng.between(1, 400))) catch HeaderError.changes {
     expect second != first
     return
   }

@@ -1,5 +1,5 @@
-// Reads the log, which is CSV with a header and one reading on each line. A bad line never stops
-// the run: it is set aside, and a bad cell becomes `missing`.
+// Reads the log, which is CSV with a header and one reading on each line. A bad reading never
+// stops the run: its line is set aside, and a bad cell becomes `missing`.
 import csv
 import time
 import ./readings { Minute, Reading, Readings, Thousandths, missing, off_scale }
@@ -14,7 +14,7 @@ pub table Column | title: Literal {
   draft          | "draft_m"
 }
 
-pub type HeaderError = not_csv | lacks(Column) | repeats(Column)
+pub type HeaderError = not_csv | lacks(Column) | repeats(Column) | changes
 
 HeaderError is Shown {
   fn text(self) -> LogLine {
@@ -22,6 +22,7 @@ HeaderError is Shown {
       :not_csv => "the first line isn't a CSV header"
       :lacks(column) => "the header has no column {column.title}"
       :repeats(column) => "the header has the column {column.title} twice"
+      :changes => "a later header has different columns from the first"
     }
   }
 }
@@ -31,7 +32,7 @@ pub type Layout { pub readonly columns: List<Column?> }
 
 pub fn Layout.from_header(header: [u8]) -> Layout {
   titles = cells_of(header) else fail HeaderError.not_csv
-  columns = titles.map(title => Column.all.first_where(column => column.title == title.trim()))
+  columns = titles.map(title => column_named(title))
   for column in Column.all {
     count = columns.count(each => each == column)
     if count == 0 { fail HeaderError.lacks(column) }
@@ -41,11 +42,37 @@ pub fn Layout.from_header(header: [u8]) -> Layout {
   Layout { columns }
 }
 
+fn column_named(title: Str) -> Column? {
+  Column.all.first_where(column => column.title == title.trim())
+}
+
+// Whether this line is a header whose readings can't be read as the first one's are. Where exports
+// were joined, it may be on the end of a line that had no line break, and so not be valid CSV.
+fn Layout.is_contradicted_by(self, line: [u8]) -> Bool {
+  cells = cells_of(line) else line.utf8_lossy().replace("\"", "").split(',').map(cell => copy cell)
+  if cells.count(cell => column_named(cell) is not none) < 2 { return false }
+  if cells.size < @columns.size { return true }
+
+  for index, title in cells.last_items(@columns.size) {
+    column = @columns[index] else continue
+    is_in_place = if index == 0 {
+      title.trim().ends_with(column.title)
+    } else {
+      column_named(title) == column
+    }
+
+    if not is_in_place { return true }
+  }
+
+  false
+}
+
 // What some lines of the log held. They're numbered from 0, and blank ones hold nothing.
 pub type Batch {
   pub readonly readings: Readings = Readings.new(),
   pub readonly unreadable_lines: List<Int> = [],
   pub readonly line_count: Size = 0,
+  pub readonly has_other_header: Bool = false,  // among the unreadable lines
 }
   claim every line: Int { @times_listed(line) <= Int(0 <= line < @line_count) }
 
@@ -105,7 +132,10 @@ pub fn Batch.add_line(edit self, layout: Layout, line: [u8]) {
   if line.trim().is_empty() { return }
   match parse_line(layout, line, number) {
     some(reading) => @readings.push(reading)
-    none => @unreadable_lines.push(number)
+    none => {
+      @unreadable_lines.push(number)
+      if layout.is_contradicted_by(line) { @has_other_header = true }
+    }
   }
 }
 

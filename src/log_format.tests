@@ -45,6 +45,20 @@ test "a bad line costs only itself, and a blank one is no reading" {
   expect batch.readings.speed == [12_000, missing]
 }
 
+test "only a line that names two columns, and not as the first did, is another header" {
+  (line, is_other) = each(
+    (header, false),
+    ("2026-01-01T00:0{header}", false),
+    ("time,kn,kW,kn,deg,m", false),
+    ("# speed_kn and power_kw were calibrated at this time", false),
+    (header.replace("wind_kn", "wind_ms"), true),
+    (header.replace(",draft_m", ""), true),
+    ("{header},rpm", true),
+  )
+  batch = parse(line)
+  expect batch.unreadable_lines == [0] and batch.has_other_header == is_other
+}
+
 test parse_minute {
   "1970-01-01T01:30:00Z"      => 90
   "1970-01-01 01:30:59.9"     => 90
