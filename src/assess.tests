@@ -62,3 +62,15 @@ test "days end at midnight, and one with no readings is left out" {
   expect [0, 2, 3].map(start => day_from(minutes, start))
     == [Span { start: 0, end: 2 }, Span { start: 2, end: 3 }, Span { start: 3, end: 5 }]
 }
+
+test "a frozen wind sensor is stuck, though a cell is empty each hour" {
+  var lines = ""
+  for minute, line in calm_lines(date("2026-03-01"), 300, 0.2).lines() {
+    var cells: List<Text> = line.split(',').map(cell => copy cell)
+    cells[3] = if minute % 60 == 30 { "" } else { "7.7" }
+    lines.add("{cells.join(",")}\n")
+  }
+
+  tally = assess_lines(lines).tally
+  expect [Verdict.used, :stuck_sensor, :missing_value].map(each => tally.count(each)) == [0, 295, 5]
+}
