@@ -1,4 +1,5 @@
 import random
+import ./trend { min_readings_a_day }
 import ./samples { assess_lines, calm_lines, date, judge, logbook_of, lines_of_every_verdict }
 
 test "each reason catches its own readings" {
@@ -73,4 +74,31 @@ test "a frozen wind sensor is stuck, though a cell is empty each hour" {
 
   tally = assess_lines(lines).tally
   expect [Verdict.used, :stuck_sensor, :missing_value].map(each => tally.count(each)) == [0, 295, 5]
+}
+
+// A calm day on which one sensor often gives no value, at random or in a rhythm.
+fn day_with_dropouts(seed: u32, is_frozen: Bool) -> Tally {
+  var rng = random.new(seed), lines = ""
+  sensor = rng.below(4)
+  share = [0.0, 0.02, 0.3, 0.8][rng.below(4)]
+  period = rng.between(2, 130)
+  outage = [1, rng.below(period)][rng.below(2)]
+  for minute in 0..1440 {
+    var cells = ["11", "4590", "11", "0"].map(whole => "{whole}.{(minute % 400).zero_pad(3)}")
+    if is_frozen { cells[sensor] = cells[sensor].cut('.').0 }
+    if rng.chance(share) or minute % period < outage {
+      cells[sensor] = ["", "NaN", "-999999", "999999"][rng.below(4)]
+    }
+
+    lines.add("{Moment.from_ms((29_538_720 + minute) * 60_000)},{cells.join(",")},13.5\n")
+  }
+
+  assess_lines(lines).tally
+}
+
+test "however a sensor drops out, it makes no usable day if it's frozen, and isn't stuck if not" (
+  seed: u32,
+) {
+  expect day_with_dropouts(seed, is_frozen: true).count(:used) < min_readings_a_day
+  expect day_with_dropouts(seed, is_frozen: false).count(:stuck_sensor) == 0
 }
