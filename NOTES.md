@@ -36,8 +36,9 @@ A reading that has several faults gets the reason that the report lists first.
 - `out_of_range`: outside -10 to 40 kn, ±100,000 kW, 0 to 150 kn of wind, -180 to 360 degrees, or
   0.5 to 35 m of draft.
 - `not_under_way`: under 4 kn.
-- `stuck_sensor`: speed, power, wind speed or wind angle is the same in 60 readings in a row or more,
-  even across a gap. The whole run is rejected. Draft may stay the same.
+- `stuck_sensor`: in 60 readings in a row, even across a gap, speed, power, wind speed or wind angle
+  has only one value, and has it at least 10 times. A cell that's missing or out of range isn't a
+  value. All 60 are rejected. Draft may stay the same.
 - A reading's neighbors are those within 5 minutes whose speed and power are in range.
   `maneuvering`: one differs by over 0.5 kn or 10% of the reading's power. `isolated`: there are
   fewer than 3, so a log with a reading only every 3 minutes or more is of no use.

@@ -20,13 +20,13 @@ The report counts the readings that were used and those rejected for each reason
     Fuel that a cleaning would save by 2027-09-01
       port          date           cost  tonnes     saves  at least      gain
       Port Hedland  2026-12-28  $61,000                                        already passed
-      Qingdao       2027-01-14  $54,000     433  $242,672  $212,264  $188,672
-      Singapore     2027-01-29  $27,000     423  $237,142  $208,114  $210,142
-      Santos        2027-03-08  $33,000     387  $216,704  $191,417  $183,704
-      Rotterdam     2027-06-20  $92,000     203  $113,615  $101,304   $21,615
+      Qingdao       2027-01-14  $54,000     433  $242,671  $212,262  $188,671
+      Singapore     2027-01-29  $27,000     423  $237,141  $208,112  $210,141
+      Santos        2027-03-08  $33,000     387  $216,703  $191,415  $183,703
+      Rotterdam     2027-06-20  $92,000     203  $113,615  $101,303   $21,615
       Norfolk       2027-07-19  $40,000                                        over 180 days past the last usable day
 
-    Clean at Singapore on 2027-01-29, to gain about $210,142.
+    Clean at Singapore on 2027-01-29, to gain about $210,141.
 
 `--today` defaults to the clock's date in UTC. `--audit FILE` writes a CSV row for each reading, with
 its line in the log, its verdict and, if it was used, its corrected power. A log of `-` is standard

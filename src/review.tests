@@ -70,14 +70,16 @@ fn line_at(minute: Int, power: Int, speed: Int = 11) -> Text {
 
 fn cruise(minutes: Size) -> List<Text> { List.filled_by(minutes, at => line_at(at, 4600 + at % 9)) }
 
-// It has stuck sensors, maneuvers, gaps and lines that aren't readings.
+// It has stuck sensors, dropouts, maneuvers, gaps and lines that aren't readings.
 fn any_voyage(edit rng: random.Rng, size: Size) -> List<Text> {
   var lines = List<Text>(), minute = 0
   while lines.size < size {
     is_stuck = rng.chance(0.4)
     speed = if rng.chance(0.1) { 12 } else { 11 }
+    dropout_share = [0.0, 0.0, 0.05, 0.8][rng.below(4)]
     for _ in 0..[1, 4, 30, 59, 60, 61, 150][rng.below(7)] {
-      lines.push(line_at(minute, 4600 + if is_stuck { 0 } else { rng.below(99) }, speed))
+      power = 4600 + if is_stuck { 0 } else { rng.below(99) }
+      lines.push(line_at(minute, if rng.chance(dropout_share) { 999_999 } else { power }, speed))
       minute += 1 + Int(rng.chance(0.05))
     }
 
@@ -134,6 +136,15 @@ test "a stuck sensor is seen wherever a piece ends" {
   for at in start..start + length { lines[at] = line_at(at, 4650) }
   review = expect_plain_answers(lines, [300])
   expect review.assessment.tally.count(:stuck_sensor) == if length == 60 { 60 } else { 0 }
+}
+
+test "so is one that drops out near the end of a piece" {
+  var lines = cruise(600)
+  start = 300 + each(-50, -30, -10)
+  for at in start..start + 60 { lines[at] = line_at(at, 4650) }
+  dropout = 300 + each(-7, -1, 0, 6)
+  lines[dropout] = line_at(dropout, 999_999)
+  expect expect_plain_answers(lines, [300]).assessment.tally.count(:stuck_sensor) == 59
 }
 
 test "so is each of the other sensors" {

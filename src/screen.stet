@@ -7,9 +7,27 @@ import ./verdict { Verdict, any_used, are_judged }
 
 const slowest_under_way: i32 = 4000
 
-// A sensor is stuck if it gives the same value in this many readings in a row. Draft is exempt,
-// since it's often typed in once for a whole voyage.
+// What a working sensor can give. Anything else, such as an empty cell, is a dropout.
+data Limits { low: i32, high: i32 }
+
+inline fn Limits.beyond(self, value: Thousandths) -> i32 { beyond(value, @low, @high) }
+
+inline fn Limits.has(self, value: Thousandths) -> Bool { @beyond(value) == 0 }
+
+// A ship that goes astern logs a negative speed and power.
+const speed_limits = Limits { low: -10_000, high: 40_000 }
+const power_limits = Limits { low: -100_000_000, high: 100_000_000 }
+const wind_speed_limits = Limits { low: 0, high: 150_000 }
+const wind_angle_limits = Limits { low: -180_000, high: 360_000 }
+const draft_limits = Limits { low: 500, high: 35_000 }
+
+// A sensor is stuck if it gives only one value, apart from dropouts, in this many readings in a
+// row. Draft is exempt, since it's often typed in once for a whole voyage.
 const stuck_run = 60
+
+// It has to give the value this often among them, or the last reading before an outage would be
+// stuck. Nine in every 60 are too few to make a usable day.
+const min_repeats = 10
 
 // A reading is compared with its neighbors, which are those up to this many minutes either side.
 const reach = 5
@@ -27,10 +45,10 @@ pub fn screen(readings: Readings, span: Span) -> List<Verdict> {
   check_sensors(readings, span, edit verdicts)
   if not any_used(verdicts) { return verdicts }
 
-  reject_stuck(readings.speed, span, edit verdicts)
-  reject_stuck(readings.power, span, edit verdicts)
-  reject_stuck(readings.wind_speed, span, edit verdicts)
-  reject_stuck(readings.wind_angle, span, edit verdicts)
+  reject_stuck(readings.speed, speed_limits, span, edit verdicts)
+  reject_stuck(readings.power, power_limits, span, edit verdicts)
+  reject_stuck(readings.wind_speed, wind_speed_limits, span, edit verdicts)
+  reject_stuck(readings.wind_angle, wind_angle_limits, span, edit verdicts)
   reject_unsteady(readings, span, edit verdicts)
   verdicts
 }
@@ -43,29 +61,42 @@ pub table Direction | step: Int {
 }
 
 // How many readings past the one at `index` bear on its verdict, or on those on its other side.
-// They're its neighbors, and any run of equal values as far as the reading that ends it.
+// They're its neighbors, and any run of one value as far as the reading that ends it.
 pub fn reach_from(readings: Readings, index: Size, direction: Direction) -> Size {
   require 0 <= index + direction.step * max_reach < readings.size(), index < readings.size()
   claim result <= max_reach
 
-  engine =
-    max(run_from(readings.speed, index, direction), run_from(readings.power, index, direction))
-  wind = max(
-    run_from(readings.wind_speed, index, direction),
-    run_from(readings.wind_angle, index, direction),
+  engine = max(
+    run_from(readings.speed, speed_limits, index, direction),
+    run_from(readings.power, power_limits, index, direction),
   )
-  max(reach, max(engine, wind))
+  wind = max(
+    run_from(readings.wind_speed, wind_speed_limits, index, direction),
+    run_from(readings.wind_angle, wind_angle_limits, index, direction),
+  )
+  max(engine, wind).clamp(reach, max_reach)
 }
 
-fn run_from(values: [Thousandths], index: Size, direction: Direction) -> Size {
-  var run = 1
-  while run < max_reach and values[index + direction.step * run] == values[index] { run += 1 }
-  run
+// How many readings from `index` on, up to `stuck_run`, come before the sensor's second value.
+inline fn run_from(
+  values: [Thousandths],
+  limits: Limits,
+  index: Size,
+  direction: Direction,
+) -> Size {
+  var seen: Thousandths? = none
+  for run in 0..stuck_run {
+    value = values[index + direction.step * run]
+    if not limits.has(value) { continue }
+    if seen is some(other) and other != value { return run }
+    seen = value
+  }
+
+  stuck_run
 }
 
-// A ship that goes astern logs negative values.
 inline fn motion_beyond(speed: Thousandths, power: Thousandths) -> i32 {
-  beyond(speed, -10_000, 40_000) | beyond(power, -100_000_000, 100_000_000)
+  speed_limits.beyond(speed) | power_limits.beyond(power)
 }
 
 inline fn is_motion_in_range(speed: Thousandths, power: Thousandths) -> Bool {
@@ -87,9 +118,9 @@ simd fn check_sensors(readings: Readings, span: Span, edit verdicts: [Verdict]) 
     // No value is lower than `missing`.
     lowest = min(min(min(speed[i], power[i]), min(wind_speed[i], wind_angle[i])), draft[i])
     out_of_range = motion_beyond(speed[i], power[i])
-      | beyond(wind_speed[i], 0, 150_000)
-      | beyond(wind_angle[i], -180_000, 360_000)
-      | beyond(draft[i], 500, 35_000)
+      | wind_speed_limits.beyond(wind_speed[i])
+      | wind_angle_limits.beyond(wind_angle[i])
+      | draft_limits.beyond(draft[i])
     verdicts[i] = if lowest == missing {
       :missing_value
     } else if out_of_range != 0 {
@@ -102,30 +133,32 @@ simd fn check_sensors(readings: Readings, span: Span, edit verdicts: [Verdict]) 
   }
 }
 
-// A long run has to cover two probes in a row, so the values between probes are seldom read.
-fn reject_stuck(values: [Thousandths], span: Span, edit verdicts: [Verdict]) {
+// Slides a window of `stuck_run` readings over the span. It's read backward from its end, and jumps
+// past the first change of value that it finds, so most of a working sensor's values aren't read.
+fn reject_stuck(values: [Thousandths], limits: Limits, span: Span, edit verdicts: [Verdict]) {
   require span.end <= values.size, verdicts.size == span.size()
   claim if are_judged(old verdicts) { are_judged(verdicts) }
 
-  stride = stuck_run / 2
-  first = max(span.start - stuck_run, 0)
-  limit = min(span.end + stuck_run, values.size)
-  var probe = first
-  while probe + stride < limit {
-    var from = probe, to = probe + 1
-    if (values[probe] == values[probe + stride]) & (values[probe] == values[probe + 1]) {
-      while from > first and values[from - 1] == values[probe] { from -= 1 }
-      while to < limit and values[to] == values[probe] { to += 1 }
+  last_end = min(span.end + max_reach, values.size)
+  var end = max(span.start + 1, stuck_run)
+  while end <= last_end {
+    run = run_from(values, limits, end - 1, :earlier)
+    if run < stuck_run {
+      end += stuck_run - run
+      continue
     }
 
-    if to - from >= stuck_run {
-      for index in max(from, span.start)..min(to, span.end) {
+    start = end - stuck_run
+    if values[start..end].count(value => limits.has(value)) >= min_repeats {
+      latest = values[end - 1]
+      while end < last_end and values[end] == latest and limits.has(latest) { end += 1 }
+      for index in max(start, span.start)..min(end, span.end) {
         edit verdict = verdicts[index - span.start]
         if verdict is :used { verdict = :stuck_sensor }
       }
     }
 
-    probe = max(to, probe + stride)
+    end += 1
   }
 }
 

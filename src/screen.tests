@@ -14,13 +14,12 @@ fn plain_verdict(log: [Reading], at: Size) -> Verdict {
   if not (500 <= own.draft <= 35_000) { return :out_of_range }
   if own.speed < 4000 { return :not_under_way }
 
-  runs = [
-    run_length(log, at, each => each.speed == own.speed),
-    run_length(log, at, each => each.power == own.power),
-    run_length(log, at, each => each.wind_speed == own.wind_speed),
-    run_length(log, at, each => each.wind_angle == own.wind_angle),
-  ]
-  if runs.any(length => length >= 60) { return :stuck_sensor }
+  if is_stuck(log, at, each => each.speed, -10_000, 40_000)
+      or is_stuck(log, at, each => each.power, -100_000_000, 100_000_000)
+      or is_stuck(log, at, each => each.wind_speed, 0, 150_000)
+      or is_stuck(log, at, each => each.wind_angle, -180_000, 360_000) {
+    return :stuck_sensor
+  }
 
   neighbors =
     log.filter(each => 1 <= (each.minute - own.minute).abs() <= 5 and has_sane_motion(each))
@@ -36,10 +35,15 @@ fn has_sane_motion(reading: Reading) -> Bool {
   -10_000 <= reading.speed <= 40_000 and reading.power.abs() <= 100_000_000
 }
 
-fn run_length(log: [Reading], at: Size, is_same: fn(Reading) -> Bool) -> Int {
-  before = log[..at].find_last_where(each => not is_same(each)) else -1
-  after = log[at..].find_where(each => not is_same(each)) else log.size - at
-  at + after - before - 1
+fn is_stuck(log: [Reading], at: Size, sensor: fn(Reading) -> Int, low: Int, high: Int) -> Bool {
+  own = sensor(log[at])
+  for start in max(at - 59, 0)..min(at + 1, log.size - 59) {
+    hour = log[start..start + 60]
+    if hour.any(each => sensor(each) != own and low <= sensor(each) <= high) { continue }
+    if hour.count(each => sensor(each) == own) >= 10 { return true }
+  }
+
+  false
 }
 
 // A steady ship, whose sensors flicker a little.
@@ -97,6 +101,11 @@ test "the vector loops give the plain version's verdicts" (seed: u32, size: u8) 
     for edit reading in log[start..end] { reading.set(sensor, value) }
   }
 
+  (flaky, dropout_share) = (rng.below(5), [0.0, 0.0, 0.05, 0.8][rng.below(4)])
+  for edit reading in log {
+    if rng.chance(dropout_share) { reading.set(flaky, [missing, edges[flaky][7]][rng.below(2)]) }
+  }
+
   kept_share = [1.0, 1.0, 0.9, 0.3][rng.below(4)]
   log.retain(_ => rng.chance(kept_share))
   expect screened(log, rng.below(log.size + 1))
@@ -141,6 +150,15 @@ test "a sensor is stuck from its first repeat, wherever the run starts and midni
   for edit reading in log[start..start + length] { reading.power = 6_000_002 }
   expect screened(log, each(0, start + 1, start + 59)).count(verdict => verdict is :stuck_sensor)
     == if length == 60 { 60 } else { 0 }
+}
+
+test "among dropouts, a value is stuck if it's there ten times in 60 readings" {
+  (sensor, repeats) = (each(2, 3), each(9, 10))
+  var log = cruise(130)
+  for edit reading in log[30..90] { reading.set(sensor, missing) }
+  for edit reading in log[50..50 + repeats] { reading.set(sensor, 15_000) }
+  expect screened(log, each(0, 55)).count(verdict => verdict is :stuck_sensor)
+    == if repeats == 10 { 10 } else { 0 }
 }
 
 test "a broken sensor doesn't make its neighbors look like maneuvering" {
