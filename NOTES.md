@@ -1,8 +1,23 @@
 # Notes
 
 ## Open questions about the spec
+The figures are for the example ship and plan, on simulated logs.
+
+- **Should it advise at all if the log doesn't show the hull just after its last cleaning?** It does,
+  taking an earlier cleaning's result or else 0%. So a power meter that reads 10% high gets a clean
+  hull cleaned, "to gain" $159,000, and one that reads 13% low hides real fouling. It could decline,
+  or count only the growth that the log shows.
+- **Should a sudden change be called out?** The trend is one straight line, and a jump widens its
+  margin. A hull that has needed 25% more power for the last four weeks gets "no cleaning". A cleaning
+  that's left out of the ship's file blurs the line too. Only the monthly bars show either.
+- **Can a draft that never changes be trusted?** It is, since it's often typed in once for a voyage.
+  If it's left at ballast for four laden months, cargo passes for 37% of fouling, against rule 5.
+- **Should a sensor that's wrong but still moves be caught?** It isn't. A speed log that reads 3% low
+  for four months passes for 11% of fouling. Catching that needs a second source, such as speed over
+  the ground. A frozen sensor is missed too if each hour has a glitch that's in range, such as a 0.
 - **Where do waves come from?** The spec strips them out, but the log has no wave column. They are
-  estimated from the true wind, as a fully developed sea. Swell from far away isn't seen.
+  estimated from the true wind, as a fully developed sea. Swell from far away isn't seen, so 400 kW
+  of it for four months gets a clean hull cleaned, against rule 5.
 - **What is maneuvering?** The log has no heading or rudder, so it is a change of speed or power.
   A gentle turn that changes neither isn't seen.
 - **How few readings are too few?** Fewer than 30 usable days since the last cleaning, where a
@@ -10,7 +25,7 @@
 - **What is the tolerance?** 0.01% of the plain version's corrected power.
 - **For how long does a cleaning save fuel?** Until a date that the operator gives, such as the next
   dry dock. Each port is judged as the only cleaning before that date, so a distant date favors
-  waiting, even where two cleanings would do better.
+  waiting, even where two cleanings would do better. A date that's past means that no port pays.
 
 ## Rules that must always hold
 1. Every reading is either used or rejected for one named reason, and the counts add up exactly.
@@ -30,7 +45,7 @@ A reading that has several faults gets the reason that the report lists first.
 - A log file is read up to the size that it had when it was opened, and parts of it may be read twice.
   If it's found to have shrunk, or its times to have changed in between, the run fails with code 2.
 - Values are rounded to thousandths, and times are cut to the minute. The log may be in any order.
-- `unreadable` includes a time outside the years 1970 to 4999.
+- `unreadable` includes a time outside the years 1970 to 4999, and a stray quote in any column.
 - `duplicate`: of several lines in one minute, the first in the file is kept, even if it's faulty.
 - `future`, `before_first_cleaning` and `cleaning_day` go by whole days in UTC.
 - `out_of_range`: outside -10 to 40 kn, ±100,000 kW, 0 to 150 kn of wind, -180 to 360 degrees, or
@@ -45,8 +60,7 @@ A reading that has several faults gets the reason that the report lists first.
 - `outside_curves`: a speed that isn't on every curve, or a draft over 5% beyond the outermost ones.
 - `heavy_weather`: a true wind over 10.8 m/s, or a correction of over half the clean hull's power.
 - `implausible_power`: under 60% or over 250% of the clean hull's power, once it's corrected.
-- Each usable day weighs the same in the fit. The trend is one straight line, so a sudden jump, as
-  after weeks at anchor, shows in the monthly bars before the line catches up.
+- Each usable day weighs the same in the fit.
 - A cleaning is taken to bring the excess to the mean of the 30 days after the latest cleaning that
   has 5 usable days in them, or to 0% if there's none. The hull then fouls at the same rate again.
 - Savings assume the mean clean-hull power of the usable days since the last cleaning.

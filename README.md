@@ -88,22 +88,27 @@ Proved, for every run that finishes:
   how clean a cleaning is taken to get the hull. This starts from each day's count and sums. Adding
   up a day's excess and power is only tested.
 - **A cleaning pays.** A recommended port is in the plan and isn't in the past, and both estimates of
-  its saving are more than its cost. No other port that pays by both estimates gains more, and with
-  enough readings, if one pays, one is recommended. The estimates themselves are only tested.
-- The masks are only given readings whose minutes rise strictly, as they assume.
+  its saving are more than its cost. Of the ports that the report prices, none that pays by both
+  estimates gains more, and if one pays, one is recommended. Which ports get a price, and the
+  estimates themselves, are only tested.
+- The checks for stuck sensors and maneuvering see readings in order of time, one to a minute.
 
 Checked as it runs:
 - Any index, range or sum that the compiler couldn't prove safe. A bug there stops the program, and
   nothing proves that it never stops that way.
-- A piece of the file that's read twice must still cover the same times, or the run fails.
+- A piece of the file that's read twice must still start and end at the same times, and have the same
+  gaps of over a day, or the run fails. Other edits to the log during a run aren't noticed.
 
 Only tested:
-- `main` hands the log's days to the advice, and the report prints what they came to.
+- `main` hands the log's days and today's date to the advice, and the report prints what they came to.
 - The log is judged in pieces, on all cores. However it's ordered and cut, the verdicts, the days'
   sums and the audit are exactly those of judging it whole. Nothing about the audit's rows is proved.
 - Of several lines in one minute, the first is the one that's kept, with its own values.
+- Joined exports are never read by another export's header.
+- A sensor that's frozen all day makes no usable day, however often its cell is empty or out of range.
 - Corrected power is within 0.01% of a plain F64 version's, on generated ships and weather.
 - The masks, the fast parser's times and values, and the audit's wording are those of plain versions.
 - The fit, its margin and the savings match cases worked out by hand.
 - On simulated voyages, the true rate of fouling is found, and a clean hull in a stormy, laden winter
-  is left alone. It hasn't been tried on a real ship's log.
+  is left alone. It hasn't been tried on a real ship's log, and [NOTES.md](NOTES.md) begins with the
+  cases that are known to mislead it.
