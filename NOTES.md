@@ -10,27 +10,12 @@ The figures are for the example ship and plan, on simulated logs.
 - **Should a sudden change be called out?** The trend is one straight line, and a jump widens its
   margin. A hull that has needed 25% more power for the last four weeks gets "no cleaning". A cleaning
   that's left out of the ship's file blurs the line too. Only the monthly bars show either.
-- **Can a draft that never changes be trusted?** It is, since it's often typed in once for a voyage.
-  If it's left at ballast for four laden months, cargo passes for 37% of fouling, against rule 5.
-- **Should a sensor that's wrong but still moves be caught?** It isn't. A speed log that reads 3% low
-  for four months passes for 11% of fouling. Catching that needs a second source, such as speed over
-  the ground. A frozen sensor is missed too if each hour has a glitch that's in range, such as a 0.
-- **Where do waves come from?** The spec strips them out, but the log has no wave column. They are
-  estimated from the true wind, as a fully developed sea. Swell from far away isn't seen, so 400 kW
-  of it for four months gets a clean hull cleaned, against rule 5.
-- **What is maneuvering?** The log has no heading or rudder, so it is a change of speed or power.
-  A gentle turn that changes neither isn't seen.
-- **How few readings are too few?** Fewer than 30 usable days since the last cleaning, where a
-  usable day has at least 240 used readings.
-- **What is the tolerance?** 0.01% of the plain version's corrected power.
-- **For how long does a cleaning save fuel?** Until a date that the operator gives, such as the next
-  dry dock. Each port is judged as the only cleaning before that date, so a distant date favors
-  waiting, even where two cleanings would do better. A date that's past means that no port pays.
 
 ## Rules that must always hold
 1. Every reading is either used or rejected for one named reason, and the counts add up exactly.
-2. No cleaning is recommended when too few usable readings remain.
-3. Corrected power agrees with a plain version within tolerance.
+2. No cleaning is recommended when too few usable readings remain. That's fewer than 30 usable days
+   since the last cleaning, where a usable day has at least 240 used readings.
+3. Corrected power agrees with a plain version within tolerance, which is 0.01% of the plain one's.
 4. I'm never told to pay for a cleaning that costs as much as the fuel it saves, or to clean at a
    port that the ship has already left.
 5. Weather and cargo don't pass for fouling: a clean hull in a stormy, laden season is left alone.
@@ -53,16 +38,21 @@ A reading that has several faults gets the reason that the report lists first.
 - `not_under_way`: under 4 kn.
 - `stuck_sensor`: in 60 readings in a row, even across a gap, speed, power, wind speed or wind angle
   has only one value, and has it at least 10 times. A cell that's missing or out of range isn't a
-  value. All 60 are rejected. Draft may stay the same.
+  value. All 60 are rejected.
+- The draft is trusted, even if it never changes, since it's often typed in once for a voyage.
+- Maneuvering is judged from speed and power, so a gentle turn that changes neither isn't seen.
 - A reading's neighbors are those within 5 minutes whose speed and power are in range.
   `maneuvering`: one differs by over 0.5 kn or 10% of the reading's power. `isolated`: there are
   fewer than 3, so a log with a reading only every 3 minutes or more is of no use.
 - `outside_curves`: a speed that isn't on every curve, or a draft over 5% beyond the outermost ones.
+- Waves are estimated from the true wind, as a fully developed sea.
 - `heavy_weather`: a true wind over 10.8 m/s, or a correction of over half the clean hull's power.
 - `implausible_power`: under 60% or over 250% of the clean hull's power, once it's corrected.
 - Each usable day weighs the same in the fit.
 - A cleaning is taken to bring the excess to the mean of the 30 days after the latest cleaning that
   has 5 usable days in them, or to 0% if there's none. The hull then fouls at the same rate again.
+- Each port is judged as the only cleaning before `savings_until`, so a distant date favors waiting,
+  even where two cleanings would do better.
 - Savings assume the mean clean-hull power of the usable days since the last cleaning.
 - A port is still ahead on its own day. One that's over 180 days past the last usable day isn't
   priced, so a stale log recommends nothing. Of ports that gain the same, the earliest wins.

@@ -71,6 +71,15 @@ in whole dollars, with any lost hire. Savings count up to `savings_until`, such 
 4. A cleaning brings the excess back to what it was after an earlier one. It's recommended only if
    the fuel that's saved is worth more than it costs even at the low end of the margin ("at least").
 
+## Limits
+These can still mislead it without a warning. The figures are from simulated logs of the example ship.
+- **A speed log that drifts.** One that reads 3% low passes for 11% of fouling.
+- **A power meter that reads low** hides real fouling.
+- **Distant swell,** since the waves are estimated from the wind. Months of it can get a clean hull
+  cleaned.
+- **A wrong draft.** Left at ballast while the ship is laden, it makes cargo pass for 37% of fouling.
+- **A frozen sensor with glitches.** It's missed if each hour has one that's in range, such as a 0.
+
 ## What's proved, and what's tested
 Proved, for every run that finishes:
 - **The counts add up.** For a log file that doesn't change during the run, the counts of used and
@@ -110,5 +119,4 @@ Only tested:
 - The masks, the fast parser's times and values, and the audit's wording are those of plain versions.
 - The fit, its margin and the savings match cases worked out by hand.
 - On simulated voyages, the true rate of fouling is found, and a clean hull in a stormy, laden winter
-  is left alone. It hasn't been tried on a real ship's log, and [NOTES.md](NOTES.md) begins with the
-  cases that are known to mislead it.
+  is left alone. It hasn't been tried on a real ship's log.
