@@ -48,6 +48,11 @@ A reading that has several faults gets the reason that the report lists first.
 - Waves are estimated from the true wind, as a fully developed sea.
 - `heavy_weather`: a true wind over 10.8 m/s, or a correction of over half the clean hull's power.
 - `implausible_power`: under 60% or over 250% of the clean hull's power, once it's corrected.
+- Sudden changes are looked for in each period that has 30 usable days. Each place with 5 or more of
+  them on each side has a size: the mean excess of the next 10 less that of the previous 10, or of as
+  many as there are. The largest, up or down and the earliest of equals, is a sudden change if it's 10
+  points or more. Each side is then searched in the same way, with only its own days. Sizes are
+  compared to the nearest 0.0001 of a point.
 - Each usable day weighs the same in the fit.
 - A cleaning is taken to bring the excess to the mean of the 30 days after the latest cleaning that
   has 5 usable days in them, or to 0% if there's none. The hull then fouls at the same rate again.

@@ -80,6 +80,8 @@ These can still mislead it without a warning. The figures are from simulated log
 - **A wrong draft.** Left at ballast while the ship is laden, it makes cargo pass for 37% of fouling.
 - **A frozen sensor with glitches.** It's missed if each hour has one that's in range, such as a 0.
 
+A jump that's under 5 usable days old is missed, or understated and dated too early.
+
 ## What's proved, and what's tested
 Proved, for every run that finishes:
 - **The counts add up.** For a log file that doesn't change during the run, the counts of used and

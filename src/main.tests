@@ -206,3 +206,19 @@ test "a log whose columns change partway is refused" with scenarios {
       }
   })
 }
+
+test "sudden changes are listed by date under the table, and explained once" with scenarios {
+  with_tool(() => {
+    earlier = calm_days(date("2025-06-01"), 30, day => if day < 10 { 0.3 } else { 0.1 })
+    current = calm_days(date("2026-12-01"), 30, day => [0.0, 0.15, 0.4][day / 10])
+    input = "{header}\n{current}{earlier}"
+    expect run_command("ship.json - plan.json --today 2027-01-08", input: input).stdout.contains("""
+      2026-12-30
+        It changed suddenly by -20.0% between 2025-06-10 and 2025-06-11.
+        It changed suddenly by +15.0% between 2026-12-10 and 2026-12-11.
+        It changed suddenly by +25.0% between 2026-12-20 and 2026-12-21.
+        Fouling at anchor can do that, as can a wrong draft, a bad sensor or an unlisted cleaning.
+        The log shows no freshly cleaned hull
+      """)
+  })
+}

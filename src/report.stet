@@ -47,7 +47,24 @@ fn trend_section(history: [Period]) -> Text {
   }
 
   body = unicode.format_table(rows, [:left, :right, :right, :right])
-  section("Power above the clean-hull curves", body + baseline_line(Baseline.of(history)))
+  section(
+    "Power above the clean-hull curves",
+    body + change_lines(history) + baseline_line(Baseline.of(history)),
+  )
+}
+
+fn change_lines(history: [Period]) -> Text {
+  var lines = ""
+  for period in history {
+    for change in period.changes {
+      (before, after) = (period.days[change.at - 1].date, period.days[change.at].date)
+      lines.add("It changed suddenly by {percent(change.size)} between {before} and {after}.\n")
+    }
+  }
+
+  if lines.is_empty() { return lines }
+  lines
+    + "Fouling at anchor can do that, as can a wrong draft, a bad sensor or an unlisted cleaning.\n"
 }
 
 fn baseline_line(baseline: Baseline) -> Text {

@@ -4,6 +4,7 @@ part proofs/trend
 
 import time
 import ./assess { Day }
+import ./changes { Change, sudden_changes }
 
 pub const min_readings_a_day = 240
 pub const min_days = 30
@@ -65,11 +66,17 @@ pub fn Line.margin(self, date: time.Date, baseline: Baseline = :curves) -> F64 {
 pub type Period {
   pub readonly cleaned: time.Date,
   pub readonly days: List<UsableDay>,
+  pub readonly changes: List<Change>,
   pub readonly line: Line?,
 }
   claim (@line is not none) == (@days.size >= 30)
   claim every day in @days { day.date > @cleaned }
+  claim identical(@changes, changes_in(@days))
   claim identical(@line, trend_of(@days))
+
+fn changes_in(days: [UsableDay]) -> List<Change> {
+  if days.size >= min_days { sudden_changes(days.map(day => day.excess)) } else { [] }
+}
 
 fn trend_of(days: [UsableDay]) -> Line? {
   if days.size >= min_days { Line.fit(days) } else { none }
@@ -108,7 +115,7 @@ pub fn Period.new(days: [Day], cleaned: time.Date, next_cleaning: time.Date?) ->
     }
   }
 
-  Period { cleaned, line: trend_of(usable), days: usable }
+  Period { cleaned, changes: changes_in(usable), line: trend_of(usable), days: usable }
 }
 
 pub spec fn is_history(history: [Period], days: [Day], cleanings: [time.Date]) -> Bool {

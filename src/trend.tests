@@ -86,3 +86,21 @@ test "the baseline is from the latest cleaning with five usable days in the 30 a
   missed = history_of(earlier + calm_days(date("2026-03-15"), 6, _ => 0.04))
   expect Baseline.of(missed).excess().is_near(0.01, 0.001)
 }
+
+test "sudden changes are looked for only in a period with 30 usable days" {
+  size = each(29, 30)
+  lines = calm_days(date("2026-03-01"), size, day => if day < 15 { 0.0 } else { 0.3 })
+  expect history_of(lines)[1].changes.size == size - 29
+}
+
+test "a cleaning that's on record isn't a sudden change" {
+  lines = calm_days(date("2026-01-17"), 30, _ => 0.3) + calm_days(date("2026-02-17"), 30, _ => 0.0)
+  expect history_of(lines).all(period => period.line is not none and period.changes.is_empty())
+}
+
+test "a rise in the log is sudden from 10 points, whatever the level before it" {
+  level = each(0.0, 0.5)
+  rise = each(0.0995, 0.1005)
+  lines = calm_days(date("2026-03-01"), 30, day => if day < 15 { level } else { level + rise })
+  expect history_of(lines)[1].changes.size == Int(rise > 0.1)
+}
