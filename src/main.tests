@@ -1,6 +1,8 @@
 // These tests run the real main on a simulated machine.
 import server/scenarios { CommandResult, run_command }
+import ./plan { Dollars }
 import ./samples { calm_days, date, header, lines_of_every_verdict, ship_file }
+import ./tern
 
 const plan_file: [u8] = embed "../example/plan.json"
 
@@ -220,5 +222,26 @@ test "sudden changes are listed by date under the table, and explained once" wit
         Fouling at anchor can do that, as can a wrong draft, a bad sensor or an unlisted cleaning.
         The log shows no freshly cleaned hull
       """)
+  })
+}
+
+fn run_tern(ship: Str, plan: Str, today: Str) -> CommandResult {
+  scenarios.write_file("ship.json", ship)
+  scenarios.write_file("log.csv", tern.log())
+  scenarios.write_file("plan.json", plan)
+  run_command("ship.json log.csv plan.json --today {today}")
+}
+
+const in_asia: [(Str, Str, Dollars)] = [
+  ("Qingdao", "2027-01-14", 35_000),
+  ("Singapore", "2027-02-12", 27_000),
+]
+
+test "a hull that comes back foul from anchor is priced as it is now" with scenarios {
+  with_tool(() => {
+    plan = tern.plan(510.4, "2027-03-31", in_asia)
+    report = run_tern(tern.ship(["2026-04-30"]), plan, "2027-01-08").stdout
+    expect report.contains("+0.85%  +32.7% ±0.9  2027-01-07\n")
+    expect report.ends_with(" at Qingdao on 2027-01-14, to gain about $148,417.\n")
   })
 }

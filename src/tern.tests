@@ -1,0 +1,57 @@
+// The MV Tern, whose log has a voyage with a wrong draft, and later a jump after weeks at anchor.
+import json
+import ./plan { Dollars, Plan, Port }
+import ./samples { date, header, later }
+
+pub fn log() -> Text {
+  "{header}\n"
+    + voyage("2025-10-01", 3, 7, [3650, 3679, 3694, 3665, 3628, 3606, 3621, 3657, 3650, 3679, 3694])
+    + voyage("2025-11-03", 3, 7, [5020, 4970, 4940, 4960, 5010, 5000, 5040, 5060, 5020, 4970, 4940])
+    + voyage("2025-12-06", 3, 7, [3621, 3657, 3650, 3679, 3694, 3665, 3628, 3606, 3621, 3657, 3650])
+    + voyage("2026-05-02", 6, 12, [5003, 5052, 5081, 5050, 5009, 4988, 5017, 5076])
+    + voyage("2026-06-19", 6, 12, [5075, 5124, 5153, 5122, 5081, 5060, 5089, 5148])
+    + voyage("2026-08-06", 6, 12, [5147, 5196, 5225, 5194, 5153, 5132, 5161, 5220])
+    + voyage("2026-09-23", 6, 12, [5219, 5268, 5297, 5266, 5225, 5204, 5233, 5292])
+    + voyage("2026-12-27", 1, 12, [6612, 6653, 6674, 6636, 6587, 6559, 6580, 6632])
+    + voyage("2027-01-04", 1, 12, [6624, 6665, 6686, 6648])
+}
+
+// Four calm hours at 12 knots for each power. The sensors flicker just enough not to be stuck.
+fn voyage(first: Str, days_apart: Int, draft: Int, powers: [Int]) -> Text {
+  var lines = ""
+  for index, power in powers {
+    day = later(date(first), index * days_apart)
+    for minute in 0..240 {
+      clock = "{(minute / 60).zero_pad(2)}:{(minute % 60).zero_pad(2)}"
+      flicker = if minute % 40 == 39 { ".001" } else { "" }
+      lines.add("{day} {clock},12{flicker},{power}{flicker},12{flicker},0{flicker},{draft}\n")
+    }
+  }
+
+  lines
+}
+
+// `laden_kw` is the laden curve's power at 10, 12 and 14 knots.
+pub fn ship(cleanings: [Str], laden_kw: [Int; 3] = [2750, 5000, 8250]) -> Text {
+  """
+    \{"name": "MV Tern", "beam_m": 32, "bow_length_m": 35, "laden_frontal_area_m2": 640,
+    "wind_drag_coefficient": 0.85, "propulsive_efficiency": 0.7, "fuel_g_per_kwh": 175,
+    "cleanings": [{cleanings.map(day => "\"{day}\"").join(", ")}],
+    "curves": [{curve(7, [2008, 3650, 6022])}, {curve(12, laden_kw)}]}
+    """
+}
+
+fn curve(draft: Int, kw: [Int; 3]) -> Text {
+  points = List.filled_by(3, at => "\{\"speed_kn\": {10 + 2 * at}, \"power_kw\": {kw[at]}}")
+  "\{\"draft_m\": {draft}, \"points\": [{points.join(", ")}]}"
+}
+
+// Each port has its name, its date and the cost of cleaning there.
+pub fn plan(fuel_usd_per_tonne: F64, savings_until: Str, ports: [(Str, Str, Dollars)]) -> Text {
+  json.encode(Plan {
+    fuel_usd_per_tonne,
+    share_of_days_at_sea: 0.7,
+    savings_until: date(savings_until),
+    ports: ports.map(((name, day, cleaning_usd)) => Port { name, date: date(day), cleaning_usd }),
+  })
+}
