@@ -104,3 +104,28 @@ test "a rise in the log is sudden from 10 points, whatever the level before it" 
   lines = calm_days(date("2026-03-01"), 30, day => if day < 15 { level } else { level + rise })
   expect history_of(lines)[1].changes.size == Int(rise > 0.1)
 }
+
+// Each stretch is long enough to be seen alone, and the ship may lie at anchor before it.
+test "however the excess has jumped, the line ends at what the hull needs now" (seed: u32) {
+  var rng = random.new(seed), days = List<Day>(), elapsed = 0, level = 0.5, truth = 0.0
+  growth = 0.0005 * rng.float()
+  for left in reverse 0..rng.between(2, 5) {
+    level += (0.15 + 0.2 * rng.float()) * if rng.chance(0.5) { 1.0 } else { -1.0 }
+    elapsed += rng.below(50)
+    for _ in 0..rng.between(if left == 0 { 5 } else { 25 }, 60) {
+      elapsed += rng.between(1, 3)
+      truth = level + growth * F64(elapsed)
+      days.push(Day {
+        date: later(date("2026-01-01"), elapsed),
+        used: 1000,
+        excess_sum: 1000.0 * (truth + 0.004 * (rng.float() - 0.5)),
+        clean_kw_sum: 1000.0,
+      })
+    }
+  }
+
+  line = Period.new(days, date("2026-01-01"), none).line else panic("it has 30 days")
+  last = days[days.size - 1].date
+  expect line.at(last).is_near(truth, 0.005) and line.margin(last) < 0.005
+  expect line.slope.is_near(growth, 0.0002)
+}
