@@ -7,9 +7,6 @@ The figures are for the example ship and plan, on simulated logs.
   taking an earlier cleaning's result or else 0%. So a power meter that reads 10% high gets a clean
   hull cleaned, "to gain" $159,000, and one that reads 13% low hides real fouling. It could decline,
   or count only the growth that the log shows.
-- **Should a sudden change be called out?** The trend is one straight line, and a jump widens its
-  margin. A hull that has needed 25% more power for the last four weeks gets "no cleaning". A cleaning
-  that's left out of the ship's file blurs the line too. Only the monthly bars show either.
 
 ## Rules that must always hold
 1. Every reading is either used or rejected for one named reason, and the counts add up exactly.
@@ -20,6 +17,7 @@ The figures are for the example ship and plan, on simulated logs.
    port that the ship has already left.
 5. Weather and cargo don't pass for fouling: a clean hull in a stormy, laden season is left alone.
 6. Fouling that has already been cleaned off never counts toward the next cleaning.
+7. Where there's no sudden change, every figure is that of one straight line through the period.
 
 ## Other rules that a user would notice
 A reading that has several faults gets the reason that the report lists first.
@@ -53,7 +51,8 @@ A reading that has several faults gets the reason that the report lists first.
   many as there are. The largest, up or down and the earliest of equals, is a sudden change if it's 10
   points or more. Each side is then searched in the same way, with only its own days. Sizes are
   compared to the nearest 0.0001 of a point.
-- Each usable day weighs the same in the fit.
+- Each usable day weighs the same in the fit. Each sudden change costs the margin a degree of freedom,
+  and it's widened from all the period's errors in date order.
 - A cleaning is taken to bring the excess to the mean of the 30 days after the latest cleaning that
   has 5 usable days in them, or to 0% if there's none. The hull then fouls at the same rate again.
 - Each port is judged as the only cleaning before `savings_until`, so a distant date favors waiting,

@@ -66,7 +66,9 @@ in whole dollars, with any lost hire. Savings count up to `savings_until`, such 
 2. They subtract the wind's drag, and that of the waves which such a wind raises (STAWAVE-1, fading
    to nothing on the beam). *Corrected power* is what remains, scaled to the deepest curve's draft.
    *Excess* is how far that is above the curve.
-3. A straight line is fitted to the daily excess from each cleaning to the next. Its margin is two
+3. A straight line is fitted to the daily excess from each cleaning to the next. A jump of 10 points
+   or more is a *sudden change*, and is listed under the table. The stretches between them get
+   parallel lines, and the last one's gives the excess and prices the ports. Its margin is two
    standard errors, widened where one day's error resembles the last.
 4. A cleaning brings the excess back to what it was after an earlier one. It's recommended only if
    the fuel that's saved is worth more than it costs even at the low end of the margin ("at least").

@@ -1,5 +1,6 @@
-// Fits a straight line to the excess power between each cleaning and the next. It's fitted to
-// days and not to minutes, since a day's minutes share one sea and so one error.
+// Fits a straight line to the excess power between each cleaning and the next, with a step at each
+// sudden change. It's fitted to days and not to minutes, since a day's minutes share one sea and so
+// one error.
 part proofs/trend
 
 import time
@@ -19,46 +20,72 @@ const max_correlation = 0.9
 // The means of a day that has enough used readings.
 pub data UsableDay { date: time.Date, excess: F64, clean_kw: F64 }
 
+// The line of a period's last stretch, which is its days since the latest sudden change.
 pub type Line {
   pub readonly slope: F64,  // for each day
-  center_day: F64,
-  center_excess: F64,
+  center: Point,
   day_count: F64,
-  day_spread: F64,  // the sum of the days' squared distances from center_day
-  variance: F64,    // of one day about the line, widened as if the days were independent
+  day_spread: F64,  // the sum of every day's squared distance from the center of its own stretch
+  variance: F64,    // of one day about its line, widened as if the days were independent
 }
+
+data Point { day: F64, excess: F64 }
 
 fn number(date: time.Date) -> F64 { F64(date.day_number()) }
 
-// Least squares. The days must be in order, with no date twice.
-fn Line.fit(days: [UsableDay]) -> Line {
-  require days.size >= 3
+fn center_of(days: [UsableDay]) -> Point {
+  Point {
+    day: days.sum(day => number(day.date)) / F64(days.size),
+    excess: days.sum(day => day.excess) / F64(days.size),
+  }
+}
 
-  day_count = F64(days.size)
-  center_day = days.sum(day => number(day.date)) / day_count
-  center_excess = days.sum(day => day.excess) / day_count
-  day_spread = days.sum(day => (number(day.date) - center_day).powi(2))
-  slope =
-    days.sum(day => (number(day.date) - center_day) * (day.excess - center_excess)) / day_spread
+fn offsets_from_center(days: [UsableDay]) -> List<Point> {
+  center = center_of(days)
+  days.map(day => Point { day: number(day.date) - center.day, excess: day.excess - center.excess })
+}
+
+// Least squares, with one slope, and a level for each stretch between the changes. The days must
+// be in order, with no date twice.
+fn Line.fit(days: [UsableDay], changes: [Change] = []) -> Line {
+  require days.size >= changes.size + 3
+
+  var offsets = List<Point>(), start: Size = 0
+  for change in changes {
+    offsets.append(offsets_from_center(days[start..change.at]))
+    start = change.at
+  }
+
+  last_stretch = days[start..]
+  offsets.append(offsets_from_center(last_stretch))
+  day_spread = offsets.sum(offset => offset.day.powi(2))
+  slope = offsets.sum(offset => offset.day * offset.excess) / day_spread
 
   // A current or a swell lasts for days, so the days hold less evidence than their count suggests.
-  errors = days.map(day => day.excess - center_excess - slope * (number(day.date) - center_day))
+  errors = offsets.map(offset => offset.excess - slope * offset.day)
   squares = errors.sum(error => error * error)
   var products = 0.0
   for i in 1..errors.size { products += errors[i - 1] * errors[i] }
   correlation = if products > 0.0 { min(products / squares, max_correlation) } else { 0.0 }
-  variance = squares / (day_count - 2.0) * (1.0 + correlation) / (1.0 - correlation)
-  Line { slope, center_day, center_excess, day_count, day_spread, variance }
+  degrees_of_freedom = F64(days.size - 2 - changes.size)
+  variance = squares / degrees_of_freedom * (1.0 + correlation) / (1.0 - correlation)
+  Line {
+    slope,
+    center: center_of(last_stretch),
+    day_count: F64(last_stretch.size),
+    day_spread,
+    variance,
+  }
 }
 
 pub fn Line.at(self, date: time.Date) -> F64 {
-  @center_excess + @slope * (number(date) - @center_day)
+  @center.excess + @slope * (number(date) - @center.day)
 }
 
 // Two standard errors of `at(date)`, less `baseline`.
 pub fn Line.margin(self, date: time.Date, baseline: Baseline = :curves) -> F64 {
   of_baseline = if baseline is :measured(fresh) { 1.0 / F64(fresh.day_count) } else { 0.0 }
-  of_line = 1.0 / @day_count + (number(date) - @center_day).powi(2) / @day_spread
+  of_line = 1.0 / @day_count + (number(date) - @center.day).powi(2) / @day_spread
   2.0 * (@variance * (of_line + of_baseline)).sqrt()
 }
 
@@ -72,14 +99,14 @@ pub type Period {
   claim (@line is not none) == (@days.size >= 30)
   claim every day in @days { day.date > @cleaned }
   claim identical(@changes, changes_in(@days))
-  claim identical(@line, trend_of(@days))
+  claim identical(@line, trend_of(@days, @changes))
 
 fn changes_in(days: [UsableDay]) -> List<Change> {
   if days.size >= min_days { sudden_changes(days.map(day => day.excess)) } else { [] }
 }
 
-fn trend_of(days: [UsableDay]) -> Line? {
-  if days.size >= min_days { Line.fit(days) } else { none }
+fn trend_of(days: [UsableDay], changes: [Change]) -> Line? {
+  if days.size >= min_days { Line.fit(days, changes) } else { none }
 }
 
 // The numbers in claims are written out, so that a slip in a constant can't change them too.
@@ -115,7 +142,8 @@ pub fn Period.new(days: [Day], cleaned: time.Date, next_cleaning: time.Date?) ->
     }
   }
 
-  Period { cleaned, changes: changes_in(usable), line: trend_of(usable), days: usable }
+  changes = changes_in(usable)
+  Period { cleaned, line: trend_of(usable, changes), changes, days: usable }
 }
 
 pub spec fn is_history(history: [Period], days: [Day], cleanings: [time.Date]) -> Bool {

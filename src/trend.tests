@@ -3,13 +3,15 @@ import ./samples { assess_lines, calm_days, calm_lines, date, heron, later }
 
 fn history_of(lines: Str) -> List<Period> { periods(assess_lines(lines).days, heron().cleanings) }
 
-fn line_through(excesses: [F64]) -> Line {
+fn line_through(excesses: [F64], changes: [Change] = []) -> Line {
   first = date("2026-01-01")
-  Line.fit(List.filled_by(excesses.size, i => UsableDay {
+  days = List.filled_by(excesses.size, i => UsableDay {
     date: later(first, i),
     excess: excesses[i],
     clean_kw: 1.0,
-  }))
+  })
+
+  Line.fit(days, changes)
 }
 
 // The errors are 0.3, -0.9, 0.9 and -0.3, so their variance is 0.9.
@@ -31,7 +33,19 @@ test "errors that last widen the margin by what was worked out by hand" {
     .is_near(2.0 * (variance * (1.0 / 8.0 + 12.25 / 42.0)).sqrt(), 1e-12)
 }
 
-// Here they add up to 100 and 95.
+// Alone, the stretches' slopes are 0 and 1.4, and their spreads 2 and 5. The errors are 1, 0, -1,
+// then -0.6, -0.2, 0.2, 0.6, whose squares add up to 2.8, and their neighbors' products to 0.8.
+test "parallel lines and their margin are those worked out by hand" {
+  line = line_through([5.0, 5.0, 5.0, 20.0, 21.4, 22.8, 24.2], [Change { at: 3, size: 17.1 }])
+  expect line.slope.is_near(1.0, 1e-12)
+  expect line.at(date("2026-01-08")).is_near(24.6, 1e-12)
+
+  variance = 2.8 / 4.0 * (1.0 + 0.8 / 2.8) / (1.0 - 0.8 / 2.8)
+  expect line.margin(date("2026-01-08"))
+    .is_near(2.0 * (variance * (1.0 / 4.0 + 6.25 / 7.0)).sqrt(), 1e-12)
+}
+
+// The squares add up to 100, and the products to 95.
 test "the variance is widened 19 times at most" {
   line = line_through(List.filled_by(100, day => if 25 <= day < 75 { -1.0 } else { 1.0 }))
   expect line.variance.is_near(100.0 / 98.0 * 19.0, 1e-9)
