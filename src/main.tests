@@ -232,6 +232,20 @@ fn run_tern(ship: Str, plan: Str, today: Str) -> CommandResult {
   run_command("ship.json log.csv plan.json --today {today}")
 }
 
+// The report from the end of the readings' counts.
+fn tern_findings(ship: Str, plan: Str, today: Str) -> Text {
+  run = run_tern(ship, plan, today)
+  expect run.exit_code == 0 and run.stderr == ""
+  run.stdout.cut_text("  total                  18,480\n\n").1 else panic("the total is wrong")
+}
+
+const at_richards_bay: [(Str, Str, Dollars)] = [("Richards Bay", "2026-01-20", 20_000)]
+
+const from_durban: [(Str, Str, Dollars)] = [
+  ("Durban", "2026-11-20", 14_000),
+  ("Singapore", "2026-12-18", 12_000),
+]
+
 const in_asia: [(Str, Str, Dollars)] = [
   ("Qingdao", "2027-01-14", 35_000),
   ("Singapore", "2027-02-12", 27_000),
@@ -243,5 +257,87 @@ test "a hull that comes back foul from anchor is priced as it is now" with scena
     report = run_tern(tern.ship(["2026-04-30"]), plan, "2027-01-08").stdout
     expect report.contains("+0.85%  +32.7% ±0.9  2027-01-07\n")
     expect report.ends_with(" at Qingdao on 2027-01-14, to gain about $148,417.\n")
+  })
+}
+
+test "a voyage with the wrong draft doesn't get a clean hull cleaned" with scenarios {
+  with_tool(() => {
+    plan = tern.plan(500.0, "2026-09-01", at_richards_bay)
+    expect tern_findings(tern.ship(["2025-09-30"]), plan, "2026-01-08") == """
+      Power above the clean-hull curves
+        cleaned     usable days  growth in 30 days      excess  on
+        2025-09-30           33             -0.02%  -0.1% ±1.4  2026-01-05
+        It changed suddenly by +36.8% between 2025-10-31 and 2025-11-03.
+        It changed suddenly by -36.8% between 2025-12-03 and 2025-12-06.
+        Fouling at anchor can do that, as can a wrong draft, a bad sensor or an unlisted cleaning.
+        A cleaning should bring it to +0.1%, as the one on 2025-09-30 did.
+
+      By month since 2025-09-30
+        2025-10   +0.2%
+        2025-11  +37.0%  #####################################
+        2025-12   +3.5%  ###
+        2026-01   +0.1%
+
+      Fuel that a cleaning would save by 2026-09-01
+        port          date           cost  tonnes  saves  at least      gain
+        Richards Bay  2026-01-20  $20,000       0     $0        $0  -$20,000
+
+      No cleaning is recommended: at no coming port is it shown to pay.
+
+      """
+  })
+}
+
+test "a period that's too short to fit lists no change" with scenarios {
+  with_tool(() => {
+    plan = tern.plan(500.0, "2026-09-01", at_richards_bay)
+    expect tern_findings(tern.ship(["2025-09-30"]), plan, "2025-12-24") == """
+      Power above the clean-hull curves
+        cleaned     usable days  growth in 30 days  excess  on
+        2025-09-30           29     too few to fit
+        A cleaning should bring it to +0.1%, as the one on 2025-09-30 did.
+
+      By month since 2025-09-30
+        2025-10   +0.2%
+        2025-11  +37.0%  #####################################
+        2025-12   +4.6%  #####
+
+      No cleaning is recommended: too few usable readings remain.
+      It takes 30 days with 240 used readings each, and the log has 29 since 2025-09-30.
+
+      """
+  })
+}
+
+test "changes before the last cleaning are listed, and don't bear on the advice" with scenarios {
+  with_tool(() => {
+    plan = tern.plan(506.5, "2027-02-28", from_durban)
+    expect tern_findings(tern.ship(["2025-09-30", "2026-04-30"]), plan, "2026-11-05") == """
+      Power above the clean-hull curves
+        cleaned     usable days  growth in 30 days      excess  on
+        2025-09-30           33             -0.02%  -0.1% ±1.4  2026-01-05
+        2026-04-30           32             +0.85%  +5.5% ±1.0  2026-11-04
+        It changed suddenly by +36.8% between 2025-10-31 and 2025-11-03.
+        It changed suddenly by -36.8% between 2025-12-03 and 2025-12-06.
+        Fouling at anchor can do that, as can a wrong draft, a bad sensor or an unlisted cleaning.
+        A cleaning should bring it to +0.8%, as the one on 2026-04-30 did.
+
+      By month since 2026-04-30
+        2026-05  +0.8%  #
+        2026-06  +1.1%  #
+        2026-07  +2.2%  ##
+        2026-08  +3.7%  ####
+        2026-09  +4.0%  ####
+        2026-10  +4.9%  #####
+        2026-11  +5.8%  ######
+
+      Fuel that a cleaning would save by 2027-02-28
+        port       date           cost  tonnes    saves  at least     gain
+        Durban     2026-11-20  $14,000      76  $38,291   $25,099  $24,291
+        Singapore  2026-12-18  $12,000      63  $31,801   $21,400  $19,801
+
+      Clean at Durban on 2026-11-20, to gain about $24,291.
+
+      """
   })
 }
