@@ -254,9 +254,65 @@ const in_asia: [(Str, Str, Dollars)] = [
 test "a hull that comes back foul from anchor is priced as it is now" with scenarios {
   with_tool(() => {
     plan = tern.plan(510.4, "2027-03-31", in_asia)
-    report = run_tern(tern.ship(["2026-04-30"]), plan, "2027-01-08").stdout
-    expect report.contains("+0.85%  +32.7% ±0.9  2027-01-07\n")
-    expect report.ends_with(" at Qingdao on 2027-01-14, to gain about $148,417.\n")
+    expect tern_findings(tern.ship(["2026-04-30"]), plan, "2027-01-08") == """
+      Power above the clean-hull curves
+        cleaned     usable days  growth in 30 days       excess  on
+        2026-04-30           44             +0.85%  +32.7% ±0.9  2027-01-07
+        It changed suddenly by +27.7% between 2026-11-04 and 2026-12-27.
+        Fouling at anchor can do that, as can a wrong draft, a bad sensor or an unlisted cleaning.
+        A cleaning should bring it to +0.8%, as the one on 2026-04-30 did.
+
+      By month since 2026-04-30
+        2026-05   +0.8%  #
+        2026-06   +1.1%  #
+        2026-07   +2.2%  ##
+        2026-08   +3.7%  ####
+        2026-09   +4.0%  ####
+        2026-10   +4.9%  #####
+        2026-11   +5.8%  ######
+        2026-12  +32.6%  #################################
+        2027-01  +32.6%  #################################
+
+      Fuel that a cleaning would save by 2027-03-31
+        port       date           cost  tonnes     saves  at least      gain
+        Qingdao    2027-01-14  $35,000     359  $183,417  $174,381  $148,417
+        Singapore  2027-02-12  $27,000     228  $116,315  $110,573   $89,315
+
+      Have the hull inspected first. If it's fouled, clean at Qingdao on 2027-01-14, to gain about $148,417.
+
+      """
+  })
+}
+
+test "five usable days after a jump are enough to price it" with scenarios {
+  with_tool(() => {
+    plan = tern.plan(503.55, "2027-03-31", in_asia)
+    expect tern_findings(tern.ship(["2026-04-30"]), plan, "2026-12-31") == """
+      Power above the clean-hull curves
+        cleaned     usable days  growth in 30 days       excess  on
+        2026-04-30           37             +0.85%  +32.7% ±1.2  2026-12-31
+        It changed suddenly by +27.9% between 2026-11-04 and 2026-12-27.
+        Fouling at anchor can do that, as can a wrong draft, a bad sensor or an unlisted cleaning.
+        A cleaning should bring it to +0.8%, as the one on 2026-04-30 did.
+
+      By month since 2026-04-30
+        2026-05   +0.8%  #
+        2026-06   +1.1%  #
+        2026-07   +2.2%  ##
+        2026-08   +3.7%  ####
+        2026-09   +4.0%  ####
+        2026-10   +4.9%  #####
+        2026-11   +5.8%  ######
+        2026-12  +32.6%  #################################
+
+      Fuel that a cleaning would save by 2027-03-31
+        port       date           cost  tonnes     saves  at least      gain
+        Qingdao    2027-01-14  $35,000     361  $181,814  $172,010  $146,814
+        Singapore  2027-02-12  $27,000     229  $115,280  $109,083   $88,280
+
+      Have the hull inspected first. If it's fouled, clean at Qingdao on 2027-01-14, to gain about $146,814.
+
+      """
   })
 }
 
@@ -337,6 +393,35 @@ test "changes before the last cleaning are listed, and don't bear on the advice"
         Singapore  2026-12-18  $12,000      63  $31,801   $21,400  $19,801
 
       Clean at Durban on 2026-11-20, to gain about $24,291.
+
+      """
+  })
+}
+
+test "advice that rests on the curves alone says to inspect first" with scenarios {
+  with_tool(() => {
+    plan = tern.plan(502.2, "2027-02-28", from_durban)
+    expect tern_findings(tern.ship(["2026-03-01"], [2500, 4545, 7499]), plan, "2026-11-05") == """
+      Power above the clean-hull curves
+        cleaned     usable days  growth in 30 days       excess  on
+        2026-03-01           32             +0.93%  +16.0% ±1.1  2026-11-04
+        The log shows no freshly cleaned hull, so a cleaning is taken to bring it to 0%.
+
+      By month since 2026-03-01
+        2026-05  +10.9%  ###########
+        2026-06  +11.2%  ###########
+        2026-07  +12.4%  ############
+        2026-08  +14.0%  ##############
+        2026-09  +14.4%  ##############
+        2026-10  +15.4%  ###############
+        2026-11  +16.4%  ################
+
+      Fuel that a cleaning would save by 2027-02-28
+        port       date           cost  tonnes     saves  at least     gain
+        Durban     2026-11-20  $14,000     221  $110,899  $102,300  $96,899
+        Singapore  2026-12-18  $12,000     167   $84,043   $76,560  $72,043
+
+      Have the hull inspected first. If it's fouled, clean at Durban on 2026-11-20, to gain about $96,899.
 
       """
   })
