@@ -112,6 +112,11 @@ fn ports_section(plan: Plan, quotes: [Quote]) -> Text {
 }
 
 fn conclusion(advice: Advice) -> Text {
+  // The harm: an order to clean, when what passes for fouling may be a wrong draft or a bad sensor.
+  claim result.starts_with("Have the hull inspected first. If it's fouled, clean at ")
+    == (advice.decision is :clean_at(_, _)
+      and (trend.baseline_of(advice.history) is :curves or advice.current().changes.size > 0))
+
   match advice.decision {
     :clean_at(port, saving) => {
       where_and_when = "{printf.replace_control_chars(port.name)} on {port.date}"

@@ -192,7 +192,7 @@ spec fn is_fresh(date: time.Date, cleaned: time.Date) -> Bool {
 
 spec fn Period.fresh(self) -> [UsableDay] { @days.filter(day => is_fresh(day.date, @cleaned)) }
 
-spec fn baseline_of(history: [Period]) -> Baseline {
+pub spec fn baseline_of(history: [Period]) -> Baseline {
   latest = history.last() else return :curves
   if latest.fresh().size >= 5 { return :measured(Fresh.of(latest.cleaned, latest.fresh())) }
   baseline_of(history[..history.size - 1])
