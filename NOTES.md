@@ -1,12 +1,7 @@
 # Notes
 
 ## Open questions about the spec
-The figures are for the example ship and plan, on simulated logs.
-
-- **Should it advise at all if the log doesn't show the hull just after its last cleaning?** It does,
-  taking an earlier cleaning's result or else 0%. So a power meter that reads 10% high gets a clean
-  hull cleaned, "to gain" $159,000, and one that reads 13% low hides real fouling. It could decline,
-  or count only the growth that the log shows.
+None.
 
 ## Rules that must always hold
 1. Every reading is either used or rejected for one named reason, and the counts add up exactly.
@@ -18,6 +13,8 @@ The figures are for the example ship and plan, on simulated logs.
 5. Weather and cargo don't pass for fouling: a clean hull in a stormy, laden season is left alone.
 6. Fouling that has already been cleaned off never counts toward the next cleaning.
 7. Where there's no sudden change, every figure is that of one straight line through the period.
+8. Advice to clean that follows a sudden change since the last cleaning, or rests on the curves
+   alone, always tells me to inspect first.
 
 ## Other rules that a user would notice
 A reading that has several faults gets the reason that the report lists first.

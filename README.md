@@ -72,6 +72,9 @@ in whole dollars, with any lost hire. Savings count up to `savings_until`, such 
    standard errors, widened where one day's error resembles the last.
 4. A cleaning brings the excess back to what it was after an earlier one. It's recommended only if
    the fuel that's saved is worth more than it costs even at the low end of the margin ("at least").
+5. If the log shows no freshly cleaned hull, or a sudden change since the last cleaning, a bad sensor
+   or a wrong draft could be behind the figures. Advice to clean then begins "Have the hull inspected
+   first."
 
 ## Limits
 These can still mislead it without a warning. The figures are from simulated logs of the example ship.

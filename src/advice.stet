@@ -21,6 +21,12 @@ pub data Advice { history: List<Period>, quotes: List<Quote>, decision: Decision
 
 pub fn Advice.current(self) -> read Period { @history[@history.size - 1] }
 
+// The log can't tell a jump from a wrong draft or a bad sensor. Nor, without a freshly cleaned hull
+// to compare with, can it tell fouling from a meter that reads high.
+pub fn Advice.needs_inspection(self) -> Bool {
+  not @current().changes.is_empty() or Baseline.of(@history) is :curves
+}
+
 spec fn is_quoted(port: Port, saving: Saving, quotes: [Quote]) -> Bool {
   any quote in quotes {
     quote.port == port and quote.estimate is :saves(quoted) and identical(quoted, saving)
@@ -122,7 +128,9 @@ pub proof fn cleaned_fouling_is_forgotten(
 
   claim if advise(ship, days, plan, today) returns one
       and advise(ship, others, plan, today) returns other {
-    identical(one.quotes, other.quotes) and identical(one.decision, other.decision)
+    identical(one.quotes, other.quotes)
+      and identical(one.decision, other.decision)
+      and one.needs_inspection() == other.needs_inspection()
   }
 
   if advise(ship, days, plan, today) returns one

@@ -108,7 +108,7 @@ const fouled_ending = """
     Rotterdam     2027-06-20  $92,000     289  $162,114  $161,845   $70,114
     Norfolk       2027-07-19  $40,000                                        over 180 days past the last usable day
 
-  Clean at Santos on 2027-03-08, to gain about $220,957.
+  Have the hull inspected first. If it's fouled, clean at Santos on 2027-03-08, to gain about $220,957.
 
   """
 

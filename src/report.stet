@@ -120,7 +120,12 @@ fn conclusion(advice: Advice) -> Text {
   match advice.decision {
     :clean_at(port, saving) => {
       where_and_when = "{printf.replace_control_chars(port.name)} on {port.date}"
-      "Clean at {where_and_when}, to gain about {dollars(saving.usd - port.cleaning_usd)}."
+      gain = "to gain about {dollars(saving.usd - port.cleaning_usd)}"
+      if advice.needs_inspection() {
+        "Have the hull inspected first. If it's fouled, clean at {where_and_when}, {gain}."
+      } else {
+        "Clean at {where_and_when}, {gain}."
+      }
     }
     :no_port_pays => "No cleaning is recommended: at no coming port is it shown to pay."
     :too_few_readings => {
