@@ -426,3 +426,40 @@ test "advice that rests on the curves alone says to inspect first" with scenario
       """
   })
 }
+
+test "savings that ended yesterday are refused" with scenarios {
+  with_tool(() => {
+    plan = tern.plan(500.0, "2026-11-04", from_durban)
+    expect run_tern(tern.ship(["2026-04-30"]), plan, "2026-11-05")
+      == CommandResult { exit_code: 1, stderr: "hull: plan.json: savings_until is before today\n" }
+  })
+}
+
+test "savings may end today, and then no port pays" with scenarios {
+  with_tool(() => {
+    plan = tern.plan(500.0, "2026-11-05", from_durban)
+    expect tern_findings(tern.ship(["2026-04-30"]), plan, "2026-11-05") == """
+      Power above the clean-hull curves
+        cleaned     usable days  growth in 30 days      excess  on
+        2026-04-30           32             +0.85%  +5.5% ±1.0  2026-11-04
+        A cleaning should bring it to +0.8%, as the one on 2026-04-30 did.
+
+      By month since 2026-04-30
+        2026-05  +0.8%  #
+        2026-06  +1.1%  #
+        2026-07  +2.2%  ##
+        2026-08  +3.7%  ####
+        2026-09  +4.0%  ####
+        2026-10  +4.9%  #####
+        2026-11  +5.8%  ######
+
+      Fuel that a cleaning would save by 2026-11-05
+        port       date           cost  tonnes  saves  at least      gain
+        Durban     2026-11-20  $14,000       0     $0        $0  -$14,000
+        Singapore  2026-12-18  $12,000       0     $0        $0  -$12,000
+
+      No cleaning is recommended: at no coming port is it shown to pay.
+
+      """
+  })
+}
