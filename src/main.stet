@@ -84,6 +84,11 @@ fn Options.review_log(self, judge: Judge) -> Review {
 }
 
 fn run(options: Options) {
+  // The harm: advice from a ship's file or a plan whose dates can't be right today.
+  claim before advise(ship, _, plan, today) {
+    ship.last_cleaning() <= today and 0 <= time.days_between(today, plan.savings_until) <= 3653
+  }
+
   today = options.today else time.date(Clock.now())
   ship = options.read_json<Ship>(options.ship)
   if ship.last_cleaning() > today {
