@@ -57,6 +57,6 @@ A reading that has several faults gets the reason that the report lists first.
 - Savings assume the mean clean-hull power of the usable days since the last cleaning.
 - A port is still ahead on its own day. One that's over 180 days past the last usable day isn't
   priced, so a stale log recommends nothing. Of ports that gain the same, the earliest wins.
-- These are refused: a cleaning that's dated after today, `savings_until` over ten years away, a
-  curve with less power than the ship's drag in still air, an unknown field or an absurd number in a
-  JSON file, and an `--audit` file that's one of the inputs.
+- These are refused: a cleaning that's dated after today, a `savings_until` that's before today or
+  over ten years away, a curve with less power than the ship's drag in still air, an unknown field or
+  an absurd number in a JSON file, and an `--audit` file that's one of the inputs.

@@ -96,6 +96,10 @@ fn run(options: Options) {
   }
 
   plan = options.read_json<Plan>(options.plan)
+  if plan.savings_until < today {
+    fail Failure.bad_input("{options.plan}: savings_until is before today")
+  }
+
   if plan.is_too_long(today) {
     fail Failure.bad_input("{options.plan}: savings_until is more than ten years from today")
   }
