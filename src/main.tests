@@ -1,4 +1,5 @@
 // These tests run the real main on a simulated machine.
+import sim
 import server/scenarios { CommandResult, run_command }
 import ./plan { Dollars }
 import ./samples { calm_days, date, header, lines_of_every_verdict, ship_file }
@@ -461,5 +462,29 @@ test "savings may end today, and then no port pays" with scenarios {
       No cleaning is recommended: at no coming port is it shown to pay.
 
       """
+  })
+}
+
+const on_files = "ship.json log.csv plan.json --today 2026-12-01"
+
+// Cuts the file to `size` bytes just before the run's file operation of that number, if it has one.
+fn run_and_cut(name: Str, size: Size, operation: Int) -> CommandResult {
+  whole = scenarios.read_file_bytes(name) else panic("it's there")
+  (run, _) = sim.pause_at_file_operation(
+    operation,
+    1m,
+    () => run_command(on_files),
+    _ => scenarios.write_file(name, whole[..size]),
+  )
+
+  run
+}
+
+test "a log that shrinks during the run is said to have changed" with scenarios {
+  with_tool(() => {
+    expect run_and_cut("log.csv", 5000, 12) == CommandResult {
+      exit_code: 2,
+      stderr: "hull: log.csv: the log changed while it was being read\n",
+    }
   })
 }
