@@ -488,3 +488,29 @@ test "a log that shrinks during the run is said to have changed" with scenarios 
     }
   })
 }
+
+test "whenever an input is cut, the run reads all of one version or says that it changed"
+    with scenarios {
+  with_tool(() => {
+    (name, noun) = each(("log.csv", "log"), ("ship.json", "file"), ("plan.json", "file"))
+    operation = each(1..=16)
+    uncut = run_command(on_files)
+    run = run_and_cut(name, each(0, 20, 500), operation)
+    cut = run_command(on_files)
+    changed = CommandResult {
+      exit_code: 2,
+      stderr: "hull: {name}: the {noun} changed while it was being read\n",
+    }
+
+    expect run == uncut or run == cut or run == changed
+    if operation == 16 { expect cut == uncut }  // The run had ended, so no operation was left out.
+  })
+}
+
+test "a file that really is busy is said to be" with scenarios {
+  with_tool(() => {
+    Disk.read_at_yielding.answer_next(:failed(:busy))
+    expect run_command(on_files)
+      == CommandResult { exit_code: 2, stderr: "hull: ship.json: it's busy\n" }
+  })
+}
