@@ -23,7 +23,8 @@ A reading that has several faults gets the reason that the report lists first.
 - A later header, which is a line with no valid reading and two or more of the columns' names, is
   `unreadable` if it ends with the first header's columns. Any other fails the run with code 1.
 - A log file is read up to the size that it had when it was opened, and parts of it may be read twice.
-  If it's found to have shrunk, or its times to have changed in between, the run fails with code 2.
+  If it's found to have shrunk, or its times to have changed in between, the run fails with code 2,
+  and says that the log changed while it was being read. A JSON file that shrinks fails likewise.
 - Values are rounded to thousandths, and times are cut to the minute. The log may be in any order.
 - `unreadable` includes a time outside the years 1970 to 4999, and a stray quote in any column.
 - `duplicate`: of several lines in one minute, the first in the file is kept, even if it's faulty.

@@ -8,6 +8,7 @@ import system
 import ./log_format { Batch, HeaderError, Layout }
 import ./logbook { Logbook }
 import ./parser { Parser }
+import ./shrinking
 import ./text_lines { lines_of, reading_count }
 
 // A piece's readings fit in a core's own cache.
@@ -61,7 +62,7 @@ pub spec fn Log.piece_size(self, contents: [u8], index: Int) -> Int {
 pub fn Log.open(take file: io.File, piece_bytes: PieceBytes = usual_piece_bytes) -> Log {
   var reader = file.reader()
   end = reader.size() else return Log.hold(reader)
-  layout = read_header(edit reader)
+  layout = read_header(edit reader) catch io.Error(e) { fail shrinking.explained(e, file, end) }
   :file(Body { file, layout, start: reader.position(), end, piece_bytes })
 }
 
@@ -208,7 +209,7 @@ fn Body.line_start(self, from: Size, to: Size) -> Size {
   to
 }
 
-// A file that has become shorter is `busy`, as it is for an io.Reader.
+// Fails with `changed` if the file has become shorter.
 fn Body.read_exactly(self, at: Size, edit into: [u8]) {
   claim every contents: List<u8> {
     if succeeds and io.holds(@file.name, contents) {
@@ -216,5 +217,5 @@ fn Body.read_exactly(self, at: Size, edit into: [u8]) {
     }
   }
 
-  if @file.read_at(at, edit into) < into.size { fail @file.error(:busy) }
+  if @file.read_at(at, edit into) < into.size { fail @file.error(:changed) }
 }

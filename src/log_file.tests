@@ -29,7 +29,7 @@ test "what's added to the log after it's opened is left out" {
 test "a log that becomes shorter fails" {
   log = log_of(calm_lines(date("2026-03-01"), 10, 0.1), 5000)
   io.open_to_write("log.csv").resize(100)
-  expect log.piece(0) fails io.Error { reason: :busy, .. }
+  expect log.piece(0) fails io.Error { reason: :changed, .. }
 }
 
 // Each column has a value of its own, so one that's read from the wrong place shows.

@@ -13,6 +13,7 @@ import ./plan { Plan }
 import ./report { report }
 import ./review { Review }
 import ./ship { Ship }
+import ./shrinking
 
 // Reveals hull fouling in a ship's power log, and judges where cleaning pays.
 data Options {
@@ -59,8 +60,18 @@ fn Options.checked(self, take input: io.File) -> io.File {
   input
 }
 
+fn read_whole(file: io.File) -> List<u8> {
+  reader = file.reader()
+  size = reader.size()
+  reader.read_all() catch e { fail shrinking.explained(e, file, size) }
+}
+
 fn Options.read_json<T: Json + Owned>(self, file: cli.File) -> T {
-  bytes = @checked(io.open(file.path())).into_reader().read_all() catch io.Error(e) {
+  bytes = read_whole(@checked(io.open(file.path()))) catch io.Error(e) {
+    if e.reason is :changed {
+      fail Failure.read_failed("{file}: the file changed while it was being read")
+    }
+
     fail Failure.read_failed("{file}: {e.reason}")
   }
 
@@ -78,6 +89,8 @@ fn Options.review_log(self, judge: Judge) -> Review {
     fail match e {
       Failure(failure) => failure
       HeaderError(problem) => Failure.bad_input("{@log}: {problem}")
+      io.Error(cause) if cause.reason is :changed =>
+        Failure.read_failed("{@log}: the log changed while it was being read")
       io.Error(cause) => Failure.read_failed("{@log}: {cause.reason}")
     }
   }
