@@ -30,3 +30,16 @@ cat log.csv | "$PROGRAM" ship.json - "$example/plan.json" --today 2027-01-08 --a
   | cmp - report
 cmp audit.csv piped.csv
 [ "$(grep -c '^[0-9]*,used,' audit.csv)" = 5257440 ]
+
+# The search for sudden changes is slowest when they're all equal, since each cut is near one end.
+python3 - > jumps.csv <<'PY'
+import datetime
+print("time,speed_kn,power_kw,wind_kn,wind_deg,draft_m")
+for n in range(3650):
+    date, power = datetime.date(2017, 1, 1) + datetime.timedelta(n), [4600, 6000][n // 10 % 2]
+    for m in range(240):
+        print(f"{date} {m // 60:02}:{m % 60:02},11.0{m % 2},{power + m % 2},11.{m % 2},{m % 2},13.5")
+PY
+sed 's/"2025-01-06", "2026-02-16"/"2016-12-31"/' "$example/ship.json" > ship.json
+"$PROGRAM" ship.json jumps.csv "$example/plan.json" --today 2027-01-08 > report
+[ "$(grep -c '^  It changed suddenly by [-+]30.5% ' report)" = 364 ]
