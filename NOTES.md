@@ -1,7 +1,10 @@
 # Notes
 
 ## Open questions about the spec
-None.
+- **Should it also say to inspect first when only an earlier cleaning was seen fresh?** It doesn't,
+  since the log does show a freshly cleaned hull. But changes are looked for within a period, so a
+  meter that began to read high at the last cleaning, if the 30 days after it weren't logged, still
+  gets a plain "Clean at".
 
 ## Rules that must always hold
 1. Every reading is either used or rejected for one named reason, and the counts add up exactly.
@@ -11,6 +14,7 @@ None.
 4. I'm never told to pay for a cleaning that costs as much as the fuel it saves, or to clean at a
    port that the ship has already left.
 5. Weather and cargo don't pass for fouling: a clean hull in a stormy, laden season is left alone.
+   That's the weather and cargo that the log's wind and draft show. README.md has the limits.
 6. Fouling that has already been cleaned off never counts toward the next cleaning.
 7. Where there's no sudden change, every figure is that of one straight line through the period.
 8. Advice to clean that follows a sudden change since the last cleaning, or rests on the curves

@@ -60,6 +60,7 @@ beam. `cleanings` lists past cleanings and dry docks, from one that's before the
 
 **The plan** is like [example/plan.json](example/plan.json). A port's `cleaning_usd` is the whole cost
 in whole dollars, with any lost hire. Savings count up to `savings_until`, such as the next dry dock.
+It can't be before today.
 
 ## How it judges
 1. Vector loops mask out bad sensors and maneuvering. [NOTES.md](NOTES.md) has the limits.
@@ -99,14 +100,19 @@ Proved, for every run that finishes:
 - **Too few readings.** The advice is "too few usable readings" exactly when fewer than 30 different
   dates after the last cleaning each have 240 readings or more that were judged used.
 - **Cleaned fouling is forgotten.** Each trend is fitted to the usable days between its cleaning and
-  the next, and to no others. The savings and the recommendation stay the same whatever the days up
-  to the last cleaning were like, apart from the 30 days after an earlier cleaning, which can set
-  how clean a cleaning is taken to get the hull. This starts from each day's count and sums. Adding
-  up a day's excess and power is only tested.
+  the next, and to no others. The savings, the recommendation and the call for an inspection stay the
+  same whatever the days up to the last cleaning were like, apart from the 30 days after an earlier
+  cleaning, which can set how clean a cleaning is taken to get the hull. This starts from each day's
+  count and sums. Adding up a day's excess and power is only tested.
 - **A cleaning pays.** A recommended port is in the plan and isn't in the past, and both estimates of
   its saving are more than its cost. Of the ports that the report prices, none that pays by both
   estimates gains more, and if one pays, one is recommended. Which ports get a price, and the
   estimates themselves, are only tested.
+- **Inspect first.** The conclusion begins "Have the hull inspected first." exactly when a port is
+  chosen, and either no cleaning has 5 usable days in the 30 after it, or a sudden change was found
+  since the last one. Finding the changes is only tested.
+- No advice is given if `savings_until` is before today or over ten years away, or if the last
+  cleaning is after today. That the other dates are accepted is only tested.
 - The checks for stuck sensors and maneuvering see readings in order of time, one to a minute.
 
 Checked as it runs:
@@ -124,6 +130,10 @@ Only tested:
 - A sensor that's frozen all day makes no usable day, however often its cell is empty or out of range.
 - Corrected power is within 0.01% of a plain F64 version's, on generated ships and weather.
 - The masks, the fast parser's times and values, and the audit's wording are those of plain versions.
-- The fit, its margin and the savings match cases worked out by hand.
+- The sudden changes are those of a plain version. On generated hulls that jump by 15 points or more,
+  weeks apart, the line ends at the true excess.
+- The fit, its margin and the savings match cases worked out by hand, with a sudden change and without.
+- If an input is cut short at any point in a run, the answer is for the file as it was or as it is
+  now, or else the run fails and says that it changed.
 - On simulated voyages, the true rate of fouling is found, and a clean hull in a stormy, laden winter
   is left alone. It hasn't been tried on a real ship's log.
