@@ -1,10 +1,7 @@
 # Notes
 
 ## Open questions about the spec
-- **Should it also say to inspect first when only an earlier cleaning was seen fresh?** It doesn't,
-  since the log does show a freshly cleaned hull. But changes are looked for within a period, so a
-  meter that began to read high at the last cleaning, if the 30 days after it weren't logged, still
-  gets a plain "Clean at".
+None.
 
 ## Rules that must always hold
 1. Every reading is either used or rejected for one named reason, and the counts add up exactly.
@@ -17,8 +14,13 @@
    That's the weather and cargo that the log's wind and draft show. README.md has the limits.
 6. Fouling that has already been cleaned off never counts toward the next cleaning.
 7. Where there's no sudden change, every figure is that of one straight line through the period.
-8. Advice to clean that follows a sudden change since the last cleaning, or rests on the curves
-   alone, always tells me to inspect first.
+8. Advice to clean always tells me to inspect first if there's been a sudden change since the last
+   cleaning, or if that cleaning has under 5 usable days in the 30 after it.
+9. Every scheduled cleaning is still ahead and pays by both estimates, and none is scheduled on too
+   few readings or for fouling that's already been cleaned off.
+10. No allowed schedule gains more than the one shown, and its dollars add up exactly to its totals.
+    A schedule is allowed if each cleaning's "at least" is more than its cost.
+11. Without legs or `--schedule`, every figure is that of one cleaning at the ship's past speeds.
 
 ## Other rules that a user would notice
 A reading that has several faults gets the reason that the report lists first.
@@ -57,11 +59,24 @@ A reading that has several faults gets the reason that the report lists first.
   and it's widened from all the period's errors in date order.
 - A cleaning is taken to bring the excess to the mean of the 30 days after the latest cleaning that
   has 5 usable days in them, or to 0% if there's none. The hull then fouls at the same rate again.
-- Each port is judged as the only cleaning before `savings_until`, so a distant date favors waiting,
-  even where two cleanings would do better.
-- Savings assume the mean clean-hull power of the usable days since the last cleaning.
+- The table of ports judges each as the only cleaning before `savings_until`. So without
+  `--schedule`, a distant date favors waiting, even where two cleanings would do better.
+- A saving uses the fuel of the days from its port's date up to the day before `savings_until`. It's
+  rounded down to whole dollars, and is never below 0.
+- A day in a leg is 24 hours at the clean hull's power for its speed and draft, found as for a
+  reading, or nothing at a speed of 0. Any other day assumes the mean clean-hull power of the usable
+  days since the last cleaning, for `share_of_days_at_sea` of the time.
 - A port is still ahead on its own day. One that's over 180 days past the last usable day isn't
-  priced, so a stale log recommends nothing. Of ports that gain the same, the earliest wins.
+  priced in the table of ports, and is `provisional` in a schedule. A schedule whose first cleaning is
+  provisional isn't recommended yet, so a stale log recommends nothing.
+- A schedule's first cleaning is priced as a single one is. Each later one removes the fitted daily
+  growth times the days since the one before, and its "at least" takes two widened standard errors
+  off the growth.
+- Of ports that gain the same, the earliest wins. Of such schedules, the one with the fewest cleanings
+  wins, and then the one whose first differing port is earlier in the table.
+- With too few readings, or no allowed cleaning, `--schedule` changes nothing.
+- Legs are refused, whatever the log holds, if two share a day, if an `until` isn't after its `from`,
+  or if a draft or a nonzero speed would be `outside_curves`.
 - These are refused: a cleaning that's dated after today, a `savings_until` that's before today or
   over ten years away, a curve with less power than the ship's drag in still air, an unknown field or
   an absurd number in a JSON file, and an `--audit` file that's one of the inputs.
