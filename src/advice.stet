@@ -21,10 +21,10 @@ pub data Advice { history: List<Period>, quotes: List<Quote>, decision: Decision
 
 pub fn Advice.current(self) -> read Period { @history[@history.size - 1] }
 
-// The log can't tell a jump from a wrong draft or a bad sensor. Nor, without a freshly cleaned hull
-// to compare with, can it tell fouling from a meter that reads high.
+// The log can't tell a jump from a wrong draft or a bad sensor. Nor, unless it saw the hull fresh
+// from the last cleaning, can it tell fouling from a meter that has read high since then.
 pub fn Advice.needs_inspection(self) -> Bool {
-  not @current().changes.is_empty() or Baseline.of(@history) is :curves
+  not @current().changes.is_empty() or not @current().was_seen_fresh()
 }
 
 spec fn is_quoted(port: Port, saving: Saving, quotes: [Quote]) -> Bool {

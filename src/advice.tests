@@ -69,6 +69,13 @@ test "a meter that always reads high isn't taken for fouling" {
   expect advice_for(lines, [port("2026-12-01", 1000)]).decision == :no_port_pays
 }
 
+test "it takes five usable days in the 30 after the last cleaning to need no inspection" {
+  earlier = calm_days(date("2025-01-07"), each(0, 5), _ => 0.0)
+  (first, is_needed) = each(("2026-03-14", false), ("2026-03-15", true))
+  advice = advice_for(earlier + calm_days(date(first), 5, _ => 0.15) + fouled(30), [])
+  expect advice.needs_inspection() == is_needed
+}
+
 test "a saving that's lost in the noise isn't acted on" {
   noisy = calm_days(date("2026-11-01"), 30, day => [0.25, -0.15, -0.15, 0.25][day % 4])
   advice = advice_for(noisy, [port("2026-12-01", 5000)])

@@ -465,6 +465,44 @@ test "savings may end today, and then no port pays" with scenarios {
   })
 }
 
+fn run_steady(plan: Str, options: Str, cleanings: [Str] = ["2026-04-30"]) -> CommandResult {
+  scenarios.write_file("ship.json", tern.steady_ship(cleanings))
+  scenarios.write_file("log.csv", tern.steady_log())
+  scenarios.write_file("plan.json", plan)
+  run_command("ship.json log.csv plan.json {options}")
+}
+
+// The report from the table of ports on.
+fn ending(run: CommandResult) -> Text {
+  expect run.exit_code == 0 and run.stderr == ""
+  start = run.stdout.find_bytes("Fuel that a cleaning") else panic("there's no table of ports")
+  run.stdout[start..]
+}
+
+const in_the_strait: [(Str, Str, Dollars)] = [
+  ("Santos", "2027-05-04", 15_000),
+  ("Singapore", "2026-11-05", 15_000),
+  ("Batam", "2026-11-05", 15_000),
+  ("Dry dock", "2027-09-30", 0),
+]
+
+test "it says to inspect first if only an earlier cleaning was seen fresh" with scenarios {
+  with_tool(() => {
+    plan = tern.plan(500.9, "2027-09-30", in_the_strait)
+    expect ending(run_steady(plan, "--today 2026-11-05", ["2026-04-30", "2026-05-28"])) == """
+      Fuel that a cleaning would save by 2027-09-30
+        port       date           cost  tonnes     saves  at least      gain
+        Singapore  2026-11-05  $15,000     333  $166,745  $133,453  $151,745
+        Batam      2026-11-05  $15,000     333  $166,745  $133,453  $151,745
+        Santos     2027-05-04  $15,000                                        over 180 days past the last usable day
+        Dry dock   2027-09-30       $0                                        over 180 days past the last usable day
+
+      Have the hull inspected first. If it's fouled, clean at Singapore on 2026-11-05, to gain about $151,745.
+
+      """
+  })
+}
+
 const on_files = "ship.json log.csv plan.json --today 2026-12-01"
 
 // Cuts the file to `size` bytes just before the run's file operation of that number, if it has one.

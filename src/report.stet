@@ -115,7 +115,9 @@ fn conclusion(advice: Advice) -> Text {
   // The harm: an order to clean, when what passes for fouling may be a wrong draft or a bad sensor.
   claim result.starts_with("Have the hull inspected first. If it's fouled, clean at ")
     == (advice.decision is :clean_at(_, _)
-      and (trend.baseline_of(advice.history) is :curves or advice.current().changes.size > 0))
+      and (trend.baseline_of(advice.history) is :curves
+        or advice.current().fresh().size < 5
+        or advice.current().changes.size > 0))
 
   match advice.decision {
     :clean_at(port, saving) => {

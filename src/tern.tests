@@ -16,6 +16,19 @@ pub fn log() -> Text {
     + voyage("2027-01-04", 1, 12, [6624, 6665, 6686, 6648])
 }
 
+// Another life of the same ship, in which it fouls steadily through the summer of 2026.
+pub fn steady_log() -> Text {
+  "{header}\n"
+    + voyage("2026-05-02", 6, 12, [4076, 4120, 4148, 4128, 4100])
+    + voyage("2026-06-12", 5, 12, [4110, 4136, 4186, 4188, 4230, 4256, 4234, 4204, 4190, 4216])
+    + voyage("2026-08-01", 5, 12, [4266, 4268, 4310, 4336, 4314, 4284, 4270, 4296, 4346, 4348])
+    + voyage("2026-09-20", 5, 12, [4390, 4416, 4394, 4364, 4350, 4376, 4426, 4428, 4470, 4496])
+}
+
+pub fn steady_ship(cleanings: [Str]) -> Text {
+  ship(cleanings, [2240, 4072, 6719], [1650, 3000, 4950])
+}
+
 // Four calm hours at 12 knots for each power. The sensors flicker just enough not to be stuck.
 fn voyage(first: Str, days_apart: Int, draft: Int, powers: [Int]) -> Text {
   var lines = ""
@@ -31,13 +44,17 @@ fn voyage(first: Str, days_apart: Int, draft: Int, powers: [Int]) -> Text {
   lines
 }
 
-// `laden_kw` is the laden curve's power at 10, 12 and 14 knots.
-pub fn ship(cleanings: [Str], laden_kw: [Int; 3] = [2750, 5000, 8250]) -> Text {
+// Each curve is given as its power at 10, 12 and 14 knots.
+pub fn ship(
+  cleanings: [Str],
+  laden_kw: [Int; 3] = [2750, 5000, 8250],
+  ballast_kw: [Int; 3] = [2008, 3650, 6022],
+) -> Text {
   """
     \{"name": "MV Tern", "beam_m": 32, "bow_length_m": 35, "laden_frontal_area_m2": 640,
     "wind_drag_coefficient": 0.85, "propulsive_efficiency": 0.7, "fuel_g_per_kwh": 175,
     "cleanings": [{cleanings.map(day => "\"{day}\"").join(", ")}],
-    "curves": [{curve(7, [2008, 3650, 6022])}, {curve(12, laden_kw)}]}
+    "curves": [{curve(7, ballast_kw)}, {curve(12, laden_kw)}]}
     """
 }
 

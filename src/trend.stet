@@ -175,11 +175,24 @@ pub fn Baseline.of(history: [Period]) -> Baseline {
   for at, period in reverse history {
     invariant identical(baseline_of(history), baseline_of(history[..at]))
 
-    fresh = period.days.filter(day => time.days_between(period.cleaned, day.date) <= fresh_days)
-    if fresh.size >= min_fresh_days { return :measured(Fresh.of(period.cleaned, fresh)) }
+    if period.was_seen_fresh() {
+      return :measured(Fresh.of(period.cleaned, period.early_days()))
+    }
   }
 
   :curves
+}
+
+fn Period.early_days(self) -> List<UsableDay> {
+  claim identical(result, @fresh())
+
+  @days.filter(day => time.days_between(@cleaned, day.date) <= fresh_days)
+}
+
+pub fn Period.was_seen_fresh(self) -> Bool {
+  claim result == (@fresh().size >= 5)
+
+  @early_days().size >= min_fresh_days
 }
 
 fn Fresh.of(cleaned: time.Date, days: [UsableDay]) -> Fresh {
@@ -190,7 +203,7 @@ spec fn is_fresh(date: time.Date, cleaned: time.Date) -> Bool {
   time.epoch_day(date) - time.epoch_day(cleaned) <= 30
 }
 
-spec fn Period.fresh(self) -> [UsableDay] { @days.filter(day => is_fresh(day.date, @cleaned)) }
+pub spec fn Period.fresh(self) -> [UsableDay] { @days.filter(day => is_fresh(day.date, @cleaned)) }
 
 pub spec fn baseline_of(history: [Period]) -> Baseline {
   latest = history.last() else return :curves
