@@ -40,6 +40,8 @@ pub type Model {
   fastest: Thousandths,
   lightest: Thousandths,
   deepest: Thousandths,
+  min_draft: Thousandths,
+  max_draft: Thousandths,
   laden_area: F32,
   area_per_draft: F32,  // the frontal area that a thousandth of a meter of draft hides
   wind_factor: F32,     // kW, over area * wind^2 * speed
@@ -65,11 +67,39 @@ pub fn Model.new(ship: Ship) -> Model {
     fastest: i32(fastest.units),
     lightest: i32(ship.lightest_draft().units),
     deepest: i32(ship.laden_draft().units),
+    min_draft: i32((ship.lightest_draft().units * (100 - draft_slack_percent)).ceil_div(100)),
+    max_draft: i32(ship.laden_draft().units * (100 + draft_slack_percent) / 100),
     laden_area: F32(ship.laden_frontal_area_m2),
     area_per_draft: F32(ship.beam_m / 1000.0),
     wind_factor: F32(0.5 * air_density * ship.wind_drag_coefficient * kilowatts),
     wave_factor: F32(wave_drag * wave_height_per_wind_squared.powi(2) * kilowatts),
   }
+}
+
+inline fn Model.covers(self, speed: Thousandths, draft: Thousandths) -> Bool {
+  (beyond(speed, @slowest, @fastest) | beyond(draft, @min_draft, @max_draft)) == 0
+}
+
+// Past the curves, power goes as displacement to the 2/3, which is straight over so little.
+inline fn Model.overhang(self, draft: Thousandths) -> F32 {
+  nearest = F32(min(max(draft, @lightest), @deepest))
+  1.0 + (F32(draft) - nearest) / (1.5 * nearest)
+}
+
+inline fn cubed(speed: Thousandths) -> F32 { F32(speed) * F32(speed) * F32(speed) }
+
+// A clean hull's power in a calm, which is 0 at rest. It's none if the curves don't cover the
+// draft, or a speed other than 0.
+pub fn Model.clean_kw(self, speed: Thousandths, draft: Thousandths) -> F32? {
+  if speed == 0 {
+    return if @covers(@slowest, draft) { 0.0 } else { none }
+  }
+
+  if not @covers(speed, draft) { return none }
+
+  var laden = [F32(0)], own = [F32(0)], lighter = [F32(0)]
+  look_up(@curves, [:used], [speed], [draft], edit laden, edit own, edit lighter)
+  own[0] * @overhang(draft) * cubed(speed)
 }
 
 // Each list begins with an item for each reading of a span, and is used again for the next span.
@@ -110,14 +140,9 @@ pub simd fn Model.correct(
   look_up(@curves, verdicts, speed, draft, edit corrected_kw, edit clean_kw, edit excess)
 
   var outcomes = List.filled(verdicts.size, Verdict.used)
-  min_draft = i32(Int(@lightest * (100 - draft_slack_percent)).ceil_div(100))
-  max_draft = @deepest * (100 + draft_slack_percent) / 100
   for i in 0..verdicts.size {
-    // Past the curves, power goes as displacement to the 2/3, which is straight over so little.
-    nearest_draft = F32(min(max(draft[i], @lightest), @deepest))
-    overhang = 1.0 + (F32(draft[i]) - nearest_draft) / (1.5 * nearest_draft)
-    cube = F32(speed[i]) * F32(speed[i]) * F32(speed[i])
-    clean = clean_kw[i] * overhang * cube
+    cube = cubed(speed[i])
+    clean = clean_kw[i] * @overhang(draft[i]) * cube
 
     ship_speed = F32(speed[i]) * speed_unit
     wind = F32(wind_speed[i]) * speed_unit
@@ -137,8 +162,7 @@ pub simd fn Model.correct(
     weather_kw = wind_kw + wave_kw
     calm_share = (F32(power[i]) * 0.001 - weather_kw) / clean
 
-    is_covered =
-      (beyond(speed[i], @slowest, @fastest) | beyond(draft[i], min_draft, max_draft)) == 0
+    is_covered = @covers(speed[i], draft[i])
     is_mild = (true_squared <= max_true_wind * max_true_wind)
       & (weather_kw.abs() <= max_weather_share * clean)
     is_plausible = (min_calm_share <= calm_share) & (calm_share <= max_calm_share)

@@ -177,6 +177,24 @@ test "a reading's numbers don't depend on the others in its span" (seed: u32) {
   }
 }
 
+test "the clean power for one speed and draft is just what a reading there gets" (seed: u32) {
+  var rng = random.new(seed)
+  vessel = any_ship(edit rng)
+  log = any_readings(vessel, edit rng, 40)
+  (verdicts, numbers) = corrected(vessel, log)
+  for i, one in log {
+    expected: F32? = if verdicts[i] is :outside_curves { none } else { numbers.clean_kw[i] }
+    expect Model.new(vessel).clean_kw(one.speed, one.draft) == expected
+  }
+}
+
+test "a ship at rest takes no power, at any draft that the curves cover" {
+  model = Model.new(json.decode<Ship>(example))
+  expect model.clean_kw(0, each(6650, 14_175)) == 0.0
+  expect model.clean_kw(0, each(6649, 14_176)) is none
+  expect model.clean_kw(each(-1, 1), 7000) is none
+}
+
 // As in a run, the span starts partway, some of it is already rejected, and the lists were in use.
 test "nor on rejected readings, or on what an earlier span left behind" (seed: u32) {
   var rng = random.new(seed)
