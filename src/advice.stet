@@ -1,6 +1,7 @@
 // Compares the cost of cleaning at each port with the fuel that it would save.
 import time
 import ./assess { Day }
+import ./itinerary { Itinerary }
 import ./plan { Dollars, Plan, Port }
 import ./ship { Ship }
 import ./trend { Baseline, Line, Period, still_matters }
@@ -44,7 +45,13 @@ spec fn is_best(decision: Decision, quotes: [Quote]) -> Bool {
   }
 }
 
-pub fn advise(ship: Ship, days: [Day], plan: Plan, today: time.Date) -> Advice {
+pub fn advise(
+  ship: Ship,
+  days: [Day],
+  plan: Plan,
+  itinerary: Itinerary,
+  today: time.Date,
+) -> Advice {
   // A date that was there twice would count twice toward the 30.
   proved require assess.dates_rise(days)
 
@@ -75,14 +82,21 @@ pub fn advise(ship: Ship, days: [Day], plan: Plan, today: time.Date) -> Advice {
       result.history[ship.cleanings.size - 1],
       Baseline.of(result.history),
       plan,
+      itinerary,
       today,
     ) else [],
   )
   claim result.decision is :too_few_readings or identical(result.decision, choose(result.quotes))
 
   history = trend.periods(days, ship.cleanings)
-  quotes = quote_ports(ship, history[history.size - 1], Baseline.of(history), plan, today)
-    else return Advice { history, quotes: [], decision: :too_few_readings }
+  quotes = quote_ports(
+    ship,
+    history[history.size - 1],
+    Baseline.of(history),
+    plan,
+    itinerary,
+    today,
+  ) else return Advice { history, quotes: [], decision: :too_few_readings }
 
   Advice { decision: choose(quotes), history, quotes }
 }
@@ -93,17 +107,20 @@ fn quote_ports(
   current: Period,
   baseline: Baseline,
   plan: Plan,
+  itinerary: Itinerary,
   today: time.Date,
 ) -> List<Quote>? {
   line = try current.line
 
-  // The ship is taken to go on sailing at the speeds and drafts that it has since the cleaning.
+  // Outside its legs, the ship is taken to keep the speeds and drafts that it has since the
+  // cleaning.
   clean_kw = current.days.sum(day => day.clean_kw) / F64(current.days.size)
   outlook = Outlook {
     line,
     baseline,
     last_seen: current.days[current.days.size - 1].date,
-    clean_tonnes_a_day: clean_kw * 24.0 * plan.share_of_days_at_sea * ship.fuel_g_per_kwh / 1e6,
+    itinerary,
+    usual_tonnes_a_day: ship.fuel_tonnes(clean_kw * 24.0 * plan.share_of_days_at_sea),
   }
 
   plan.ports
@@ -118,6 +135,7 @@ pub proof fn cleaned_fouling_is_forgotten(
   days: [Day],
   others: [Day],
   plan: Plan,
+  itinerary: Itinerary,
   today: time.Date,
 ) {
   require assess.dates_rise(days), assess.dates_rise(others)
@@ -126,27 +144,33 @@ pub proof fn cleaned_fouling_is_forgotten(
     others.filter(day => still_matters(day, ship.cleanings)),
   )
 
-  claim if advise(ship, days, plan, today) returns one
-      and advise(ship, others, plan, today) returns other {
+  claim if advise(ship, days, plan, itinerary, today) returns one
+      and advise(ship, others, plan, itinerary, today) returns other {
     identical(one.quotes, other.quotes)
       and identical(one.decision, other.decision)
       and one.needs_inspection() == other.needs_inspection()
   }
 
-  if advise(ship, days, plan, today) returns one
-      and advise(ship, others, plan, today) returns other {
+  if advise(ship, days, plan, itinerary, today) returns one
+      and advise(ship, others, plan, itinerary, today) returns other {
     trend.forgets(days, others, ship.cleanings, one.history, other.history)
   }
 }
 
-type Outlook { line: Line, baseline: Baseline, last_seen: time.Date, clean_tonnes_a_day: F64 }
+type Outlook {
+  line: Line,
+  baseline: Baseline,
+  last_seen: time.Date,
+  itinerary: Itinerary,
+  usual_tonnes_a_day: F64,
+}
 
 // A cleaned hull fouls again at the same rate, so the gap that a cleaning opens stays as it is.
 fn Outlook.estimate(self, plan: Plan, date: time.Date, today: time.Date) -> Estimate {
   if date < today { return :passed }
   if time.days_between(@last_seen, date) > max_days_ahead { return :too_far_ahead }
 
-  clean_tonnes = @clean_tonnes_a_day * F64(max(time.days_between(date, plan.savings_until), 0))
+  clean_tonnes = @itinerary.clean_tonnes(date, plan.savings_until, @usual_tonnes_a_day)
   gap = @line.at(date) - @baseline.excess()
 
   // A cleaning that removes nothing saves nothing, and doesn't add to the fuel bill.

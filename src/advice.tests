@@ -12,7 +12,7 @@ fn advice_for(lines: Str, take ports: List<Port>) -> Advice {
     ports,
   }
 
-  advise(heron(), assess_lines(lines).days, plan, date("2026-12-01"))
+  advise(heron(), assess_lines(lines).days, plan, Itinerary.new(heron(), []), date("2026-12-01"))
 }
 
 // The last of these days is 2026-11-30, and the excess reaches 20% on the day after.

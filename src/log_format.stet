@@ -2,7 +2,7 @@
 // stops the run: its line is set aside, and a bad cell becomes `missing`.
 import csv
 import time
-import ./readings { Minute, Reading, Readings, Thousandths, missing, off_scale }
+import ./readings { Minute, Reading, Readings, Thousandths, missing, thousandths_of }
 import ./text_lines { is_blank, reading_count }
 
 pub table Column | title: Literal {
@@ -206,6 +206,5 @@ pub fn parse_minute(cell: [u8]) -> Minute? {
 // Rounds to the nearest thousandth.
 pub fn parse_value(cell: [u8]) -> Thousandths {
   number = cell.trim().to_float() else return missing
-  thousandths = (number * 1000.0).round().to_int(1 - off_scale, off_scale - 1) else return off_scale
-  i32(thousandths)
+  thousandths_of(number)
 }

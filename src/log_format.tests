@@ -1,4 +1,5 @@
 import ./parser { parse_lines }
+import ./readings { off_scale }
 
 const header = "time,speed_kn,power_kw,wind_kn,wind_deg,draft_m"
 

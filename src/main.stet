@@ -7,6 +7,7 @@ import time
 import ./advice { advise }
 import ./assess { Judge }
 import ./audit { write_audit }
+import ./itinerary { Itinerary }
 import ./log_file { Log }
 import ./log_format { HeaderError }
 import ./plan { Plan }
@@ -98,7 +99,7 @@ fn Options.review_log(self, judge: Judge) -> Review {
 
 fn run(options: Options) {
   // The harm: advice from a ship's file or a plan whose dates can't be right today.
-  claim before advise(ship, _, plan, today) {
+  claim before advise(ship, _, plan, _, today) {
     ship.last_cleaning() <= today and 0 <= time.days_between(today, plan.savings_until) <= 3653
   }
 
@@ -117,6 +118,10 @@ fn run(options: Options) {
     fail Failure.bad_input("{options.plan}: savings_until is more than ten years from today")
   }
 
+  itinerary = Itinerary.new(ship, plan.legs) catch e {
+    fail Failure.bad_input("{options.plan}: {e}")
+  }
+
   var review = options.review_log(Judge.new(ship, today))
   if options.audit is some(out) {
     io.save_or_print(out.path(), add => write_audit(review.outcomes.take(), add)) catch e {
@@ -124,7 +129,7 @@ fn run(options: Options) {
     }
   }
 
-  advice = advise(ship, review.assessment.days, plan, today)
+  advice = advise(ship, review.assessment.days, plan, itinerary, today)
   io.write_stdout(report(ship, plan, review.assessment.tally, advice)) catch e {
     fail Failure.write_failed("the report is incomplete: {e}")
   }

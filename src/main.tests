@@ -503,6 +503,61 @@ test "it says to inspect first if only an earlier cleaning was seen fresh" with 
   })
 }
 
+const round_the_world: [(Str, Str, Dollars)] = [
+  ("Port Hedland", "2026-11-01", 1000),
+  ("Durban", "2026-11-20", 30_000),
+  ("Singapore", "2026-12-18", 24_000),
+  ("Qingdao", "2027-05-03", 26_000),
+  ("Santos", "2027-08-10", 60_000),
+  ("Rotterdam", "2027-10-15", 28_000),
+  ("Norfolk", "2028-03-20", 25_000),
+]
+
+const five_legs: [(Str, Str, F64, F64)] = [
+  ("2027-02-01", "2027-06-01", 0.0, 7.0),
+  ("2026-10-25", "2026-12-18", 10.0, 7.0),
+  ("2026-12-18", "2027-01-20", 11.0, 9.5),
+  ("2027-06-01", "2027-07-11", 13.0, 12.0),
+  ("2027-12-01", "2028-06-01", 10.0, 7.0),
+]
+
+test "each port's saving uses the fuel of the legs" with scenarios {
+  with_tool(() => {
+    plan = tern.plan(500.01, "2027-06-30", round_the_world[..5], five_legs)
+    expect ending(run_steady(plan, "--today 2026-11-05")) == """
+      Fuel that a cleaning would save by 2027-06-30
+        port          date           cost  tonnes    saves  at least     gain
+        Port Hedland  2026-11-01   $1,000                                      already passed
+        Durban        2026-11-20  $30,000     122  $60,895   $49,346  $30,895
+        Singapore     2026-12-18  $24,000     120  $60,067   $49,259  $36,067
+        Qingdao       2027-05-03  $26,000     110  $54,895   $45,676  $28,895
+        Santos        2027-08-10  $60,000                                      over 180 days past the last usable day
+
+      Clean at Singapore on 2026-12-18, to gain about $36,067.
+
+      """
+  })
+}
+
+test "a mistake in the legs is refused, even with too few readings" with scenarios {
+  with_tool(() => {
+    off_curves =
+      "of the legs, the one from 2027-01-20 has a speed or draft that the curves don't cover"
+    (from, speed, draft, message) = each(
+      ("2027-01-19", 12, 12, "two legs share the day 2027-01-19"),
+      ("2027-01-25", 12, 12, `"legs[0]": until must be after from`),
+      ("2027-01-26", 12, 12, `"legs[0]": until must be after from`),
+      ("2027-01-20", 15, 12, off_curves),
+      ("2027-01-20", 0, 13, off_curves),
+    )
+    leg = "\{\"from\": \"{from}\", \"until\": \"2027-01-25\", \"speed_kn\": {speed}, \"draft_m\": {draft}}"
+    plan = tern.plan(500.0, "2028-04-30", round_the_world, five_legs)
+      .replace(`"legs":[`, `"legs":[` + "{leg},")
+    expect run_steady(plan, "--today {each("2026-11-05", "2026-10-09")}")
+      == CommandResult { exit_code: 1, stderr: "hull: plan.json: {message}\n" }
+  })
+}
+
 const on_files = "ship.json log.csv plan.json --today 2026-12-01"
 
 // Cuts the file to `size` bytes just before the run's file operation of that number, if it has one.

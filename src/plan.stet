@@ -1,4 +1,4 @@
-// The plan's file: the coming ports, and what fuel and cleaning cost.
+// The plan's file: the coming ports and legs, and what fuel and cleaning cost.
 import json { Json }
 import time
 
@@ -9,11 +9,16 @@ pub type Dollars = Int where 0 <= it
 // `cleaning_usd` is the whole cost, with any hire that's lost while the divers work.
 pub data Port is Json { name: Text, date: time.Date, cleaning_usd: Dollars }
 
+// It covers `from` up to the day before `until`.
+pub data Leg is Json { from: time.Date, until: time.Date, speed_kn: F64, draft_m: F64 }
+  where from < until, "until must be after from"
+
 pub data Plan is Json {
   fuel_usd_per_tonne: FuelPrice,
   share_of_days_at_sea: Share,
   savings_until: time.Date,  // the next dry dock, or the end of the charter
   ports: List<Port>,
+  legs: List<Leg> = [],
 }
 
 // No hull goes this long between dry docks, and a mistyped year would make any cleaning pay.

@@ -11,6 +11,11 @@ pub const off_scale = 1_000_000_000
 // Stands for a cell that is empty or isn't a number.
 pub const missing: i32 = -1_000_000_000
 
+pub fn thousandths_of(number: F64) -> Thousandths {
+  thousandths = (number * 1000.0).round().to_int(1 - off_scale, off_scale - 1) else return off_scale
+  i32(thousandths)
+}
+
 // It's 0 if the value is within the limits. A vector loop can join several of these with `|` and
 // test them once, which costs much less than joining as many Bools.
 pub inline fn beyond(value: Thousandths, low: i32, high: i32) -> i32 {

@@ -103,3 +103,5 @@ pub fn Ship.lightest_draft(self) -> Draft { @curves[0].draft_m }
 pub fn Ship.laden_draft(self) -> Draft { @curves[@curves.size - 1].draft_m }
 
 pub fn Ship.last_cleaning(self) -> time.Date { @cleanings[@cleanings.size - 1] }
+
+pub fn Ship.fuel_tonnes(self, kwh: F64) -> F64 { kwh * @fuel_g_per_kwh / 1e6 }

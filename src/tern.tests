@@ -1,6 +1,6 @@
 // The MV Tern, whose log has a voyage with a wrong draft, and later a jump after weeks at anchor.
 import json
-import ./plan { Dollars, Plan, Port }
+import ./plan { Dollars, Leg, Plan, Port }
 import ./samples { date, header, later }
 
 pub fn log() -> Text {
@@ -63,12 +63,24 @@ fn curve(draft: Int, kw: [Int; 3]) -> Text {
   "\{\"draft_m\": {draft}, \"points\": [{points.join(", ")}]}"
 }
 
-// Each port has its name, its date and the cost of cleaning there.
-pub fn plan(fuel_usd_per_tonne: F64, savings_until: Str, ports: [(Str, Str, Dollars)]) -> Text {
+// Each port has its name, its date and the cost of cleaning there. Each leg has its dates, its
+// speed and its draft.
+pub fn plan(
+  fuel_usd_per_tonne: F64,
+  savings_until: Str,
+  ports: [(Str, Str, Dollars)],
+  legs: [(Str, Str, F64, F64)] = [],
+) -> Text {
   json.encode(Plan {
     fuel_usd_per_tonne,
     share_of_days_at_sea: 0.7,
     savings_until: date(savings_until),
     ports: ports.map(((name, day, cleaning_usd)) => Port { name, date: date(day), cleaning_usd }),
+    legs: legs.map(((from, until, speed_kn, draft_m)) => Leg {
+      from: date(from),
+      until: date(until),
+      speed_kn,
+      draft_m,
+    }),
   })
 }

@@ -1,0 +1,58 @@
+// The plan's legs, checked against one another and the ship's curves, and the fuel that they take.
+import time
+import ./correct { Model }
+import ./plan { Leg }
+import ./readings { thousandths_of }
+import ./ship { Ship }
+
+// A leg is named by the day that it starts.
+pub type LegError = share_a_day(time.Date) | outside_curves(time.Date)
+
+LegError is Shown {
+  fn text(self) -> LogLine {
+    match self {
+      :share_a_day(day) => "two legs share the day {day}"
+      :outside_curves(from) =>
+        "of the legs, the one from {from} has a speed or draft that the curves don't cover"
+    }
+  }
+}
+
+// A leg with its dates as day numbers, and what a clean hull burns on it.
+type Passage { from: Int, until: Int, tonnes_a_day: F64 }
+
+// The passages are in order of date, so that no sum's rounding depends on how the plan lists them.
+pub type Itinerary { passages: List<Passage> }
+
+pub fn Itinerary.new(ship: Ship, legs: [Leg]) -> Itinerary {
+  model = Model.new(ship)
+  var passages = List<Passage>()
+  for leg in legs.sorted_by(each => each.from) {
+    (from, until) = (leg.from.day_number(), leg.until.day_number())
+    if passages.last() is some(last) and from < last.until { fail LegError.share_a_day(leg.from) }
+    clean_kw = model.clean_kw(thousandths_of(leg.speed_kn), thousandths_of(leg.draft_m))
+      else fail LegError.outside_curves(leg.from)
+
+    passages.push(Passage { from, until, tonnes_a_day: ship.fuel_tonnes(F64(clean_kw) * 24.0) })
+  }
+
+  Itinerary { passages }
+}
+
+// What a clean hull burns from `from` up to the day before `until`.
+pub fn Itinerary.clean_tonnes(
+  self,
+  from: time.Date,
+  until: time.Date,
+  usual_tonnes_a_day: F64,
+) -> F64 {
+  (start, end) = (from.day_number(), until.day_number())
+  var on_legs = 0.0, usual_days = max(end - start, 0)
+  for passage in @passages {
+    days = max(min(passage.until, end) - max(passage.from, start), 0)
+    on_legs += passage.tonnes_a_day * F64(days)
+    usual_days -= days
+  }
+
+  on_legs + usual_tonnes_a_day * F64(usual_days)
+}
