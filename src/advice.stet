@@ -2,15 +2,13 @@
 import time
 import ./assess { Day }
 import ./itinerary { Itinerary }
-import ./plan { Dollars, Plan, Port }
+import ./plan { Plan, Port }
+import ./saving { Saving }
 import ./ship { Ship }
 import ./trend { Baseline, Line, Period, still_matters }
 
 // How far past the last usable day the trend is trusted.
 pub const max_days_ahead = 180
-
-// `cautious_usd` is the saving if the fouling is at the low end of its margin.
-pub data Saving { tonnes: F64, usd: Dollars, cautious_usd: Dollars }
 
 pub type Estimate = passed | too_far_ahead | saves(Saving)
 pub data Quote { port: Port, estimate: Estimate }
@@ -165,26 +163,14 @@ type Outlook {
   usual_tonnes_a_day: F64,
 }
 
-// A cleaned hull fouls again at the same rate, so the gap that a cleaning opens stays as it is.
 fn Outlook.estimate(self, plan: Plan, date: time.Date, today: time.Date) -> Estimate {
   if date < today { return :passed }
   if time.days_between(@last_seen, date) > max_days_ahead { return :too_far_ahead }
 
   clean_tonnes = @itinerary.clean_tonnes(date, plan.savings_until, @usual_tonnes_a_day)
   gap = @line.at(date) - @baseline.excess()
-
-  // A cleaning that removes nothing saves nothing, and doesn't add to the fuel bill.
-  tonnes = clean_tonnes * max(gap, 0.0)
-  cautious_tonnes = clean_tonnes * max(gap - @line.margin(date, @baseline), 0.0)
-  :saves(Saving {
-    tonnes,
-    usd: whole_dollars(tonnes * plan.fuel_usd_per_tonne),
-    cautious_usd: whole_dollars(cautious_tonnes * plan.fuel_usd_per_tonne),
-  })
-}
-
-fn whole_dollars(amount: F64) -> Dollars {
-  amount.to_int(0, Int.max_value()) else panic("the inputs' ranges keep a saving finite")
+  cautious_gap = gap - @line.margin(date, @baseline)
+  :saves(Saving.new(clean_tonnes, gap, cautious_gap, plan.fuel_usd_per_tonne))
 }
 
 // Of the ports that pay even by the cautious estimate, returns the one that gains most, and of

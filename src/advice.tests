@@ -1,3 +1,4 @@
+import ./plan { Dollars }
 import ./samples { assess_lines, calm_days, calm_lines, date, heron, later }
 
 fn port(when: Str, cleaning_usd: Dollars) -> Port {
