@@ -4,6 +4,7 @@ import ./assess { Day }
 import ./itinerary { Itinerary }
 import ./plan { Plan, Port }
 import ./saving { Saving }
+import ./schedule { Cleaning, Route, Stop }
 import ./ship { Ship }
 import ./trend { Baseline, Line, Period, still_matters }
 
@@ -13,7 +14,15 @@ pub const max_days_ahead = 180
 pub type Estimate = passed | too_far_ahead | saves(Saving)
 pub data Quote { port: Port, estimate: Estimate }
 
-pub type Decision = too_few_readings | no_port_pays | clean_at(Port, Saving)
+// A schedule has a cleaning or more. It isn't recommended yet if the first is provisional.
+pub type Decision =
+  | too_few_readings
+  | no_port_pays
+  | clean_at(Port, Saving)
+  | scheduled(List<Cleaning>)
+
+// What the user asks for: the best single cleaning, or the best set of them.
+pub type Goal = one_cleaning | schedule
 
 // With too few readings there are no quotes.
 pub data Advice { history: List<Period>, quotes: List<Quote>, decision: Decision }
@@ -49,6 +58,7 @@ pub fn advise(
   plan: Plan,
   itinerary: Itinerary,
   today: time.Date,
+  goal: Goal,
 ) -> Advice {
   // A date that was there twice would count twice toward the 30.
   proved require assess.dates_rise(days)
@@ -71,59 +81,27 @@ pub fn advise(
     }
   }
 
-  // The quotes come from the days since the last cleaning and the baseline, and from no other days.
+  // The advice comes from the days since the last cleaning and the baseline, and from no other
+  // days.
   claim trend.is_history(result.history, days, ship.cleanings)
-  claim identical(
-    result.quotes,
-    quote_ports(
-      ship,
-      result.history[ship.cleanings.size - 1],
-      Baseline.of(result.history),
-      plan,
-      itinerary,
-      today,
-    ) else [],
-  )
-  claim result.decision is :too_few_readings or identical(result.decision, choose(result.quotes))
-
-  history = trend.periods(days, ship.cleanings)
-  quotes = quote_ports(
+  claim match Outlook.of(
     ship,
-    history[history.size - 1],
-    Baseline.of(history),
+    result.history[ship.cleanings.size - 1],
+    Baseline.of(result.history),
     plan,
     itinerary,
-    today,
-  ) else return Advice { history, quotes: [], decision: :too_few_readings }
-
-  Advice { decision: choose(quotes), history, quotes }
-}
-
-// Returns none if the period has too few days to fit.
-fn quote_ports(
-  ship: Ship,
-  current: Period,
-  baseline: Baseline,
-  plan: Plan,
-  itinerary: Itinerary,
-  today: time.Date,
-) -> List<Quote>? {
-  line = try current.line
-
-  // Outside its legs, the ship is taken to keep the speeds and drafts that it has since the
-  // cleaning.
-  clean_kw = current.days.sum(day => day.clean_kw) / F64(current.days.size)
-  outlook = Outlook {
-    line,
-    baseline,
-    last_seen: current.days[current.days.size - 1].date,
-    itinerary,
-    usual_tonnes_a_day: ship.fuel_tonnes(clean_kw * 24.0 * plan.share_of_days_at_sea),
+  ) {
+    some(outlook) => identical(result.quotes, outlook.quotes(today))
+      and identical(result.decision, outlook.decide(result.quotes, today, goal))
+    none => result.quotes.is_empty() and result.decision is :too_few_readings
   }
 
-  plan.ports
-    .sorted_by(port => port.date)
-    .map(port => Quote { port, estimate: outlook.estimate(plan, port.date, today) })
+  history = trend.periods(days, ship.cleanings)
+  outlook = Outlook.of(ship, history[history.size - 1], Baseline.of(history), plan, itinerary)
+    else return Advice { history, quotes: [], decision: :too_few_readings }
+
+  quotes = outlook.quotes(today)
+  Advice { decision: outlook.decide(quotes, today, goal), history, quotes }
 }
 
 // Rule 6. Whatever the log says of the hull before its last cleaning, the advice is the same,
@@ -135,6 +113,7 @@ pub proof fn cleaned_fouling_is_forgotten(
   plan: Plan,
   itinerary: Itinerary,
   today: time.Date,
+  goal: Goal,
 ) {
   require assess.dates_rise(days), assess.dates_rise(others)
   require identical(
@@ -142,35 +121,98 @@ pub proof fn cleaned_fouling_is_forgotten(
     others.filter(day => still_matters(day, ship.cleanings)),
   )
 
-  claim if advise(ship, days, plan, itinerary, today) returns one
-      and advise(ship, others, plan, itinerary, today) returns other {
+  claim if advise(ship, days, plan, itinerary, today, goal) returns one
+      and advise(ship, others, plan, itinerary, today, goal) returns other {
     identical(one.quotes, other.quotes)
       and identical(one.decision, other.decision)
       and one.needs_inspection() == other.needs_inspection()
   }
 
-  if advise(ship, days, plan, itinerary, today) returns one
-      and advise(ship, others, plan, itinerary, today) returns other {
+  if advise(ship, days, plan, itinerary, today, goal) returns one
+      and advise(ship, others, plan, itinerary, today, goal) returns other {
     trend.forgets(days, others, ship.cleanings, one.history, other.history)
   }
 }
 
+// All that a saving depends on.
 type Outlook {
   line: Line,
   baseline: Baseline,
   last_seen: time.Date,
+  plan: Plan,
   itinerary: Itinerary,
   usual_tonnes_a_day: F64,
 }
 
-fn Outlook.estimate(self, plan: Plan, date: time.Date, today: time.Date) -> Estimate {
-  if date < today { return :passed }
-  if time.days_between(@last_seen, date) > max_days_ahead { return :too_far_ahead }
+// Returns none if the period has too few days to fit.
+fn Outlook.of(
+  ship: Ship,
+  current: Period,
+  baseline: Baseline,
+  plan: Plan,
+  itinerary: Itinerary,
+) -> Outlook? {
+  line = try current.line
 
-  clean_tonnes = @itinerary.clean_tonnes(date, plan.savings_until, @usual_tonnes_a_day)
+  // Outside its legs, the ship is taken to sail as it has since the cleaning.
+  clean_kw = current.days.sum(day => day.clean_kw) / F64(current.days.size)
+  Outlook {
+    line,
+    baseline,
+    last_seen: current.days[current.days.size - 1].date,
+    plan,
+    itinerary,
+    usual_tonnes_a_day: ship.fuel_tonnes(clean_kw * 24.0 * plan.share_of_days_at_sea),
+  }
+}
+
+fn Outlook.quotes(self, today: time.Date) -> List<Quote> {
+  @plan.ports
+    .sorted_by(port => port.date)
+    .map(port => Quote { port, estimate: @estimate(port.date, today) })
+}
+
+fn Outlook.estimate(self, date: time.Date, today: time.Date) -> Estimate {
+  if date < today { return :passed }
+  if @is_far_ahead(date) { :too_far_ahead } else { :saves(@single_saving(date)) }
+}
+
+fn Outlook.is_far_ahead(self, date: time.Date) -> Bool {
+  time.days_between(@last_seen, date) > max_days_ahead
+}
+
+fn Outlook.clean_tonnes_from(self, date: time.Date) -> F64 {
+  @itinerary.clean_tonnes(date, @plan.savings_until, @usual_tonnes_a_day)
+}
+
+fn Outlook.single_saving(self, date: time.Date) -> Saving {
   gap = @line.at(date) - @baseline.excess()
   cautious_gap = gap - @line.margin(date, @baseline)
-  :saves(Saving.new(clean_tonnes, gap, cautious_gap, plan.fuel_usd_per_tonne))
+  Saving.new(@clean_tonnes_from(date), gap, cautious_gap, @plan.fuel_usd_per_tonne)
+}
+
+fn Outlook.route(self, today: time.Date) -> Route {
+  ahead = @plan.ports.sorted_by(port => port.date).filter(port => port.date >= today)
+  Route {
+    stops: ahead.map(port => Stop {
+      port,
+      clean_tonnes: @clean_tonnes_from(port.date),
+      as_first: @single_saving(port.date),
+      is_provisional: @is_far_ahead(port.date),
+    }),
+    growth: @line.slope,
+    cautious_growth: @line.slope - @line.slope_margin(),
+    fuel_usd_per_tonne: @plan.fuel_usd_per_tonne,
+  }
+}
+
+fn Outlook.decide(self, quotes: [Quote], today: time.Date, goal: Goal) -> Decision {
+  if goal is :schedule {
+    cleanings = @route(today).best_schedule()
+    if not cleanings.is_empty() { return :scheduled(cleanings) }
+  }
+
+  choose(quotes)
 }
 
 // Of the ports that pay even by the cautious estimate, returns the one that gains most, and of

@@ -5,7 +5,7 @@ fn port(when: Str, cleaning_usd: Dollars) -> Port {
   Port { name: when, date: date(when), cleaning_usd }
 }
 
-fn advice_for(lines: Str, take ports: List<Port>) -> Advice {
+fn advice_for(lines: Str, take ports: List<Port>, goal: Goal = :one_cleaning) -> Advice {
   plan = Plan {
     fuel_usd_per_tonne: 500.0,
     share_of_days_at_sea: 0.5,
@@ -13,7 +13,14 @@ fn advice_for(lines: Str, take ports: List<Port>) -> Advice {
     ports,
   }
 
-  advise(heron(), assess_lines(lines).days, plan, Itinerary.new(heron(), []), date("2026-12-01"))
+  advise(
+    heron(),
+    assess_lines(lines).days,
+    plan,
+    Itinerary.new(heron(), []),
+    date("2026-12-01"),
+    goal,
+  )
 }
 
 // The last of these days is 2026-11-30, and the excess reaches 20% on the day after.
@@ -118,4 +125,29 @@ test "breaking even doesn't pay, and a tie goes to the earlier port" {
   })
 
   expect choose(tied) == :clean_at(tied[0].port, saving)
+}
+
+fn Advice.scheduled(self) -> List<Text> {
+  :scheduled(cleanings) = @decision else return []
+  cleanings.map(cleaning => cleaning.port.name)
+}
+
+test "a schedule may start today, and not yesterday" {
+  ports: List<Port> = [port("2027-02-01", 0), port("2026-11-30", 0), port("2026-12-01", 0)]
+  expect advice_for(fouled(30), ports, :schedule).scheduled() == ["2026-12-01", "2027-02-01"]
+}
+
+test "a foul hull that isn't getting fouler is cleaned once, even for free" {
+  growth = each(0.0, -0.001)
+  lines = calm_days(date("2026-11-01"), 30, day => 0.2 + growth * F64(day))
+  ports: List<Port> = [port("2026-12-01", 0), port("2026-12-01", 0), port("2027-02-01", 0)]
+  expect advice_for(lines, ports, :schedule).scheduled() == ["2026-12-01"]
+}
+
+test "nothing is scheduled for fouling from before the last cleaning" {
+  before = calm_days(date("2026-01-10"), 35, day => 0.3 + 0.002 * F64(day))
+  ports: List<Port> = [port("2026-12-01", 1000), port("2027-02-01", 1000)]
+  expect advice_for(before + fouled(29), ports, :schedule).decision == :too_few_readings
+  clean = calm_days(date("2026-11-01"), 30, _ => 0.0)
+  expect advice_for(before + clean, ports, :schedule).decision == :no_port_pays
 }

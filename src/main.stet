@@ -4,7 +4,7 @@ import file_details
 import io
 import json { Json }
 import time
-import ./advice { advise }
+import ./advice { Goal, advise }
 import ./assess { Judge }
 import ./audit { write_audit }
 import ./itinerary { Itinerary }
@@ -23,6 +23,7 @@ data Options {
   plan: cli.File,
   today: time.Date?,  // judge as of this day, and not the clock's
   audit: cli.File?,   // write each reading's verdict and corrected power, as CSV
+  schedule: Bool,     // find the best set of cleanings, and not just the best one
 }
 
 Options is cli.Cli {
@@ -99,7 +100,7 @@ fn Options.review_log(self, judge: Judge) -> Review {
 
 fn run(options: Options) {
   // The harm: advice from a ship's file or a plan whose dates can't be right today.
-  claim before advise(ship, _, plan, _, today) {
+  claim before advise(ship, _, plan, _, today, _) {
     ship.last_cleaning() <= today and 0 <= time.days_between(today, plan.savings_until) <= 3653
   }
 
@@ -129,7 +130,8 @@ fn run(options: Options) {
     }
   }
 
-  advice = advise(ship, review.assessment.days, plan, itinerary, today)
+  goal: Goal = if options.schedule { :schedule } else { :one_cleaning }
+  advice = advise(ship, review.assessment.days, plan, itinerary, today, goal)
   io.write_stdout(report(ship, plan, review.assessment.tally, advice)) catch e {
     fail Failure.write_failed("the report is incomplete: {e}")
   }

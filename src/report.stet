@@ -1,8 +1,10 @@
 // Words the results for a terminal.
 import printf
 import unicode
-import ./advice { Advice, Quote, max_days_ahead }
-import ./plan { Plan }
+import ./advice { Advice, Decision, Quote, max_days_ahead }
+import ./plan { Plan, Port }
+import ./saving { Saving }
+import ./schedule { Cleaning }
 import ./ship { Ship }
 import ./trend { Baseline, Period, min_days, min_readings_a_day }
 import ./verdict { Tally, Verdict }
@@ -17,6 +19,7 @@ pub fn report(ship: Ship, plan: Plan, tally: Tally, advice: Advice) -> Text {
   ]
   if not advice.current().days.is_empty() { sections.push(months_section(advice.current())) }
   if not advice.quotes.is_empty() { sections.push(ports_section(plan, advice.quotes)) }
+  if advice.decision is :scheduled(cleanings) { sections.push(schedule_section(cleanings)) }
   sections.push("{conclusion(advice)}\n")
   sections.join("\n")
 }
@@ -88,46 +91,82 @@ fn months_section(period: Period) -> Text {
 }
 
 fn ports_section(plan: Plan, quotes: [Quote]) -> Text {
-  var rows: List<List<Text>> = [["port", "date", "cost", "tonnes", "saves", "at least", "gain"]]
+  var rows = List<List<Text>>()
   for quote in quotes {
-    cost = quote.port.cleaning_usd
-    var row: List<Text> = [quote.port.name, "{quote.port.date}", dollars(cost)]
+    var row = port_cells(quote.port)
     match quote.estimate {
       :passed => row.extend(["", "", "", "", "already passed"])
       :too_far_ahead =>
         row.extend(["", "", "", "", "over {max_days_ahead} days past the last usable day"])
-      :saves(saving) => row.extend([
-        saving.tonnes.to_fixed(0),
-        dollars(saving.usd),
-        dollars(saving.cautious_usd),
-        dollars(saving.usd - cost),
-      ])
+      :saves(saving) => row.append(saving_cells(quote.port, saving))
     }
 
     rows.push(row)
   }
 
-  body = unicode.format_table(rows, [:left, :left, :right, :right, :right, :right, :right])
-  section("Fuel that a cleaning would save by {plan.savings_until}", body)
+  section("Fuel that a cleaning would save by {plan.savings_until}", savings_table(rows))
+}
+
+fn schedule_section(cleanings: [Cleaning]) -> Text {
+  var rows = List<List<Text>>()
+  for cleaning in cleanings {
+    var row = port_cells(cleaning.port) + saving_cells(cleaning.port, cleaning.saving)
+    if cleaning.is_provisional { row.push("provisional") }
+    rows.push(row)
+  }
+
+  total = schedule.totals(cleanings)
+  rows.push([
+    "total",
+    "",
+    dollars(total.cost),
+    "",
+    dollars(total.usd),
+    dollars(total.cautious_usd),
+    dollars(total.gain),
+  ])
+  section("Best schedule", savings_table(rows))
+}
+
+fn port_cells(port: Port) -> List<Text> { [port.name, "{port.date}", dollars(port.cleaning_usd)] }
+
+fn saving_cells(port: Port, saving: Saving) -> List<Text> {
+  [
+    saving.tonnes.to_fixed(0),
+    dollars(saving.usd),
+    dollars(saving.cautious_usd),
+    dollars(saving.usd - port.cleaning_usd),
+  ]
+}
+
+fn savings_table(take rows: List<List<Text>>) -> Text {
+  rows.insert(0, ["port", "date", "cost", "tonnes", "saves", "at least", "gain"])
+  unicode.format_table(rows, [:left, :left, :right, :right, :right, :right, :right])
+}
+
+spec fn says_to_clean(decision: Decision) -> Bool {
+  decision is :clean_at(_, _)
+    or (decision is :scheduled(cleanings)
+      and cleanings.first() is some(first)
+      and not first.is_provisional)
 }
 
 fn conclusion(advice: Advice) -> Text {
   // The harm: an order to clean, when what passes for fouling may be a wrong draft or a bad sensor.
   claim result.starts_with("Have the hull inspected first. If it's fouled, clean at ")
-    == (advice.decision is :clean_at(_, _)
+    == (says_to_clean(advice.decision)
       and (trend.baseline_of(advice.history) is :curves
         or advice.current().fresh().size < 5
         or advice.current().changes.size > 0))
 
   match advice.decision {
-    :clean_at(port, saving) => {
-      where_and_when = "{printf.replace_control_chars(port.name)} on {port.date}"
-      gain = "to gain about {dollars(saving.usd - port.cleaning_usd)}"
-      if advice.needs_inspection() {
-        "Have the hull inspected first. If it's fouled, clean at {where_and_when}, {gain}."
-      } else {
-        "Clean at {where_and_when}, {gain}."
-      }
+    :clean_at(port, saving) =>
+      recommendation(port, 1, saving.usd - port.cleaning_usd, advice.needs_inspection())
+    :scheduled(cleanings) if cleanings[0].is_provisional =>
+      "No cleaning is recommended yet: the schedule's first is provisional."
+    :scheduled(cleanings) => {
+      gain = schedule.totals(cleanings).gain
+      recommendation(cleanings[0].port, cleanings.size, gain, advice.needs_inspection())
     }
     :no_port_pays => "No cleaning is recommended: at no coming port is it shown to pay."
     :too_few_readings => {
@@ -136,6 +175,17 @@ fn conclusion(advice: Advice) -> Text {
         + "It takes {min_days} days with {min_readings_a_day} used readings each, "
         + "and the log has {current.days.size} since {current.cleaned}."
     }
+  }
+}
+
+fn recommendation(first: Port, cleanings: Int, gain: Int, needs_inspection: Bool) -> Text {
+  among = if cleanings > 1 { ", the first of {cleanings} cleanings" } else { "" }
+  where_and_when = "{printf.replace_control_chars(first.name)} on {first.date}{among}"
+  why = "to gain about {dollars(gain)}"
+  if needs_inspection {
+    "Have the hull inspected first. If it's fouled, clean at {where_and_when}, {why}."
+  } else {
+    "Clean at {where_and_when}, {why}."
   }
 }
 

@@ -16,6 +16,15 @@ pub data Route { stops: List<Stop>, growth: F64, cautious_growth: F64, fuel_usd_
 
 pub data Cleaning { port: Port, saving: Saving, is_provisional: Bool }
 
+pub data Totals { cost: Int, usd: Int, cautious_usd: Int, gain: Int }
+
+pub fn totals(schedule: [Cleaning]) -> Totals {
+  cost = schedule.sum(cleaning => cleaning.port.cleaning_usd)
+  usd = schedule.sum(cleaning => cleaning.saving.usd)
+  cautious_usd = schedule.sum(cleaning => cleaning.saving.cautious_usd)
+  Totals { cost, usd, cautious_usd, gain: usd - cost }
+}
+
 // Here and below, `start` is the stop that follows the previous cleaning, or 0 if there was none.
 fn Route.saving(self, start: Size, at: Size) -> Saving {
   stop = @stops[at]

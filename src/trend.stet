@@ -89,6 +89,9 @@ pub fn Line.margin(self, date: time.Date, baseline: Baseline = :curves) -> F64 {
   2.0 * (@variance * (of_line + of_baseline)).sqrt()
 }
 
+// Two standard errors of the slope.
+pub fn Line.slope_margin(self) -> F64 { 2.0 * (@variance / @day_spread).sqrt() }
+
 // The time from one cleaning to the next, or to the end of the log.
 pub type Period {
   pub readonly cleaned: time.Date,

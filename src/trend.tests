@@ -31,6 +31,7 @@ test "errors that last widen the margin by what was worked out by hand" {
   variance = 8.0 / 6.0 * (1.0 + 3.0 / 8.0) / (1.0 - 3.0 / 8.0)
   expect line.margin(date("2026-01-08"))
     .is_near(2.0 * (variance * (1.0 / 8.0 + 12.25 / 42.0)).sqrt(), 1e-12)
+  expect line.slope_margin().is_near(2.0 * (variance / 42.0).sqrt(), 1e-12)
 }
 
 // Alone, the stretches' slopes are 0 and 1.4, and their spreads 2 and 5. The errors are 1, 0, -1,
@@ -43,6 +44,7 @@ test "parallel lines and their margin are those worked out by hand" {
   variance = 2.8 / 4.0 * (1.0 + 0.8 / 2.8) / (1.0 - 0.8 / 2.8)
   expect line.margin(date("2026-01-08"))
     .is_near(2.0 * (variance * (1.0 / 4.0 + 6.25 / 7.0)).sqrt(), 1e-12)
+  expect line.slope_margin().is_near(2.0 * (variance / 7.0).sqrt(), 1e-12)
 }
 
 // The squares add up to 100, and the products to 95.
