@@ -43,3 +43,37 @@ PY
 sed 's/"2025-01-06", "2026-02-16"/"2016-12-31"/' "$example/ship.json" > ship.json
 "$PROGRAM" ship.json jumps.csv "$example/plan.json" --today 2027-01-08 > report
 [ "$(grep -c '^  It changed suddenly by [-+]30.5% ' report)" = 364 ]
+
+# Ten years with 2,000 ports and as many legs. Cleanings are so cheap that most pairs of ports pay.
+python3 - > plan.json <<'PY'
+import datetime, json
+def day(n): return str(datetime.date(2027, 1, 8) + datetime.timedelta(n * 3653 // 2000))
+print(json.dumps({
+    "fuel_usd_per_tonne": 560, "share_of_days_at_sea": 0.7, "savings_until": day(2000),
+    "ports": [{"name": f"P{n}", "date": day(n), "cleaning_usd": n % 7 * 10} for n in range(2000)],
+    "legs": [{"from": day(n), "until": day(n + 1), "speed_kn": [0, 10, 13.5][n % 3], "draft_m": 9}
+             for n in reversed(range(2000))],
+}))
+PY
+python3 - > growing.csv <<'PY'
+import datetime
+print("time,speed_kn,power_kw,wind_kn,wind_deg,draft_m")
+for n in range(3650):
+    date = datetime.date(2017, 1, 1) + datetime.timedelta(n)
+    for m in range(240):
+        print(f"{date} {m // 60:02}:{m % 60:02},11.0{m % 2},{4600 + n + m % 2},11.{m % 2},{m % 2},13.5")
+PY
+python3 - <<'PY'
+import os, re, subprocess, time
+command = "ship.json growing.csv plan.json --today 2027-01-08 --schedule".split()
+start = time.monotonic()
+report = subprocess.check_output([os.environ["PROGRAM"], *command], encoding="utf-8")
+print(f"a schedule over 2,000 ports took {time.monotonic() - start:.2f} s")
+
+table, conclusion = report.split("Best schedule\n")[1].split("\n\n")
+*rows, total = [[int(cell.replace(",", "")) for cell in re.findall(r"\$([\d,]+)", line)]
+                for line in table.splitlines()[1:]]
+assert len(rows) > 100 and [sum(column) for column in zip(*rows)] == total
+assert all(cost < at_least <= saves == cost + gain for cost, saves, at_least, gain in rows)
+assert conclusion.endswith(f"the first of {len(rows)} cleanings, to gain about ${total[3]:,}.\n")
+PY

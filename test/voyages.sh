@@ -41,3 +41,5 @@ check fouled 1.2 "Clean at Singapore on 2027-01-29"
 
 # The last months are laden and into the wind, which looks like fouling until it's corrected.
 check clean 0 "No cleaning is recommended: at no coming port"
+"$PROGRAM" "$example/ship.json" clean.csv "$example/plan.json" --today 2027-01-08 --schedule \
+  | cmp - clean
