@@ -42,7 +42,12 @@ fn plain_schedule(route: Route, picks: [Int]) -> List<Cleaning>? {
     }
 
     if saving.cautious_usd <= stop.port.cleaning_usd { return none }
-    schedule.push(Cleaning { port: stop.port, saving, is_provisional: stop.is_provisional })
+    schedule.push(Cleaning {
+      stop: at,
+      port: stop.port,
+      saving,
+      is_provisional: stop.is_provisional,
+    })
   }
 
   schedule
