@@ -41,13 +41,24 @@ spec fn is_quoted(port: Port, saving: Saving, quotes: [Quote]) -> Bool {
   }
 }
 
+spec fn is_provisional(port: Port, last_seen: time.Date) -> Bool {
+  time.epoch_day(port.date) - time.epoch_day(last_seen) > 180
+}
+
+spec fn gain_of(decision: Decision) -> Int {
+  match decision {
+    :clean_at(port, saving) => saving.usd - port.cleaning_usd
+    :scheduled(cleanings) => schedule.gain_of(cleanings)
+    :too_few_readings | :no_port_pays => 0
+  }
+}
+
 // No quote that surely pays gains more than the decision does, and if none is chosen, none pays.
 spec fn is_best(decision: Decision, quotes: [Quote]) -> Bool {
   every quote in quotes {
     if quote.estimate is :saves(other)
         and min(other.usd, other.cautious_usd) > quote.port.cleaning_usd {
-      decision is :clean_at(port, saving)
-        and saving.usd - port.cleaning_usd >= other.usd - quote.port.cleaning_usd
+      gain_of(decision) >= other.usd - quote.port.cleaning_usd
     }
   }
 }
@@ -72,6 +83,21 @@ pub fn advise(
       and port.date >= today
       and plan.ports.has(port)
       and is_quoted(port, saving, result.quotes)
+  }
+
+  claim if result.decision is :scheduled(cleanings) {
+    goal is :schedule and cleanings.size > 0 and every cleaning in cleanings {
+      min(cleaning.saving.usd, cleaning.saving.cautious_usd) > cleaning.port.cleaning_usd
+        and cleaning.port.date >= today
+        and plan.ports.has(cleaning.port)
+    }
+  }
+
+  // The harm: an order to clean that rests on a stale log.
+  claim if result.decision is :scheduled(cleanings) and result.current().days.last() is some(last) {
+    every cleaning in cleanings {
+      cleaning.is_provisional == is_provisional(cleaning.port, last.date)
+    }
   }
 
   claim if result.decision is not :too_few_readings { is_best(result.decision, result.quotes) }
@@ -192,6 +218,17 @@ fn Outlook.single_saving(self, date: time.Date) -> Saving {
 }
 
 fn Outlook.route(self, today: time.Date) -> Route {
+  claim every port in @plan.ports {
+    port.date < today or any stop in result.stops { stop.port == port }
+  }
+
+  claim every stop in result.stops {
+    stop.port.date >= today
+      and @plan.ports.has(stop.port)
+      and identical(stop.as_first, @single_saving(stop.port.date))
+      and stop.is_provisional == is_provisional(stop.port, @last_seen)
+  }
+
   ahead = @plan.ports.sorted_by(port => port.date).filter(port => port.date >= today)
   Route {
     stops: ahead.map(port => Stop {
@@ -207,8 +244,31 @@ fn Outlook.route(self, today: time.Date) -> Route {
 }
 
 fn Outlook.decide(self, quotes: [Quote], today: time.Date, goal: Goal) -> Decision {
+  proved require every quote in quotes {
+    if quote.estimate is :saves(saving) {
+      quote.port.date >= today
+        and @plan.ports.has(quote.port)
+        and identical(saving, @single_saving(quote.port.date))
+    }
+  }
+
+  claim is_best(result, quotes)
+  claim result is :scheduled(_) or identical(result, choose(quotes))
+  claim if result is :scheduled(cleanings) {
+    goal is :schedule and cleanings.size > 0 and @route(today).allows(cleanings)
+  }
+
+  claim if goal is :schedule {
+    every other: List<Cleaning> {
+      if @route(today).allows(other) and other.size > 0 {
+        result is :scheduled(cleanings) and schedule.gain_of(other) <= schedule.gain_of(cleanings)
+      }
+    }
+  }
+
   if goal is :schedule {
-    cleanings = @route(today).best_schedule()
+    route = @route(today)
+    cleanings = route.best_schedule()
     if not cleanings.is_empty() { return :scheduled(cleanings) }
   }
 

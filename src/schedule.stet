@@ -79,6 +79,13 @@ pub fn Route.best_schedule(self) -> List<Cleaning> {
     if @allows(other) { gain_of(other) <= gain_of(result) }
   }
 
+  // The harm: a schedule that does worse than one cleaning would.
+  claim every stop in @stops {
+    if pays(stop.as_first, stop.port) {
+      stop.as_first.usd - stop.port.cleaning_usd <= gain_of(result)
+    }
+  }
+
   var endings = List.filled(@stops.size + 1, Ending {})
   for start in reverse 0..@stops.size {
     invariant endings.size == @stops.size + 1
@@ -92,6 +99,8 @@ pub fn Route.best_schedule(self) -> List<Cleaning> {
   } by {
     gains_no_more(self, endings, other, 0)
   }
+
+  prove every at in 0..@stops.size { @is_no_better(0, at, endings[0].gain, endings) }
 
   var schedule = List<Cleaning>(), start: Size = 0
   while endings[start].next is some(at) {
