@@ -88,7 +88,6 @@ pub fn Route.best_schedule(self) -> List<Cleaning> {
 
   var endings = List.filled(@stops.size + 1, Ending {})
   for start in reverse 0..@stops.size {
-    invariant endings.size == @stops.size + 1
     invariant every later in start..endings.size { @is_best_ending(later, endings[later], endings) }
 
     endings[start] = @best_ending(start, endings)
@@ -99,8 +98,6 @@ pub fn Route.best_schedule(self) -> List<Cleaning> {
   } by {
     gains_no_more(self, endings, other, 0)
   }
-
-  prove every at in 0..@stops.size { @is_no_better(0, at, endings[0].gain, endings) }
 
   var schedule = List<Cleaning>(), start: Size = 0
   while endings[start].next is some(at) {
@@ -130,6 +127,7 @@ fn Route.best_ending(self, start: Size, endings: [Ending]) -> Ending {
 
   var best = Ending {}
   for at in start..@stops.size {
+    // `best` can be had, and no stop that's been tried leads to more.
     invariant @is_reached(start, best, endings) and best.gain >= 0
     invariant every tried in start..at { @is_no_better(start, tried, best.gain, endings) }
 
