@@ -76,7 +76,8 @@ A reading that has several faults gets the reason that the report lists first.
   wins, and then the one whose first differing port is earlier in the table.
 - With too few readings, or no allowed cleaning, `--schedule` changes nothing.
 - Legs are refused, whatever the log holds, if two share a day, if an `until` isn't after its `from`,
-  or if a draft or a nonzero speed would be `outside_curves`.
+  or if a draft or a nonzero speed would be `outside_curves`. They're rounded to thousandths as a
+  reading's are, but only a speed of exactly 0 is idle.
 - These are refused: a cleaning that's dated after today, a `savings_until` that's before today or
   over ten years away, a curve with less power than the ship's drag in still air, an unknown field or
   an absurd number in a JSON file, and an `--audit` file that's one of the inputs.

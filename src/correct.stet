@@ -88,13 +88,10 @@ inline fn Model.overhang(self, draft: Thousandths) -> F32 {
 
 inline fn cubed(speed: Thousandths) -> F32 { F32(speed) * F32(speed) * F32(speed) }
 
-// A clean hull's power in a calm, which is 0 at rest. It's none if the curves don't cover the
-// draft, or a speed other than 0.
-pub fn Model.clean_kw(self, speed: Thousandths, draft: Thousandths) -> F32? {
-  if speed == 0 {
-    return if @covers(@slowest, draft) { 0.0 } else { none }
-  }
+pub fn Model.covers_draft(self, draft: Thousandths) -> Bool { @covers(@slowest, draft) }
 
+// A clean hull's power in a calm. It's none where a reading would be `outside_curves`.
+pub fn Model.clean_kw(self, speed: Thousandths, draft: Thousandths) -> F32? {
   if not @covers(speed, draft) { return none }
 
   var laden = [F32(0)], own = [F32(0)], lighter = [F32(0)]

@@ -188,11 +188,11 @@ test "the clean power for one speed and draft is just what a reading there gets"
   }
 }
 
-test "a ship at rest takes no power, at any draft that the curves cover" {
+test "a draft may be covered though the speed isn't" {
   model = Model.new(json.decode<Ship>(example))
-  expect model.clean_kw(0, each(6650, 14_175)) == 0.0
-  expect model.clean_kw(0, each(6649, 14_176)) is none
-  expect model.clean_kw(each(-1, 1), 7000) is none
+  expect model.covers_draft(each(6650, 14_175))
+  expect not model.covers_draft(each(6649, 14_176))
+  expect model.clean_kw(each(-1, 0, 1), 7000) is none
 }
 
 // As in a run, the span starts partway, some of it is already rejected, and the lists were in use.

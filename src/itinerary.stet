@@ -30,13 +30,17 @@ pub fn Itinerary.new(ship: Ship, legs: [Leg]) -> Itinerary {
   for leg in legs.sorted_by(each => each.from) {
     (from, until) = (leg.from.day_number(), leg.until.day_number())
     if passages.last() is some(last) and from < last.until { fail LegError.share_a_day(leg.from) }
-    clean_kw = model.clean_kw(thousandths_of(leg.speed_kn), thousandths_of(leg.draft_m))
-      else fail LegError.outside_curves(leg.from)
-
+    clean_kw = clean_kw_on(leg, model) else fail LegError.outside_curves(leg.from)
     passages.push(Passage { from, until, tonnes_a_day: ship.fuel_tonnes(F64(clean_kw) * 24.0) })
   }
 
   Itinerary { passages }
+}
+
+fn clean_kw_on(leg: Leg, model: Model) -> F32? {
+  draft = thousandths_of(leg.draft_m)
+  if leg.speed_kn == 0.0 and model.covers_draft(draft) { return 0.0 }
+  model.clean_kw(thousandths_of(leg.speed_kn), draft)
 }
 
 // What a clean hull burns from `from` up to the day before `until`.

@@ -55,7 +55,7 @@ test "a leg may start on the day that another ends, and not a day sooner" {
 
 test "speeds and drafts are rounded as a reading's are, and must then be on the curves" {
   _ = Itinerary.new(heron(), [leg(0, 1, each(0.0, 8.9996, 14.5004), each(6.6496, 14.1754))])
-  for speed in [-11.0, 0.001, 8.999, 14.501, 1e300] {
+  for speed in [-11.0, -0.0004, 0.0004, 0.001, 8.999, 14.501, 1e300] {
     expect Itinerary.new(heron(), [leg(0, 1, speed, 7.0)]) fails :outside_curves(_)
   }
 
