@@ -1,7 +1,8 @@
 # When to Clean the Hull
 
 `hull` strips wind, waves and cargo weight out of a ship's minute-by-minute power log, fits the
-fouling that remains between cleanings, and says at which coming port a cleaning pays best.
+fouling that remains between cleanings, and says at which coming port a cleaning pays best. It can
+also schedule every cleaning over the coming voyages.
 
     stet build -o tmp/hull
     python3 example/make_log.py > tmp/log.csv    # two made-up years, in about 20 seconds
@@ -41,6 +42,36 @@ throughout. To time a fleet of 40 such logs, which takes about 2 s:
     python3 bench/make_fleet.py tmp/fleet        # 6 GB, in about two minutes
     python3 bench/review.py tmp/fleet tmp/hull
 
+## Scheduling every cleaning
+The table of ports judges each as the only cleaning. `--schedule` adds the set of cleanings that gains
+most. [This plan](example/plan_with_legs.json) has a slow leg in ballast, and then six idle weeks:
+
+    "legs": [
+      {"from": "2027-01-29", "until": "2027-03-08", "speed_kn": 10.5, "draft_m": 7},
+      {"from": "2027-03-08", "until": "2027-04-20", "speed_kn": 0, "draft_m": 7}
+    ]
+
+Its best single cleaning gains $514,445, and three gain more:
+
+    tmp/hull example/ship.json tmp/log.csv example/plan_with_legs.json --today 2027-01-08 --schedule
+
+    …
+
+    Best schedule
+      port        date           cost  tonnes     saves  at least      gain
+      Singapore   2027-01-29  $27,000     864  $483,846  $424,618  $456,846
+      Las Palmas  2027-06-12  $29,000     271  $151,885  $134,120  $122,885
+      Durban      2027-11-22  $30,000     178   $99,924   $88,236   $69,924  provisional
+      total                   $86,000          $735,655  $646,974  $649,655
+
+    Clean at Singapore on 2027-01-29, the first of 3 cleanings, to gain about $649,655.
+
+**It assumes steady fouling and equally good cleanings.** Each later cleaning is credited only with
+what grew since the one before, and each must pay even by its "at least". One that's over 180 days
+past the last usable day is *provisional*. If the first is, no cleaning is recommended yet, even
+where a nearer one would pay. Ten years with 2,000 ports and as many legs take about 40 ms, and the
+time grows with the square of the ports.
+
 ## The three files
 **The log** is CSV. It has these columns in any order, and may have others. Exports can be joined
 end to end if they have the same columns in the same order.
@@ -62,6 +93,11 @@ beam. `cleanings` lists past cleanings and dry docks, from one that's before the
 in whole dollars, with any lost hire. Savings count up to `savings_until`, such as the next dry dock.
 It can't be before today.
 
+The plan may list `legs`, in any order, and every saving uses them, with `--schedule` or without. A
+leg covers `from` up to the day before `until`, 24 hours a day, at a speed and draft that the curves
+cover. At a speed of 0 it burns nothing, though the hull fouls as usual. No two may share a day. On
+other days the ship sails as it has since its last cleaning, for `share_of_days_at_sea` of the time.
+
 ## How it judges
 1. Vector loops mask out bad sensors and maneuvering. [NOTES.md](NOTES.md) has the limits.
 2. They subtract the wind's drag, and that of the waves which such a wind raises (STAWAVE-1, fading
@@ -73,9 +109,9 @@ It can't be before today.
    standard errors, widened where one day's error resembles the last.
 4. A cleaning brings the excess back to what it was after an earlier one. It's recommended only if
    the fuel that's saved is worth more than it costs even at the low end of the margin ("at least").
-5. If the log shows no freshly cleaned hull, or a sudden change since the last cleaning, a bad sensor
-   or a wrong draft could be behind the figures. Advice to clean then begins "Have the hull inspected
-   first."
+5. If the last cleaning has under 5 usable days in the 30 after it, or there's been a sudden change
+   since, a bad sensor or a wrong draft could be behind the figures. Advice to clean then begins "Have
+   the hull inspected first."
 
 ## Limits
 These can still mislead it without a warning. The figures are from simulated logs of the example ship.
@@ -100,24 +136,35 @@ Proved, for every run that finishes:
 - **Too few readings.** The advice is "too few usable readings" exactly when fewer than 30 different
   dates after the last cleaning each have 240 readings or more that were judged used.
 - **Cleaned fouling is forgotten.** Each trend is fitted to the usable days between its cleaning and
-  the next, and to no others. The savings, the recommendation and the call for an inspection stay the
-  same whatever the days up to the last cleaning were like, apart from the 30 days after an earlier
-  cleaning, which can set how clean a cleaning is taken to get the hull. This starts from each day's
-  count and sums. Adding up a day's excess and power is only tested.
+  the next, and to no others. The savings, the schedule, the recommendation and the call for an
+  inspection stay the same whatever the days up to the last cleaning were like, apart from the 30 days
+  after an earlier cleaning, which can set how clean a cleaning is taken to get the hull. This starts
+  from each day's count and sums. Adding up a day's excess and power is only tested, and so is
+  crediting a schedule's later cleanings with just what grew since the one before.
 - **A cleaning pays.** A recommended port is in the plan and isn't in the past, and both estimates of
   its saving are more than its cost. Of the ports that the report prices, none that pays by both
-  estimates gains more, and if one pays, one is recommended. Which ports get a price, and the
-  estimates themselves, are only tested.
+  estimates gains more, and if one pays, a port or a schedule is chosen. Which ports get a price, and
+  the estimates themselves, are only tested.
+- **A schedule pays.** Each scheduled cleaning is at a port in the plan that isn't in the past, and
+  both estimates of its saving are more than its cost. It's provisional exactly when it's over 180
+  days past the last usable day. There's no schedule on too few readings.
+- **The schedule is the best.** The search is given every port that's still ahead. No set of them in
+  which each cleaning pays by both estimates gains more, and if there's such a set, there's a schedule.
+  It gains at least as much as any port that pays in the table, and its totals are its cleanings'
+  exact sums. The order of the ports, the estimates, the choice between equal gains and the printing
+  are only tested.
 - **Inspect first.** The conclusion begins "Have the hull inspected first." exactly when a port is
-  chosen, and either no cleaning has 5 usable days in the 30 after it, or a sudden change was found
-  since the last one. Finding the changes is only tested.
+  chosen, or a schedule whose first cleaning isn't provisional, and either the last cleaning has under
+  5 usable days in the 30 after it, or a sudden change was found since. Finding the changes is only
+  tested.
 - No advice is given if `savings_until` is before today or over ten years away, or if the last
   cleaning is after today. That the other dates are accepted is only tested.
 - The checks for stuck sensors and maneuvering see readings in order of time, one to a minute.
 
 Checked as it runs:
 - Any index, range or sum that the compiler couldn't prove safe. A bug there stops the program, and
-  nothing proves that it never stops that way.
+  nothing proves that it never stops that way. A schedule that saved over $9 quintillion would stop
+  it too, which takes an absurd curve and a log that's generations old.
 - A piece of the file that's read twice must still start and end at the same times, and have the same
   gaps of over a day, or the run fails. Other edits to the log during a run aren't noticed.
 
@@ -133,6 +180,10 @@ Only tested:
 - The sudden changes are those of a plain version. On generated hulls that jump by 15 points or more,
   weeks apart, the line ends at the true excess.
 - The fit, its margin and the savings match cases worked out by hand, with a sudden change and without.
+- The legs' fuel is that of their days one by one, and a leg's power is just what a reading would get.
+  Legs that share a day, end too soon or are off the curves are refused. Without legs, the fuel is
+  exactly the usual day's times the days.
+- On generated routes with many ties, the schedule is the one found by trying every set of ports.
 - If an input is cut short at any point in a run, the answer is for the file as it was or as it is
   now, or else the run fails and says that it changed.
 - On simulated voyages, the true rate of fouling is found, and a clean hull in a stormy, laden winter

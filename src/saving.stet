@@ -18,5 +18,5 @@ pub fn Saving.new(clean_tonnes: F64, gap: F64, cautious_gap: F64, usd_per_tonne:
 }
 
 fn whole_dollars(amount: F64) -> Dollars {
-  amount.to_int(0, Int.max_value()) else panic("the inputs' ranges keep a saving finite")
+  amount.to_int(0, Int.max_value()) else panic("no real ship saves over $9 quintillion")
 }
