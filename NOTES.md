@@ -1,7 +1,10 @@
 # Notes
 
 ## Open questions about the spec
-None.
+- **Should `--delay` move the date of a port that the ship has already left?** The ticket moves each
+  port's date. That can carry one from before today to today or later, and pricing it there would
+  break rule 4. So its date moves with the rest, but it stays "already passed", and is never priced,
+  recommended or scheduled. Would you rather see its date as the plan has it?
 
 ## Rules that must always hold
 1. Every reading is either used or rejected for one named reason, and the counts add up exactly.
@@ -9,7 +12,7 @@ None.
    since the last cleaning, where a usable day has at least 240 used readings.
 3. Corrected power agrees with a plain version within tolerance, which is 0.01% of the plain one's.
 4. I'm never told to pay for a cleaning that costs as much as the fuel it saves, or to clean at a
-   port that the ship has already left.
+   port that the ship has already left. That's one that the plan dates before today, whatever the delay.
 5. Weather and cargo don't pass for fouling: a clean hull in a stormy, laden season is left alone.
    That's the weather and cargo that the log's wind and draft show. README.md has the limits.
 6. Fouling that has already been cleaned off never counts toward the next cleaning.
@@ -21,6 +24,9 @@ None.
 10. No allowed schedule gains more than the one shown, and its dollars add up exactly to its totals.
     A schedule is allowed if each cleaning's "at least" is more than its cost.
 11. Without legs or `--schedule`, every figure is that of one cleaning at the ship's past speeds.
+12. Without `--delay`, or with a delay of 0, every answer is for the plan as it's written.
+13. A delay changes nothing about the readings, the trend or the audit, and no saving counts a day
+    from `savings_until` on.
 
 ## Other rules that a user would notice
 A reading that has several faults gets the reason that the report lists first.
@@ -78,6 +84,13 @@ A reading that has several faults gets the reason that the report lists first.
 - Legs are refused, whatever the log holds, if two share a day, if an `until` isn't after its `from`,
   or if a draft or a nonzero speed would be `outside_curves`. They're rounded to thousandths as a
   reading's are, but only a speed of exactly 0 is idle.
+- `--delay` moves each port's `date` and each leg's `from` and `until`, and neither `savings_until`
+  nor today. The report, the savings, the 180 days and `provisional` go by the moved dates. A port
+  that the plan dates today is still ahead, so it's delayed like a later one.
+- A delay over 0 is named in the title of the table of ports, so a report without that table doesn't
+  mention it.
+- A delay that isn't a whole number from 0 to 365 fails with code 2. One that would move a date past
+  9999-12-31 fails with code 1, whatever the log holds. Bad legs are refused first, by the plan's dates.
 - These are refused: a cleaning that's dated after today, a `savings_until` that's before today or
   over ten years away, a curve with less power than the ship's drag in still air, an unknown field or
   an absurd number in a JSON file, and an `--audit` file that's one of the inputs.
