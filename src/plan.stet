@@ -5,6 +5,7 @@ import time
 type FuelPrice = F64 where 0.0 < it <= 100_000.0, "must be above 0, up to 100000"
 type Share = F64 where 0.0 < it <= 1.0, "must be above 0, up to 1"
 pub type Dollars = Int where 0 <= it
+pub type Delay = Int where 0 <= it <= 365  // days
 
 // `cleaning_usd` is the whole cost, with any hire that's lost while the divers work.
 pub data Port is Json { name: Text, date: time.Date, cleaning_usd: Dollars }
@@ -24,4 +25,22 @@ pub data Plan is Json {
 // No hull goes this long between dry docks, and a mistyped year would make any cleaning pay.
 pub fn Plan.is_too_long(self, today: time.Date) -> Bool {
   time.days_between(today, @savings_until) > 3653
+}
+
+// The plan of a ship that's held up. It's none if a date would move past 9999-12-31.
+pub fn Plan.delayed(self, delay: Delay) -> Plan? {
+  var ports = List<Port>(), legs = List<Leg>()
+  for port in @ports {
+    ports.push(Port { ..port, date: try port.date.plus_days(delay) })
+  }
+
+  for leg in @legs {
+    legs.push(Leg {
+      ..leg,
+      from: try leg.from.plus_days(delay),
+      until: try leg.until.plus_days(delay),
+    })
+  }
+
+  Plan { ..self, ports, legs }
 }

@@ -16,3 +16,28 @@ test "savings may count for ten years, and no longer" {
   plan = plan_with("500", "1") else panic("it's valid")
   expect not plan.is_too_long(date("2027-01-08")) and plan.is_too_long(date("2027-01-07"))
 }
+
+fn plan_on(port: Str, from: Str, until: Str) -> Plan {
+  Plan {
+    fuel_usd_per_tonne: 500.0,
+    share_of_days_at_sea: 0.7,
+    savings_until: date("2028-03-01"),
+    ports: [Port { name: "Santos", date: date(port), cleaning_usd: 30_000 }],
+    legs: [Leg { from: date(from), until: date(until), speed_kn: 10.0, draft_m: 7.0 }],
+  }
+}
+
+test "a delay moves the ports and both ends of the legs, and nothing else" {
+  plan = plan_on("2028-02-28", "2027-12-31", "2028-02-27")
+  expect plan.delayed(0) == plan
+  expect plan.delayed(2) == plan_on("2028-03-01", "2028-01-02", "2028-02-29")
+  expect plan.delayed(365) == plan_on("2029-02-27", "2028-12-30", "2029-02-26")
+}
+
+test "a port or a leg may move up to 9999-12-31, and no further" {
+  plan = each(
+    plan_on("9999-12-24", "2027-01-01", "2027-02-01"),
+    plan_on("2027-01-01", "2027-01-01", "9999-12-24"),
+  )
+  expect plan.delayed(7) is not none and plan.delayed(8) is none
+}
