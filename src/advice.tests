@@ -5,7 +5,12 @@ fn port(when: Str, cleaning_usd: Dollars) -> Port {
   Port { name: when, date: date(when), cleaning_usd }
 }
 
-fn advice_for(lines: Str, take ports: List<Port>, goal: Goal = :one_cleaning) -> Advice {
+fn advice_for(
+  lines: Str,
+  take ports: List<Port>,
+  goal: Goal = :one_cleaning,
+  delay: Delay = 0,
+) -> Advice {
   plan = Plan {
     fuel_usd_per_tonne: 500.0,
     share_of_days_at_sea: 0.5,
@@ -16,9 +21,10 @@ fn advice_for(lines: Str, take ports: List<Port>, goal: Goal = :one_cleaning) ->
   advise(
     heron(),
     assess_lines(lines).days,
-    plan,
+    plan.delayed(delay) else panic("no date moves that far"),
     Itinerary.new(heron(), []),
     date("2026-12-01"),
+    delay,
     goal,
   )
 }
@@ -135,6 +141,14 @@ fn Advice.scheduled(self) -> List<Text> {
 test "a schedule may start today, and not yesterday" {
   ports: List<Port> = [port("2027-02-01", 0), port("2026-11-30", 0), port("2026-12-01", 0)]
   expect advice_for(fouled(30), ports, :schedule).scheduled() == ["2026-12-01", "2027-02-01"]
+}
+
+test "no delay brings back yesterday's port, or loses today's" {
+  delay = each(1, 2, 30)
+  ports: List<Port> = [port("2026-11-30", 0), port("2026-12-01", 10_000)]
+  single = advice_for(fouled(30), ports, :one_cleaning, delay)
+  expect single.quotes[0].estimate == :passed and single.chosen() == "2026-12-01"
+  expect advice_for(fouled(30), ports, :schedule, delay).scheduled() == ["2026-12-01"]
 }
 
 test "a foul hull that isn't getting fouler is cleaned once, even for free" {

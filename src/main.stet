@@ -100,7 +100,7 @@ fn Options.review_log(self, judge: Judge) -> Review {
 
 fn run(options: Options) {
   // The harm: advice from a ship's file or a plan whose dates can't be right today.
-  claim before advise(ship, _, plan, _, today, _) {
+  claim before advise(ship, _, plan, _, today, _, _) {
     ship.last_cleaning() <= today and 0 <= time.days_between(today, plan.savings_until) <= 3653
   }
 
@@ -131,7 +131,7 @@ fn run(options: Options) {
   }
 
   goal: Goal = if options.schedule { :schedule } else { :one_cleaning }
-  advice = advise(ship, review.assessment.days, plan, itinerary, today, goal)
+  advice = advise(ship, review.assessment.days, plan, itinerary, today, 0, goal)
   io.write_stdout(report(ship, plan, review.assessment.tally, advice)) catch e {
     fail Failure.write_failed("the report is incomplete: {e}")
   }
