@@ -10,7 +10,7 @@ import ./audit { write_audit }
 import ./itinerary { Itinerary }
 import ./log_file { Log }
 import ./log_format { HeaderError }
-import ./plan { Plan }
+import ./plan { Delay, Plan }
 import ./report { report }
 import ./review { Review }
 import ./ship { Ship }
@@ -24,6 +24,7 @@ data Options {
   today: time.Date?,  // judge as of this day, and not the clock's
   audit: cli.File?,   // write each reading's verdict and corrected power, as CSV
   schedule: Bool,     // find the best set of cleanings, and not just the best one
+  delay: Delay = 0,   // move the plan's ports and legs this many days later
 }
 
 Options is cli.Cli {
@@ -31,7 +32,8 @@ Options is cli.Cli {
   log as "LOG.csv",
   plan as "PLAN.json",
   today as "--today DATE",
-  audit as "--audit FILE"
+  audit as "--audit FILE",
+  delay as "--delay DAYS"
 }
 
 type Failure =
@@ -98,6 +100,10 @@ fn Options.review_log(self, judge: Judge) -> Review {
   }
 }
 
+fn Options.itinerary(self, ship: Ship, plan: Plan) -> Itinerary {
+  Itinerary.new(ship, plan.legs) catch e { fail Failure.bad_input("{@plan}: {e}") }
+}
+
 fn run(options: Options) {
   // The harm: advice from a ship's file or a plan whose dates can't be right today.
   claim before advise(ship, _, plan, _, today, _, _) {
@@ -110,18 +116,20 @@ fn run(options: Options) {
     fail Failure.bad_input("{options.ship}: the cleaning on {ship.last_cleaning()} is after today")
   }
 
-  plan = options.read_json<Plan>(options.plan)
-  if plan.savings_until < today {
+  written = options.read_json<Plan>(options.plan)
+  if written.savings_until < today {
     fail Failure.bad_input("{options.plan}: savings_until is before today")
   }
 
-  if plan.is_too_long(today) {
+  if written.is_too_long(today) {
     fail Failure.bad_input("{options.plan}: savings_until is more than ten years from today")
   }
 
-  itinerary = Itinerary.new(ship, plan.legs) catch e {
-    fail Failure.bad_input("{options.plan}: {e}")
-  }
+  // Bad legs are refused before they move, so that the message has the dates that the user wrote.
+  _ = options.itinerary(ship, written)
+  plan = written.delayed(options.delay)
+    else fail Failure.bad_input("{options.plan}: --delay would move a date past 9999-12-31")
+  itinerary = options.itinerary(ship, plan)
 
   var review = options.review_log(Judge.new(ship, today))
   if options.audit is some(out) {
@@ -131,8 +139,8 @@ fn run(options: Options) {
   }
 
   goal: Goal = if options.schedule { :schedule } else { :one_cleaning }
-  advice = advise(ship, review.assessment.days, plan, itinerary, today, 0, goal)
-  io.write_stdout(report(ship, plan, review.assessment.tally, advice)) catch e {
+  advice = advise(ship, review.assessment.days, plan, itinerary, today, options.delay, goal)
+  io.write_stdout(report(ship, plan, options.delay, review.assessment.tally, advice)) catch e {
     fail Failure.write_failed("the report is incomplete: {e}")
   }
 }

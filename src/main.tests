@@ -708,6 +708,204 @@ test "with too few readings, or no allowed cleaning, --schedule changes nothing"
   })
 }
 
+const six_ports: [(Str, Str, Dollars)] = [
+  ("Durban", "2026-11-20", 30_000),
+  ("Singapore", "2026-12-18", 24_000),
+  ("Qingdao", "2027-04-10", 26_000),
+  ("Santos", "2027-08-10", 60_000),
+  ("Rotterdam", "2027-10-15", 28_000),
+  ("Norfolk", "2028-03-20", 25_000),
+]
+
+// Any delay of over ten days takes the end of the last one past the dry dock on 2028-04-30.
+const legs_to_dry_dock: [(Str, Str, F64, F64)] = [
+  ("2027-02-01", "2027-04-01", 0.0, 7.0),
+  ("2026-10-25", "2026-12-18", 10.0, 7.0),
+  ("2026-12-18", "2027-01-20", 11.0, 9.5),
+  ("2027-06-01", "2027-07-11", 13.0, 12.0),
+  ("2027-12-01", "2028-04-20", 10.0, 7.0),
+]
+
+test "a wait of 24 days moves the advice from Qingdao to Singapore" with scenarios {
+  with_tool(() => {
+    plan = tern.plan(500.18, "2028-04-30", six_ports)
+    run = run_steady(plan, "--today 2026-11-05 --delay 24")
+    expect ending(run) == """
+      Fuel that a cleaning would save by 2028-04-30, with a delay of 24 days
+        port       date           cost  tonnes     saves  at least      gain
+        Durban     2026-12-14  $30,000     615  $307,441  $251,790  $277,441
+        Singapore  2027-01-11  $24,000     659  $329,406  $271,796  $305,406
+        Qingdao    2027-05-04  $26,000                                        over 180 days past the last usable day
+        Santos     2027-09-03  $60,000                                        over 180 days past the last usable day
+        Rotterdam  2027-11-08  $28,000                                        over 180 days past the last usable day
+        Norfolk    2028-04-13  $25,000                                        over 180 days past the last usable day
+
+      Clean at Singapore on 2027-01-11, to gain about $305,406.
+
+      """
+  })
+}
+
+test "a delayed schedule goes by the moved ports and legs" with scenarios {
+  with_tool(() => {
+    plan = tern.plan(500.69, "2028-04-30", six_ports, legs_to_dry_dock)
+    run = run_steady(plan, "--today 2026-11-05 --delay 30 --schedule")
+    expect ending(run) == """
+      Fuel that a cleaning would save by 2028-04-30, with a delay of 30 days
+        port       date           cost  tonnes     saves  at least      gain
+        Durban     2026-12-20  $30,000     512  $256,247  $210,274  $226,247
+        Singapore  2027-01-17  $24,000     556  $278,234  $229,833  $254,234
+        Qingdao    2027-05-10  $26,000                                        over 180 days past the last usable day
+        Santos     2027-09-09  $60,000                                        over 180 days past the last usable day
+        Rotterdam  2027-11-14  $28,000                                        over 180 days past the last usable day
+        Norfolk    2028-04-19  $25,000                                        over 180 days past the last usable day
+
+      Best schedule
+        port       date           cost  tonnes     saves  at least      gain
+        Singapore  2027-01-17  $24,000     556  $278,234  $229,833  $254,234
+        Qingdao    2027-05-10  $26,000     225  $112,708   $91,258   $86,708  provisional
+        Rotterdam  2027-11-14  $28,000     129   $64,719   $52,402   $36,719  provisional
+        total                  $78,000          $455,661  $373,493  $377,661
+
+      Clean at Singapore on 2027-01-17, the first of 3 cleanings, to gain about $377,661.
+
+      """
+  })
+}
+
+test "one day's delay can take a port past the 180 days" with scenarios {
+  with_tool(() => {
+    plan = tern.plan(500.06, "2027-06-30", [
+      ("Santos", "2027-05-03", 15_000),
+      ("Singapore", "2026-11-06", 15_000),
+      ("Batam", "2027-05-02", 15_000),
+    ])
+    run = run_steady(plan, "--today 2026-11-05 --delay 1", ["2026-04-30", "2026-05-28"])
+    expect ending(run) == """
+      Fuel that a cleaning would save by 2027-06-30, with a delay of 1 day
+        port       date           cost  tonnes     saves  at least      gain
+        Singapore  2026-11-07  $15,000     241  $120,364   $96,433  $105,364
+        Batam      2027-05-03  $15,000     123   $61,595   $49,656   $46,595
+        Santos     2027-05-04  $15,000                                        over 180 days past the last usable day
+
+      Have the hull inspected first. If it's fouled, clean at Singapore on 2026-11-07, to gain about $105,364.
+
+      """
+  })
+}
+
+test "a delay of 0 changes nothing" with scenarios {
+  with_tool(() => {
+    plan = tern.plan(504.06, "2028-04-30", six_ports, legs_to_dry_dock)
+    run = run_steady(plan, "--today 2026-11-05 --delay 0 --schedule")
+    expect run == run_steady(plan, "--today 2026-11-05 --schedule")
+    expect ending(run) == """
+      Fuel that a cleaning would save by 2028-04-30
+        port       date           cost  tonnes     saves  at least      gain
+        Durban     2026-11-20  $30,000     463  $233,568  $189,273  $203,568
+        Singapore  2026-12-18  $24,000     514  $258,932  $212,344  $234,932
+        Qingdao    2027-04-10  $26,000     689  $347,129  $288,728  $321,129
+        Santos     2027-08-10  $60,000                                        over 180 days past the last usable day
+        Rotterdam  2027-10-15  $28,000                                        over 180 days past the last usable day
+        Norfolk    2028-03-20  $25,000                                        over 180 days past the last usable day
+
+      Best schedule
+        port       date           cost  tonnes     saves  at least      gain
+        Singapore  2026-12-18  $24,000     514  $258,932  $212,344  $234,932
+        Qingdao    2027-04-10  $26,000     239  $120,686   $97,718   $94,686
+        Rotterdam  2027-10-15  $28,000     153   $77,166   $62,480   $49,166  provisional
+        total                  $78,000          $456,784  $372,542  $378,784
+
+      Clean at Singapore on 2026-12-18, the first of 3 cleanings, to gain about $378,784.
+
+      """
+  })
+}
+
+test "a port that's delayed past the dry dock saves nothing" with scenarios {
+  with_tool(() => {
+    plan = tern.plan(500.0, "2027-01-31", six_ports[..2])
+    run = run_steady(plan, "--today 2026-11-05 --delay 60 --schedule")
+    expect ending(run) == """
+      Fuel that a cleaning would save by 2027-01-31, with a delay of 60 days
+        port       date           cost  tonnes   saves  at least      gain
+        Durban     2027-01-19  $30,000      17  $8,600    $7,107  -$21,400
+        Singapore  2027-02-16  $24,000       0      $0        $0  -$24,000
+
+      No cleaning is recommended: at no coming port is it shown to pay.
+
+      """
+  })
+}
+
+test "a year's delay makes the first cleaning provisional" with scenarios {
+  with_tool(() => {
+    plan = tern.plan(500.03, "2028-04-30", six_ports)
+    run = run_steady(plan, "--today 2026-11-05 --delay 365 --schedule")
+    expect ending(run) == """
+      Fuel that a cleaning would save by 2028-04-30, with a delay of 365 days
+        port       date           cost  tonnes  saves  at least  gain
+        Durban     2027-11-20  $30,000                                 over 180 days past the last usable day
+        Singapore  2027-12-18  $24,000                                 over 180 days past the last usable day
+        Qingdao    2028-04-09  $26,000                                 over 180 days past the last usable day
+        Santos     2028-08-09  $60,000                                 over 180 days past the last usable day
+        Rotterdam  2028-10-14  $28,000                                 over 180 days past the last usable day
+        Norfolk    2029-03-20  $25,000                                 over 180 days past the last usable day
+
+      Best schedule
+        port    date           cost  tonnes     saves  at least      gain
+        Durban  2027-11-20  $30,000     522  $261,253  $216,699  $231,253  provisional
+        total               $30,000          $261,253  $216,699  $231,253
+
+      No cleaning is recommended yet: the schedule's first is provisional.
+
+      """
+  })
+}
+
+test "a delay must be a whole number from 0 to 365" with scenarios {
+  with_tool(() => {
+    days = each("366", "-1", "1.5", "1e2", "7d", "soon", "99999999999999999999", "")
+    run = run_steady(tern.plan(500.0, "2028-04-30", six_ports), "--today 2026-11-05 --delay {days}")
+    expect run.exit_code == 2 and run.stdout == ""
+    expect run.stderr.lines()[0].contains("--delay")
+  })
+}
+
+test "a delay can't move a date past 9999-12-31, even with too few readings" with scenarios {
+  with_tool(() => {
+    plan = each(
+      tern.plan(500.0, "2028-04-30", six_ports, [("2027-12-01", "9999-12-31", 10.0, 7.0)]),
+      tern.plan(500.0, "2028-04-30", [("Santos", "9999-12-25", 0)]),
+    )
+    expect run_steady(plan, "--today {each("2026-11-05", "2026-10-09")} --delay 7")
+      == CommandResult {
+        exit_code: 1,
+        stderr: "hull: plan.json: --delay would move a date past 9999-12-31\n",
+      }
+  })
+}
+
+test "bad legs are refused by the plan's own dates, even if the delay is too long too"
+    with scenarios {
+  with_tool(() => {
+    (from, speed, message) = each(
+      ("2027-01-19", 12.0, "two legs share the day 2027-01-19"),
+      (
+        "2027-01-20",
+        15.0,
+        "of the legs, the one from 2027-01-20 has a speed or draft that the curves don't cover",
+      ),
+    )
+    plan = tern.plan(500.0, "2028-04-30", six_ports, [
+      ("2026-12-18", "2027-01-20", 11.0, 9.5),
+      (from, each("2027-01-25", "9999-12-31"), speed, 12.0),
+    ])
+    expect run_steady(plan, "--today 2026-11-05 --delay 30")
+      == CommandResult { exit_code: 1, stderr: "hull: plan.json: {message}\n" }
+  })
+}
+
 const on_files = "ship.json log.csv plan.json --today 2026-12-01"
 
 // Cuts the file to `size` bytes just before the run's file operation of that number, if it has one.

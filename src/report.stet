@@ -2,7 +2,7 @@
 import printf
 import unicode
 import ./advice { Advice, Decision, Quote, max_days_ahead }
-import ./plan { Plan, Port }
+import ./plan { Delay, Plan, Port }
 import ./saving { Saving }
 import ./schedule { Cleaning }
 import ./ship { Ship }
@@ -11,14 +11,14 @@ import ./verdict { Tally, Verdict }
 
 const max_bar = 60
 
-pub fn report(ship: Ship, plan: Plan, tally: Tally, advice: Advice) -> Text {
+pub fn report(ship: Ship, plan: Plan, delay: Delay, tally: Tally, advice: Advice) -> Text {
   var sections: List<Text> = [
     "{printf.replace_control_chars(ship.name)}\n",
     readings_section(tally),
     trend_section(advice.history),
   ]
   if not advice.current().days.is_empty() { sections.push(months_section(advice.current())) }
-  if not advice.quotes.is_empty() { sections.push(ports_section(plan, advice.quotes)) }
+  if not advice.quotes.is_empty() { sections.push(ports_section(plan, delay, advice.quotes)) }
   if advice.decision is :scheduled(cleanings) { sections.push(schedule_section(cleanings)) }
   sections.push("{conclusion(advice)}\n")
   sections.join("\n")
@@ -90,7 +90,7 @@ fn months_section(period: Period) -> Text {
   section("By month since {period.cleaned}", unicode.format_table(rows, [:left, :right]))
 }
 
-fn ports_section(plan: Plan, quotes: [Quote]) -> Text {
+fn ports_section(plan: Plan, delay: Delay, quotes: [Quote]) -> Text {
   var rows = List<List<Text>>()
   for quote in quotes {
     var row = port_cells(quote.port)
@@ -104,7 +104,11 @@ fn ports_section(plan: Plan, quotes: [Quote]) -> Text {
     rows.push(row)
   }
 
-  section("Fuel that a cleaning would save by {plan.savings_until}", savings_table(rows))
+  with_delay = if delay > 0 { ", with a delay of {delay.with_noun("day", "days")}" } else { "" }
+  section(
+    "Fuel that a cleaning would save by {plan.savings_until}{with_delay}",
+    savings_table(rows),
+  )
 }
 
 fn schedule_section(cleanings: [Cleaning]) -> Text {
