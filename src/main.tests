@@ -2,7 +2,7 @@
 import sim
 import server/scenarios { CommandResult, run_command }
 import ./plan { Dollars }
-import ./samples { calm_days, date, header, lines_of_every_verdict, ship_file }
+import ./samples { calm_days, date, header, later, lines_of_every_verdict, ship_file }
 import ./tern
 
 const plan_file: [u8] = embed "../example/plan.json"
@@ -903,6 +903,75 @@ test "bad legs are refused by the plan's own dates, even if the delay is too lon
     ])
     expect run_steady(plan, "--today 2026-11-05 --delay 30")
       == CommandResult { exit_code: 1, stderr: "hull: plan.json: {message}\n" }
+  })
+}
+
+test "a delayed report is that of a plan with every date retyped" with scenarios {
+  with_tool(() => {
+    days = each(2, 23, 137)
+    options = "--today 2026-11-05 --schedule"
+    plan = tern.plan(500.0, "2028-04-30", six_ports, legs_to_dry_dock)
+    retyped = plan.split('"')
+      .map(word => {
+        if word != "2028-04-30" and time.Date.parse(word) is some(day) {
+          "{later(day, days)}"
+        } else {
+          "{word}"
+        }
+      })
+      .join("\"")
+    expect run_steady(plan, "{options} --delay {days}").stdout
+      == run_steady(retyped, options).stdout
+        .replace("by 2028-04-30", "by 2028-04-30, with a delay of {days} days")
+  })
+}
+
+// A free cleaning at Port Hedland would beat any other, if the ship could go back there.
+test "a port that the ship has left moves with the rest, and stays passed" with scenarios {
+  with_tool(() => {
+    (days, moved) = each((3, "2026-11-04"), (4, "2026-11-05"), (24, "2026-11-25"))
+    plan = tern.plan(500.0, "2027-06-30", [("Port Hedland", "2026-11-01", 0)])
+    run = run_steady(plan, "--today 2026-11-05 --delay {days} {each("", "--schedule")}")
+    expect ending(run) == """
+      Fuel that a cleaning would save by 2027-06-30, with a delay of {days} days
+        port          date        cost  tonnes  saves  at least  gain
+        Port Hedland  {moved}    $0                                 already passed
+
+      No cleaning is recommended: at no coming port is it shown to pay.
+
+      """
+  })
+}
+
+// The log runs on past this today, so a delay that moved today would use more of it.
+test "a delay changes nothing about the readings, the trend or the audit" with scenarios {
+  with_tool(() => {
+    plan = tern.plan(500.0, "2028-04-30", six_ports, legs_to_dry_dock)
+    on_time = run_steady(plan, "--today 2026-10-20 --audit on_time.csv")
+    delayed = run_steady(plan, "--today 2026-10-20 --audit delayed.csv --delay {each(30, 365)}")
+    expect on_time.stdout.trim_suffix(ending(on_time))
+      == delayed.stdout.trim_suffix(ending(delayed))
+    audit = scenarios.read_file("on_time.csv") else panic("it was written")
+    expect audit.contains(",future,") and scenarios.read_file("delayed.csv") == audit
+  })
+}
+
+test "a leg that's delayed to the dry dock counts for nothing, and a day sooner it counts"
+    with scenarios {
+  with_tool(() => {
+    (days, counts) = each((9, true), (10, false))
+    options = "--today 2026-11-05 --schedule --delay {days}"
+    plan = tern.plan(500.0, "2028-04-30", six_ports, [("2028-04-20", "2028-04-30", 14.0, 12.0)])
+    without = run_steady(tern.plan(500.0, "2028-04-30", six_ports), options)
+    expect (ending(run_steady(plan, options)) != ending(without)) == counts
+  })
+}
+
+test "today doesn't move, so it may be the calendar's last day" with scenarios {
+  with_tool(() => {
+    plan = tern.plan(500.0, "9999-12-31", [("Santos", "9999-12-24", 0)])
+    expect ending(run_steady(plan, "--today 9999-12-31 --schedule --delay 7"))
+      .contains("already passed")
   })
 }
 
