@@ -168,6 +168,34 @@ pub proof fn cleaned_fouling_is_forgotten(
   }
 }
 
+spec fn was_still_to_come(port: Port, written: Plan, today: time.Date, delay: Delay) -> Bool {
+  any planned in written.ports { planned.date >= today and planned.is_delayed(delay, port) }
+}
+
+// Rules 4 and 9, by the dates that the user wrote. No delay sends the ship back to a port.
+pub proof fn a_port_once_left_stays_left(
+  ship: Ship,
+  days: [Day],
+  written: Plan,
+  itinerary: Itinerary,
+  today: time.Date,
+  delay: Delay,
+  goal: Goal,
+) {
+  require assess.dates_rise(days)
+
+  claim if written.delayed(delay) returns some(plan)
+      and advise(ship, days, plan, itinerary, today, delay, goal) returns advice {
+    match advice.decision {
+      :clean_at(port, _) => was_still_to_come(port, written, today, delay)
+      :scheduled(cleanings) => every cleaning in cleanings {
+        was_still_to_come(cleaning.port, written, today, delay)
+      }
+      :too_few_readings | :no_port_pays => true
+    }
+  }
+}
+
 // All that a saving depends on.
 type Outlook {
   line: Line,

@@ -110,6 +110,11 @@ fn run(options: Options) {
     ship.last_cleaning() <= today and 0 <= time.days_between(today, plan.savings_until) <= 3653
   }
 
+  // The harm: a plan that has moved by one delay and is judged by another.
+  claim before advise(_, _, plan, _, _, delay, _) {
+    delay == options.delay and Plan.delayed(_, delay) returned some(plan)
+  }
+
   today = options.today else time.date(Clock.now())
   ship = options.read_json<Ship>(options.ship)
   if ship.last_cleaning() > today {

@@ -27,8 +27,43 @@ pub fn Plan.is_too_long(self, today: time.Date) -> Bool {
   time.days_between(today, @savings_until) > 3653
 }
 
+pub spec fn is_later_by(delay: Delay, date: time.Date, moved: time.Date) -> Bool {
+  time.epoch_day(moved) == time.epoch_day(date) + delay
+}
+
+spec fn can_move(delay: Delay, date: time.Date) -> Bool {
+  time.epoch_day(date) + delay <= time.epoch_day(time.Date { year: 9999, month: 12, day: 31 })
+}
+
+pub spec fn Port.is_delayed(self, delay: Delay, moved: Port) -> Bool {
+  is_later_by(delay, @date, moved.date)
+    and moved.name == @name
+    and moved.cleaning_usd == @cleaning_usd
+}
+
+spec fn Leg.is_delayed(self, delay: Delay, moved: Leg) -> Bool {
+  is_later_by(delay, @from, moved.from)
+    and is_later_by(delay, @until, moved.until)
+    and identical(moved.speed_kn, @speed_kn)
+    and identical(moved.draft_m, @draft_m)
+}
+
 // The plan of a ship that's held up. It's none if a date would move past 9999-12-31.
 pub fn Plan.delayed(self, delay: Delay) -> Plan? {
+  claim (result is not none)
+    == (@ports.all(port => can_move(delay, port.date))
+      and @legs.all(leg => can_move(delay, leg.until)))
+
+  claim if result is some(moved) {
+    identical(moved, Plan { ..self, ports: moved.ports, legs: moved.legs })
+      and moved.ports.size == @ports.size
+      and moved.legs.size == @legs.size
+      and every at, port in @ports { port.is_delayed(delay, moved.ports[at]) }
+      and every at, leg in @legs { leg.is_delayed(delay, moved.legs[at]) }
+  }
+
+  claim if delay == 0 { result is some(same) and identical(same, self) }
+
   var ports = List<Port>(), legs = List<Leg>()
   for port in @ports {
     ports.push(Port { ..port, date: try port.date.plus_days(delay) })
