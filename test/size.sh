@@ -76,4 +76,13 @@ table, conclusion = report.split("Best schedule\n")[1].split("\n\n")
 assert len(rows) > 100 and [sum(column) for column in zip(*rows)] == total
 assert all(cost < at_least <= saves == cost + gain for cost, saves, at_least, gain in rows)
 assert conclusion.endswith(f"the first of {len(rows)} cleanings, to gain about ${total[3]:,}.\n")
+
+# The longest delay moves the first port past the 180 days, and the last tenth past the dry dock.
+report = subprocess.check_output([os.environ["PROGRAM"], *command, "--delay", "365"], encoding="utf-8")
+ports, table, conclusion = report.split(", with a delay of 365 days\n")[1].split("\n\n")
+dates = re.findall(r"\d{4}-\d\d-\d\d", ports)
+assert len(dates) == 2000 and dates[0] == "2028-01-08"
+dates = re.findall(r"(\d{4}-\d\d-\d\d) .* provisional", table)
+assert len(dates) == len(table.splitlines()) - 3 > 100 and dates[-1] < "2037-01-08"
+assert conclusion == "No cleaning is recommended yet: the schedule's first is provisional.\n"
 PY
