@@ -2,7 +2,7 @@
 
 `hull` strips wind, waves and cargo weight out of a ship's minute-by-minute power log, fits the
 fouling that remains between cleanings, and says at which coming port a cleaning pays best. It can
-also schedule every cleaning over the coming voyages.
+also schedule every cleaning over the coming voyages, and show what a delay would do.
 
     stet build -o tmp/hull
     python3 example/make_log.py > tmp/log.csv    # two made-up years, in about 20 seconds
@@ -71,6 +71,33 @@ what grew since the one before, and each must pay even by its "at least". One th
 past the last usable day is *provisional*. If the first is, no cleaning is recommended yet, even
 where a nearer one would pay. Ten years with 2,000 ports and as many legs take about 40 ms, and the
 time grows with the square of the ports.
+
+## Asking what a delay would do
+`--delay DAYS` is for a ship that's held up from today, for 0 to 365 days. Each port's `date`, and each
+leg's `from` and `until`, moves that many days later. `savings_until` and today stay where they are.
+The savings, the 180 days and *provisional* go by the moved dates, with `--schedule` or without:
+
+    tmp/hull example/ship.json tmp/log.csv example/plan.json --today 2027-01-08 --delay 24
+
+    …
+
+    Fuel that a cleaning would save by 2027-09-01, with a delay of 24 days
+      port          date           cost  tonnes     saves  at least      gain
+      Port Hedland  2027-01-21  $61,000                                        already passed
+      Qingdao       2027-02-07  $54,000     416  $233,134  $204,956  $179,134
+      Singapore     2027-02-22  $27,000     402  $225,306  $198,592  $198,306
+      Santos        2027-04-01  $33,000     355  $199,044  $176,352  $166,044
+      Rotterdam     2027-07-14  $92,000                                        over 180 days past the last usable day
+      Norfolk       2027-08-12  $40,000                                        over 180 days past the last usable day
+
+    Clean at Singapore on 2027-02-22, to gain about $198,306.
+
+**The hull is taken to foul at its usual rate during the wait,** though a hull at anchor can foul
+faster.
+
+A port that the plan dates before today has been left, so it stays "already passed" wherever its date
+moves to, as Port Hedland does here. If the ship is still waiting to get into one, date it today. A
+delay that would move a date past 9999-12-31 is refused with code 1.
 
 ## The three files
 **The log** is CSV. It has these columns in any order, and may have others. Exports can be joined
@@ -153,6 +180,12 @@ Proved, for every run that finishes:
   It gains at least as much as any port that pays in the table, and its totals are its cleanings'
   exact sums. The order of the ports, the estimates, the choice between equal gains and the printing
   are only tested.
+- **A delay moves the plan, and never brings back a port.** The advice is given the plan with each
+  port's date and both ends of each leg exactly that many days later, and nothing else changed, so
+  `savings_until` stays. A delay of 0 leaves the plan as it is. Moving fails exactly when a date would
+  pass 9999-12-31. A recommended or scheduled port is one that the plan, as it's written, dates today
+  or later. Above, a port that's "in the past" or "ahead" goes by that date too. Reading the option,
+  taking the fuel from the moved legs, the messages and the table's title are only tested.
 - **Inspect first.** The conclusion begins "Have the hull inspected first." exactly when a port is
   chosen, or a schedule whose first cleaning isn't provisional, and either the last cleaning has under
   5 usable days in the 30 after it, or a sudden change was found since. Finding the changes is only
@@ -183,6 +216,9 @@ Only tested:
 - The legs' fuel is that of their days one by one, and a leg's power is just what a reading would get.
   Legs that share a day, end too soon or are off the curves are refused. Without legs, the fuel is
   exactly the usual day's times the days.
+- A delayed report is that of a plan with every date retyped, but for its title and the ports already
+  left. Its readings, trend and audit are those without the delay, and a delay of 0 changes nothing.
+  A port or a leg that moves to `savings_until` or beyond counts for nothing.
 - On generated routes with many ties, the schedule is the one found by trying every set of ports.
 - If an input is cut short at any point in a run, the answer is for the file as it was or as it is
   now, or else the run fails and says that it changed.
