@@ -184,8 +184,8 @@ Proved, for every run that finishes:
   port's date and both ends of each leg exactly that many days later, and nothing else changed, so
   `savings_until` stays. A delay of 0 leaves the plan as it is. Moving fails exactly when a date would
   pass 9999-12-31. A recommended or scheduled port is one that the plan, as it's written, dates today
-  or later. Above, a port that's "in the past" or "ahead" goes by that date too. Reading the option,
-  taking the fuel from the moved legs, the messages and the table's title are only tested.
+  or later. Above, a port that's "in the past" or "ahead" goes by that date too. Reading the option and
+  the plan, taking the fuel from the moved legs, the messages and the table's title are only tested.
 - **Inspect first.** The conclusion begins "Have the hull inspected first." exactly when a port is
   chosen, or a schedule whose first cleaning isn't provisional, and either the last cleaning has under
   5 usable days in the 30 after it, or a sudden change was found since. Finding the changes is only
