@@ -152,44 +152,44 @@ These can still mislead it without a warning. The figures are from simulated log
 A jump that's under 5 usable days old is missed, or understated and dated too early.
 
 ## What's proved, and what's tested
+The proofs are about what the program decides. Reading the options and the two JSON files, handing
+them and the log's days to the advice, and printing the report are only tested. So are the savings:
+the proofs take the two estimates, "saves" and "at least", as given.
+
+Below, a cleaning *pays* if both estimates are more than its cost. A port is *ahead* if the plan dates
+it today or later, before any delay.
+
 Proved, for every run that finishes:
-- **The counts add up.** For a log file that doesn't change during the run, the counts of used and
-  rejected readings add up to the number of lines after the header that aren't blank. That covers
-  cutting the file into pieces, the fast parser, the sort, and joining the pieces again. Finding the
-  header's end and the file's size, cutting a pipe into pieces, and printing the counts are only tested.
-- **No minute is judged twice,** however the log is ordered, repeated or cut. Each count is the number
-  of readings that were judged to have that verdict, and the rest of the total is `unreadable` or
-  `duplicate`. Which verdict a reading deserves, even between those two, is only tested.
+- **The counts add up.** The counts of used and rejected readings add up to the number of lines after
+  the header that aren't blank, if the log file doesn't change during the run. Finding the header's
+  end and the file's size, and cutting up a log that comes through a pipe, are only tested.
+- **No minute is judged twice,** however the log is ordered or repeated. Each count is the number of
+  readings that got that verdict, and the lines that weren't judged are `unreadable` or `duplicate`.
+  Which verdict a reading deserves, even between those two, is only tested.
 - **Too few readings.** The advice is "too few usable readings" exactly when fewer than 30 different
-  dates after the last cleaning each have 240 readings or more that were judged used.
+  dates after the last cleaning each have 240 used readings or more. Then there's no schedule either.
 - **Cleaned fouling is forgotten.** Each trend is fitted to the usable days between its cleaning and
-  the next, and to no others. The savings, the schedule, the recommendation and the call for an
-  inspection stay the same whatever the days up to the last cleaning were like, apart from the 30 days
-  after an earlier cleaning, which can set how clean a cleaning is taken to get the hull. This starts
-  from each day's count and sums. Adding up a day's excess and power is only tested, and so is
-  crediting a schedule's later cleanings with just what grew since the one before.
-- **A cleaning pays.** A recommended port is in the plan and isn't in the past, and both estimates of
-  its saving are more than its cost. Of the ports that the report prices, none that pays by both
-  estimates gains more, and if one pays, a port or a schedule is chosen. Which ports get a price, and
-  the estimates themselves, are only tested.
-- **A schedule pays.** Each scheduled cleaning is at a port in the plan that isn't in the past, and
-  both estimates of its saving are more than its cost. It's provisional exactly when it's over 180
-  days past the last usable day. There's no schedule on too few readings.
-- **The schedule is the best.** The search is given every port that's still ahead. No set of them in
-  which each cleaning pays by both estimates gains more, and if there's such a set, there's a schedule.
-  It gains at least as much as any port that pays in the table, and its totals are its cleanings'
-  exact sums. The order of the ports, the estimates, the choice between equal gains and the printing
-  are only tested.
-- **A delay moves the plan, and never brings back a port.** The advice is given the plan with each
-  port's date and both ends of each leg exactly that many days later, and nothing else changed, so
-  `savings_until` stays. A delay of 0 leaves the plan as it is. Moving fails exactly when a date would
-  pass 9999-12-31. A recommended or scheduled port is one that the plan, as it's written, dates today
-  or later. Above, a port that's "in the past" or "ahead" goes by that date too. Reading the option and
-  the plan, taking the fuel from the moved legs, the messages and the table's title are only tested.
-- **Inspect first.** The conclusion begins "Have the hull inspected first." exactly when a port is
-  chosen, or a schedule whose first cleaning isn't provisional, and either the last cleaning has under
-  5 usable days in the 30 after it, or a sudden change was found since. Finding the changes is only
-  tested.
+  the next, and to no others. Days up to the last cleaning have no effect on the savings, the schedule
+  or the advice. The exception is the 30 days after an earlier cleaning, which can show how clean a
+  cleaning gets the hull. Adding up each day's excess and power is only tested, and so is crediting a
+  schedule's later cleanings with just what grew since the one before.
+- **A cleaning pays.** Each recommended or scheduled cleaning pays, and is at a port in the plan that's
+  ahead.
+- **No priced port does better.** If a port in the table pays, then a port or a schedule is chosen that
+  gains at least as much. That doesn't always mean advice to clean, since the schedule's first
+  cleaning may be provisional. Which ports get a price is only tested.
+- **The schedule is the best.** Of all the sets of ports ahead in which each cleaning pays, none gains
+  more, and if there's such a set, there's a schedule. Its totals are its cleanings' exact sums.
+  Putting the ports in order of date, and choosing between equal gains, are only tested.
+- **Provisional.** A scheduled cleaning is provisional exactly when it's over 180 days past the last
+  usable day. That a provisional first cleaning isn't recommended is only tested.
+- **A delay moves the plan.** Each port's date and both ends of each leg move exactly that many days
+  later, and nothing else in the plan changes. A delay of 0 leaves the plan as it is. Moving fails
+  exactly when a date would pass 9999-12-31. The advice is given a moved plan, but that it's moved just
+  once, and that the fuel comes from the moved legs, are only tested.
+- **Inspect first.** Advice to clean begins "Have the hull inspected first." exactly when the last
+  cleaning has under 5 usable days in the 30 after it, or a sudden change was found since. No other
+  advice begins that way. Finding the changes is only tested.
 - No advice is given if `savings_until` is before today or over ten years away, or if the last
   cleaning is after today. That the other dates are accepted is only tested.
 - The checks for stuck sensors and maneuvering see readings in order of time, one to a minute.
@@ -202,11 +202,11 @@ Checked as it runs:
   gaps of over a day, or the run fails. Other edits to the log during a run aren't noticed.
 
 Only tested:
-- `main` hands the log's days and today's date to the advice, and the report prints what they came to.
 - The log is judged in pieces, on all cores. However it's ordered and cut, the verdicts, the days'
   sums and the audit are exactly those of judging it whole. Nothing about the audit's rows is proved.
 - Of several lines in one minute, the first is the one that's kept, with its own values.
-- Joined exports are never read by another export's header.
+- Joined exports are never read by another export's header. The tests miss two cases where they are,
+  which [REVIEWS.md](REVIEWS.md) lists as bugs.
 - A sensor that's frozen all day makes no usable day, however often its cell is empty or out of range.
 - Corrected power is within 0.01% of a plain F64 version's, on generated ships and weather.
 - The masks, the fast parser's times and values, and the audit's wording are those of plain versions.
@@ -223,4 +223,5 @@ Only tested:
 - If an input is cut short at any point in a run, the answer is for the file as it was or as it is
   now, or else the run fails and says that it changed.
 - On simulated voyages, the true rate of fouling is found, and a clean hull in a stormy, laden winter
-  is left alone. It hasn't been tried on a real ship's log.
+  is left alone. With only a few months of log, a clean hull is sometimes sent for cleaning, as
+  REVIEWS.md shows. It hasn't been tried on a real ship's log.
