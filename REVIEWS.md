@@ -81,3 +81,65 @@ Each of these follows the written rules, was seen, and could hurt a user.
    new last column, the run fails instead.
 8. **A comment can stop the run.** The line `# recalibrated: draft_m, speed_kn, power_kw` fails it as
    "a later header", and the message gives no line number.
+
+## 2027-01-09, a second look, at 2c1f3f4
+One small bug, which takes a slip by the user as well. No wrong count, verdict or sum was found. The
+code hasn't changed since the review above, so its two bugs are still open.
+
+`log.csv` and the defaults are as above, and `clean.csv` is the clean hull's log.
+
+### Tried
+- The fast parser against the CSV library's path, on about 2,200 logs with mixed offsets, fractions,
+  quotes, line endings and damaged bytes. The reports and audits were the same.
+- The seams between pieces, on about 4,200 logs that were full of stuck sensors, dropouts and gaps,
+  and were reversed, reordered or overlapped. From a file or a pipe, each verdict was a separate model's.
+- About 400 of all those ran without AVX-512, under valgrind. `log.csv` got the same report and audit
+  there, and on one core.
+- Logs with a reading every second, 1,000 columns, 20 ships, a header before every row, or wild dates.
+  Each took under a second. Also byte-order marks, UTF-16, bare CRs, and odd numbers and dates in JSON.
+- `--audit` onto a link, a named pipe and a folder, from three runs at once, and killed while writing.
+  The old audit was always kept or replaced whole.
+- Faulty wind sensors and meters, long outages, and fouling that levels off or speeds up.
+
+### Bug
+**`--audit` destroys the log when it's standard input and a line has already been read.** The program
+refuses a log with a comment above its header, and this is a usual way to skip one:
+
+    (echo '# exported'; cat log.csv) > x.csv
+    { read -r comment; tmp/main example/ship.json - example/plan.json --today 2027-01-08 --audit x.csv; } < x.csv
+
+- Right: code 2 and "--audit is one of the inputs", with x.csv left alone, as it is without the `read`.
+  NOTES.md says that an `--audit` file that's one of the inputs is refused.
+- Seen: code 0, and x.csv now holds the audit, so the readings are lost. It's the same with `<> x.csv`.
+  This is close to item 6 above, but there's no pipe here: standard input is the file itself.
+
+### For the owner to decide
+Each of these follows the written rules, was seen, and could hurt a user. README.md's limits don't
+give any of them.
+
+1. **Five hours can get a clean hull cleaned, after a long outage.** This log stops in March, but for
+   five hours in December at 15% more power, as shallow water might take:
+
+       awk -F, -v OFS=, 'NR==1 || $1<"2026-04"; $1~/2026-12-30T0[0-4]/ {$3*=1.15; print}' clean.csv
+
+   It gets +15.7% ±4.7 and "Clean at Singapore on 2027-01-29, to gain about $260,697", with no sudden
+   change and no inspection. That one day both sets the slope and restarts the 180 days. Should some
+   of the 30 usable days have to be recent?
+2. **Fouling that slows the ship to below its curves is never seen.** From November, this hull needs
+   60% more power, and sails at under 9 kn:
+
+       awk -F, -v OFS=, 'NR>1 && $1>="2026-11" && $2+0>4 && $3+0>0 {$2*=.64; $3*=.64^3*1.6} 1' clean.csv
+
+   It gets +0.3%, and "No cleaning is recommended: at no coming port is it shown to pay." With the
+   curves extended down to 6 kn, a cleaning gains $769,137. A dead anemometer likewise hid a 25% jump,
+   worth $449,455. The only signs are a larger count of rejections, and a trend dated 2026-10-31.
+   Should the advice say so when the latest weeks under way were all rejected?
+3. **A wind sensor that reads low makes weather pass for fouling.** At 20% low from September, the
+   clean hull gets "Clean at Singapore on 2027-01-29, to gain about $47,521", and at 30% low $73,111.
+   So does a power meter that reads 3% high from then ($42,236). None of the three says to inspect.
+4. **Two ships in one log get the first one's advice.** With `clean.csv` joined before `log.csv`, and
+   a `ship` column that tells them apart, no cleaning is recommended. In the other order, one gains
+   $210,141. The only sign is the count of `duplicate` lines, which doesn't say that their values differ.
+5. **Fouling that has leveled off is taken to keep growing.** A hull that reached +15% in July and
+   stayed there is reported at +20.5% ±2.8, and growing by 1.64% in 30 days. README.md says that a
+   schedule assumes steady fouling, but one cleaning's price does too, and nothing warns of a poor fit.
