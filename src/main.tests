@@ -210,6 +210,52 @@ test "a log whose columns change partway is refused" with scenarios {
   })
 }
 
+fn expect_other_header(lines: [Str], line: Int) {
+  log = "{lines.join("\n")}\n"
+  scenarios.write_file("joined.csv", log)
+  (name, input) = each(("joined.csv", ""), ("-", log))
+  expect run_command("ship.json {name} plan.json --today 2026-11-05", input: input)
+    == CommandResult {
+      exit_code: 1,
+      stderr: "hull: {name}: line {line}: a later header has different columns from the first\n",
+    }
+}
+
+test "a later header is refused if its first name only ends like the first header's"
+    with scenarios {
+  with_tool(() => {
+    lines: [Str] = [
+      "speed_kn,time,power_kw,wind_kn,wind_deg,draft_m,ground_speed_kn",
+      "12,2026-05-02 00:00,4000,12,0,12,12.3",
+      "12.1,2026-05-02 00:01,4010,13,1,12,12.4",
+      "ground_speed_kn,time,power_kw,wind_kn,wind_deg,draft_m,speed_kn",
+      "12.3,2026-09-01 00:00,4200,12,0,12,12",
+    ]
+    expect_other_header(lines, 4)
+  })
+}
+
+test "so is one with other names, another order in capitals, or a new first column" with scenarios {
+  with_tool(() => {
+    other = each(
+      "Time,sog_kn,shaft_kw,aws_kn,awa_deg,draught_m",
+      "time,sog_kn,shaft_kw,aws_kn,awa_deg,draught_m",
+      "Time,Speed_kn,Power_kW,Wind_deg,Wind_kn,Draft_m",
+      "ship,{header}",
+    )
+    lines: [Str] = [
+      header,
+      "2026-05-02 00:00,12,4000,12,0,12",
+      "",
+      header,
+      "2026-07-01 00:00,12,4100,12,0,12",
+      other,
+      "2026-09-01 00:00,12.3,4200,12,0,12",
+    ]
+    expect_other_header(lines, 6)
+  })
+}
+
 test "sudden changes are listed by date under the table, and explained once" with scenarios {
   with_tool(() => {
     earlier = calm_days(date("2025-06-01"), 30, day => if day < 10 { 0.3 } else { 0.1 })
