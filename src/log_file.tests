@@ -34,19 +34,21 @@ test "a log that becomes shorter fails" {
 
 // Each column has a value of its own, so one that's read from the wrong place shows.
 fn cell_under(title: Str, minute: Int) -> Text {
-  match title {
+  match title.lower_ascii() {
     "time" => "{Moment.from_ms(minute * 60_000)}"
     "speed_kn" => "1"
     "power_kw" => "2"
     "wind_kn" => "3"
     "wind_deg" => "4"
     "draft_m" => "5"
+    "local_time" => "{Moment.from_ms((minute + 480) * 60_000)}"
+    "note" => ["", "on time", `"calm, fog"`][minute / 3 % 3]
     else => "6"
   }
 }
 
 // It has three readings. Without a last line break, it runs into the header of the next export.
-fn any_export(edit rng: random.Rng, titles: [Str], first_minute: Int) -> Text {
+fn any_export(edit rng: random.Rng, titles: [Text], first_minute: Int) -> Text {
   quote = ["", "\""][rng.below(2)]
   var rows: List<Text> = [titles.map(title => "{quote}{title}{quote}").join(",")]
   for minute in first_minute..first_minute + 3 {
@@ -55,6 +57,29 @@ fn any_export(edit rng: random.Rng, titles: [Str], first_minute: Int) -> Text {
 
   ending = ["\n", "\r\n"][rng.below(2)]
   "{["", "\u{feff}"][rng.below(2)]}{rows.join(ending)}{["", ending][rng.below(2)]}"
+}
+
+const spare_titles: [Str] = ["note", "ground_speed_kn", "local_time", "rpm"]
+
+// It may be the same as `first`, and it keeps at least one of the six names.
+fn any_later_titles(edit rng: random.Rng, first: [Text]) -> List<Text> {
+  var titles = copy first
+  at = [0, titles.size - 1, rng.below(titles.size)][rng.below(3)]
+  match rng.below(14) {
+    0 => rng.shuffle(edit titles)
+    1 => titles.swap(at, rng.below(titles.size))
+    2 => titles[at] = "sog_kn"
+    3 => titles[at] = "raw_{titles[at]}"
+    4 => titles.insert(at + rng.below(2), ["ship", ""][rng.below(2)])
+    5 => titles.remove_range(at, at + 1)
+    6 => {
+      kept = titles.first_where(title => not spare_titles.has(title)) else panic("it has six")
+      titles = titles.map(title => if title == kept { "{title}" } else { "{title}_2" })
+    }
+    else => {}
+  }
+
+  if rng.chance(0.5) { titles } else { titles.map(title => title.upper_ascii()) }
 }
 
 fn pieces_of(text: Str, is_piped: Bool, piece_bytes: PieceBytes) -> List<Logbook> {
@@ -68,28 +93,33 @@ fn pieces_of(text: Str, is_piped: Bool, piece_bytes: PieceBytes) -> List<Logbook
   List.filled_by(log.piece_count(), index => log.piece(index))
 }
 
-test "in joined exports, a value is read as its own header says, or the log is refused" (
+test "joined exports are read if their columns agree, or else the first other header is named" (
   seed: u32,
   is_piped: Bool,
 ) {
-  var rng = random.new(seed), first = "{header}{",note".repeat(rng.below(3))}".split(',').list()
+  var rng = random.new(seed), first: List<Text> = header.split(',').map(title => copy title)
+  for _ in 0..rng.below(3) { first.push(spare_titles[rng.below(spare_titles.size)]) }
   rng.shuffle(edit first)
-  var second = copy first
-  match rng.below(6) {
-    0 => rng.shuffle(edit second)
-    1 => second.swap(rng.below(first.size), rng.below(first.size))
-    2 => second[rng.below(first.size)] = "sog_kn"
-    3 => second.insert(rng.below(first.size + 1), "rpm")
-    else => {}
+
+  var text = any_export(edit rng, first, 0), other_line: Int? = none, whole_rows = 3
+  for export in 1..=3 {
+    titles = any_later_titles(edit rng, first)
+    if other_line is none and titles.map(title => title.lower_ascii()) != first {
+      other_line = text.count("\n") + 1
+    }
+
+    whole_rows += if text.ends_with("\n") { 3 } else { 2 }
+    text.add(any_export(edit rng, titles, 3 * export))
   }
 
-  text = any_export(edit rng, first, 0) + any_export(edit rng, second, 3)
-  pieces = pieces_of(text, is_piped, Size(rng.between(1, 400))) catch HeaderError.changes {
-    expect second != first
+  pieces = pieces_of(text, is_piped, Size(rng.between(1, 400))) catch HeaderError(problem) {
+    line = other_line else panic("it was refused, though the headers agree")
+    expect "{problem}" == "line {line}: a later header has different columns from the first"
     return
   }
 
-  if second == first { expect pieces.sum(piece => piece.readings.size()) >= 5 }
+  expect other_line is none
+  expect pieces.sum(piece => piece.readings.size()) == whole_rows
   for piece in pieces {
     got = piece.readings
     for i in 0..got.size() {
