@@ -27,13 +27,17 @@
 12. Without `--delay`, or with a delay of 0, every answer is for the plan as it's written.
 13. A delay changes nothing about the readings, the trend or the audit, and no saving counts a day
     from `savings_until` on.
+14. No export is read by another's header, if its own has one of the six names.
 
 ## Other rules that a user would notice
 A reading that has several faults gets the reason that the report lists first.
 
 - A reading is one line, so a quoted cell can't hold a line break. Blank lines aren't readings.
-- A later header, which is a line with no valid reading and two or more of the columns' names, is
-  `unreadable` if it ends with the first header's columns. Any other fails the run with code 1.
+- A later header's columns are compared with all of the first's, even those that aren't needed. Quotes
+  and spaces around a name don't count. The first header's six names must still be in lower case.
+- A later header may share a line with a row, whole or cut short. Text just before it that's no row's,
+  that ends in `_`, or that's a word in a needed column, is taken for part of the header, so the run
+  fails. `NaN`, `NA`, `N/A`, `null` and `none` aren't words.
 - A log file is read up to the size that it had when it was opened, and parts of it may be read twice.
   If it's found to have shrunk, or its times to have changed in between, the run fails with code 2,
   and says that the log changed while it was being read. A JSON file that shrinks fails likewise.

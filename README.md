@@ -100,8 +100,7 @@ moves to, as Port Hedland does here. If the ship is still waiting to get into on
 delay that would move a date past 9999-12-31 is refused with code 1.
 
 ## The three files
-**The log** is CSV. It has these columns in any order, and may have others. Exports can be joined
-end to end if they have the same columns in the same order.
+**The log** is CSV. It has these columns in any order, and may have others.
 
 | Column | Meaning |
 |-|-|
@@ -110,6 +109,11 @@ end to end if they have the same columns in the same order.
 | `power_kw` | shaft power |
 | `wind_kn`, `wind_deg` | the wind as it's felt on board, where 0 degrees is dead ahead |
 | `draft_m` | mean draft |
+
+Exports can be joined end to end. A line with no valid reading is a *later header* if any cell is one
+of these six names, capitals aside. If it has the first header's columns in the same order and no
+others, it's just `unreadable`, even on the end of a row that had no line break. Any other fails the
+run with code 1, and the first is named by its line, numbered as in the audit.
 
 **The ship** is like [example/ship.json](example/ship.json). `curves` has the clean hull's power in a
 calm, at one draft or more, lightest first. `laden_frontal_area_m2` is the area above water at the
@@ -148,6 +152,10 @@ These can still mislead it without a warning. The figures are from simulated log
   cleaned.
 - **A wrong draft.** Left at ballast while the ship is laden, it makes cargo pass for 37% of fouling.
 - **A frozen sensor with glitches.** It's missed if each hour has one that's in range, such as a 0.
+- **A later header with none of the six names** isn't noticed, and its rows are read by the first one.
+- **A header that's joined onto words,** such as a note with no line break, has no clear start. After
+  the note `fog`, a first column `localtime` passes for `time`. After a comment, a header whose only
+  known name is its first isn't noticed.
 
 A jump that's under 5 usable days old is missed, or understated and dated too early.
 
@@ -205,8 +213,8 @@ Only tested:
 - The log is judged in pieces, on all cores. However it's ordered and cut, the verdicts, the days'
   sums and the audit are exactly those of judging it whole. Nothing about the audit's rows is proved.
 - Of several lines in one minute, the first is the one that's kept, with its own values.
-- Joined exports are never read by another export's header. The tests miss two cases where they are,
-  which [REVIEWS.md](REVIEWS.md) lists as bugs.
+- Joined exports are read in full if their headers agree. Otherwise the run fails and names the first
+  header that differs, within the limits above.
 - A sensor that's frozen all day makes no usable day, however often its cell is empty or out of range.
 - Corrected power is within 0.01% of a plain F64 version's, on generated ships and weather.
 - The masks, the fast parser's times and values, and the audit's wording are those of plain versions.

@@ -73,8 +73,15 @@ pub fn Log.hold(take reader: io.Reader) -> Log {
     Stream.next,
     :in_order,
     List<Logbook>(),
-    text => logbook_from(parser.parse_lines(layout, text)),
-    (edit pieces, take piece) => pieces.push(piece),
+    text => {
+      batch = parser.parse_lines(layout, text)
+      (batch.other_header, Logbook.new(batch))
+    },
+    (edit pieces, take parsed) => {
+      (other_header, piece) = take parsed
+      if other_header is some(line) { fail changes_at(pieces.sum(each => each.line_count) + line) }
+      pieces.push(piece)
+    },
   )
 
   :held(pieces)
@@ -85,12 +92,7 @@ fn read_header(edit reader: io.Reader) -> Layout {
 }
 
 // Each piece is read by the log's first header, so no piece may have one that differs.
-fn logbook_from(take batch: Batch) -> Logbook {
-  claim if succeeds { result.size() == batch.size() }
-
-  if batch.has_other_header { fail HeaderError.changes }
-  Logbook.new(batch)
-}
+fn changes_at(lines_after_header: Int) -> HeaderError { :changes(lines_after_header + 2) }
 
 type Stream { reader: io.Reader, lines: streams.LineReader }
 
@@ -128,7 +130,11 @@ pub fn Log.piece(self, index: Size) -> Logbook {
   }
 
   match self {
-    :file(body) => logbook_from(body.parse_piece(index))
+    :file(body) => {
+      batch = body.parse_piece(index)
+      if batch.other_header is some(line) { fail body.first_change(index, line) }
+      Logbook.new(batch)
+    }
     :held(pieces) => pieces[index]
   }
 }
@@ -137,6 +143,19 @@ pub fn Log.piece(self, index: Size) -> Logbook {
 pub fn Log.changed_error(self) -> io.Error {
   :file(body) = self else panic("a piece that's held can't change")
   body.file.error(:changed)
+}
+
+// The failure for another header on this line of a piece. The pieces before it are read again, to
+// count their lines, and since one of them may have such a header too.
+fn Body.first_change(self, index: Size, line: Int) -> HeaderError {
+  var lines_before = 0
+  for earlier in 0..index {
+    batch = @parse_piece(earlier)
+    if batch.other_header is some(first) { return changes_at(lines_before + first) }
+    lines_before += batch.line_count
+  }
+
+  changes_at(lines_before + line)
 }
 
 fn Body.parse_piece(self, index: Size) -> Batch {

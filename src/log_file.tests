@@ -128,3 +128,10 @@ test "joined exports are read if their columns agree, or else the first other he
     }
   }
 }
+
+test "whichever piece fails first, the log's first other header is the one that's named" {
+  lines = calm_lines(date("2026-03-01"), 3, 0.1)
+  log = log_of("{lines}\n{header},rpm\n{lines}rpm,{header}", 52)
+  last = log.piece_count() - 2
+  expect log.piece(last) fails HeaderError.changes(6)
+}

@@ -2,6 +2,7 @@
 // stops the run: its line is set aside, and a bad cell becomes `missing`.
 import csv
 import time
+import ./later_header { folded_cells, is_other_header }
 import ./readings { Minute, Reading, Readings, Thousandths, missing, thousandths_of }
 import ./text_lines { is_blank, reading_count }
 
@@ -14,7 +15,8 @@ pub table Column | title: Literal {
   draft          | "draft_m"
 }
 
-pub type HeaderError = not_csv | lacks(Column) | repeats(Column) | changes
+// Lines are numbered as in the audit, where the first header is line 1.
+pub type HeaderError = not_csv | lacks(Column) | repeats(Column) | changes(line: Int)
 
 HeaderError is Shown {
   fn text(self) -> LogLine {
@@ -22,13 +24,16 @@ HeaderError is Shown {
       :not_csv => "the first line isn't a CSV header"
       :lacks(column) => "the header has no column {column.title}"
       :repeats(column) => "the header has the column {column.title} twice"
-      :changes => "a later header has different columns from the first"
+      :changes(line) => "line {line}: a later header has different columns from the first"
     }
   }
 }
 
-// Says which column each cell of a line belongs to. It's none for a cell that isn't needed.
-pub type Layout { pub readonly columns: List<Column?> }
+// Says which column each cell of a line belongs to.
+pub type Layout {
+  pub readonly columns: List<Column?>,  // none for a cell that isn't needed
+  pub readonly titles: List<Text>,      // in the form that a later header is compared in
+}
 
 pub fn Layout.from_header(header: [u8]) -> Layout {
   titles = cells_of(header) else fail HeaderError.not_csv
@@ -39,32 +44,11 @@ pub fn Layout.from_header(header: [u8]) -> Layout {
     if count > 1 { fail HeaderError.repeats(column) }
   }
 
-  Layout { columns }
+  Layout { columns, titles: folded_cells(header.utf8_lossy()) }
 }
 
 fn column_named(title: Str) -> Column? {
   Column.all.first_where(column => column.title == title.trim())
-}
-
-// Whether this line is a header whose readings can't be read as the first one's are. Where exports
-// were joined, it may be on the end of a line that had no line break, and so not be valid CSV.
-fn Layout.is_contradicted_by(self, line: [u8]) -> Bool {
-  cells = cells_of(line) else line.utf8_lossy().replace("\"", "").split(',').map(cell => copy cell)
-  if cells.count(cell => column_named(cell) is not none) < 2 { return false }
-  if cells.size < @columns.size { return true }
-
-  for index, title in cells.last_items(@columns.size) {
-    column = @columns[index] else continue
-    is_in_place = if index == 0 {
-      title.trim().ends_with(column.title)
-    } else {
-      column_named(title) == column
-    }
-
-    if not is_in_place { return true }
-  }
-
-  false
 }
 
 // What some lines of the log held. They're numbered from 0, and blank ones hold nothing.
@@ -72,7 +56,7 @@ pub type Batch {
   pub readonly readings: Readings = Readings.new(),
   pub readonly unreadable_lines: List<Int> = [],
   pub readonly line_count: Size = 0,
-  pub readonly has_other_header: Bool = false,  // among the unreadable lines
+  pub readonly other_header: Int? = none,  // the first unreadable line that has one
 }
   claim every line: Int { @times_listed(line) <= Int(0 <= line < @line_count) }
 
@@ -134,7 +118,7 @@ pub fn Batch.add_line(edit self, layout: Layout, line: [u8]) {
     some(reading) => @readings.push(reading)
     none => {
       @unreadable_lines.push(number)
-      if layout.is_contradicted_by(line) { @has_other_header = true }
+      if @other_header is none and is_other_header(layout, line) { @other_header = number }
     }
   }
 }

@@ -46,18 +46,15 @@ test "a bad line costs only itself, and a blank one is no reading" {
   expect batch.readings.speed == [12_000, missing]
 }
 
-test "only a line that names two columns, and not as the first did, is another header" {
-  (line, is_other) = each(
-    (header, false),
-    ("2026-01-01T00:0{header}", false),
-    ("time,kn,kW,kn,deg,m", false),
-    ("# speed_kn and power_kw were calibrated at this time", false),
-    (header.replace("wind_kn", "wind_ms"), true),
-    (header.replace(",draft_m", ""), true),
-    ("{header},rpm", true),
-  )
-  batch = parse(line)
-  expect batch.unreadable_lines == [0] and batch.has_other_header == is_other
+test "a batch notes the first of its lines that is another header" {
+  (line, other_header) = each((header, 2), ("2026-01-01T00:0{header}", 2), ("{header},rpm", 1))
+  batch = parse("\n{line}\nrpm,{header}")
+  expect batch.unreadable_lines == [1, 2] and batch.other_header == other_header
+}
+
+test "a reading is never a header, whatever its cells say" {
+  batch = parse("2026-01-01T00:00:00Z,speed_kn,time,10,0,11")
+  expect batch.readings.size() == 1 and batch.other_header is none
 }
 
 test parse_minute {

@@ -205,7 +205,7 @@ test "a log whose columns change partway is refused" with scenarios {
     expect run_command("ship.json {name} plan.json --today 2027-01-08", input: input)
       == CommandResult {
         exit_code: 1,
-        stderr: "hull: {name}: a later header has different columns from the first\n",
+        stderr: "hull: {name}: line 1202: a later header has different columns from the first\n",
       }
   })
 }

@@ -31,6 +31,13 @@ cat log.csv | "$PROGRAM" ship.json - "$example/plan.json" --today 2027-01-08 --a
 cmp audit.csv piped.csv
 [ "$(grep -c '^[0-9]*,used,' audit.csv)" = 5257440 ]
 
+# Many cores meet other headers at once, deep in the log, and the first of them is named.
+awk 'NR > 5000000 && NR % 5000 == 1 { print "Time,sog_kn,kW,kn,deg,m" } 1' log.csv > joined.csv
+for name in joined.csv -; do
+  cat joined.csv | "$PROGRAM" ship.json $name "$example/plan.json" --today 2027-01-08 2>&1 \
+    | grep -q "^hull: $name: line 5000001: a later header"
+done
+
 # The search for sudden changes is slowest when they're all equal, since each cut is near one end.
 python3 - > jumps.csv <<'PY'
 import datetime
