@@ -181,6 +181,17 @@ test "--audit won't overwrite an input, and says if it can't be written" with sc
   })
 }
 
+const not_an_audit = "hull: --audit would replace log.csv, which isn't an audit\n"
+
+test "--audit won't replace a log that comes through a pipe" with scenarios {
+  with_tool(() => {
+    log = scenarios.read_file("log.csv") else panic("it's there")
+    expect run_command("ship.json - plan.json --audit log.csv", input: log)
+      == CommandResult { exit_code: 2, stderr: not_an_audit }
+    expect scenarios.read_file("log.csv") == log
+  })
+}
+
 test "a missing operand or file exits with 2" with scenarios {
   with_tool(() => {
     expect run_command("ship.json log.csv").exit_code == 2

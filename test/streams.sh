@@ -20,4 +20,14 @@ grep -qx '2,unreadable,,' audit.csv
 expect_exit 2 --audit log.csv < log.csv
 cmp log.csv before.csv
 
+# Nothing shows that these are inputs: a pipe, a file that's partly read, and one open for writing.
+cat log.csv | expect_exit 2 --audit log.csv
+cmp log.csv before.csv
+(echo '# exported'; cat log.csv) | tee commented.csv > before.csv
+{ read -r comment; expect_exit 2 --audit commented.csv; } < commented.csv
+cmp commented.csv before.csv
+cp log.csv before.csv
+expect_exit 2 --audit log.csv <> log.csv
+cmp log.csv before.csv
+
 [ ! -c /dev/full ] || expect_exit 3 < log.csv > /dev/full
