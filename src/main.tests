@@ -192,6 +192,50 @@ test "--audit won't replace a log that comes through a pipe" with scenarios {
   })
 }
 
+const audit_header = "line,verdict,corrected_kw,excess_percent"
+
+// How a file begins. Some are an audit's first line, and others are nearly one.
+table Opening | bytes: Str                    | is_audit: Bool {
+  usual       | "{audit_header}\n"            | true
+  resaved     | "\u{feff}{audit_header}\r\n"  | true
+  log         | "{header}\n"                  | false
+  wider       | "{audit_header},my_notes\n"   | false
+  narrower    | "line,verdict\n"              | false
+  blank       | "\n{audit_header}\n"          | false
+  commented   | "# checked\n{audit_header}\n" | false
+  binary      | "\u{0}"                       | false
+}
+
+test "whatever a file holds, --audit replaces it only if it's an audit" (
+  opening: Opening,
+  rest: List<u8>,
+  is_piped: Bool,
+  is_linked: Bool,
+) with scenarios {
+  with_tool(() => {
+    before = concat([opening.bytes, rest])
+    scenarios.write_file("kept.csv", before)
+    scenarios.main_host().edit_disk(disk => {
+      with Fs, Disk, FileInfo, FileControl = edit disk {
+        file_details.make_symlink("kept.csv", "link.csv") catch e { panic("{e}") }
+      }
+    })
+
+    log = "{header}\nnoise\n"
+    scenarios.write_file("log.csv", log)
+    (source, input) = if is_piped { ("-", log) } else { ("log.csv", "") }
+    out = if is_linked { "link.csv" } else { "kept.csv" }
+    run = run_command("ship.json {source} plan.json --audit {out}", input: input)
+    if opening.is_audit {
+      expect run.exit_code == 0
+      expect scenarios.read_file("kept.csv") == "{audit_header}\n2,unreadable,,\n"
+    } else {
+      expect scenarios.read_file_bytes("kept.csv") == before
+      expect run.exit_code == 2 and run.stdout == "" and run.stderr.contains("--audit")
+    }
+  })
+}
+
 test "a missing operand or file exits with 2" with scenarios {
   with_tool(() => {
     expect run_command("ship.json log.csv").exit_code == 2
