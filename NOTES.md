@@ -28,6 +28,7 @@
 13. A delay changes nothing about the readings, the trend or the audit, and no saving counts a day
     from `savings_until` on.
 14. No export is read by another's header, if its own has one of the six names.
+15. `--audit` never destroys a file that isn't an audit.
 
 ## Other rules that a user would notice
 A reading that has several faults gets the reason that the report lists first.
@@ -95,6 +96,9 @@ A reading that has several faults gets the reason that the report lists first.
   mention it.
 - A delay that isn't a whole number from 0 to 365 fails with code 2. One that would move a date past
   9999-12-31 fails with code 1, whatever the log holds. Bad legs are refused first, by the plan's dates.
+- The `--audit` file is looked at after the log has been read, so a mistake in an input is reported
+  first. An audit's header may have a byte-order mark or CR LF. A file that can't be read is left alone,
+  with code 2. So is one behind a descriptor such as /dev/fd/3, unless it's empty, but with code 3.
 - These are refused: a cleaning that's dated after today, a `savings_until` that's before today or
   over ten years away, a curve with less power than the ship's drag in still air, an unknown field or
   an absurd number in a JSON file, and an `--audit` file that's one of the inputs.

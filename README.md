@@ -34,6 +34,10 @@ its line in the log, its verdict and, if it was used, its corrected power. A log
 input. The exit code is 0 whatever the advice, 1 for a mistake in an input, 2 for a wrong option or
 a file that can't be read, and 3 if output can't be written.
 
+`--audit` replaces an ordinary file only if it's empty or begins with an audit's header, and never one
+of the inputs. Otherwise the run fails with code 2, and prints no report. Standard output, devices and
+named pipes are simply written to.
+
 On four cores with AVX-512, five years of minutes (2.6 million readings, 120 MB) take about 30 ms
 and 9 MB of memory. With `--audit` it's 90 ms, half of it the disk's, and 30 MB. A log takes about
 its own size in memory if it comes through a pipe, and up to twice that if it's shuffled or repeated
@@ -198,6 +202,8 @@ Proved, for every run that finishes:
 - **Inspect first.** Advice to clean begins "Have the hull inspected first." exactly when the last
   cleaning has under 5 usable days in the 30 after it, or a sudden change was found since. No other
   advice begins that way. Finding the changes is only tested.
+- **Only the audit is saved,** and only under a name that has passed the check of what's there. What
+  that check accepts is only tested, and another program could still fill the file after it.
 - No advice is given if `savings_until` is before today or over ten years away, or if the last
   cleaning is after today. That the other dates are accepted is only tested.
 - The checks for stuck sensors and maneuvering see readings in order of time, one to a minute.
@@ -215,6 +221,7 @@ Only tested:
 - Of several lines in one minute, the first is the one that's kept, with its own values.
 - Joined exports are read in full if their headers agree. Otherwise the run fails and names the first
   header that differs, within the limits above.
+- `--audit` leaves a file as it was unless it's empty or an audit, however the log arrives.
 - A sensor that's frozen all day makes no usable day, however often its cell is empty or out of range.
 - Corrected power is within 0.01% of a plain F64 version's, on generated ships and weather.
 - The masks, the fast parser's times and values, and the audit's wording are those of plain versions.

@@ -6,15 +6,20 @@ import json { Json }
 import time
 import ./advice { Goal, advise }
 import ./assess { Judge }
-import ./audit { write_audit }
+import ./audit { is_safe_target, write_audit }
 import ./itinerary { Itinerary }
 import ./log_file { Log }
 import ./log_format { HeaderError }
+import ./outcomes { Outcomes }
 import ./plan { Delay, Plan }
 import ./report { report }
 import ./review { Review }
 import ./ship { Ship }
 import ./shrinking
+
+// The harm: a lost file. Only the audit is written, and only where that was found to be safe.
+claim never uses files except [files.read, io.save_or_print]
+claim before io.save_or_print(out, _) { out is some(path) and is_safe_target(path) returned true }
 
 // Reveals hull fouling in a ship's power log, and judges where cleaning pays.
 data Options {
@@ -104,6 +109,23 @@ fn Options.itinerary(self, ship: Ship, plan: Plan) -> Itinerary {
   Itinerary.new(ship, plan.legs) catch e { fail Failure.bad_input("{@plan}: {e}") }
 }
 
+// It looks at the file only once the log has been read, since `tee` may have been filling it.
+fn Options.save_audit(self, take outcomes: List<Outcomes>) {
+  out = @audit else return
+  path = out.path()
+  is_safe = is_safe_target(path) catch e {
+    fail Failure.bad_usage("--audit would replace {out}, which can't be read: {e.reason}")
+  }
+
+  if not is_safe {
+    fail Failure.bad_usage("--audit would replace {out}, which isn't an audit")
+  }
+
+  io.save_or_print(path, add => write_audit(outcomes.take(), add)) catch e {
+    fail Failure.write_failed("{out}: {e.reason}")
+  }
+}
+
 fn run(options: Options) {
   // The harm: advice from a ship's file or a plan whose dates can't be right today.
   claim before advise(ship, _, plan, _, today, _, _) {
@@ -137,11 +159,7 @@ fn run(options: Options) {
   itinerary = options.itinerary(ship, plan)
 
   var review = options.review_log(Judge.new(ship, today))
-  if options.audit is some(out) {
-    io.save_or_print(out.path(), add => write_audit(review.outcomes.take(), add)) catch e {
-      fail Failure.write_failed("{out}: {e.reason}")
-    }
-  }
+  options.save_audit(review.outcomes.take())
 
   goal: Goal = if options.schedule { :schedule } else { :one_cleaning }
   advice = advise(ship, review.assessment.days, plan, itinerary, today, options.delay, goal)

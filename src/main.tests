@@ -236,6 +236,30 @@ test "whatever a file holds, --audit replaces it only if it's an audit" (
   })
 }
 
+test "--audit replaces an empty file, or an audit with no rows" with scenarios {
+  with_tool(() => {
+    scenarios.write_file("audit.csv", each("", audit_header))
+    expect run_command("ship.json - plan.json --audit audit.csv", input: "{header}\nx").exit_code
+      == 0
+    expect scenarios.read_file("audit.csv") == "{audit_header}\n2,unreadable,,\n"
+  })
+}
+
+test "--audit won't replace a file that it can't read" with scenarios {
+  with_tool(() => {
+    scenarios.main_host().edit_disk(disk => {
+      with Fs, Disk, FileInfo, FileControl = edit disk {
+        file_details.chmod("log.csv", 0o200) catch e { panic("{e}") }
+      }
+    })
+
+    expect run_command("ship.json - plan.json --audit log.csv", input: header) == CommandResult {
+      exit_code: 2,
+      stderr: "hull: --audit would replace log.csv, which can't be read: access is denied\n",
+    }
+  })
+}
+
 test "a missing operand or file exits with 2" with scenarios {
   with_tool(() => {
     expect run_command("ship.json log.csv").exit_code == 2

@@ -1,5 +1,6 @@
 #!/bin/sh
-# Checks what only real descriptors show: a redirected log, and output that can't be written.
+# Checks what only real descriptors show: a redirected log, an audit to a stream, and output
+# that can't be written.
 set -e
 example=$(dirname "$0")/../example
 
@@ -29,5 +30,23 @@ cmp commented.csv before.csv
 cp log.csv before.csv
 expect_exit 2 --audit log.csv <> log.csv
 cmp log.csv before.csv
+
+# The file is empty or missing when the run begins.
+(sleep 1; cat log.csv) | tee copy.csv | expect_exit 2 --audit copy.csv
+cmp copy.csv before.csv
+
+# Streams are added to, whatever they've had so far. A file isn't one, even if a stream goes to it.
+echo earlier | tee out > errors
+expect_exit 2 --audit out < log.csv >> out
+expect_exit 0 --audit /dev/stdout < log.csv >> out
+(echo earlier; cat audit.csv report) | cmp - out
+expect_exit 0 --audit /dev/stderr < log.csv > report 2>> errors
+(echo earlier; cat audit.csv) | cmp - errors
+expect_exit 0 --audit /dev/null < log.csv > report
+mkfifo pipe
+timeout 60 cat pipe > piped &
+expect_exit 0 --audit pipe < log.csv > report
+wait $!
+cmp piped audit.csv
 
 [ ! -c /dev/full ] || expect_exit 3 < log.csv > /dev/full
