@@ -1100,6 +1100,86 @@ test "today doesn't move, so it may be the calendar's last day" with scenarios {
   })
 }
 
+const four_ports: [(Str, Str, Dollars)] = [
+  ("Durban", "2026-11-01", 30_000),
+  ("Singapore", "2026-12-28", 24_000),
+  ("Qingdao", "2027-04-01", 26_000),
+  ("Rotterdam", "2027-10-15", 28_000),
+]
+
+fn run_fading(
+  fuel_usd_per_tonne: F64,
+  ports: [(Str, Str, Dollars)],
+  options: Str,
+) -> CommandResult {
+  scenarios.write_file("ship.json", tern.fading_ship())
+  scenarios.write_file("log.csv", tern.fading_log())
+  scenarios.write_file("plan.json", tern.plan(fuel_usd_per_tonne, "2028-04-30", ports))
+  run_command("ship.json log.csv plan.json {options}")
+}
+
+test "one day after a long outage gets a warning, and an inspection" with scenarios {
+  with_tool(() => {
+    scenarios.write_file("audit.csv", "{audit_header}\n2,isolated,,\n")
+    run = run_fading(500.08, four_ports, "--today 2027-03-05 --audit audit.csv")
+    expect scenarios.read_file("audit.csv")?.lines().size == 1 + 9362
+    expect ending(run) == """
+      Fuel that a cleaning would save by 2028-04-30
+        port       date           cost  tonnes     saves  at least      gain
+        Durban     2026-11-01  $30,000                                        already passed
+        Singapore  2026-12-28  $24,000                                        already passed
+        Qingdao    2027-04-01  $26,000     716  $357,956  $249,486  $331,956
+        Rotterdam  2027-10-15  $28,000                                        over 180 days past the last usable day
+
+      Usable days in the last 30: 1. The hull may have changed unseen.
+      Have the hull inspected first. If it's fouled, clean at Qingdao on 2027-04-01, to gain about $331,956.
+
+      """
+  })
+}
+
+test "a hull that has sailed below its curves for weeks gets a warning" with scenarios {
+  with_tool(() => {
+    costly: List<(Str, Str, Dollars)> = four_ports.map(((name, day, _)) => (name, day, 400_000))
+    expect ending(run_fading(500.1, costly, "--today 2026-12-20")) == """
+      Fuel that a cleaning would save by 2028-04-30
+        port       date            cost  tonnes     saves  at least       gain
+        Durban     2026-11-01  $400,000                                         already passed
+        Singapore  2026-12-28  $400,000     408  $204,023  $147,518  -$195,977
+        Qingdao    2027-04-01  $400,000     471  $235,624  $173,982  -$164,376
+        Rotterdam  2027-10-15  $400,000                                         over 180 days past the last usable day
+
+      Usable days in the last 30: 0. The hull may have changed unseen.
+      No cleaning is recommended: at no coming port is it shown to pay.
+
+      """
+  })
+}
+
+test "four recent days are too few to order a schedule without an inspection" with scenarios {
+  with_tool(() => {
+    expect ending(run_fading(501.48, four_ports, "--today 2026-11-14 --schedule")) == """
+      Fuel that a cleaning would save by 2028-04-30
+        port       date           cost  tonnes     saves  at least      gain
+        Durban     2026-11-01  $30,000                                        already passed
+        Singapore  2026-12-28  $24,000     408  $204,586  $147,925  $180,586
+        Qingdao    2027-04-01  $26,000     471  $236,274  $174,462  $210,274
+        Rotterdam  2027-10-15  $28,000                                        over 180 days past the last usable day
+
+      Best schedule
+        port       date           cost  tonnes     saves  at least      gain
+        Singapore  2026-12-28  $24,000     408  $204,586  $147,925  $180,586
+        Qingdao    2027-04-01  $26,000     142   $71,015   $50,243   $45,015
+        Rotterdam  2027-10-15  $28,000     149   $74,603   $52,781   $46,603  provisional
+        total                  $78,000          $350,204  $250,949  $272,204
+
+      Usable days in the last 30: 4. The hull may have changed unseen.
+      Have the hull inspected first. If it's fouled, clean at Singapore on 2026-12-28, the first of 3 cleanings, to gain about $272,204.
+
+      """
+  })
+}
+
 const on_files = "ship.json log.csv plan.json --today 2026-12-01"
 
 // Cuts the file to `size` bytes just before the run's file operation of that number, if it has one.

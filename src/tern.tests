@@ -29,15 +29,31 @@ pub fn steady_ship(cleanings: [Str]) -> Text {
   ship(cleanings, [2240, 4072, 6719], [1650, 3000, 4950])
 }
 
-// Four calm hours at 12 knots for each power. The sensors flicker just enough not to be stuck.
-fn voyage(first: Str, days_apart: Int, draft: Int, powers: [Int]) -> Text {
+// A third life, which fades from view. It fouls slowly until November, then sails below its curves,
+// and is seen for just one more day, in March.
+pub fn fading_log() -> Text {
+  "{header}\nUTC,kn,kW,kn,deg,m\n"
+    + voyage("2026-05-02", 6, 12, [4063, 4102, 4126, 4102, 4070])
+    + voyage("2026-06-12", 5, 12, [4068, 4090, 4137, 4135, 4174, 4196, 4171, 4137, 4120, 4142])
+    + voyage("2026-08-01", 5, 12, [4189, 4187, 4226, 4248, 4223, 4189, 4172, 4194, 4241, 4239])
+    + voyage("2026-09-20", 5, 12, [4278, 4300, 4275, 4241, 4224, 4246, 4293, 4291, 4330, 4352])
+    + "{header.upper_ascii()}\n"
+    + voyage("2026-11-26", 10, 12, [1900, 1900, 1900], knots: 8)
+    + voyage("2027-03-01", 1, 12, [5060])
+}
+
+pub fn fading_ship() -> Text { ship(["2026-04-30"], [2233, 4060, 6699], [1650, 3000, 4950]) }
+
+// Four calm hours for each power. The sensors flicker just enough not to be stuck.
+fn voyage(first: Str, days_apart: Int, draft: Int, powers: [Int], knots: Int = 12) -> Text {
   var lines = ""
   for index, power in powers {
     day = later(date(first), index * days_apart)
     for minute in 0..240 {
       clock = "{(minute / 60).zero_pad(2)}:{(minute % 60).zero_pad(2)}"
       flicker = if minute % 40 == 39 { ".001" } else { "" }
-      lines.add("{day} {clock},12{flicker},{power}{flicker},12{flicker},0{flicker},{draft}\n")
+      speed = "{knots}{flicker}"
+      lines.add("{day} {clock},{speed},{power}{flicker},{speed},0{flicker},{draft}\n")
     }
   }
 
