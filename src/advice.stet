@@ -25,7 +25,7 @@ pub type Decision =
 pub type Goal = one_cleaning | schedule
 
 // With too few readings there are no quotes.
-pub data Advice { history: List<Period>, quotes: List<Quote>, decision: Decision }
+pub data Advice { today: time.Date, history: List<Period>, quotes: List<Quote>, decision: Decision }
 
 pub fn Advice.current(self) -> read Period { @history[@history.size - 1] }
 
@@ -81,6 +81,7 @@ pub fn advise(
   // A date that was there twice would count twice toward the 30.
   proved require assess.dates_rise(days)
 
+  claim result.today == today
   claim (result.decision is :too_few_readings)
     == (trend.usable_days(days, ship.cleanings[ship.cleanings.size - 1], none).size < 30)
 
@@ -131,10 +132,10 @@ pub fn advise(
 
   history = trend.periods(days, ship.cleanings)
   outlook = Outlook.of(ship, history[history.size - 1], Baseline.of(history), plan, itinerary)
-    else return Advice { history, quotes: [], decision: :too_few_readings }
+    else return Advice { today, history, quotes: [], decision: :too_few_readings }
 
   quotes = outlook.quotes(today, delay)
-  Advice { decision: outlook.decide(quotes, today, delay, goal), history, quotes }
+  Advice { decision: outlook.decide(quotes, today, delay, goal), today, history, quotes }
 }
 
 // Rule 6. Whatever the log says of the hull before its last cleaning, the advice is the same,

@@ -1,5 +1,6 @@
 // Words the results for a terminal.
 import printf
+import time
 import unicode
 import ./advice { Advice, Decision, Quote, max_days_ahead }
 import ./plan { Delay, Plan, Port }
@@ -155,13 +156,19 @@ spec fn says_to_clean(decision: Decision) -> Bool {
       and not first.is_provisional)
 }
 
+spec fn is_recent(date: time.Date, today: time.Date) -> Bool {
+  0 <= time.epoch_day(today) - time.epoch_day(date) <= 29
+}
+
 fn conclusion(advice: Advice) -> Text {
-  // The harm: an order to clean, when what passes for fouling may be a wrong draft or a bad sensor.
+  // The harm: an order to clean, when what passes for fouling may be a wrong draft or a bad sensor,
+  // or the hull has hardly been seen lately.
   claim result.starts_with("Have the hull inspected first. If it's fouled, clean at ")
     == (says_to_clean(advice.decision)
       and (trend.baseline_of(advice.history) is :curves
         or advice.current().fresh().size < 5
-        or advice.current().changes.size > 0))
+        or advice.current().changes.size > 0
+        or advice.current().days.count(day => is_recent(day.date, advice.today)) < 5))
 
   match advice.decision {
     :clean_at(port, saving) =>
