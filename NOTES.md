@@ -18,7 +18,8 @@
 6. Fouling that has already been cleaned off never counts toward the next cleaning.
 7. Where there's no sudden change, every figure is that of one straight line through the period.
 8. Advice to clean always tells me to inspect first if there's been a sudden change since the last
-   cleaning, or if that cleaning has under 5 usable days in the 30 after it.
+   cleaning, if that cleaning has under 5 usable days in the 30 after it, or if there are under 5
+   among today and the 29 days before.
 9. Every scheduled cleaning is still ahead and pays by both estimates, and none is scheduled on too
    few readings or for fouling that's already been cleaned off.
 10. No allowed schedule gains more than the one shown, and its dollars add up exactly to its totals.

@@ -147,6 +147,9 @@ other days the ship sails as it has since its last cleaning, for `share_of_days_
 5. If the last cleaning has under 5 usable days in the 30 after it, or there's been a sudden change
    since, a bad sensor or a wrong draft could be behind the figures. Advice to clean then begins "Have
    the hull inspected first."
+6. So it does if there are under 5 usable days among today and the 29 days before. Then any advice but
+   "too few usable readings" also has a line above it, such as "Usable days in the last 30: 1. The hull
+   may have changed unseen."
 
 ## Limits
 These can still mislead it without a warning. The figures are from simulated logs of the example ship.
@@ -200,8 +203,9 @@ Proved, for every run that finishes:
   exactly when a date would pass 9999-12-31. The advice is given a moved plan, but that it's moved just
   once, and that the fuel comes from the moved legs, are only tested.
 - **Inspect first.** Advice to clean begins "Have the hull inspected first." exactly when the last
-  cleaning has under 5 usable days in the 30 after it, or a sudden change was found since. No other
-  advice begins that way. Finding the changes is only tested.
+  cleaning has under 5 usable days in the 30 after it, a sudden change was found since, or there
+  are under 5 usable days since it among today and the 29 days before. No other advice begins that way.
+  Finding the changes is only tested, and so is the line that counts the recent days.
 - **Only the audit is saved,** and only under a name that has passed the check of what's there. What
   that check accepts is only tested, and another program could still fill the file after it.
 - No advice is given if `savings_until` is before today or over ten years away, or if the last

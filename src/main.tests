@@ -785,6 +785,7 @@ test "a schedule whose first cleaning is provisional isn't recommended yet" with
         Rotterdam  2027-10-15  $28,000      77   $38,391   $31,085   $10,391  provisional
         total                  $88,000          $385,095  $319,308  $297,095
 
+      Usable days in the last 30: 0. The hull may have changed unseen.
       No cleaning is recommended yet: the schedule's first is provisional.
 
       """

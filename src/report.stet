@@ -2,7 +2,7 @@
 import printf
 import time
 import unicode
-import ./advice { Advice, Decision, Quote, max_days_ahead }
+import ./advice { Advice, Decision, Quote, max_days_ahead, recent_days }
 import ./plan { Delay, Plan, Port }
 import ./saving { Saving }
 import ./schedule { Cleaning }
@@ -21,7 +21,7 @@ pub fn report(ship: Ship, plan: Plan, delay: Delay, tally: Tally, advice: Advice
   if not advice.current().days.is_empty() { sections.push(months_section(advice.current())) }
   if not advice.quotes.is_empty() { sections.push(ports_section(plan, delay, advice.quotes)) }
   if advice.decision is :scheduled(cleanings) { sections.push(schedule_section(cleanings)) }
-  sections.push("{conclusion(advice)}\n")
+  sections.push("{warning(advice)}{conclusion(advice)}\n")
   sections.join("\n")
 }
 
@@ -158,6 +158,12 @@ spec fn says_to_clean(decision: Decision) -> Bool {
 
 spec fn is_recent(date: time.Date, today: time.Date) -> Bool {
   0 <= time.epoch_day(today) - time.epoch_day(date) <= 29
+}
+
+fn warning(advice: Advice) -> Text {
+  if advice.decision is :too_few_readings or advice.was_seen_lately() { return "" }
+  count = advice.recent_usable_days()
+  "Usable days in the last {recent_days}: {count}. The hull may have changed unseen.\n"
 }
 
 fn conclusion(advice: Advice) -> Text {
