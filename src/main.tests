@@ -1181,6 +1181,24 @@ test "four recent days are too few to order a schedule without an inspection" wi
   })
 }
 
+// The excess is +5.5%, and a cleaning would bring it to +0.8%.
+test "under 5 points of fouling are too few to order a cleaning without an inspection"
+    with scenarios {
+  with_tool(() => {
+    expect ending(run_fading(500.21, four_ports, "--today 2026-10-26")) == """
+      Fuel that a cleaning would save by 2028-04-30
+        port       date           cost  tonnes     saves  at least      gain
+        Durban     2026-11-01  $30,000     322  $160,917  $107,337  $130,917
+        Singapore  2026-12-28  $24,000     388  $194,017  $135,539  $170,017
+        Qingdao    2027-04-01  $26,000     446  $223,193  $158,349  $197,193
+        Rotterdam  2027-10-15  $28,000                                        over 180 days past the last usable day
+
+      Have the hull inspected first. If it's fouled, clean at Qingdao on 2027-04-01, to gain about $197,193.
+
+      """
+  })
+}
+
 const on_files = "ship.json log.csv plan.json --today 2026-12-01"
 
 // Cuts the file to `size` bytes just before the run's file operation of that number, if it has one.

@@ -43,3 +43,10 @@ check fouled 1.2 "Clean at Singapore on 2027-01-29"
 check clean 0 "No cleaning is recommended: at no coming port"
 "$PROGRAM" "$example/ship.json" clean.csv "$example/plan.json" --today 2027-01-08 --schedule \
   | cmp - clean
+
+# After only 15 weeks, chance can make a clean hull read +2.5%. That's no order to clean.
+python3 "$example/make_log.py" --growth 0 --hard-winter --first-day 2026-08-01 \
+  --cleanings 2026-07-31 --seed 22 > short.csv
+sed 's/"2025-01-06", "2026-02-16"/"2026-07-31"/' "$example/ship.json" > ship.json
+"$PROGRAM" ship.json short.csv "$example/plan.json" --today 2026-11-15 | tail -n 1 \
+  | grep -q '^Have the hull inspected first.* Singapore on 2027-01-29, to gain about \$76,716'
