@@ -166,15 +166,23 @@ fn warning(advice: Advice) -> Text {
   "Usable days in the last {recent_days}: {count}. The hull may have changed unseen.\n"
 }
 
+// On the last usable day, the line is under 5 points above what a cleaning would bring it to.
+spec fn is_slight(advice: Advice) -> Bool {
+  advice.current().line is some(line)
+    and advice.current().days.last() is some(last)
+    and line.at(last.date) - trend.baseline_of(advice.history).excess() < 0.05
+}
+
 fn conclusion(advice: Advice) -> Text {
-  // The harm: an order to clean, when what passes for fouling may be a wrong draft or a bad sensor,
-  // or the hull has hardly been seen lately.
+  // The harm: an order to clean, when what passes for fouling may be a wrong draft, a bad sensor or
+  // chance, or the hull has hardly been seen lately.
   claim result.starts_with("Have the hull inspected first. If it's fouled, clean at ")
     == (says_to_clean(advice.decision)
       and (trend.baseline_of(advice.history) is :curves
         or advice.current().fresh().size < 5
         or advice.current().changes.size > 0
-        or advice.current().days.count(day => is_recent(day.date, advice.today)) < 5))
+        or advice.current().days.count(day => is_recent(day.date, advice.today)) < 5
+        or is_slight(advice)))
 
   match advice.decision {
     :clean_at(port, saving) =>
