@@ -13,13 +13,16 @@
 3. Corrected power agrees with a plain version within tolerance, which is 0.01% of the plain one's.
 4. I'm never told to pay for a cleaning that costs as much as the fuel it saves, or to clean at a
    port that the ship has already left. That's one that the plan dates before today, whatever the delay.
-5. Weather and cargo don't pass for fouling: a clean hull in a stormy, laden season is left alone.
-   That's the weather and cargo that the log's wind and draft show. README.md has the limits.
+5. Weather and cargo don't pass for fouling: a clean hull in a stormy, laden season is never
+   ordered cleaned. That's the weather and cargo that the log's wind and draft show. A clean hull may
+   still be sent for inspection, and an error of 5 points or more can still pass for fouling.
+   README.md has the limits.
 6. Fouling that has already been cleaned off never counts toward the next cleaning.
 7. Where there's no sudden change, every figure is that of one straight line through the period.
 8. Advice to clean always tells me to inspect first if there's been a sudden change since the last
    cleaning, if that cleaning has under 5 usable days in the 30 after it, or if there are under 5
-   among today and the 29 days before.
+   among today and the 29 days before. So it does if the fitted excess on the last usable day is under
+   5 points above what a cleaning would bring it to, before rounding.
 9. Every scheduled cleaning is still ahead and pays by both estimates, and none is scheduled on too
    few readings or for fouling that's already been cleaned off.
 10. No allowed schedule gains more than the one shown, and its dollars add up exactly to its totals.

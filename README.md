@@ -150,9 +150,13 @@ other days the ship sails as it has since its last cleaning, for `share_of_days_
 6. So it does if there are under 5 usable days among today and the 29 days before. Then any advice but
    "too few usable readings" also has a line above it, such as "Usable days in the last 30: 1. The hull
    may have changed unseen."
+7. Advice to clean also says to inspect first if the fitted excess on the last usable day is under 5
+   points above what a cleaning would bring it to, before rounding. Chance can account for that much.
 
 ## Limits
 These can still mislead it without a warning. The figures are from simulated logs of the example ship.
+- **Chance, on a short log.** A clean hull may still be sent for inspection, and an error of 5 points
+  or more, from any cause, can still pass for fouling.
 - **A speed log that drifts.** One that reads 3% low passes for 11% of fouling.
 - **A power meter that reads low** hides real fouling.
 - **Distant swell,** since the waves are estimated from the wind. Months of it can get a clean hull
@@ -203,9 +207,10 @@ Proved, for every run that finishes:
   exactly when a date would pass 9999-12-31. The advice is given a moved plan, but that it's moved just
   once, and that the fuel comes from the moved legs, are only tested.
 - **Inspect first.** Advice to clean begins "Have the hull inspected first." exactly when the last
-  cleaning has under 5 usable days in the 30 after it, a sudden change was found since, or there
-  are under 5 usable days since it among today and the 29 days before. No other advice begins that way.
-  Finding the changes is only tested, and so is the line that counts the recent days.
+  cleaning has under 5 usable days in the 30 after it, a sudden change was found since, there are under
+  5 usable days since it among today and the 29 days before, or the fitted excess on the last usable
+  day is under 5 points above what a cleaning would bring it to. No other advice begins that way.
+  Finding the changes, fitting the line and the warning that counts the recent days are only tested.
 - **Only the audit is saved,** and only under a name that has passed the check of what's there. What
   that check accepts is only tested, and another program could still fill the file after it.
 - No advice is given if `savings_until` is before today or over ten years away, or if the last
@@ -242,5 +247,5 @@ Only tested:
 - If an input is cut short at any point in a run, the answer is for the file as it was or as it is
   now, or else the run fails and says that it changed.
 - On simulated voyages, the true rate of fouling is found, and a clean hull in a stormy, laden winter
-  is left alone. With only a few months of log, a clean hull is sometimes sent for cleaning, as
-  REVIEWS.md shows. It hasn't been tried on a real ship's log.
+  is left alone. One that reads +2.5% after 15 weeks is only sent for inspection. The program
+  hasn't been tried on a real ship's log.

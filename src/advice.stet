@@ -15,6 +15,9 @@ pub const max_days_ahead = 180
 pub const recent_days = 30
 const min_recent_days = 5
 
+// Chance, or curves that are a little off, can pass for less fouling than this.
+const min_sure_fouling = 0.05
+
 pub type Estimate = passed | too_far_ahead | saves(Saving)
 pub data Quote { port: Port, estimate: Estimate }
 
@@ -40,11 +43,20 @@ pub fn Advice.recent_usable_days(self) -> Size {
 
 pub fn Advice.was_seen_lately(self) -> Bool { @recent_usable_days() >= min_recent_days }
 
+fn Advice.is_fouling_slight(self) -> Bool {
+  line = @current().line else return false
+  last = @current().days.last() else return false
+  line.at(last.date) - Baseline.of(@history).excess() < min_sure_fouling
+}
+
 // The log can't tell a jump from a wrong draft or a bad sensor. Nor, unless it saw the hull fresh
-// from the last cleaning, can it tell fouling from a meter that has read high since then. And
-// it says little of a hull that it has hardly seen lately.
+// from the last cleaning, can it tell fouling from a meter that has read high since then. And it
+// says little of a hull that it has hardly seen lately, or that's only slightly foul.
 pub fn Advice.needs_inspection(self) -> Bool {
-  not @current().changes.is_empty() or not @current().was_seen_fresh() or not @was_seen_lately()
+  not @current().changes.is_empty()
+    or not @current().was_seen_fresh()
+    or not @was_seen_lately()
+    or @is_fouling_slight()
 }
 
 spec fn is_quoted(port: Port, saving: Saving, quotes: [Quote]) -> Bool {

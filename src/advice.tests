@@ -86,8 +86,14 @@ test "a meter that always reads high isn't taken for fouling" {
 test "it takes five usable days in the 30 after the last cleaning to need no inspection" {
   earlier = calm_days(date("2025-01-07"), each(0, 5), _ => 0.0)
   (first, is_needed) = each(("2026-03-14", false), ("2026-03-15", true))
-  advice = advice_for(earlier + calm_days(date(first), 5, _ => 0.15) + fouled(30), [])
+  advice = advice_for(earlier + calm_days(date(first), 5, _ => 0.13) + fouled(30), [])
   expect advice.needs_inspection() == is_needed
+}
+
+test "a sudden change before the last cleaning calls for no inspection" {
+  earlier = calm_days(date("2025-06-01"), 30, day => if day < 10 { 0.3 } else { 0.1 })
+  advice = advice_for(earlier + calm_days(date("2026-03-14"), 5, _ => 0.13) + fouled(30), [])
+  expect advice.history[0].changes.size == 1 and not advice.needs_inspection()
 }
 
 test "a saving that's lost in the noise isn't acted on" {

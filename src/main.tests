@@ -518,7 +518,7 @@ test "changes before the last cleaning are listed, and don't bear on the advice"
         Durban     2026-11-20  $14,000      76  $38,291   $25,099  $24,291
         Singapore  2026-12-18  $12,000      63  $31,801   $21,400  $19,801
 
-      Clean at Durban on 2026-11-20, to gain about $24,291.
+      Have the hull inspected first. If it's fouled, clean at Durban on 2026-11-20, to gain about $24,291.
 
       """
   })
