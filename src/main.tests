@@ -1053,15 +1053,15 @@ test "a delayed report is that of a plan with every date retyped" with scenarios
 }
 
 // A free cleaning at Port Hedland would beat any other, if the ship could go back there.
-test "a port that the ship has left moves with the rest, and stays passed" with scenarios {
+test "a port that the ship has left keeps its date, and stays passed" with scenarios {
   with_tool(() => {
-    (days, moved) = each((3, "2026-11-04"), (4, "2026-11-05"), (24, "2026-11-25"))
+    days = each(3, 4, 24)
     plan = tern.plan(500.0, "2027-06-30", [("Port Hedland", "2026-11-01", 0)])
     run = run_steady(plan, "--today 2026-11-05 --delay {days} {each("", "--schedule")}")
     expect ending(run) == """
       Fuel that a cleaning would save by 2027-06-30, with a delay of {days} days
         port          date        cost  tonnes  saves  at least  gain
-        Port Hedland  {moved}    $0                                 already passed
+        Port Hedland  2026-11-01    $0                                 already passed
 
       No cleaning is recommended: at no coming port is it shown to pay.
 
@@ -1194,6 +1194,22 @@ test "under 5 points of fouling are too few to order a cleaning without an inspe
         Rotterdam  2027-10-15  $28,000                                        over 180 days past the last usable day
 
       Have the hull inspected first. If it's fouled, clean at Qingdao on 2027-04-01, to gain about $197,193.
+
+      """
+  })
+}
+
+test "a delay moves the ports ahead, and not the one that the ship has left" with scenarios {
+  with_tool(() => {
+    expect ending(run_fading(500.08, four_ports, "--today 2026-11-13 --delay 24")) == """
+      Fuel that a cleaning would save by 2028-04-30, with a delay of 24 days
+        port       date           cost  tonnes     saves  at least      gain
+        Durban     2026-11-01  $30,000                                        already passed
+        Singapore  2027-01-21  $24,000     431  $215,287  $157,140  $191,287
+        Qingdao    2027-04-25  $26,000     476  $238,281  $176,155  $212,281
+        Rotterdam  2027-11-08  $28,000                                        over 180 days past the last usable day
+
+      Clean at Qingdao on 2027-04-25, to gain about $212,281.
 
       """
   })
