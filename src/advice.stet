@@ -219,6 +219,15 @@ pub proof fn a_port_once_left_stays_left(
       :too_few_readings | :no_port_pays => true
     }
   }
+
+  // The harm: a table that puts the ship in a port on a day when it wasn't there.
+  claim if written.delayed(delay) returns some(plan)
+      and advise(ship, days, plan, itinerary, today, delay, goal) returns advice {
+    every quote in advice.quotes {
+      (quote.estimate is :passed) == (quote.port.date < today)
+        and if quote.estimate is :passed { written.ports.has(quote.port) }
+    }
+  }
 }
 
 // All that a saving depends on.
