@@ -1,10 +1,9 @@
 # Notes
 
 ## Open questions about the spec
-- **Should `--delay` move the date of a port that the ship has already left?** The ticket moves each
-  port's date. That can carry one from before today to today or later, and pricing it there would
-  break rule 4. So its date moves with the rest, but it stays "already passed", and is never priced,
-  recommended or scheduled. Would you rather see its date as the plan has it?
+- **Should a header that's joined onto a note be trusted?** With no line break, `fog` + `localtime,…`
+  can't be told from `foglocal` + `time,…`. The same header must be accepted there, so this one is too,
+  though rule 14 says otherwise. Refusing every header that's joined onto words would close the gap.
 
 ## Rules that must always hold
 1. Every reading is either used or rejected for one named reason, and the counts add up exactly.
@@ -93,9 +92,9 @@ A reading that has several faults gets the reason that the report lists first.
 - Legs are refused, whatever the log holds, if two share a day, if an `until` isn't after its `from`,
   or if a draft or a nonzero speed would be `outside_curves`. They're rounded to thousandths as a
   reading's are, but only a speed of exactly 0 is idle.
-- `--delay` moves each port's `date` and each leg's `from` and `until`, and neither `savings_until`
-  nor today. The report, the savings, the 180 days and `provisional` go by the moved dates. A port
-  that the plan dates today is still ahead, so it's delayed like a later one.
+- `--delay` moves the `date` of each port that's ahead and every leg's `from` and `until`, and neither
+  `savings_until` nor today. The report, the savings, the 180 days and `provisional` go by the moved
+  dates. A port that the plan dates before today keeps that date. One that it dates today is delayed.
 - A delay over 0 is named in the title of the table of ports, so a report without that table doesn't
   mention it.
 - A delay that isn't a whole number from 0 to 365 fails with code 2. One that would move a date past

@@ -77,9 +77,9 @@ where a nearer one would pay. Ten years with 2,000 ports and as many legs take a
 time grows with the square of the ports.
 
 ## Asking what a delay would do
-`--delay DAYS` is for a ship that's held up from today, for 0 to 365 days. Each port's `date`, and each
-leg's `from` and `until`, moves that many days later. `savings_until` and today stay where they are.
-The savings, the 180 days and *provisional* go by the moved dates, with `--schedule` or without:
+`--delay DAYS` is for a ship that's held up from today, for 0 to 365 days. Each coming port's `date`, and
+each leg's `from` and `until`, moves that many days later. `savings_until` and today stay where they
+are. The savings, the 180 days and *provisional* go by the moved dates, with `--schedule` or without:
 
     tmp/hull example/ship.json tmp/log.csv example/plan.json --today 2027-01-08 --delay 24
 
@@ -87,7 +87,7 @@ The savings, the 180 days and *provisional* go by the moved dates, with `--sched
 
     Fuel that a cleaning would save by 2027-09-01, with a delay of 24 days
       port          date           cost  tonnes     saves  at least      gain
-      Port Hedland  2027-01-21  $61,000                                        already passed
+      Port Hedland  2026-12-28  $61,000                                        already passed
       Qingdao       2027-02-07  $54,000     416  $233,134  $204,956  $179,134
       Singapore     2027-02-22  $27,000     402  $225,306  $198,592  $198,306
       Santos        2027-04-01  $33,000     355  $199,044  $176,352  $166,044
@@ -99,8 +99,8 @@ The savings, the 180 days and *provisional* go by the moved dates, with `--sched
 **The hull is taken to foul at its usual rate during the wait,** though a hull at anchor can foul
 faster.
 
-A port that the plan dates before today has been left, so it stays "already passed" wherever its date
-moves to, as Port Hedland does here. If the ship is still waiting to get into one, date it today. A
+A port that the plan dates before today has been left, so it keeps its date and stays "already
+passed", as Port Hedland does here. If the ship is still waiting to get into one, date it today. A
 delay that would move a date past 9999-12-31 is refused with code 1.
 
 ## The three files
@@ -202,10 +202,11 @@ Proved, for every run that finishes:
   Putting the ports in order of date, and choosing between equal gains, are only tested.
 - **Provisional.** A scheduled cleaning is provisional exactly when it's over 180 days past the last
   usable day. That a provisional first cleaning isn't recommended is only tested.
-- **A delay moves the plan.** Each port's date and both ends of each leg move exactly that many days
-  later, and nothing else in the plan changes. A delay of 0 leaves the plan as it is. Moving fails
-  exactly when a date would pass 9999-12-31. The advice is given a moved plan, but that it's moved just
-  once, and that the fuel comes from the moved legs, are only tested.
+- **A delay moves the plan.** The date of each port ahead and both ends of each leg move exactly that
+  many days later, and nothing else in the plan changes. A delay of 0 leaves the plan as it is. Moving
+  fails exactly when a date would pass 9999-12-31. A port is "already passed" exactly when the table
+  dates it before today, and then that's the plan's date. The advice is given a moved plan, but that
+  it's moved just once, and that the fuel comes from the moved legs, are only tested.
 - **Inspect first.** Advice to clean begins "Have the hull inspected first." exactly when the last
   cleaning has under 5 usable days in the 30 after it, a sudden change was found since, there are under
   5 usable days since it among today and the 29 days before, or the fitted excess on the last usable
@@ -240,8 +241,8 @@ Only tested:
 - The legs' fuel is that of their days one by one, and a leg's power is just what a reading would get.
   Legs that share a day, end too soon or are off the curves are refused. Without legs, the fuel is
   exactly the usual day's times the days.
-- A delayed report is that of a plan with every date retyped, but for its title and the ports already
-  left. Its readings, trend and audit are those without the delay, and a delay of 0 changes nothing.
+- A delayed report is that of a plan with the legs and coming ports retyped, but for its title.
+  Its readings, trend and audit are those without the delay, and a delay of 0 changes nothing.
   A port or a leg that moves to `savings_until` or beyond counts for nothing.
 - On generated routes with many ties, the schedule is the one found by trying every set of ports.
 - If an input is cut short at any point in a run, the answer is for the file as it was or as it is

@@ -65,9 +65,8 @@ spec fn is_quoted(port: Port, saving: Saving, quotes: [Quote]) -> Bool {
   }
 }
 
-// Before it was delayed, the port's date was today or later.
-spec fn is_ahead(port: Port, today: time.Date, delay: Delay) -> Bool {
-  time.epoch_day(port.date) - delay >= time.epoch_day(today)
+spec fn is_ahead(port: Port, today: time.Date) -> Bool {
+  time.epoch_day(port.date) >= time.epoch_day(today)
 }
 
 spec fn is_provisional(port: Port, last_seen: time.Date) -> Bool {
@@ -92,14 +91,13 @@ spec fn is_best(decision: Decision, quotes: [Quote]) -> Bool {
   }
 }
 
-// The dates of the plan and the itinerary have already been moved by `delay`.
+// The dates of the plan and the itinerary have already been moved by any delay.
 pub fn advise(
   ship: Ship,
   days: [Day],
   plan: Plan,
   itinerary: Itinerary,
   today: time.Date,
-  delay: Delay,
   goal: Goal,
 ) -> Advice {
   // A date that was there twice would count twice toward the 30.
@@ -112,7 +110,7 @@ pub fn advise(
   // The harm: paying more than is saved, or being sent to a port that isn't ahead.
   claim if result.decision is :clean_at(port, saving) {
     min(saving.usd, saving.cautious_usd) > port.cleaning_usd
-      and is_ahead(port, today, delay)
+      and is_ahead(port, today)
       and plan.ports.has(port)
       and is_quoted(port, saving, result.quotes)
   }
@@ -120,7 +118,7 @@ pub fn advise(
   claim if result.decision is :scheduled(cleanings) {
     goal is :schedule and cleanings.size > 0 and every cleaning in cleanings {
       min(cleaning.saving.usd, cleaning.saving.cautious_usd) > cleaning.port.cleaning_usd
-        and is_ahead(cleaning.port, today, delay)
+        and is_ahead(cleaning.port, today)
         and plan.ports.has(cleaning.port)
     }
   }
@@ -149,8 +147,8 @@ pub fn advise(
     plan,
     itinerary,
   ) {
-    some(outlook) => identical(result.quotes, outlook.quotes(today, delay))
-      and identical(result.decision, outlook.decide(result.quotes, today, delay, goal))
+    some(outlook) => identical(result.quotes, outlook.quotes(today))
+      and identical(result.decision, outlook.decide(result.quotes, today, goal))
     none => result.quotes.is_empty() and result.decision is :too_few_readings
   }
 
@@ -158,8 +156,8 @@ pub fn advise(
   outlook = Outlook.of(ship, history[history.size - 1], Baseline.of(history), plan, itinerary)
     else return Advice { today, history, quotes: [], decision: :too_few_readings }
 
-  quotes = outlook.quotes(today, delay)
-  Advice { decision: outlook.decide(quotes, today, delay, goal), today, history, quotes }
+  quotes = outlook.quotes(today)
+  Advice { decision: outlook.decide(quotes, today, goal), today, history, quotes }
 }
 
 // Rule 6. Whatever the log says of the hull before its last cleaning, the advice is the same,
@@ -171,7 +169,6 @@ pub proof fn cleaned_fouling_is_forgotten(
   plan: Plan,
   itinerary: Itinerary,
   today: time.Date,
-  delay: Delay,
   goal: Goal,
 ) {
   require assess.dates_rise(days), assess.dates_rise(others)
@@ -180,15 +177,15 @@ pub proof fn cleaned_fouling_is_forgotten(
     others.filter(day => still_matters(day, ship.cleanings)),
   )
 
-  claim if advise(ship, days, plan, itinerary, today, delay, goal) returns one
-      and advise(ship, others, plan, itinerary, today, delay, goal) returns other {
+  claim if advise(ship, days, plan, itinerary, today, goal) returns one
+      and advise(ship, others, plan, itinerary, today, goal) returns other {
     identical(one.quotes, other.quotes)
       and identical(one.decision, other.decision)
       and one.needs_inspection() == other.needs_inspection()
   }
 
-  if advise(ship, days, plan, itinerary, today, delay, goal) returns one
-      and advise(ship, others, plan, itinerary, today, delay, goal) returns other {
+  if advise(ship, days, plan, itinerary, today, goal) returns one
+      and advise(ship, others, plan, itinerary, today, goal) returns other {
     trend.forgets(days, others, ship.cleanings, one.history, other.history)
   }
 }
@@ -209,8 +206,8 @@ pub proof fn a_port_once_left_stays_left(
 ) {
   require assess.dates_rise(days)
 
-  claim if written.delayed(delay) returns some(plan)
-      and advise(ship, days, plan, itinerary, today, delay, goal) returns advice {
+  claim if written.delayed(today, delay) returns some(plan)
+      and advise(ship, days, plan, itinerary, today, goal) returns advice {
     match advice.decision {
       :clean_at(port, _) => was_still_to_come(port, written, today, delay)
       :scheduled(cleanings) => every cleaning in cleanings {
@@ -221,8 +218,8 @@ pub proof fn a_port_once_left_stays_left(
   }
 
   // The harm: a table that puts the ship in a port on a day when it wasn't there.
-  claim if written.delayed(delay) returns some(plan)
-      and advise(ship, days, plan, itinerary, today, delay, goal) returns advice {
+  claim if written.delayed(today, delay) returns some(plan)
+      and advise(ship, days, plan, itinerary, today, goal) returns advice {
     every quote in advice.quotes {
       (quote.estimate is :passed) == (quote.port.date < today)
         and if quote.estimate is :passed { written.ports.has(quote.port) }
@@ -262,19 +259,14 @@ fn Outlook.of(
   }
 }
 
-fn Outlook.quotes(self, today: time.Date, delay: Delay) -> List<Quote> {
+fn Outlook.quotes(self, today: time.Date) -> List<Quote> {
   @plan.ports
     .sorted_by(port => port.date)
-    .map(port => Quote { port, estimate: @estimate(port.date, today, delay) })
+    .map(port => Quote { port, estimate: @estimate(port.date, today) })
 }
 
-// A delay can move a port's date past today, but it can't take the ship back there.
-fn has_left(date: time.Date, today: time.Date, delay: Delay) -> Bool {
-  time.days_between(today, date) < delay
-}
-
-fn Outlook.estimate(self, date: time.Date, today: time.Date, delay: Delay) -> Estimate {
-  if has_left(date, today, delay) { return :passed }
+fn Outlook.estimate(self, date: time.Date, today: time.Date) -> Estimate {
+  if date < today { return :passed }
   if @is_far_ahead(date) { :too_far_ahead } else { :saves(@single_saving(date)) }
 }
 
@@ -292,20 +284,19 @@ fn Outlook.single_saving(self, date: time.Date) -> Saving {
   Saving.new(@clean_tonnes_from(date), gap, cautious_gap, @plan.fuel_usd_per_tonne)
 }
 
-fn Outlook.route(self, today: time.Date, delay: Delay) -> Route {
+fn Outlook.route(self, today: time.Date) -> Route {
   claim every port in @plan.ports {
-    not is_ahead(port, today, delay) or any stop in result.stops { stop.port == port }
+    not is_ahead(port, today) or any stop in result.stops { stop.port == port }
   }
 
   claim every stop in result.stops {
-    is_ahead(stop.port, today, delay)
+    is_ahead(stop.port, today)
       and @plan.ports.has(stop.port)
       and identical(stop.as_first, @single_saving(stop.port.date))
       and stop.is_provisional == is_provisional(stop.port, @last_seen)
   }
 
-  ahead =
-    @plan.ports.sorted_by(port => port.date).filter(port => not has_left(port.date, today, delay))
+  ahead = @plan.ports.sorted_by(port => port.date).filter(port => port.date >= today)
   Route {
     stops: ahead.map(port => Stop {
       port,
@@ -319,10 +310,10 @@ fn Outlook.route(self, today: time.Date, delay: Delay) -> Route {
   }
 }
 
-fn Outlook.decide(self, quotes: [Quote], today: time.Date, delay: Delay, goal: Goal) -> Decision {
+fn Outlook.decide(self, quotes: [Quote], today: time.Date, goal: Goal) -> Decision {
   proved require every quote in quotes {
     if quote.estimate is :saves(saving) {
-      is_ahead(quote.port, today, delay)
+      is_ahead(quote.port, today)
         and @plan.ports.has(quote.port)
         and identical(saving, @single_saving(quote.port.date))
     }
@@ -331,19 +322,19 @@ fn Outlook.decide(self, quotes: [Quote], today: time.Date, delay: Delay, goal: G
   claim is_best(result, quotes)
   claim result is :scheduled(_) or identical(result, choose(quotes))
   claim if result is :scheduled(cleanings) {
-    goal is :schedule and cleanings.size > 0 and @route(today, delay).allows(cleanings)
+    goal is :schedule and cleanings.size > 0 and @route(today).allows(cleanings)
   }
 
   claim if goal is :schedule {
     every other: List<Cleaning> {
-      if @route(today, delay).allows(other) and other.size > 0 {
+      if @route(today).allows(other) and other.size > 0 {
         result is :scheduled(cleanings) and schedule.gain_of(other) <= schedule.gain_of(cleanings)
       }
     }
   }
 
   if goal is :schedule {
-    route = @route(today, delay)
+    route = @route(today)
     cleanings = route.best_schedule()
     if not cleanings.is_empty() { return :scheduled(cleanings) }
   }

@@ -21,10 +21,9 @@ fn advice_for(
   advise(
     heron(),
     assess_lines(lines).days,
-    plan.delayed(delay) else panic("no date moves that far"),
+    plan.delayed(date("2026-12-01"), delay) else panic("no date moves that far"),
     Itinerary.new(heron(), []),
     date("2026-12-01"),
-    delay,
     goal,
   )
 }

@@ -128,13 +128,13 @@ fn Options.save_audit(self, take outcomes: List<Outcomes>) {
 
 fn run(options: Options) {
   // The harm: advice from a ship's file or a plan whose dates can't be right today.
-  claim before advise(ship, _, plan, _, today, _, _) {
+  claim before advise(ship, _, plan, _, today, _) {
     ship.last_cleaning() <= today and 0 <= time.days_between(today, plan.savings_until) <= 3653
   }
 
-  // The harm: a plan that has moved by one delay and is judged by another.
-  claim before advise(_, _, plan, _, _, delay, _) {
-    delay == options.delay and Plan.delayed(_, delay) returned some(plan)
+  // The harm: a plan that has moved by another delay, or from another day, than it's judged by.
+  claim before advise(_, _, plan, _, today, _) {
+    Plan.delayed(_, today, options.delay) returned some(plan)
   }
 
   today = options.today else time.date(Clock.now())
@@ -154,7 +154,7 @@ fn run(options: Options) {
 
   // Bad legs are refused before they move, so that the message has the dates that the user wrote.
   _ = options.itinerary(ship, written)
-  plan = written.delayed(options.delay)
+  plan = written.delayed(today, options.delay)
     else fail Failure.bad_input("{options.plan}: --delay would move a date past 9999-12-31")
   itinerary = options.itinerary(ship, plan)
 
@@ -162,7 +162,7 @@ fn run(options: Options) {
   options.save_audit(review.outcomes.take())
 
   goal: Goal = if options.schedule { :schedule } else { :one_cleaning }
-  advice = advise(ship, review.assessment.days, plan, itinerary, today, options.delay, goal)
+  advice = advise(ship, review.assessment.days, plan, itinerary, today, goal)
   io.write_stdout(report(ship, plan, options.delay, review.assessment.tally, advice)) catch e {
     fail Failure.write_failed("the report is incomplete: {e}")
   }

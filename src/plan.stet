@@ -48,17 +48,24 @@ spec fn Leg.is_delayed(self, delay: Delay, moved: Leg) -> Bool {
     and identical(moved.draft_m, @draft_m)
 }
 
-// The plan of a ship that's held up. It's none if a date would move past 9999-12-31.
-pub fn Plan.delayed(self, delay: Delay) -> Plan? {
+// The plan of a ship that's held up from today, so the ports that it has left keep their dates.
+// It's none if a date would move past 9999-12-31.
+pub fn Plan.delayed(self, today: time.Date, delay: Delay) -> Plan? {
   claim (result is not none)
-    == (@ports.all(port => can_move(delay, port.date))
+    == (@ports.all(port => port.date < today or can_move(delay, port.date))
       and @legs.all(leg => can_move(delay, leg.until)))
 
   claim if result is some(moved) {
     identical(moved, Plan { ..self, ports: moved.ports, legs: moved.legs })
       and moved.ports.size == @ports.size
       and moved.legs.size == @legs.size
-      and every at, port in @ports { port.is_delayed(delay, moved.ports[at]) }
+      and every at, port in @ports {
+        if port.date < today {
+          moved.ports[at] == port
+        } else {
+          port.is_delayed(delay, moved.ports[at])
+        }
+      }
       and every at, leg in @legs { leg.is_delayed(delay, moved.legs[at]) }
   }
 
@@ -66,7 +73,8 @@ pub fn Plan.delayed(self, delay: Delay) -> Plan? {
 
   var ports = List<Port>(), legs = List<Leg>()
   for port in @ports {
-    ports.push(Port { ..port, date: try port.date.plus_days(delay) })
+    date = if port.date < today { port.date } else { try port.date.plus_days(delay) }
+    ports.push(Port { ..port, date })
   }
 
   for leg in @legs {

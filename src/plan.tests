@@ -29,9 +29,9 @@ fn plan_on(port: Str, from: Str, until: Str) -> Plan {
 
 test "a delay moves the ports and both ends of the legs, and nothing else" {
   plan = plan_on("2028-02-28", "2027-12-31", "2028-02-27")
-  expect plan.delayed(0) == plan
-  expect plan.delayed(2) == plan_on("2028-03-01", "2028-01-02", "2028-02-29")
-  expect plan.delayed(365) == plan_on("2029-02-27", "2028-12-30", "2029-02-26")
+  expect plan.delayed(date("2027-01-01"), 0) == plan
+  expect plan.delayed(date("2027-01-01"), 2) == plan_on("2028-03-01", "2028-01-02", "2028-02-29")
+  expect plan.delayed(date("2027-01-01"), 365) == plan_on("2029-02-27", "2028-12-30", "2029-02-26")
 }
 
 test "a port or a leg may move up to 9999-12-31, and no further" {
@@ -39,5 +39,12 @@ test "a port or a leg may move up to 9999-12-31, and no further" {
     plan_on("9999-12-24", "2027-01-01", "2027-02-01"),
     plan_on("2027-01-01", "2027-01-01", "9999-12-24"),
   )
-  expect plan.delayed(7) is not none and plan.delayed(8) is none
+  expect plan.delayed(date("2027-01-01"), 7) is not none
+    and plan.delayed(date("2027-01-01"), 8) is none
+}
+
+test "yesterday's port keeps its date, however late, and today's moves" {
+  plan = plan_on("9999-12-24", "2027-01-01", "2027-02-01")
+  expect plan.delayed(date("9999-12-25"), 8) == plan_on("9999-12-24", "2027-01-09", "2027-02-09")
+  expect plan.delayed(date("9999-12-24"), 7) == plan_on("9999-12-31", "2027-01-08", "2027-02-08")
 }

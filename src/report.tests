@@ -30,7 +30,7 @@ fn last_lines(days: [Day], cleaning_usd: Size, goal: Goal) -> List<Text> {
     ports: [Port { name: "Santos", date: date("2026-12-10"), cleaning_usd }],
   }
 
-  advice = advise(heron(), days, plan, Itinerary.new(heron(), []), today(), 0, goal)
+  advice = advise(heron(), days, plan, Itinerary.new(heron(), []), today(), goal)
   paragraphs = report(heron(), plan, 0, Tally.new(), advice).split_text("\n\n").list()
   paragraphs[paragraphs.size - 1].lines().map(line => copy line)
 }
