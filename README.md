@@ -34,9 +34,9 @@ its line in the log, its verdict and, if it was used, its corrected power. A log
 input. The exit code is 0 whatever the advice, 1 for a mistake in an input, 2 for a wrong option or
 a file that can't be read, and 3 if output can't be written.
 
-`--audit` replaces an ordinary file only if it's empty or begins with an audit's header, and never one
-of the inputs. Otherwise the run fails with code 2, and prints no report. Standard output, devices and
-named pipes are simply written to.
+`--audit` replaces an ordinary file only if it's empty or its first line is an audit's header, and
+never one of the inputs. Otherwise the run fails with code 2, and prints no report. Standard output,
+devices and named pipes are simply written to.
 
 On four cores with AVX-512, five years of minutes (2.6 million readings, 120 MB) take about 30 ms
 and 9 MB of memory. With `--audit` it's 90 ms, half of it the disk's, and 30 MB. A log takes about
@@ -77,9 +77,10 @@ where a nearer one would pay. Ten years with 2,000 ports and as many legs take a
 time grows with the square of the ports.
 
 ## Asking what a delay would do
-`--delay DAYS` is for a ship that's held up from today, for 0 to 365 days. Each coming port's `date`, and
-each leg's `from` and `until`, moves that many days later. `savings_until` and today stay where they
-are. The savings, the 180 days and *provisional* go by the moved dates, with `--schedule` or without:
+`--delay DAYS` is for a ship that's held up from today, for 0 to 365 days. Each coming port's `date`,
+and each leg's `from` and `until`, moves that many days later. `savings_until` and today stay where
+they are. The savings, the 180 days and *provisional* go by the moved dates, with `--schedule` or
+without:
 
     tmp/hull example/ship.json tmp/log.csv example/plan.json --today 2027-01-08 --delay 24
 
@@ -147,9 +148,9 @@ other days the ship sails as it has since its last cleaning, for `share_of_days_
 5. If the last cleaning has under 5 usable days in the 30 after it, or there's been a sudden change
    since, a bad sensor or a wrong draft could be behind the figures. Advice to clean then begins "Have
    the hull inspected first."
-6. So it does if there are under 5 usable days among today and the 29 days before. Then any advice but
-   "too few usable readings" also has a line above it, such as "Usable days in the last 30: 1. The hull
-   may have changed unseen."
+6. It also begins that way if there are under 5 usable days among today and the 29 days before. Then
+   any advice but "too few usable readings" has a line above it, such as "Usable days in the last 30: 1.
+   The hull may have changed unseen."
 7. Advice to clean also says to inspect first if the fitted excess on the last usable day is under 5
    points above what a cleaning would bring it to, before rounding. Chance can account for that much.
 
