@@ -160,7 +160,7 @@ pub fn advise(
   Advice { decision: outlook.decide(quotes, today, goal), today, history, quotes }
 }
 
-// Rule 6. Whatever the log says of the hull before its last cleaning, the advice is the same,
+// Rule 2. Whatever the log says of the hull before its last cleaning, the advice is the same,
 // unless that's in the 30 days after an earlier one, which show how clean a cleaning gets it.
 pub proof fn cleaned_fouling_is_forgotten(
   ship: Ship,
@@ -194,7 +194,7 @@ spec fn was_still_to_come(port: Port, written: Plan, today: time.Date, delay: De
   any planned in written.ports { planned.date >= today and planned.is_delayed(delay, port) }
 }
 
-// Rules 4 and 9, by the dates that the user wrote. No delay sends the ship back to a port.
+// Rule 2, by the dates that the user wrote. No delay sends the ship back to a port.
 pub proof fn a_port_once_left_stays_left(
   ship: Ship,
   days: [Day],
