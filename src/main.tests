@@ -351,36 +351,24 @@ test "sudden changes are listed by date under the table, and explained once" wit
   })
 }
 
-fn run_tern(ship: Str, plan: Str, today: Str) -> CommandResult {
-  scenarios.write_file("ship.json", ship)
-  scenarios.write_file("log.csv", tern.log())
+fn run_tern(life: tern.Life, plan: Str, options: Str) -> CommandResult {
+  scenarios.write_file("ship.json", life.ship)
+  scenarios.write_file("log.csv", life.log)
   scenarios.write_file("plan.json", plan)
-  run_command("ship.json log.csv plan.json --today {today}")
+  run_command("ship.json log.csv plan.json {options}")
 }
 
-// The report from the end of the readings' counts.
-fn tern_findings(ship: Str, plan: Str, today: Str) -> Text {
-  run = run_tern(ship, plan, today)
+// The report on the Tern's jumping life, from the end of the readings' counts.
+fn findings(run: CommandResult) -> Text {
   expect run.exit_code == 0 and run.stderr == ""
   run.stdout.cut_text("  total                  18,480\n\n").1 else panic("the total is wrong")
 }
 
-const at_richards_bay: [(Str, Str, Dollars)] = [("Richards Bay", "2026-01-20", 20_000)]
-
-const from_durban: [(Str, Str, Dollars)] = [
-  ("Durban", "2026-11-20", 14_000),
-  ("Singapore", "2026-12-18", 12_000),
-]
-
-const in_asia: [(Str, Str, Dollars)] = [
-  ("Qingdao", "2027-01-14", 35_000),
-  ("Singapore", "2027-02-12", 27_000),
-]
-
 test "a hull that comes back foul from anchor is priced as it is now" with scenarios {
   with_tool(() => {
-    plan = tern.plan(510.4, "2027-03-31", in_asia)
-    expect tern_findings(tern.ship(["2026-04-30"]), plan, "2027-01-08") == """
+    plan = tern.plan(510.4, "2027-03-31", tern.ports_after_anchor)
+    run = run_tern(tern.jumping(["2026-04-30"]), plan, "--today 2027-01-08")
+    expect findings(run) == """
       Power above the clean-hull curves
         cleaned     usable days  growth in 30 days       excess  on
         2026-04-30           44             +0.85%  +32.7% ±0.9  2027-01-07
@@ -412,8 +400,9 @@ test "a hull that comes back foul from anchor is priced as it is now" with scena
 
 test "five usable days after a jump are enough to price it" with scenarios {
   with_tool(() => {
-    plan = tern.plan(503.55, "2027-03-31", in_asia)
-    expect tern_findings(tern.ship(["2026-04-30"]), plan, "2026-12-31") == """
+    plan = tern.plan(503.55, "2027-03-31", tern.ports_after_anchor)
+    run = run_tern(tern.jumping(["2026-04-30"]), plan, "--today 2026-12-31")
+    expect findings(run) == """
       Power above the clean-hull curves
         cleaned     usable days  growth in 30 days       excess  on
         2026-04-30           37             +0.85%  +32.7% ±1.2  2026-12-31
@@ -444,8 +433,9 @@ test "five usable days after a jump are enough to price it" with scenarios {
 
 test "a voyage with the wrong draft doesn't get a clean hull cleaned" with scenarios {
   with_tool(() => {
-    plan = tern.plan(500.0, "2026-09-01", at_richards_bay)
-    expect tern_findings(tern.ship(["2025-09-30"]), plan, "2026-01-08") == """
+    plan = tern.plan(500.0, "2026-09-01", tern.port_after_wrong_draft)
+    run = run_tern(tern.jumping(["2025-09-30"]), plan, "--today 2026-01-08")
+    expect findings(run) == """
       Power above the clean-hull curves
         cleaned     usable days  growth in 30 days      excess  on
         2025-09-30           33             -0.02%  -0.1% ±1.4  2026-01-05
@@ -472,8 +462,9 @@ test "a voyage with the wrong draft doesn't get a clean hull cleaned" with scena
 
 test "a period that's too short to fit lists no change" with scenarios {
   with_tool(() => {
-    plan = tern.plan(500.0, "2026-09-01", at_richards_bay)
-    expect tern_findings(tern.ship(["2025-09-30"]), plan, "2025-12-24") == """
+    plan = tern.plan(500.0, "2026-09-01", tern.port_after_wrong_draft)
+    run = run_tern(tern.jumping(["2025-09-30"]), plan, "--today 2025-12-24")
+    expect findings(run) == """
       Power above the clean-hull curves
         cleaned     usable days  growth in 30 days  excess  on
         2025-09-30           29     too few to fit
@@ -493,8 +484,9 @@ test "a period that's too short to fit lists no change" with scenarios {
 
 test "changes before the last cleaning are listed, and don't bear on the advice" with scenarios {
   with_tool(() => {
-    plan = tern.plan(506.5, "2027-02-28", from_durban)
-    expect tern_findings(tern.ship(["2025-09-30", "2026-04-30"]), plan, "2026-11-05") == """
+    plan = tern.plan(506.5, "2027-02-28", tern.ports_before_anchor)
+    run = run_tern(tern.jumping(["2025-09-30", "2026-04-30"]), plan, "--today 2026-11-05")
+    expect findings(run) == """
       Power above the clean-hull curves
         cleaned     usable days  growth in 30 days      excess  on
         2025-09-30           33             -0.02%  -0.1% ±1.4  2026-01-05
@@ -526,8 +518,9 @@ test "changes before the last cleaning are listed, and don't bear on the advice"
 
 test "advice that rests on the curves alone says to inspect first" with scenarios {
   with_tool(() => {
-    plan = tern.plan(502.2, "2027-02-28", from_durban)
-    expect tern_findings(tern.ship(["2026-03-01"], [2500, 4545, 7499]), plan, "2026-11-05") == """
+    plan = tern.plan(502.2, "2027-02-28", tern.ports_before_anchor)
+    run = run_tern(tern.jumping(["2026-03-01"], [2500, 4545, 7499]), plan, "--today 2026-11-05")
+    expect findings(run) == """
       Power above the clean-hull curves
         cleaned     usable days  growth in 30 days       excess  on
         2026-03-01           32             +0.93%  +16.0% ±1.1  2026-11-04
@@ -555,16 +548,17 @@ test "advice that rests on the curves alone says to inspect first" with scenario
 
 test "savings that ended yesterday are refused" with scenarios {
   with_tool(() => {
-    plan = tern.plan(500.0, "2026-11-04", from_durban)
-    expect run_tern(tern.ship(["2026-04-30"]), plan, "2026-11-05")
+    plan = tern.plan(500.0, "2026-11-04", tern.ports_before_anchor)
+    expect run_tern(tern.jumping(["2026-04-30"]), plan, "--today 2026-11-05")
       == CommandResult { exit_code: 1, stderr: "hull: plan.json: savings_until is before today\n" }
   })
 }
 
 test "savings may end today, and then no port pays" with scenarios {
   with_tool(() => {
-    plan = tern.plan(500.0, "2026-11-05", from_durban)
-    expect tern_findings(tern.ship(["2026-04-30"]), plan, "2026-11-05") == """
+    plan = tern.plan(500.0, "2026-11-05", tern.ports_before_anchor)
+    run = run_tern(tern.jumping(["2026-04-30"]), plan, "--today 2026-11-05")
+    expect findings(run) == """
       Power above the clean-hull curves
         cleaned     usable days  growth in 30 days      excess  on
         2026-04-30           32             +0.85%  +5.5% ±1.0  2026-11-04
@@ -590,13 +584,6 @@ test "savings may end today, and then no port pays" with scenarios {
   })
 }
 
-fn run_steady(plan: Str, options: Str, cleanings: [Str] = ["2026-04-30"]) -> CommandResult {
-  scenarios.write_file("ship.json", tern.steady_ship(cleanings))
-  scenarios.write_file("log.csv", tern.steady_log())
-  scenarios.write_file("plan.json", plan)
-  run_command("ship.json log.csv plan.json {options}")
-}
-
 // The report from the table of ports on.
 fn ending(run: CommandResult) -> Text {
   expect run.exit_code == 0 and run.stderr == ""
@@ -604,17 +591,11 @@ fn ending(run: CommandResult) -> Text {
   run.stdout[start..]
 }
 
-const in_the_strait: [(Str, Str, Dollars)] = [
-  ("Santos", "2027-05-04", 15_000),
-  ("Singapore", "2026-11-05", 15_000),
-  ("Batam", "2026-11-05", 15_000),
-  ("Dry dock", "2027-09-30", 0),
-]
-
 test "it says to inspect first if only an earlier cleaning was seen fresh" with scenarios {
   with_tool(() => {
-    plan = tern.plan(500.9, "2027-09-30", in_the_strait)
-    expect ending(run_steady(plan, "--today 2026-11-05", ["2026-04-30", "2026-05-28"])) == """
+    plan = tern.plan(500.9, "2027-09-30", tern.tied_ports)
+    run = run_tern(tern.not_seen_fresh(), plan, "--today 2026-11-05")
+    expect ending(run) == """
       Fuel that a cleaning would save by 2027-09-30
         port       date           cost  tonnes     saves  at least      gain
         Singapore  2026-11-05  $15,000     333  $166,745  $133,453  $151,745
@@ -628,28 +609,11 @@ test "it says to inspect first if only an earlier cleaning was seen fresh" with 
   })
 }
 
-const round_the_world: [(Str, Str, Dollars)] = [
-  ("Port Hedland", "2026-11-01", 1000),
-  ("Durban", "2026-11-20", 30_000),
-  ("Singapore", "2026-12-18", 24_000),
-  ("Qingdao", "2027-05-03", 26_000),
-  ("Santos", "2027-08-10", 60_000),
-  ("Rotterdam", "2027-10-15", 28_000),
-  ("Norfolk", "2028-03-20", 25_000),
-]
-
-const five_legs: [(Str, Str, F64, F64)] = [
-  ("2027-02-01", "2027-06-01", 0.0, 7.0),
-  ("2026-10-25", "2026-12-18", 10.0, 7.0),
-  ("2026-12-18", "2027-01-20", 11.0, 9.5),
-  ("2027-06-01", "2027-07-11", 13.0, 12.0),
-  ("2027-12-01", "2028-06-01", 10.0, 7.0),
-]
-
 test "each port's saving uses the fuel of the legs" with scenarios {
   with_tool(() => {
-    plan = tern.plan(500.01, "2027-06-30", round_the_world[..5], five_legs)
-    expect ending(run_steady(plan, "--today 2026-11-05")) == """
+    plan = tern.plan(500.01, "2027-06-30", tern.ports_to_schedule[..5], tern.mixed_legs)
+    run = run_tern(tern.steady(), plan, "--today 2026-11-05")
+    expect ending(run) == """
       Fuel that a cleaning would save by 2027-06-30
         port          date           cost  tonnes    saves  at least     gain
         Port Hedland  2026-11-01   $1,000                                      already passed
@@ -676,17 +640,17 @@ test "a mistake in the legs is refused, even with too few readings" with scenari
       ("2027-01-20", 0, 13, off_curves),
     )
     leg = "\{\"from\": \"{from}\", \"until\": \"2027-01-25\", \"speed_kn\": {speed}, \"draft_m\": {draft}}"
-    plan = tern.plan(500.0, "2028-04-30", round_the_world, five_legs)
+    plan = tern.plan(500.0, "2028-04-30", tern.ports_to_schedule, tern.mixed_legs)
       .replace(`"legs":[`, `"legs":[` + "{leg},")
-    expect run_steady(plan, "--today {each("2026-11-05", "2026-10-09")}")
+    expect run_tern(tern.steady(), plan, "--today {each("2026-11-05", "2026-10-09")}")
       == CommandResult { exit_code: 1, stderr: "hull: plan.json: {message}\n" }
   })
 }
 
 test "three cleanings gain more than the best single one" with scenarios {
   with_tool(() => {
-    plan = tern.plan(502.79, "2028-04-30", round_the_world)
-    run = run_steady(plan, "--today 2026-11-05 --schedule")
+    plan = tern.plan(502.79, "2028-04-30", tern.ports_to_schedule)
+    run = run_tern(tern.steady(), plan, "--today 2026-11-05 --schedule")
     expect ending(run) == """
       Fuel that a cleaning would save by 2028-04-30
         port          date           cost  tonnes     saves  at least      gain
@@ -713,8 +677,8 @@ test "three cleanings gain more than the best single one" with scenarios {
 
 test "a schedule uses the fuel of the legs" with scenarios {
   with_tool(() => {
-    plan = tern.plan(502.08, "2028-04-30", round_the_world, five_legs)
-    run = run_steady(plan, "--today 2026-11-05 --schedule")
+    plan = tern.plan(502.08, "2028-04-30", tern.ports_to_schedule, tern.mixed_legs)
+    run = run_tern(tern.steady(), plan, "--today 2026-11-05 --schedule")
     expect ending(run) == """
       Fuel that a cleaning would save by 2028-04-30
         port          date           cost  tonnes     saves  at least      gain
@@ -742,8 +706,8 @@ test "a schedule uses the fuel of the legs" with scenarios {
 test "a schedule takes the first of two equal ports, and may call for an inspection"
     with scenarios {
   with_tool(() => {
-    plan = tern.plan(500.9, "2027-09-30", in_the_strait)
-    run = run_steady(plan, "--today 2026-11-05 --schedule", ["2026-04-30", "2026-05-28"])
+    plan = tern.plan(500.9, "2027-09-30", tern.tied_ports)
+    run = run_tern(tern.not_seen_fresh(), plan, "--today 2026-11-05 --schedule")
     expect ending(run) == """
       Fuel that a cleaning would save by 2027-09-30
         port       date           cost  tonnes     saves  at least      gain
@@ -766,8 +730,8 @@ test "a schedule takes the first of two equal ports, and may call for an inspect
 
 test "a schedule whose first cleaning is provisional isn't recommended yet" with scenarios {
   with_tool(() => {
-    plan = tern.plan(500.11, "2028-04-30", round_the_world)
-    run = run_steady(plan, "--today 2027-05-04 --schedule")
+    plan = tern.plan(500.11, "2028-04-30", tern.ports_to_schedule)
+    run = run_tern(tern.steady(), plan, "--today 2027-05-04 --schedule")
     expect ending(run) == """
       Fuel that a cleaning would save by 2028-04-30
         port          date           cost  tonnes  saves  at least  gain
@@ -794,8 +758,8 @@ test "a schedule whose first cleaning is provisional isn't recommended yet" with
 
 test "a schedule of one cleaning is worded as a single cleaning is" with scenarios {
   with_tool(() => {
-    plan = tern.plan(500.02, "2027-01-31", round_the_world[..3])
-    run = run_steady(plan, "--today 2026-11-05 --schedule")
+    plan = tern.plan(500.02, "2027-01-31", tern.ports_to_schedule[..3])
+    run = run_tern(tern.steady(), plan, "--today 2026-11-05 --schedule")
     expect ending(run) == """
       Fuel that a cleaning would save by 2027-01-31
         port          date           cost  tonnes    saves  at least    gain
@@ -816,8 +780,9 @@ test "a schedule of one cleaning is worded as a single cleaning is" with scenari
 
 test "a provisional first cleaning calls for no inspection" with scenarios {
   with_tool(() => {
-    plan = tern.plan(500.9, "2027-09-30", in_the_strait)
-    expect ending(run_steady(plan, "--today 2026-11-06 --schedule", ["2026-04-30", "2026-05-28"]))
+    plan = tern.plan(500.9, "2027-09-30", tern.tied_ports)
+    run = run_tern(tern.not_seen_fresh(), plan, "--today 2026-11-06 --schedule")
+    expect ending(run)
       .ends_with("\n\nNo cleaning is recommended yet: the schedule's first is provisional.\n")
   })
 }
@@ -828,34 +793,17 @@ test "with too few readings, or no allowed cleaning, --schedule changes nothing"
       (500.0, "2026-10-09", "the log has 29 since 2026-04-30.\n"),
       (5.0, "2026-11-05", "at no coming port is it shown to pay.\n"),
     )
-    plan = tern.plan(price, "2028-04-30", round_the_world, five_legs)
-    run = run_steady(plan, "--today {today} --schedule")
-    expect run.stdout.ends_with(last_words) and run == run_steady(plan, "--today {today}")
+    plan = tern.plan(price, "2028-04-30", tern.ports_to_schedule, tern.mixed_legs)
+    run = run_tern(tern.steady(), plan, "--today {today} --schedule")
+    expect run.stdout.ends_with(last_words)
+      and run == run_tern(tern.steady(), plan, "--today {today}")
   })
 }
 
-const six_ports: [(Str, Str, Dollars)] = [
-  ("Durban", "2026-11-20", 30_000),
-  ("Singapore", "2026-12-18", 24_000),
-  ("Qingdao", "2027-04-10", 26_000),
-  ("Santos", "2027-08-10", 60_000),
-  ("Rotterdam", "2027-10-15", 28_000),
-  ("Norfolk", "2028-03-20", 25_000),
-]
-
-// Any delay of over ten days takes the end of the last one past the dry dock on 2028-04-30.
-const legs_to_dry_dock: [(Str, Str, F64, F64)] = [
-  ("2027-02-01", "2027-04-01", 0.0, 7.0),
-  ("2026-10-25", "2026-12-18", 10.0, 7.0),
-  ("2026-12-18", "2027-01-20", 11.0, 9.5),
-  ("2027-06-01", "2027-07-11", 13.0, 12.0),
-  ("2027-12-01", "2028-04-20", 10.0, 7.0),
-]
-
 test "a wait of 24 days moves the advice from Qingdao to Singapore" with scenarios {
   with_tool(() => {
-    plan = tern.plan(500.18, "2028-04-30", six_ports)
-    run = run_steady(plan, "--today 2026-11-05 --delay 24")
+    plan = tern.plan(500.18, "2028-04-30", tern.ports_to_delay)
+    run = run_tern(tern.steady(), plan, "--today 2026-11-05 --delay 24")
     expect ending(run) == """
       Fuel that a cleaning would save by 2028-04-30, with a delay of 24 days
         port       date           cost  tonnes     saves  at least      gain
@@ -874,8 +822,8 @@ test "a wait of 24 days moves the advice from Qingdao to Singapore" with scenari
 
 test "a delayed schedule goes by the moved ports and legs" with scenarios {
   with_tool(() => {
-    plan = tern.plan(500.69, "2028-04-30", six_ports, legs_to_dry_dock)
-    run = run_steady(plan, "--today 2026-11-05 --delay 30 --schedule")
+    plan = tern.plan(500.69, "2028-04-30", tern.ports_to_delay, tern.legs_to_dry_dock)
+    run = run_tern(tern.steady(), plan, "--today 2026-11-05 --delay 30 --schedule")
     expect ending(run) == """
       Fuel that a cleaning would save by 2028-04-30, with a delay of 30 days
         port       date           cost  tonnes     saves  at least      gain
@@ -906,7 +854,7 @@ test "one day's delay can take a port past the 180 days" with scenarios {
       ("Singapore", "2026-11-06", 15_000),
       ("Batam", "2027-05-02", 15_000),
     ])
-    run = run_steady(plan, "--today 2026-11-05 --delay 1", ["2026-04-30", "2026-05-28"])
+    run = run_tern(tern.not_seen_fresh(), plan, "--today 2026-11-05 --delay 1")
     expect ending(run) == """
       Fuel that a cleaning would save by 2027-06-30, with a delay of 1 day
         port       date           cost  tonnes     saves  at least      gain
@@ -922,9 +870,9 @@ test "one day's delay can take a port past the 180 days" with scenarios {
 
 test "a delay of 0 changes nothing" with scenarios {
   with_tool(() => {
-    plan = tern.plan(504.06, "2028-04-30", six_ports, legs_to_dry_dock)
-    run = run_steady(plan, "--today 2026-11-05 --delay 0 --schedule")
-    expect run == run_steady(plan, "--today 2026-11-05 --schedule")
+    plan = tern.plan(504.06, "2028-04-30", tern.ports_to_delay, tern.legs_to_dry_dock)
+    run = run_tern(tern.steady(), plan, "--today 2026-11-05 --delay 0 --schedule")
+    expect run == run_tern(tern.steady(), plan, "--today 2026-11-05 --schedule")
     expect ending(run) == """
       Fuel that a cleaning would save by 2028-04-30
         port       date           cost  tonnes     saves  at least      gain
@@ -950,8 +898,8 @@ test "a delay of 0 changes nothing" with scenarios {
 
 test "a port that's delayed past the dry dock saves nothing" with scenarios {
   with_tool(() => {
-    plan = tern.plan(500.0, "2027-01-31", six_ports[..2])
-    run = run_steady(plan, "--today 2026-11-05 --delay 60 --schedule")
+    plan = tern.plan(500.0, "2027-01-31", tern.ports_to_delay[..2])
+    run = run_tern(tern.steady(), plan, "--today 2026-11-05 --delay 60 --schedule")
     expect ending(run) == """
       Fuel that a cleaning would save by 2027-01-31, with a delay of 60 days
         port       date           cost  tonnes   saves  at least      gain
@@ -966,8 +914,8 @@ test "a port that's delayed past the dry dock saves nothing" with scenarios {
 
 test "a year's delay makes the first cleaning provisional" with scenarios {
   with_tool(() => {
-    plan = tern.plan(500.03, "2028-04-30", six_ports)
-    run = run_steady(plan, "--today 2026-11-05 --delay 365 --schedule")
+    plan = tern.plan(500.03, "2028-04-30", tern.ports_to_delay)
+    run = run_tern(tern.steady(), plan, "--today 2026-11-05 --delay 365 --schedule")
     expect ending(run) == """
       Fuel that a cleaning would save by 2028-04-30, with a delay of 365 days
         port       date           cost  tonnes  saves  at least  gain
@@ -992,7 +940,8 @@ test "a year's delay makes the first cleaning provisional" with scenarios {
 test "a delay must be a whole number from 0 to 365" with scenarios {
   with_tool(() => {
     days = each("366", "-1", "1.5", "1e2", "7d", "soon", "99999999999999999999", "")
-    run = run_steady(tern.plan(500.0, "2028-04-30", six_ports), "--today 2026-11-05 --delay {days}")
+    plan = tern.plan(500.0, "2028-04-30", tern.ports_to_delay)
+    run = run_tern(tern.steady(), plan, "--today 2026-11-05 --delay {days}")
     expect run.exit_code == 2 and run.stdout == ""
     expect run.stderr.lines()[0].contains("--delay")
   })
@@ -1001,10 +950,12 @@ test "a delay must be a whole number from 0 to 365" with scenarios {
 test "a delay can't move a date past 9999-12-31, even with too few readings" with scenarios {
   with_tool(() => {
     plan = each(
-      tern.plan(500.0, "2028-04-30", six_ports, [("2027-12-01", "9999-12-31", 10.0, 7.0)]),
+      tern.plan(500.0, "2028-04-30", tern.ports_to_delay, [
+        ("2027-12-01", "9999-12-31", 10.0, 7.0),
+      ]),
       tern.plan(500.0, "2028-04-30", [("Santos", "9999-12-25", 0)]),
     )
-    expect run_steady(plan, "--today {each("2026-11-05", "2026-10-09")} --delay 7")
+    expect run_tern(tern.steady(), plan, "--today {each("2026-11-05", "2026-10-09")} --delay 7")
       == CommandResult {
         exit_code: 1,
         stderr: "hull: plan.json: --delay would move a date past 9999-12-31\n",
@@ -1023,11 +974,11 @@ test "bad legs are refused by the plan's own dates, even if the delay is too lon
         "of the legs, the one from 2027-01-20 has a speed or draft that the curves don't cover",
       ),
     )
-    plan = tern.plan(500.0, "2028-04-30", six_ports, [
+    plan = tern.plan(500.0, "2028-04-30", tern.ports_to_delay, [
       ("2026-12-18", "2027-01-20", 11.0, 9.5),
       (from, each("2027-01-25", "9999-12-31"), speed, 12.0),
     ])
-    expect run_steady(plan, "--today 2026-11-05 --delay 30")
+    expect run_tern(tern.steady(), plan, "--today 2026-11-05 --delay 30")
       == CommandResult { exit_code: 1, stderr: "hull: plan.json: {message}\n" }
   })
 }
@@ -1036,7 +987,7 @@ test "a delayed report is that of a plan with every date retyped" with scenarios
   with_tool(() => {
     days = each(2, 23, 137)
     options = "--today 2026-11-05 --schedule"
-    plan = tern.plan(500.0, "2028-04-30", six_ports, legs_to_dry_dock)
+    plan = tern.plan(500.0, "2028-04-30", tern.ports_to_delay, tern.legs_to_dry_dock)
     retyped = plan.split('"')
       .map(word => {
         if word != "2028-04-30" and time.Date.parse(word) is some(day) {
@@ -1046,8 +997,8 @@ test "a delayed report is that of a plan with every date retyped" with scenarios
         }
       })
       .join("\"")
-    expect run_steady(plan, "{options} --delay {days}").stdout
-      == run_steady(retyped, options).stdout
+    expect run_tern(tern.steady(), plan, "{options} --delay {days}").stdout
+      == run_tern(tern.steady(), retyped, options).stdout
         .replace("by 2028-04-30", "by 2028-04-30, with a delay of {days} days")
   })
 }
@@ -1057,7 +1008,11 @@ test "a port that the ship has left keeps its date, and stays passed" with scena
   with_tool(() => {
     days = each(3, 4, 24)
     plan = tern.plan(500.0, "2027-06-30", [("Port Hedland", "2026-11-01", 0)])
-    run = run_steady(plan, "--today 2026-11-05 --delay {days} {each("", "--schedule")}")
+    run = run_tern(
+      tern.steady(),
+      plan,
+      "--today 2026-11-05 --delay {days} {each("", "--schedule")}",
+    )
     expect ending(run) == """
       Fuel that a cleaning would save by 2027-06-30, with a delay of {days} days
         port          date        cost  tonnes  saves  at least  gain
@@ -1072,9 +1027,13 @@ test "a port that the ship has left keeps its date, and stays passed" with scena
 // The log runs on past this today, so a delay that moved today would use more of it.
 test "a delay changes nothing about the readings, the trend or the audit" with scenarios {
   with_tool(() => {
-    plan = tern.plan(500.0, "2028-04-30", six_ports, legs_to_dry_dock)
-    on_time = run_steady(plan, "--today 2026-10-20 --audit on_time.csv")
-    delayed = run_steady(plan, "--today 2026-10-20 --audit delayed.csv --delay {each(30, 365)}")
+    plan = tern.plan(500.0, "2028-04-30", tern.ports_to_delay, tern.legs_to_dry_dock)
+    on_time = run_tern(tern.steady(), plan, "--today 2026-10-20 --audit on_time.csv")
+    delayed = run_tern(
+      tern.steady(),
+      plan,
+      "--today 2026-10-20 --audit delayed.csv --delay {each(30, 365)}",
+    )
     expect on_time.stdout.trim_suffix(ending(on_time))
       == delayed.stdout.trim_suffix(ending(delayed))
     audit = scenarios.read_file("on_time.csv") else panic("it was written")
@@ -1087,42 +1046,27 @@ test "a leg that's delayed to the dry dock counts for nothing, and a day sooner 
   with_tool(() => {
     (days, counts) = each((9, true), (10, false))
     options = "--today 2026-11-05 --schedule --delay {days}"
-    plan = tern.plan(500.0, "2028-04-30", six_ports, [("2028-04-20", "2028-04-30", 14.0, 12.0)])
-    without = run_steady(tern.plan(500.0, "2028-04-30", six_ports), options)
-    expect (ending(run_steady(plan, options)) != ending(without)) == counts
+    plan = tern.plan(500.0, "2028-04-30", tern.ports_to_delay, [
+      ("2028-04-20", "2028-04-30", 14.0, 12.0),
+    ])
+    without = run_tern(tern.steady(), tern.plan(500.0, "2028-04-30", tern.ports_to_delay), options)
+    expect (ending(run_tern(tern.steady(), plan, options)) != ending(without)) == counts
   })
 }
 
 test "today doesn't move, so it may be the calendar's last day" with scenarios {
   with_tool(() => {
     plan = tern.plan(500.0, "9999-12-31", [("Santos", "9999-12-24", 0)])
-    expect ending(run_steady(plan, "--today 9999-12-31 --schedule --delay 7"))
-      .contains("already passed")
+    run = run_tern(tern.steady(), plan, "--today 9999-12-31 --schedule --delay 7")
+    expect ending(run).contains("already passed")
   })
-}
-
-const four_ports: [(Str, Str, Dollars)] = [
-  ("Durban", "2026-11-01", 30_000),
-  ("Singapore", "2026-12-28", 24_000),
-  ("Qingdao", "2027-04-01", 26_000),
-  ("Rotterdam", "2027-10-15", 28_000),
-]
-
-fn run_fading(
-  fuel_usd_per_tonne: F64,
-  ports: [(Str, Str, Dollars)],
-  options: Str,
-) -> CommandResult {
-  scenarios.write_file("ship.json", tern.fading_ship())
-  scenarios.write_file("log.csv", tern.fading_log())
-  scenarios.write_file("plan.json", tern.plan(fuel_usd_per_tonne, "2028-04-30", ports))
-  run_command("ship.json log.csv plan.json {options}")
 }
 
 test "one day after a long outage gets a warning, and an inspection" with scenarios {
   with_tool(() => {
     scenarios.write_file("audit.csv", "{audit_header}\n2,isolated,,\n")
-    run = run_fading(500.08, four_ports, "--today 2027-03-05 --audit audit.csv")
+    plan = tern.plan(500.08, "2028-04-30", tern.ports_while_fading)
+    run = run_tern(tern.fading(), plan, "--today 2027-03-05 --audit audit.csv")
     expect scenarios.read_file("audit.csv")?.lines().size == 1 + 9362
     expect ending(run) == """
       Fuel that a cleaning would save by 2028-04-30
@@ -1141,8 +1085,11 @@ test "one day after a long outage gets a warning, and an inspection" with scenar
 
 test "a hull that has sailed below its curves for weeks gets a warning" with scenarios {
   with_tool(() => {
-    costly: List<(Str, Str, Dollars)> = four_ports.map(((name, day, _)) => (name, day, 400_000))
-    expect ending(run_fading(500.1, costly, "--today 2026-12-20")) == """
+    costly: List<(Str, Str, Dollars)> =
+      tern.ports_while_fading.map(((name, day, _)) => (name, day, 400_000))
+    plan = tern.plan(500.1, "2028-04-30", costly)
+    run = run_tern(tern.fading(), plan, "--today 2026-12-20")
+    expect ending(run) == """
       Fuel that a cleaning would save by 2028-04-30
         port       date            cost  tonnes     saves  at least       gain
         Durban     2026-11-01  $400,000                                         already passed
@@ -1159,7 +1106,9 @@ test "a hull that has sailed below its curves for weeks gets a warning" with sce
 
 test "four recent days are too few to order a schedule without an inspection" with scenarios {
   with_tool(() => {
-    expect ending(run_fading(501.48, four_ports, "--today 2026-11-14 --schedule")) == """
+    plan = tern.plan(501.48, "2028-04-30", tern.ports_while_fading)
+    run = run_tern(tern.fading(), plan, "--today 2026-11-14 --schedule")
+    expect ending(run) == """
       Fuel that a cleaning would save by 2028-04-30
         port       date           cost  tonnes     saves  at least      gain
         Durban     2026-11-01  $30,000                                        already passed
@@ -1185,7 +1134,9 @@ test "four recent days are too few to order a schedule without an inspection" wi
 test "under 5 points of fouling are too few to order a cleaning without an inspection"
     with scenarios {
   with_tool(() => {
-    expect ending(run_fading(500.21, four_ports, "--today 2026-10-26")) == """
+    plan = tern.plan(500.21, "2028-04-30", tern.ports_while_fading)
+    run = run_tern(tern.fading(), plan, "--today 2026-10-26")
+    expect ending(run) == """
       Fuel that a cleaning would save by 2028-04-30
         port       date           cost  tonnes     saves  at least      gain
         Durban     2026-11-01  $30,000     322  $160,917  $107,337  $130,917
@@ -1201,7 +1152,9 @@ test "under 5 points of fouling are too few to order a cleaning without an inspe
 
 test "a delay moves the ports ahead, and not the one that the ship has left" with scenarios {
   with_tool(() => {
-    expect ending(run_fading(500.08, four_ports, "--today 2026-11-13 --delay 24")) == """
+    plan = tern.plan(500.08, "2028-04-30", tern.ports_while_fading)
+    run = run_tern(tern.fading(), plan, "--today 2026-11-13 --delay 24")
+    expect ending(run) == """
       Fuel that a cleaning would save by 2028-04-30, with a delay of 24 days
         port       date           cost  tonnes     saves  at least      gain
         Durban     2026-11-01  $30,000                                        already passed

@@ -1,10 +1,16 @@
-// The MV Tern, whose log has a voyage with a wrong draft, and later a jump after weeks at anchor.
+// The MV Tern, a made-up ship for the tests that run the whole command. It has several lives, each
+// with its own log, and plans to go with them.
 import json
 import ./plan { Dollars, Leg, Plan, Port }
 import ./samples { date, header, later }
 
-pub fn log() -> Text {
-  "{header}\n"
+// The ship's file and its log.
+pub data Life { ship: Text, log: Text }
+
+// The draft is wrong for a voyage in November 2025. The hull fouls slowly from May 2026, and comes
+// back far fouler from weeks at anchor, on 2026-12-27.
+pub fn jumping(cleanings: [Str], laden_kw: [Int; 3] = [2750, 5000, 8250]) -> Life {
+  log = "{header}\n"
     + voyage("2025-10-01", 3, 7, [3650, 3679, 3694, 3665, 3628, 3606, 3621, 3657, 3650, 3679, 3694])
     + voyage("2025-11-03", 3, 7, [5020, 4970, 4940, 4960, 5010, 5000, 5040, 5060, 5020, 4970, 4940])
     + voyage("2025-12-06", 3, 7, [3621, 3657, 3650, 3679, 3694, 3665, 3628, 3606, 3621, 3657, 3650])
@@ -14,25 +20,26 @@ pub fn log() -> Text {
     + voyage("2026-09-23", 6, 12, [5219, 5268, 5297, 5266, 5225, 5204, 5233, 5292])
     + voyage("2026-12-27", 1, 12, [6612, 6653, 6674, 6636, 6587, 6559, 6580, 6632])
     + voyage("2027-01-04", 1, 12, [6624, 6665, 6686, 6648])
+  Life { ship: ship(cleanings, laden_kw, [2008, 3650, 6022]), log }
 }
 
-// Another life of the same ship, in which it fouls steadily through the summer of 2026.
-pub fn steady_log() -> Text {
-  "{header}\n"
+// It fouls steadily from May 2026 to its last usable day, which is 2026-11-04.
+pub fn steady(cleanings: [Str] = ["2026-04-30"]) -> Life {
+  log = "{header}\n"
     + voyage("2026-05-02", 6, 12, [4076, 4120, 4148, 4128, 4100])
     + voyage("2026-06-12", 5, 12, [4110, 4136, 4186, 4188, 4230, 4256, 4234, 4204, 4190, 4216])
     + voyage("2026-08-01", 5, 12, [4266, 4268, 4310, 4336, 4314, 4284, 4270, 4296, 4346, 4348])
     + voyage("2026-09-20", 5, 12, [4390, 4416, 4394, 4364, 4350, 4376, 4426, 4428, 4470, 4496])
+  Life { ship: ship(cleanings, [2240, 4072, 6719]), log }
 }
 
-pub fn steady_ship(cleanings: [Str]) -> Text {
-  ship(cleanings, [2240, 4072, 6719], [1650, 3000, 4950])
-}
+// The steady life with a second cleaning, which has too few usable days after it to be seen fresh.
+pub fn not_seen_fresh() -> Life { steady(["2026-04-30", "2026-05-28"]) }
 
-// A third life, which fades from view. It fouls slowly until November, then sails below its curves,
-// and is seen for just one more day, in March.
-pub fn fading_log() -> Text {
-  "{header}\nUTC,kn,kW,kn,deg,m\n"
+// It fades from view. It fouls slowly until November 2026, then sails below its curves, and is seen
+// for just one more day, in March.
+pub fn fading() -> Life {
+  log = "{header}\nUTC,kn,kW,kn,deg,m\n"
     + voyage("2026-05-02", 6, 12, [4063, 4102, 4126, 4102, 4070])
     + voyage("2026-06-12", 5, 12, [4068, 4090, 4137, 4135, 4174, 4196, 4171, 4137, 4120, 4142])
     + voyage("2026-08-01", 5, 12, [4189, 4187, 4226, 4248, 4223, 4189, 4172, 4194, 4241, 4239])
@@ -40,9 +47,8 @@ pub fn fading_log() -> Text {
     + "{header.upper_ascii()}\n"
     + voyage("2026-11-26", 10, 12, [1900, 1900, 1900], knots: 8)
     + voyage("2027-03-01", 1, 12, [5060])
+  Life { ship: ship(["2026-04-30"], [2233, 4060, 6699]), log }
 }
-
-pub fn fading_ship() -> Text { ship(["2026-04-30"], [2233, 4060, 6699], [1650, 3000, 4950]) }
 
 // Four calm hours for each power. The sensors flicker just enough not to be stuck.
 fn voyage(first: Str, days_apart: Int, draft: Int, powers: [Int], knots: Int = 12) -> Text {
@@ -61,11 +67,7 @@ fn voyage(first: Str, days_apart: Int, draft: Int, powers: [Int], knots: Int = 1
 }
 
 // Each curve is given as its power at 10, 12 and 14 knots.
-pub fn ship(
-  cleanings: [Str],
-  laden_kw: [Int; 3] = [2750, 5000, 8250],
-  ballast_kw: [Int; 3] = [2008, 3650, 6022],
-) -> Text {
+fn ship(cleanings: [Str], laden_kw: [Int; 3], ballast_kw: [Int; 3] = [1650, 3000, 4950]) -> Text {
   """
     \{"name": "MV Tern", "beam_m": 32, "bow_length_m": 35, "laden_frontal_area_m2": 640,
     "wind_drag_coefficient": 0.85, "propulsive_efficiency": 0.7, "fuel_g_per_kwh": 175,
@@ -100,3 +102,73 @@ pub fn plan(
     }),
   })
 }
+
+// For the jumping life, early in 2026.
+pub const port_after_wrong_draft: [(Str, Str, Dollars)] = [("Richards Bay", "2026-01-20", 20_000)]
+
+// For the jumping life, in November 2026.
+pub const ports_before_anchor: [(Str, Str, Dollars)] = [
+  ("Durban", "2026-11-20", 14_000),
+  ("Singapore", "2026-12-18", 12_000),
+]
+
+// For the jumping life, once the hull has come back foul.
+pub const ports_after_anchor: [(Str, Str, Dollars)] = [
+  ("Qingdao", "2027-01-14", 35_000),
+  ("Singapore", "2027-02-12", 27_000),
+]
+
+// Two have the same date and cost. Santos is 181 days past the steady life's last usable day.
+pub const tied_ports: [(Str, Str, Dollars)] = [
+  ("Santos", "2027-05-04", 15_000),
+  ("Singapore", "2026-11-05", 15_000),
+  ("Batam", "2026-11-05", 15_000),
+  ("Dry dock", "2027-09-30", 0),
+]
+
+// On 2026-11-05, one has been left, three are priced and three are too far ahead.
+pub const ports_to_schedule: [(Str, Str, Dollars)] = [
+  ("Port Hedland", "2026-11-01", 1000),
+  ("Durban", "2026-11-20", 30_000),
+  ("Singapore", "2026-12-18", 24_000),
+  ("Qingdao", "2027-05-03", 26_000),
+  ("Santos", "2027-08-10", 60_000),
+  ("Rotterdam", "2027-10-15", 28_000),
+  ("Norfolk", "2028-03-20", 25_000),
+]
+
+// All are ahead on 2026-11-05. A delay of 24 days takes Qingdao past the 180 days.
+pub const ports_to_delay: [(Str, Str, Dollars)] = [
+  ("Durban", "2026-11-20", 30_000),
+  ("Singapore", "2026-12-18", 24_000),
+  ("Qingdao", "2027-04-10", 26_000),
+  ("Santos", "2027-08-10", 60_000),
+  ("Rotterdam", "2027-10-15", 28_000),
+  ("Norfolk", "2028-03-20", 25_000),
+]
+
+// For the fading life, in which Durban and then Singapore are left behind.
+pub const ports_while_fading: [(Str, Str, Dollars)] = [
+  ("Durban", "2026-11-01", 30_000),
+  ("Singapore", "2026-12-28", 24_000),
+  ("Qingdao", "2027-04-01", 26_000),
+  ("Rotterdam", "2027-10-15", 28_000),
+]
+
+// They're out of order. One is idle, one is between the curves, and one has begun by 2026-11-05.
+pub const mixed_legs: [(Str, Str, F64, F64)] = [
+  ("2027-02-01", "2027-06-01", 0.0, 7.0),
+  ("2026-10-25", "2026-12-18", 10.0, 7.0),
+  ("2026-12-18", "2027-01-20", 11.0, 9.5),
+  ("2027-06-01", "2027-07-11", 13.0, 12.0),
+  ("2027-12-01", "2028-06-01", 10.0, 7.0),
+]
+
+// Any delay of over ten days takes the end of the last one past the dry dock on 2028-04-30.
+pub const legs_to_dry_dock: [(Str, Str, F64, F64)] = [
+  ("2027-02-01", "2027-04-01", 0.0, 7.0),
+  ("2026-10-25", "2026-12-18", 10.0, 7.0),
+  ("2026-12-18", "2027-01-20", 11.0, 9.5),
+  ("2027-06-01", "2027-07-11", 13.0, 12.0),
+  ("2027-12-01", "2028-04-20", 10.0, 7.0),
+]
