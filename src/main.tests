@@ -1,13 +1,12 @@
-// These tests run the real main on a simulated machine.
-import sim
+// Runs the real main on a simulated machine. The tests that do so are in end_to_end/, by subject.
 import server/scenarios { CommandResult, run_command }
 import ./plan { Dollars }
 import ./samples { calm_days, date, header, later, lines_of_every_verdict, ship_file }
 import ./tern
 
-const plan_file: [u8] = embed "../example/plan.json"
+pub const plan_file: [u8] = embed "../example/plan.json"
 
-fn with_tool(scene: fn()) {
+pub fn with_tool(scene: fn()) {
   log = "\u{feff}{header}\r\n{lines_of_every_verdict()}"
   files: [(Str, [u8])] = [
     ("ship.json", ship_file),
@@ -59,30 +58,6 @@ test "the log comes from a file or standard input" with scenarios {
   })
 }
 
-test "a cleaning that hasn't happened yet is refused" with scenarios {
-  with_tool(() => {
-    expect run_command("ship.json log.csv plan.json --today 2026-02-16").exit_code == 0
-    expect run_command("ship.json log.csv plan.json --today 2026-02-15") == CommandResult {
-      exit_code: 1,
-      stderr: "hull: ship.json: the cleaning on 2026-02-16 is after today\n",
-    }
-  })
-}
-
-test "a log that can't be used is named, with the reason" with scenarios {
-  with_tool(() => {
-    expect run_command("ship.json empty.csv plan.json") == CommandResult {
-      exit_code: 1,
-      stderr: "hull: empty.csv: the first line isn't a CSV header\n",
-    }
-
-    expect run_command("ship.json - plan.json", input: "time\n")
-      == CommandResult { exit_code: 1, stderr: "hull: -: the header has no column speed_kn\n" }
-    expect run_command("ship.json none.csv plan.json")
-      == CommandResult { exit_code: 2, stderr: "hull: none.csv: no such file or folder\n" }
-  })
-}
-
 fn report_on(excess_on: fn(Int) -> F64) -> Text {
   input = "{header}\n{calm_days(date("2026-12-08"), 30, excess_on)}"
   run_command("ship.json - plan.json --today 2027-01-08", input: input).stdout
@@ -126,214 +101,7 @@ test "a clean hull's report recommends nothing" with scenarios {
   })
 }
 
-test "a mistake in the plan is named" with scenarios {
-  with_tool(() => {
-    scenarios.write_file("far.json", plan_file.replace("2027-09-01", "2072-09-01"))
-    expect run_command("ship.json log.csv far.json") == CommandResult {
-      exit_code: 1,
-      stderr: "hull: far.json: savings_until is more than ten years from today\n",
-    }
-
-    scenarios.write_file("percent.json", plan_file.replace("0.7", "70"))
-    expect run_command("ship.json log.csv percent.json") == CommandResult {
-      exit_code: 1,
-      stderr: "hull: percent.json: \"share_of_days_at_sea\": must be above 0, up to 1\n",
-    }
-  })
-}
-
-test "--audit has a row for each reading, in the log's order" with scenarios {
-  with_tool(() => {
-    lines = [
-      header,
-      "2026-03-01 00:03,11,3553,11,0,7",
-      "2026-03-01 00:00,11,3553,11,0,7",
-      "",
-      "2026-03-01 00:01,11,3391.5,11,0,7",
-      "2026-03-01 00:00,11,3553,11,0,7",
-      "2026-03-01",
-      "2026-03-01 00:02,11,3553,11,0,7",
-    ]
-    expect run_command("ship.json - plan.json --audit audit.csv", input: lines.join("\n")).exit_code
-      == 0
-    expect scenarios.read_file("audit.csv") == """
-      line,verdict,corrected_kw,excess_percent
-      2,used,5049.00,10.00
-      3,used,5049.00,10.00
-      5,used,4819.50,5.00
-      6,duplicate,,
-      7,unreadable,,
-      8,used,5049.00,10.00
-
-      """
-  })
-}
-
-test "--audit won't overwrite an input, and says if it can't be written" with scenarios {
-  with_tool(() => {
-    input = each("ship.json", "log.csv", "plan.json")
-    before = scenarios.read_file(input)
-    refusal = run_command("ship.json log.csv plan.json --audit ./{input}")
-    expect refusal.exit_code == 2 and refusal.stderr.contains("--audit is one of the inputs")
-    expect scenarios.read_file(input) == before
-    expect run_command("ship.json log.csv plan.json --audit none/audit.csv")
-      == CommandResult { exit_code: 3, stderr: "hull: none/audit.csv: no such file or folder\n" }
-  })
-}
-
-const not_an_audit = "hull: --audit would replace log.csv, which isn't an audit\n"
-
-test "--audit won't replace a log that comes through a pipe" with scenarios {
-  with_tool(() => {
-    log = scenarios.read_file("log.csv") else panic("it's there")
-    expect run_command("ship.json - plan.json --audit log.csv", input: log)
-      == CommandResult { exit_code: 2, stderr: not_an_audit }
-    expect scenarios.read_file("log.csv") == log
-  })
-}
-
-const audit_header = "line,verdict,corrected_kw,excess_percent"
-
-// How a file begins. Some are an audit's first line, and others are nearly one.
-table Opening | bytes: Str                    | is_audit: Bool {
-  usual       | "{audit_header}\n"            | true
-  resaved     | "\u{feff}{audit_header}\r\n"  | true
-  log         | "{header}\n"                  | false
-  wider       | "{audit_header},my_notes\n"   | false
-  narrower    | "line,verdict\n"              | false
-  blank       | "\n{audit_header}\n"          | false
-  commented   | "# checked\n{audit_header}\n" | false
-  binary      | "\u{0}"                       | false
-}
-
-test "whatever a file holds, --audit replaces it only if it's an audit" (
-  opening: Opening,
-  rest: List<u8>,
-  is_piped: Bool,
-  is_linked: Bool,
-) with scenarios {
-  with_tool(() => {
-    before = concat([opening.bytes, rest])
-    scenarios.write_file("kept.csv", before)
-    scenarios.main_host().edit_disk(disk => {
-      with Fs, Disk, FileInfo, FileControl = edit disk {
-        file_details.make_symlink("kept.csv", "link.csv") catch e { panic("{e}") }
-      }
-    })
-
-    log = "{header}\nnoise\n"
-    scenarios.write_file("log.csv", log)
-    (source, input) = if is_piped { ("-", log) } else { ("log.csv", "") }
-    out = if is_linked { "link.csv" } else { "kept.csv" }
-    run = run_command("ship.json {source} plan.json --audit {out}", input: input)
-    if opening.is_audit {
-      expect run.exit_code == 0
-      expect scenarios.read_file("kept.csv") == "{audit_header}\n2,unreadable,,\n"
-    } else {
-      expect scenarios.read_file_bytes("kept.csv") == before
-      expect run.exit_code == 2 and run.stdout == "" and run.stderr.contains("--audit")
-    }
-  })
-}
-
-test "--audit replaces an empty file, or an audit with no rows" with scenarios {
-  with_tool(() => {
-    scenarios.write_file("audit.csv", each("", audit_header))
-    expect run_command("ship.json - plan.json --audit audit.csv", input: "{header}\nx").exit_code
-      == 0
-    expect scenarios.read_file("audit.csv") == "{audit_header}\n2,unreadable,,\n"
-  })
-}
-
-test "--audit won't replace a file that it can't read" with scenarios {
-  with_tool(() => {
-    scenarios.main_host().edit_disk(disk => {
-      with Fs, Disk, FileInfo, FileControl = edit disk {
-        file_details.chmod("log.csv", 0o200) catch e { panic("{e}") }
-      }
-    })
-
-    expect run_command("ship.json - plan.json --audit log.csv", input: header) == CommandResult {
-      exit_code: 2,
-      stderr: "hull: --audit would replace log.csv, which can't be read: access is denied\n",
-    }
-  })
-}
-
-test "a missing operand or file exits with 2" with scenarios {
-  with_tool(() => {
-    expect run_command("ship.json log.csv").exit_code == 2
-    expect run_command("none.json log.csv plan.json")
-      == CommandResult { exit_code: 2, stderr: "hull: none.json: no such file or folder\n" }
-  })
-}
-
-// Read by the first header, the second export's speed over the ground makes a clean hull look foul.
-test "a log whose columns change partway is refused" with scenarios {
-  with_tool(() => {
-    first = calm_days(date("2026-11-01"), 5, _ => 0.0).replace("\n", ",10.5\n")
-    second = calm_days(date("2026-11-06"), 55, _ => 0.0)
-      .replace(",11.000,4590", ",10.5,4590")
-      .replace(",11.001,4590", ",10.501,4590")
-      .replace("0.000,13.5", "0.000,13.5,11.000")
-      .replace("0.001,13.5", "0.001,13.5,11.001")
-    moved = "time,sog_kn,power_kw,wind_kn,wind_deg,draft_m,speed_kn"
-    log = "{header},sog_kn\n{first}{moved}\n{second}"
-    scenarios.write_file("joined.csv", log)
-    (name, input) = each(("joined.csv", ""), ("-", log))
-    expect run_command("ship.json {name} plan.json --today 2027-01-08", input: input)
-      == CommandResult {
-        exit_code: 1,
-        stderr: "hull: {name}: line 1202: a later header has different columns from the first\n",
-      }
-  })
-}
-
-fn expect_other_header(lines: [Str], line: Int) {
-  log = "{lines.join("\n")}\n"
-  scenarios.write_file("joined.csv", log)
-  (name, input) = each(("joined.csv", ""), ("-", log))
-  expect run_command("ship.json {name} plan.json --today 2026-11-05", input: input)
-    == CommandResult {
-      exit_code: 1,
-      stderr: "hull: {name}: line {line}: a later header has different columns from the first\n",
-    }
-}
-
-test "a later header is refused if its first name only ends like the first header's"
-    with scenarios {
-  with_tool(() => {
-    lines: [Str] = [
-      "speed_kn,time,power_kw,wind_kn,wind_deg,draft_m,ground_speed_kn",
-      "12,2026-05-02 00:00,4000,12,0,12,12.3",
-      "12.1,2026-05-02 00:01,4010,13,1,12,12.4",
-      "ground_speed_kn,time,power_kw,wind_kn,wind_deg,draft_m,speed_kn",
-      "12.3,2026-09-01 00:00,4200,12,0,12,12",
-    ]
-    expect_other_header(lines, 4)
-  })
-}
-
-test "so is one with other names, another order in capitals, or a new first column" with scenarios {
-  with_tool(() => {
-    other = each(
-      "Time,sog_kn,shaft_kw,aws_kn,awa_deg,draught_m",
-      "time,sog_kn,shaft_kw,aws_kn,awa_deg,draught_m",
-      "Time,Speed_kn,Power_kW,Wind_deg,Wind_kn,Draft_m",
-      "ship,{header}",
-    )
-    lines: [Str] = [
-      header,
-      "2026-05-02 00:00,12,4000,12,0,12",
-      "",
-      header,
-      "2026-07-01 00:00,12,4100,12,0,12",
-      other,
-      "2026-09-01 00:00,12.3,4200,12,0,12",
-    ]
-    expect_other_header(lines, 6)
-  })
-}
+pub const audit_header = "line,verdict,corrected_kw,excess_percent"
 
 test "sudden changes are listed by date under the table, and explained once" with scenarios {
   with_tool(() => {
@@ -351,7 +119,7 @@ test "sudden changes are listed by date under the table, and explained once" wit
   })
 }
 
-fn run_tern(life: tern.Life, plan: Str, options: Str) -> CommandResult {
+pub fn run_tern(life: tern.Life, plan: Str, options: Str) -> CommandResult {
   scenarios.write_file("ship.json", life.ship)
   scenarios.write_file("log.csv", life.log)
   scenarios.write_file("plan.json", plan)
@@ -543,14 +311,6 @@ test "advice that rests on the curves alone says to inspect first" with scenario
       Have the hull inspected first. If it's fouled, clean at Durban on 2026-11-20, to gain about $96,899.
 
       """
-  })
-}
-
-test "savings that ended yesterday are refused" with scenarios {
-  with_tool(() => {
-    plan = tern.plan(500.0, "2026-11-04", tern.ports_before_anchor)
-    expect run_tern(tern.jumping(["2026-04-30"]), plan, "--today 2026-11-05")
-      == CommandResult { exit_code: 1, stderr: "hull: plan.json: savings_until is before today\n" }
   })
 }
 
@@ -1165,55 +925,5 @@ test "a delay moves the ports ahead, and not the one that the ship has left" wit
       Clean at Qingdao on 2027-04-25, to gain about $212,281.
 
       """
-  })
-}
-
-const on_files = "ship.json log.csv plan.json --today 2026-12-01"
-
-// Cuts the file to `size` bytes just before the run's file operation of that number, if it has one.
-fn run_and_cut(name: Str, size: Size, operation: Int) -> CommandResult {
-  whole = scenarios.read_file_bytes(name) else panic("it's there")
-  (run, _) = sim.pause_at_file_operation(
-    operation,
-    1m,
-    () => run_command(on_files),
-    _ => scenarios.write_file(name, whole[..size]),
-  )
-
-  run
-}
-
-test "a log that shrinks during the run is said to have changed" with scenarios {
-  with_tool(() => {
-    expect run_and_cut("log.csv", 5000, 12) == CommandResult {
-      exit_code: 2,
-      stderr: "hull: log.csv: the log changed while it was being read\n",
-    }
-  })
-}
-
-test "whenever an input is cut, the run reads all of one version or says that it changed"
-    with scenarios {
-  with_tool(() => {
-    (name, noun) = each(("log.csv", "log"), ("ship.json", "file"), ("plan.json", "file"))
-    operation = each(1..=16)
-    uncut = run_command(on_files)
-    run = run_and_cut(name, each(0, 20, 500), operation)
-    cut = run_command(on_files)
-    changed = CommandResult {
-      exit_code: 2,
-      stderr: "hull: {name}: the {noun} changed while it was being read\n",
-    }
-
-    expect run == uncut or run == cut or run == changed
-    if operation == 16 { expect cut == uncut }  // The run had ended, so no operation was left out.
-  })
-}
-
-test "a file that really is busy is said to be" with scenarios {
-  with_tool(() => {
-    Disk.read_at_yielding.answer_next(:failed(:busy))
-    expect run_command(on_files)
-      == CommandResult { exit_code: 2, stderr: "hull: ship.json: it's busy\n" }
   })
 }

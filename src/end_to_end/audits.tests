@@ -1,0 +1,123 @@
+// What --audit writes, and the files that it won't replace.
+import file_details
+import server/scenarios { CommandResult, run_command }
+import ../main { audit_header, with_tool }
+import ../samples { header }
+
+with scenarios
+
+test "--audit has a row for each reading, in the log's order" {
+  with_tool(() => {
+    lines = [
+      header,
+      "2026-03-01 00:03,11,3553,11,0,7",
+      "2026-03-01 00:00,11,3553,11,0,7",
+      "",
+      "2026-03-01 00:01,11,3391.5,11,0,7",
+      "2026-03-01 00:00,11,3553,11,0,7",
+      "2026-03-01",
+      "2026-03-01 00:02,11,3553,11,0,7",
+    ]
+    expect run_command("ship.json - plan.json --audit audit.csv", input: lines.join("\n")).exit_code
+      == 0
+    expect scenarios.read_file("audit.csv") == """
+      line,verdict,corrected_kw,excess_percent
+      2,used,5049.00,10.00
+      3,used,5049.00,10.00
+      5,used,4819.50,5.00
+      6,duplicate,,
+      7,unreadable,,
+      8,used,5049.00,10.00
+
+      """
+  })
+}
+
+test "--audit won't overwrite an input, and says if it can't be written" {
+  with_tool(() => {
+    input = each("ship.json", "log.csv", "plan.json")
+    before = scenarios.read_file(input)
+    refusal = run_command("ship.json log.csv plan.json --audit ./{input}")
+    expect refusal.exit_code == 2 and refusal.stderr.contains("--audit is one of the inputs")
+    expect scenarios.read_file(input) == before
+    expect run_command("ship.json log.csv plan.json --audit none/audit.csv")
+      == CommandResult { exit_code: 3, stderr: "hull: none/audit.csv: no such file or folder\n" }
+  })
+}
+
+const not_an_audit = "hull: --audit would replace log.csv, which isn't an audit\n"
+
+test "--audit won't replace a log that comes through a pipe" {
+  with_tool(() => {
+    log = scenarios.read_file("log.csv") else panic("it's there")
+    expect run_command("ship.json - plan.json --audit log.csv", input: log)
+      == CommandResult { exit_code: 2, stderr: not_an_audit }
+    expect scenarios.read_file("log.csv") == log
+  })
+}
+
+// How a file begins. Some are an audit's first line, and others are nearly one.
+table Opening | bytes: Str                    | is_audit: Bool {
+  usual       | "{audit_header}\n"            | true
+  resaved     | "\u{feff}{audit_header}\r\n"  | true
+  log         | "{header}\n"                  | false
+  wider       | "{audit_header},my_notes\n"   | false
+  narrower    | "line,verdict\n"              | false
+  blank       | "\n{audit_header}\n"          | false
+  commented   | "# checked\n{audit_header}\n" | false
+  binary      | "\u{0}"                       | false
+}
+
+test "whatever a file holds, --audit replaces it only if it's an audit" (
+  opening: Opening,
+  rest: List<u8>,
+  is_piped: Bool,
+  is_linked: Bool,
+) {
+  with_tool(() => {
+    before = concat([opening.bytes, rest])
+    scenarios.write_file("kept.csv", before)
+    scenarios.main_host().edit_disk(disk => {
+      with Fs, Disk, FileInfo, FileControl = edit disk {
+        file_details.make_symlink("kept.csv", "link.csv") catch e { panic("{e}") }
+      }
+    })
+
+    log = "{header}\nnoise\n"
+    scenarios.write_file("log.csv", log)
+    (source, input) = if is_piped { ("-", log) } else { ("log.csv", "") }
+    out = if is_linked { "link.csv" } else { "kept.csv" }
+    run = run_command("ship.json {source} plan.json --audit {out}", input: input)
+    if opening.is_audit {
+      expect run.exit_code == 0
+      expect scenarios.read_file("kept.csv") == "{audit_header}\n2,unreadable,,\n"
+    } else {
+      expect scenarios.read_file_bytes("kept.csv") == before
+      expect run.exit_code == 2 and run.stdout == "" and run.stderr.contains("--audit")
+    }
+  })
+}
+
+test "--audit replaces an empty file, or an audit with no rows" {
+  with_tool(() => {
+    scenarios.write_file("audit.csv", each("", audit_header))
+    expect run_command("ship.json - plan.json --audit audit.csv", input: "{header}\nx").exit_code
+      == 0
+    expect scenarios.read_file("audit.csv") == "{audit_header}\n2,unreadable,,\n"
+  })
+}
+
+test "--audit won't replace a file that it can't read" {
+  with_tool(() => {
+    scenarios.main_host().edit_disk(disk => {
+      with Fs, Disk, FileInfo, FileControl = edit disk {
+        file_details.chmod("log.csv", 0o200) catch e { panic("{e}") }
+      }
+    })
+
+    expect run_command("ship.json - plan.json --audit log.csv", input: header) == CommandResult {
+      exit_code: 2,
+      stderr: "hull: --audit would replace log.csv, which can't be read: access is denied\n",
+    }
+  })
+}
