@@ -5,8 +5,8 @@ import ../samples { calm_days, date, header }
 
 with scenarios
 
-fn expect_other_header(lines: [Str], line: Int) {
-  log = "{lines.join("\n")}\n"
+// The log is refused for this line, whether it comes from a file or a pipe.
+fn expect_other_header(log: Str, line: Int) {
   scenarios.write_file("joined.csv", log)
   (name, input) = each(("joined.csv", ""), ("-", log))
   expect run_command("ship.json {name} plan.json --today 2026-11-05", input: input)
@@ -26,14 +26,7 @@ test "a log whose columns change partway is refused" {
       .replace("0.000,13.5", "0.000,13.5,11.000")
       .replace("0.001,13.5", "0.001,13.5,11.001")
     moved = "time,sog_kn,power_kw,wind_kn,wind_deg,draft_m,speed_kn"
-    log = "{header},sog_kn\n{first}{moved}\n{second}"
-    scenarios.write_file("joined.csv", log)
-    (name, input) = each(("joined.csv", ""), ("-", log))
-    expect run_command("ship.json {name} plan.json --today 2027-01-08", input: input)
-      == CommandResult {
-        exit_code: 1,
-        stderr: "hull: {name}: line 1202: a later header has different columns from the first\n",
-      }
+    expect_other_header("{header},sog_kn\n{first}{moved}\n{second}", 1202)
   })
 }
 
@@ -46,11 +39,11 @@ test "a later header is refused if its first name only ends like the first heade
       "ground_speed_kn,time,power_kw,wind_kn,wind_deg,draft_m,speed_kn",
       "12.3,2026-09-01 00:00,4200,12,0,12,12",
     ]
-    expect_other_header(lines, 4)
+    expect_other_header("{lines.join("\n")}\n", 4)
   })
 }
 
-test "so is one with other names, another order in capitals, or a new first column" {
+test "a later header is refused for other names, another order in capitals or a new first column" {
   with_tool(() => {
     other = each(
       "Time,sog_kn,shaft_kw,aws_kn,awa_deg,draught_m",
@@ -67,6 +60,6 @@ test "so is one with other names, another order in capitals, or a new first colu
       other,
       "2026-09-01 00:00,12.3,4200,12,0,12",
     ]
-    expect_other_header(lines, 6)
+    expect_other_header("{lines.join("\n")}\n", 6)
   })
 }
