@@ -25,10 +25,10 @@ pub fn run_tern(life: tern.Life, plan: Str, options: Str) -> CommandResult {
   run_command("ship.json log.csv plan.json {options}")
 }
 
-// The report on the Tern's jumping life, from the end of the readings' counts.
-pub fn findings(run: CommandResult) -> Text {
+// The report from the end of the readings' counts. The default total is the Tern's jumping life's.
+pub fn findings(run: CommandResult, total: Str = "18,480") -> Text {
   expect run.exit_code == 0 and run.stderr == ""
-  run.stdout.cut_text("  total                  18,480\n\n").1 else panic("the total is wrong")
+  run.stdout.cut_text("  total                  {total}\n\n").1 else panic("the total is wrong")
 }
 
 // The report from the table of ports on.

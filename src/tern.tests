@@ -50,6 +50,21 @@ pub fn fading() -> Life {
   Life { ship: ship(["2026-04-30"], [2233, 4060, 6699]), log }
 }
 
+// The excess jumps by 20 points in February 2026. The hull is cleaned on 2026-04-30, and then fouls
+// steadily, by enough to need no inspection.
+pub fn cleaned_after_jump() -> Life {
+  log = "{header}\n"
+    + voyage("2025-11-10", 5, 12, [4232, 4264, 4280, 4248, 4208, 4184, 4200, 4240, 4232])
+    + voyage("2025-12-25", 5, 12, [4264, 4280, 4248, 4208, 4184, 4200, 4240, 4232, 4264])
+    + voyage("2026-02-08", 5, 12, [5080, 5048, 5008, 4984, 5000, 5040])
+    + voyage("2026-03-10", 5, 12, [5032, 5064, 5080, 5048, 5008, 4984])
+    + voyage("2026-05-02", 6, 12, [4036, 4080, 4108, 4088, 4060])
+    + voyage("2026-07-07", 5, 12, [4120, 4146, 4196, 4198, 4240, 4266, 4244, 4214, 4200, 4226])
+    + voyage("2026-08-26", 5, 12, [4276, 4278, 4320, 4346, 4324, 4294, 4280, 4306, 4356, 4358])
+    + voyage("2026-10-15", 5, 12, [4400, 4426, 4404, 4374, 4360])
+  Life { ship: ship(["2025-09-30", "2026-04-30"], [2218, 4032, 6653]), log }
+}
+
 // Four calm hours for each power. The sensors flicker just enough not to be stuck.
 fn voyage(first: Str, days_apart: Int, draft: Int, powers: [Int], knots: Int = 12) -> Text {
   var lines = ""
@@ -116,6 +131,12 @@ pub const ports_before_anchor: [(Str, Str, Dollars)] = [
 pub const ports_after_anchor: [(Str, Str, Dollars)] = [
   ("Qingdao", "2027-01-14", 35_000),
   ("Singapore", "2027-02-12", 27_000),
+]
+
+// Both pay, for a hull that was cleaned after its jump.
+pub const paying_ports: [(Str, Str, Dollars)] = [
+  ("Durban", "2026-11-20", 30_000),
+  ("Singapore", "2026-12-18", 24_000),
 ]
 
 // Two have the same date and cost. Santos is 181 days past the steady life's last usable day.

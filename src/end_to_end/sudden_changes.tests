@@ -140,7 +140,8 @@ test "a period that's too short to fit lists no change" {
   })
 }
 
-test "changes before the last cleaning are listed, and don't bear on the advice" {
+// The inspection is for the slight fouling, which is 4.7 points, and not for the changes.
+test "an earlier period's changes leave the current period's line alone" {
   with_tool(() => {
     plan = tern.plan(506.5, "2027-02-28", tern.ports_before_anchor)
     run = run_tern(tern.jumping(["2025-09-30", "2026-04-30"]), plan, "--today 2026-11-05")
@@ -169,6 +170,38 @@ test "changes before the last cleaning are listed, and don't bear on the advice"
         Singapore  2026-12-18  $12,000      63  $31,801   $21,400  $19,801
 
       Have the hull inspected first. If it's fouled, clean at Durban on 2026-11-20, to gain about $24,291.
+
+      """
+  })
+}
+
+test "changes before the last cleaning are listed, and don't bear on the advice" {
+  with_tool(() => {
+    plan = tern.plan(500.11, "2027-09-30", tern.paying_ports)
+    run = run_tern(tern.cleaned_after_jump(), plan, "--today 2026-11-05")
+    expect findings(run, total: "14,400") == """
+      Power above the clean-hull curves
+        cleaned     usable days  growth in 30 days       excess  on
+        2025-09-30           30             -0.13%  +24.7% ±1.1  2026-04-04
+        2026-04-30           30             +1.43%   +9.2% ±1.0  2026-11-04
+        It changed suddenly by +19.9% between 2026-02-03 and 2026-02-08.
+        Fouling at anchor can do that, as can a wrong draft, a bad sensor or an unlisted cleaning.
+        A cleaning should bring it to +1.1%, as the one on 2026-04-30 did.
+
+      By month since 2026-04-30
+        2026-05  +1.1%  #
+        2026-07  +3.7%  ####
+        2026-08  +5.2%  #####
+        2026-09  +6.9%  #######
+        2026-10  +8.8%  #########
+        2026-11  +8.1%  ########
+
+      Fuel that a cleaning would save by 2027-09-30
+        port       date           cost  tonnes     saves  at least      gain
+        Durban     2026-11-20  $30,000     331  $165,724  $133,708  $135,724
+        Singapore  2026-12-18  $24,000     347  $173,572  $141,520  $149,572
+
+      Clean at Singapore on 2026-12-18, to gain about $149,572.
 
       """
   })
