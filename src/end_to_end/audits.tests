@@ -1,8 +1,9 @@
 // What --audit writes, and the files that it won't replace.
 import file_details
 import server/scenarios { CommandResult, run_command }
-import ../main { audit_header, with_tool }
+import ../main { audit_header, run_tern, with_tool }
 import ../samples { header }
+import ../tern
 
 with scenarios
 
@@ -33,6 +34,41 @@ test "--audit has a row for each reading, in the log's order" {
   })
 }
 
+test "--audit to standard output comes before the report, with the wind and draft corrected" {
+  with_tool(() => {
+    log = """
+      {header}
+      2026-05-02T00:00:00Z,12,4232,24.27,0,12
+      2026-05-02T00:01:00Z,12,4242,20.17,-40,12
+
+      2026-05-02T00:02:00Z,12,4252,15.0,70,9.5
+      2026-05-02T00:03:00Z,12,4262,4.03,180,9.5
+      2026-05-02T00:04:00Z,12,4272,22.62,330,7
+      2026-05-02T00:05:00Z,12,4282,36.46,0,7
+      2026-05-02T00:00:00Z,12,4232,24.27,0,12
+      no reading
+
+      """
+    life = tern.Life { ..tern.cleaned_after_jump(), log }
+    plan = tern.plan(500.0, "2027-09-30", tern.paying_ports)
+    run = run_tern(life, plan, "--today 2026-11-05 --audit /dev/stdout")
+    report = run_tern(life, plan, "--today 2026-11-05").stdout
+    expect run.exit_code == 0 and report.contains("\n  used                   5\n")
+    expect run.stdout.strip_suffix(report) == """
+      line,verdict,corrected_kw,excess_percent
+      2,used,3762.61,-6.68
+      3,used,4099.96,1.69
+      5,used,4943.28,22.60
+      6,used,5048.25,25.20
+      7,used,5272.65,30.77
+      8,heavy_weather,,
+      9,duplicate,,
+      10,unreadable,,
+
+      """
+  })
+}
+
 test "--audit won't overwrite an input, and says if it can't be written" {
   with_tool(() => {
     input = each("ship.json", "log.csv", "plan.json")
@@ -42,6 +78,16 @@ test "--audit won't overwrite an input, and says if it can't be written" {
     expect scenarios.read_file(input) == before
     expect run_command("ship.json log.csv plan.json --audit none/audit.csv")
       == CommandResult { exit_code: 3, stderr: "hull: none/audit.csv: no such file or folder\n" }
+  })
+}
+
+test "--audit won't overwrite the ship's file, even when there's advice to give" {
+  with_tool(() => {
+    life = tern.cleaned_after_jump()
+    plan = tern.plan(500.0, "2027-09-30", tern.paying_ports)
+    expect run_tern(life, plan, "--today 2026-11-05 --audit ship.json")
+      == CommandResult { exit_code: 2, stderr: "hull: --audit is one of the inputs\n" }
+    expect scenarios.read_file("ship.json") == life.ship
   })
 }
 

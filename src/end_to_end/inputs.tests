@@ -37,6 +37,16 @@ test "a cleaning that hasn't happened yet is refused" {
   })
 }
 
+test "a cleaning that hasn't happened yet is refused, though an earlier one has a full log" {
+  with_tool(() => {
+    plan = tern.plan(500.0, "2027-09-30", tern.paying_ports)
+    expect run_tern(tern.cleaned_after_jump(), plan, "--today 2026-04-29") == CommandResult {
+      exit_code: 1,
+      stderr: "hull: ship.json: the cleaning on 2026-04-30 is after today\n",
+    }
+  })
+}
+
 test "a mistake in the plan is named" {
   with_tool(() => {
     scenarios.write_file("far.json", plan_file.replace("2027-09-01", "2072-09-01"))

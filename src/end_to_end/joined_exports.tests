@@ -63,3 +63,15 @@ test "a later header is refused for other names, another order in capitals or a 
     expect_other_header("{lines.join("\n")}\n", 6)
   })
 }
+
+test "a later header that shares a line with a row is named by that line" {
+  with_tool(() => {
+    lines: [Str] = [
+      header,
+      "2026-05-02 00:00,12,4000,12,0,12",
+      "2026-05-02 00:01,12,4000,12,0,12local_{header}",
+      "2026-09-01 08:00,12,4200,12,0,12",
+    ]
+    expect_other_header("{lines.join("\n")}\n", 3)
+  })
+}
