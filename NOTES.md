@@ -32,7 +32,7 @@ Neither SPEC.md nor README.md gives these.
 - A reading is one line, so a quoted cell can't hold a line break. Blank lines aren't readings.
 - Values are rounded to thousandths, and times are cut to the minute.
 - The first header's six names must be in lower case. In a later header, quotes and spaces around a
-  name don't count.
+  name don't count. If the log begins with two byte-order marks, no later header matches its first.
 - A later header may share a line with a row, whole or cut short. Text just before it that's no row's,
   that ends in `_`, or that's a word in a needed column, is taken for part of the header, so the run
   fails. `NaN`, `NA`, `N/A`, `null` and `none` aren't words.

@@ -1,7 +1,7 @@
 // Tells the header of a joined export from a line that's only unreadable. After an export with no
 // last line break, the header shares a line, and its first name is on the end of a cell.
 import unicode
-import ./log_format { Column, Layout }
+import ./first_header { Column, Layout, byte_order_mark, folded }
 
 // Whether a line with no valid reading has a header that differs from the log's first.
 pub fn is_other_header(first: Layout, line: [u8]) -> Bool {
@@ -10,25 +10,25 @@ pub fn is_other_header(first: Layout, line: [u8]) -> Bool {
   if not Column.all.any(column => lower.contains(column.title)) { return false }
 
   // A byte-order mark shows where an export began.
-  line.utf8_lossy().split_text("\u{feff}").any(part => has_other_header(first, folded_cells(part)))
+  line.utf8_lossy()
+    .split_text(byte_order_mark)
+    .any(part => has_other_header(first, folded_cells(part)))
 }
 
-// A line's cells, trimmed, in lower case and without quotes. A shared line needn't be valid CSV.
-pub fn folded_cells(line: Str) -> List<Text> {
+// A line that a row and a header share needn't be valid CSV, so `cells_of` can't cut it.
+fn folded_cells(line: Str) -> List<Text> {
   are_quotes_paired = line.count("\"") % 2 == 0
-  var cells = List<Text>(), cell = "", is_quoted = false
-  for char in unicode.lower(line).chars {
-    if char == '"' {
+  var cells = List<Text>(), start: Size = 0, is_quoted = false
+  for at, byte in line.bytes {
+    if byte == '"' {
       is_quoted = are_quotes_paired and not is_quoted
-    } else if char == ',' and not is_quoted {
-      cells.push(cell.trim())
-      cell.clear()
-    } else {
-      cell.push_char(char)
+    } else if byte == ',' and not is_quoted {
+      cells.push(folded(line[start..at]))
+      start = at + 1
     }
   }
 
-  cells.push(cell.trim())
+  cells.push(folded(line[start..]))
   cells
 }
 

@@ -63,3 +63,11 @@ test "so it may after a last cell that isn't a number, or a row that's too long"
   last = each("", "NaN", "N/A", "null", "--", "11,1")
   expect not is_other(header, row + last + header)
 }
+
+test "the first header's quotes don't count, but a second byte-order mark before it does" {
+  expect not is_other(
+    `"time",speed_kn,power_kw,wind_kn,wind_deg,draft_m," 5"" Swell"`,
+    "{header},5 swell",
+  )
+  expect is_other("\u{feff}{header}", header)
+}

@@ -5,7 +5,8 @@ import cores
 import io
 import streams
 import system
-import ./log_format { Batch, HeaderError, Layout }
+import ./first_header { HeaderError, Layout }
+import ./log_format { Batch }
 import ./logbook { Logbook }
 import ./parser { Parser }
 import ./shrinking

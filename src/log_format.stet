@@ -1,55 +1,10 @@
 // Reads the log, which is CSV with a header and one reading on each line. A bad reading never
 // stops the run: its line is set aside, and a bad cell becomes `missing`.
-import csv
 import time
-import ./later_header { folded_cells, is_other_header }
+import ./first_header { Layout, cells_of }
+import ./later_header { is_other_header }
 import ./readings { Minute, Reading, Readings, Thousandths, missing, thousandths_of }
 import ./text_lines { is_blank, reading_count }
-
-pub table Column | title: Literal {
-  time           | "time"
-  speed          | "speed_kn"
-  power          | "power_kw"
-  wind_speed     | "wind_kn"
-  wind_angle     | "wind_deg"
-  draft          | "draft_m"
-}
-
-// Lines are numbered as in the audit, where the first header is line 1.
-pub type HeaderError = not_csv | lacks(Column) | repeats(Column) | changes(line: Int)
-
-HeaderError is Shown {
-  fn text(self) -> LogLine {
-    match self {
-      :not_csv => "the first line isn't a CSV header"
-      :lacks(column) => "the header has no column {column.title}"
-      :repeats(column) => "the header has the column {column.title} twice"
-      :changes(line) => "line {line}: a later header has different columns from the first"
-    }
-  }
-}
-
-// Says which column each cell of a line belongs to.
-pub type Layout {
-  pub readonly columns: List<Column?>,  // none for a cell that isn't needed
-  pub readonly titles: List<Text>,      // in the form that a later header is compared in
-}
-
-pub fn Layout.from_header(header: [u8]) -> Layout {
-  titles = cells_of(header) else fail HeaderError.not_csv
-  columns = titles.map(title => column_named(title))
-  for column in Column.all {
-    count = columns.count(each => each == column)
-    if count == 0 { fail HeaderError.lacks(column) }
-    if count > 1 { fail HeaderError.repeats(column) }
-  }
-
-  Layout { columns, titles: folded_cells(header.utf8_lossy()) }
-}
-
-fn column_named(title: Str) -> Column? {
-  Column.all.first_where(column => column.title == title.trim())
-}
 
 // What some lines of the log held. They're numbered from 0, and blank ones hold nothing.
 pub type Batch {
@@ -170,12 +125,6 @@ fn parse_line(layout: Layout, line: [u8], number: Int) -> Reading? {
 fn reading_of(line: Int, minute: Minute, values: [Thousandths; 6]) -> Reading {
   [_, speed, power, wind_speed, wind_angle, draft] = values
   Reading { line, minute, speed, power, wind_speed, wind_angle, draft }
-}
-
-// Each line is read alone, so that a stray quote can't swallow the lines after it.
-fn cells_of(line: [u8]) -> List<Text>? {
-  var rows = csv.rows(line.trim_end().utf8_lossy(), ',') catch csv.ParseError(_) { return none }
-  rows.pop()
 }
 
 // Takes RFC 3339. It may have a space for its T, and without a zone it's UTC and needs no seconds.

@@ -22,12 +22,6 @@ test "columns are found by name, and others are ignored" {
   expect batch.readings == expected
 }
 
-test "a header needs each column once" {
-  expect Layout.from_header("time,speed_kn") fails HeaderError.lacks(:power)
-  expect Layout.from_header("{header},draft_m") fails HeaderError.repeats(:draft)
-  expect Layout.from_header("\"{header}") fails HeaderError.not_csv
-}
-
 test "a bad line costs only itself, and a blank one is no reading" {
   batch = parse(
     [

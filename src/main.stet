@@ -7,9 +7,9 @@ import time
 import ./advice { Goal, advise }
 import ./assess { Judge }
 import ./audit { is_safe_target, write_audit }
+import ./first_header { HeaderError }
 import ./itinerary { Itinerary }
 import ./log_file { Log }
-import ./log_format { HeaderError }
 import ./outcomes { Outcomes }
 import ./plan { Delay, Plan }
 import ./report { report }

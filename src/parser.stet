@@ -7,7 +7,8 @@ import ./cells {
   Breaks, Doubts, Minutes, Offset, Offsets, RowCount, TimeShape, Values, Window, block_lines,
   block_rows, lanes, margin, start_of, window_size,
 }
-import ./log_format { Batch, Column, Layout, parse_minute, parse_value }
+import ./first_header { Column, Layout }
+import ./log_format { Batch, parse_minute, parse_value }
 import ./text_lines { has_no_break, is_blank, is_whole_lines, lines_of }
 
 pub type Parser {

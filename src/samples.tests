@@ -2,8 +2,8 @@
 import json
 import time
 import ./assess { Assessment, Judge }
+import ./first_header { Layout }
 import ./log_file { Log }
-import ./log_format { Layout }
 import ./logbook { Logbook }
 import ./parser { parse_lines }
 import ./review { Review }
