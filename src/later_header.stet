@@ -1,9 +1,14 @@
-// Tells the header of a joined export from a line that's only unreadable. After an export with no
-// last line break, the header shares a line, and its first name is on the end of a cell.
+// Finds a joined export's header that differs from the log's first.
+//
+// If an export has no last line break, the next one's header shares a line with its last row, and
+// nothing marks where the row ends. So a line with no valid reading is judged from its end:
+// - If it ends with the first header, what comes before must be nothing, or pass for a row, as
+//   "…,13.5" does. Anything else, such as "local_" or "ship,", is the start of another header.
+// - If it doesn't, it has another header if one of its cells names a needed column.
 import unicode
 import ./first_header { Column, Layout, byte_order_mark, folded }
 
-// Whether a line with no valid reading has a header that differs from the log's first.
+// Takes a line that has no valid reading.
 pub fn is_other_header(first: Layout, line: [u8]) -> Bool {
   // This is only for speed, since a whole export may be unreadable.
   lower = line.lower_ascii()
@@ -13,6 +18,13 @@ pub fn is_other_header(first: Layout, line: [u8]) -> Bool {
   line.utf8_lossy()
     .split_text(byte_order_mark)
     .any(part => has_other_header(first, folded_cells(part)))
+}
+
+fn has_other_header(first: Layout, take cells: List<Text>) -> Bool {
+  if not ends_with_header(cells, first.titles) { return names_a_column(first, cells) }
+
+  before = without_headers(cells, first.titles)
+  not (before == [""] or passes_for_row(first, before))
 }
 
 // A line that a row and a header share needn't be valid CSV, so `cells_of` can't cut it.
@@ -32,28 +44,26 @@ fn folded_cells(line: Str) -> List<Text> {
   cells
 }
 
-fn has_other_header(first: Layout, take cells: List<Text>) -> Bool {
-  if not remove_titles(edit cells, first.titles) { return has_name(first, cells) }
-
-  // An export may have had only its header.
-  while remove_titles(edit cells, first.titles) {}
-  not (cells == [""] or is_row(first, cells))
-}
-
-// If the cells end with these titles, leaves only what came before them.
-fn remove_titles(edit cells: List<Text>, titles: [Text]) -> Bool {
+// The header's first title may be on the end of a cell.
+fn ends_with_header(cells: [Text], titles: [Text]) -> Bool {
   shared = Size.of(cells.size - titles.size) else return false
-  if cells[shared + 1..] != titles[1..] { return false }
-
-  before = cells[shared].strip_suffix(titles[0]) else return false
-  cells[shared] = copy before.trim()
-  cells.truncate(shared + 1)
-  true
+  cells[shared].ends_with(titles[0]) and cells[shared + 1..] == titles[1..]
 }
 
-// Whether these cells are a row, whole or cut short. If they aren't, they're part of the header
-// that follows them, as "local_" is of "local_time", and "ship," is of "ship,time".
-fn is_row(first: Layout, cells: [Text]) -> Bool {
+// The header may be there several times, since an export may have had no rows.
+fn without_headers(take cells: List<Text>, titles: [Text]) -> List<Text> {
+  while ends_with_header(cells, titles) {
+    shared = cells.size - titles.size
+    cells[shared] = copy cells[shared].trim_suffix(titles[0]).trim()
+    cells.truncate(shared + 1)
+  }
+
+  cells
+}
+
+// A row, whole or cut short, ends with a value. Or else it has one somewhere, isn't too long, and
+// doesn't end with what looks like the start of a title.
+fn passes_for_row(first: Layout, cells: [Text]) -> Bool {
   if is_value(cells[cells.size - 1]) { return true }
   if cells.size > first.columns.size or not cells.any(cell => is_value(cell)) { return false }
 
@@ -64,7 +74,7 @@ fn is_row(first: Layout, cells: [Text]) -> Bool {
 
 // Whether a cell is one of the six names, or has one that was joined onto a row. A note such as
 // "on time" has none, unless a header's worth of words runs on past the row's end.
-fn has_name(first: Layout, cells: [Text]) -> Bool {
+fn names_a_column(first: Layout, cells: [Text]) -> Bool {
   for index, cell in cells {
     column = Column.all.first_where(each => cell.ends_with(each.title)) else continue
     before = cell.trim_suffix(column.title)
