@@ -3,6 +3,7 @@ import io
 import parallel
 import system { Disk }
 import ./audit_rows { text_of }
+import ./first_header { line_number }
 import ./outcomes { Outcomes }
 
 // Writes CSV with a row for each reading, in the order of the log's lines. All the writes come
@@ -42,10 +43,10 @@ fn is_audit(path: Path) -> Bool {
 type Piece { index: Size, first_line: Size }
 
 fn pieces_of(outcomes: [Outcomes]) -> List<Piece> {
-  var pieces = List<Piece>(), first_line: Size = 2  // The header is line 1.
+  var pieces = List<Piece>(), lines_before: Size = 0
   for index, piece in outcomes {
-    pieces.push(Piece { index, first_line })
-    first_line += piece.codes.size
+    pieces.push(Piece { index, first_line: line_number(lines_before) })
+    lines_before += piece.codes.size
   }
 
   pieces

@@ -11,8 +11,10 @@ pub table Column | title: Literal {
   draft          | "draft_m"
 }
 
-// Lines are numbered as in the audit, where the first header is line 1.
-pub type HeaderError = not_csv | lacks(Column) | repeats(Column) | changes(line: Int)
+// The number that the audit and messages give a line. The header is line 1.
+pub fn line_number(lines_since_header: Size) -> Size { lines_since_header + 2 }
+
+pub type HeaderError = not_csv | lacks(Column) | repeats(Column) | later_differs(line_number: Int)
 
 HeaderError is Shown {
   fn text(self) -> LogLine {
@@ -20,7 +22,7 @@ HeaderError is Shown {
       :not_csv => "the first line isn't a CSV header"
       :lacks(column) => "the header has no column {column.title}"
       :repeats(column) => "the header has the column {column.title} twice"
-      :changes(line) => "line {line}: a later header has different columns from the first"
+      :later_differs(line) => "line {line}: a later header has different columns from the first"
     }
   }
 }

@@ -6,7 +6,22 @@
 //   "…,13.5" does. Anything else, such as "local_" or "ship,", is the start of another header.
 // - If it doesn't, it has another header if one of its cells names a needed column.
 import unicode
-import ./first_header { Column, Layout, byte_order_mark, folded }
+import ./first_header { Column, HeaderError, Layout, byte_order_mark, folded, line_number }
+
+// Every piece of the log is read by the first header, so none may have another. This is given the
+// pieces in the file's order, and counts their lines so that it can name the first such header.
+pub type HeaderCheck { lines_before: Size = 0 }
+
+pub fn HeaderCheck.new() -> HeaderCheck { HeaderCheck {} }
+
+// `other_header` is the first of the piece's lines that has one, counting from 0.
+pub fn HeaderCheck.next_piece(edit self, line_count: Size, other_header: Int?) {
+  if other_header is some(line) {
+    fail HeaderError.later_differs(line_number(@lines_before + line))
+  }
+
+  @lines_before += line_count
+}
 
 // Takes a line that has no valid reading.
 pub fn is_other_header(first: Layout, line: [u8]) -> Bool {

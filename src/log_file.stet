@@ -6,6 +6,7 @@ import io
 import streams
 import system
 import ./first_header { HeaderError, Layout }
+import ./later_header { HeaderCheck }
 import ./log_format { Batch }
 import ./logbook { Logbook }
 import ./parser { Parser }
@@ -69,31 +70,30 @@ pub fn Log.open(take file: io.File, piece_bytes: PieceBytes = usual_piece_bytes)
 
 pub fn Log.hold(take reader: io.Reader) -> Log {
   layout = read_header(edit reader)
-  (pieces, _) = cores.fold_stream(
+  (held, _) = cores.fold_stream(
     Stream { reader, lines: streams.LineReader.new_batching(system.no_limit, usual_piece_bytes) },
     Stream.next,
     :in_order,
-    List<Logbook>(),
+    Held {},
     text => {
       batch = parser.parse_lines(layout, text)
       (batch.other_header, Logbook.new(batch))
     },
-    (edit pieces, take parsed) => {
+    (edit so_far, take parsed) => {
       (other_header, piece) = take parsed
-      if other_header is some(line) { fail changes_at(pieces.sum(each => each.line_count) + line) }
-      pieces.push(piece)
+      so_far.headers.next_piece(piece.line_count, other_header)
+      so_far.pieces.push(piece)
     },
   )
 
-  :held(pieces)
+  :held(take held.pieces)
 }
+
+type Held { pieces: List<Logbook> = [], headers: HeaderCheck = HeaderCheck.new() }
 
 fn read_header(edit reader: io.Reader) -> Layout {
   Layout.from_header(reader.read_line() else fail HeaderError.not_csv)
 }
-
-// Each piece is read by the log's first header, so no piece may have one that differs.
-fn changes_at(lines_after_header: Int) -> HeaderError { :changes(lines_after_header + 2) }
 
 type Stream { reader: io.Reader, lines: streams.LineReader }
 
@@ -133,7 +133,7 @@ pub fn Log.piece(self, index: Size) -> Logbook {
   match self {
     :file(body) => {
       batch = body.parse_piece(index)
-      if batch.other_header is some(line) { fail body.first_change(index, line) }
+      if batch.other_header is not none { body.check_headers_up_to(index, batch) }
       Logbook.new(batch)
     }
     :held(pieces) => pieces[index]
@@ -146,17 +146,15 @@ pub fn Log.changed_error(self) -> io.Error {
   body.file.error(:changed)
 }
 
-// The failure for another header on this line of a piece. The pieces before it are read again, to
-// count their lines, and since one of them may have such a header too.
-fn Body.first_change(self, index: Size, line: Int) -> HeaderError {
-  var lines_before = 0
+// A file's pieces are read in any order, so those before the `last` one are read again for this.
+fn Body.check_headers_up_to(self, index: Size, last: Batch) {
+  var headers = HeaderCheck.new()
   for earlier in 0..index {
     batch = @parse_piece(earlier)
-    if batch.other_header is some(first) { return changes_at(lines_before + first) }
-    lines_before += batch.line_count
+    headers.next_piece(batch.line_count, batch.other_header)
   }
 
-  changes_at(lines_before + line)
+  headers.next_piece(last.line_count, last.other_header)
 }
 
 fn Body.parse_piece(self, index: Size) -> Batch {

@@ -133,5 +133,5 @@ test "whichever piece fails first, the log's first other header is the one that'
   lines = calm_lines(date("2026-03-01"), 3, 0.1)
   log = log_of("{lines}\n{header},rpm\n{lines}rpm,{header}", 52)
   last = log.piece_count() - 2
-  expect log.piece(last) fails HeaderError.changes(6)
+  expect log.piece(last) fails HeaderError.later_differs(6)
 }
