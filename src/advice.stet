@@ -1,6 +1,7 @@
 // Compares the cost of cleaning at each port with the fuel that it would save.
 import time
 import ./assess { Day }
+import ./inspection
 import ./itinerary { Itinerary }
 import ./plan { Delay, Plan, Port }
 import ./saving { Saving }
@@ -10,13 +11,6 @@ import ./trend { Baseline, Line, Period, still_matters }
 
 // How far past the last usable day the trend is trusted.
 pub const max_days_ahead = 180
-
-// The hull counts as seen lately if it has a few usable days among this many, ending with today.
-pub const recent_days = 30
-const min_recent_days = 5
-
-// Chance, or curves that are a little off, can pass for less fouling than this.
-const min_sure_fouling = 0.05
 
 pub type Estimate = passed | too_far_ahead | saves(Saving)
 pub data Quote { port: Port, estimate: Estimate }
@@ -36,27 +30,8 @@ pub data Advice { today: time.Date, history: List<Period>, quotes: List<Quote>, 
 
 pub fn Advice.current(self) -> read Period { @history[@history.size - 1] }
 
-// With enough usable days to advise on, the last cleaning is before all of the recent days.
-pub fn Advice.recent_usable_days(self) -> Size {
-  @current().days.count(day => 0 <= time.days_between(day.date, @today) < recent_days)
-}
-
-pub fn Advice.was_seen_lately(self) -> Bool { @recent_usable_days() >= min_recent_days }
-
-fn Advice.is_fouling_slight(self) -> Bool {
-  line = @current().line else return false
-  last = @current().days.last() else return false
-  line.at(last.date) - Baseline.of(@history).excess() < min_sure_fouling
-}
-
-// The log can't tell a jump from a wrong draft or a bad sensor. Nor, unless it saw the hull fresh
-// from the last cleaning, can it tell fouling from a meter that has read high since then. And it
-// says little of a hull that it has hardly seen lately, or that's only slightly foul.
 pub fn Advice.needs_inspection(self) -> Bool {
-  not @current().changes.is_empty()
-    or not @current().was_seen_fresh()
-    or not @was_seen_lately()
-    or @is_fouling_slight()
+  inspection.is_needed(@current(), Baseline.of(@history), @today)
 }
 
 spec fn is_quoted(port: Port, saving: Saving, quotes: [Quote]) -> Bool {

@@ -2,7 +2,8 @@
 import printf
 import time
 import unicode
-import ./advice { Advice, Decision, Quote, max_days_ahead, recent_days }
+import ./advice { Advice, Decision, Quote, max_days_ahead }
+import ./inspection { recent_days, recent_usable_days, was_seen_lately }
 import ./plan { Delay, Plan, Port }
 import ./saving { Saving }
 import ./schedule { Cleaning }
@@ -21,7 +22,7 @@ pub fn report(ship: Ship, plan: Plan, delay: Delay, tally: Tally, advice: Advice
   if not advice.current().days.is_empty() { sections.push(months_section(advice.current())) }
   if not advice.quotes.is_empty() { sections.push(ports_section(plan, delay, advice.quotes)) }
   if advice.decision is :scheduled(cleanings) { sections.push(schedule_section(cleanings)) }
-  sections.push("{warning(advice)}{conclusion(advice)}\n")
+  sections.push("{unseen_warning(advice)}{conclusion(advice)}\n")
   sections.join("\n")
 }
 
@@ -149,6 +150,13 @@ fn savings_table(take rows: List<List<Text>>) -> Text {
   unicode.format_table(rows, [:left, :left, :right, :right, :right, :right, :right])
 }
 
+fn unseen_warning(advice: Advice) -> Text {
+  if advice.decision is :too_few_readings { return "" }
+  if was_seen_lately(advice.current(), advice.today) { return "" }
+  count = recent_usable_days(advice.current(), advice.today)
+  "Usable days in the last {recent_days}: {count}. The hull may have changed unseen.\n"
+}
+
 spec fn says_to_clean(decision: Decision) -> Bool {
   decision is :clean_at(_, _)
     or (decision is :scheduled(cleanings)
@@ -156,33 +164,16 @@ spec fn says_to_clean(decision: Decision) -> Bool {
       and not first.is_provisional)
 }
 
-spec fn is_recent(date: time.Date, today: time.Date) -> Bool {
-  0 <= time.epoch_day(today) - time.epoch_day(date) <= 29
-}
-
-fn warning(advice: Advice) -> Text {
-  if advice.decision is :too_few_readings or advice.was_seen_lately() { return "" }
-  count = advice.recent_usable_days()
-  "Usable days in the last {recent_days}: {count}. The hull may have changed unseen.\n"
-}
-
-// On the last usable day, the line is under 5 points above what a cleaning would bring it to.
-spec fn is_slight(advice: Advice) -> Bool {
-  advice.current().line is some(line)
-    and advice.current().days.last() is some(last)
-    and line.at(last.date) - trend.baseline_of(advice.history).excess() < 0.05
-}
-
 fn conclusion(advice: Advice) -> Text {
   // The harm: an order to clean, when what passes for fouling may be a wrong draft, a bad sensor or
   // chance, or the hull has hardly been seen lately.
   claim result.starts_with("Have the hull inspected first. If it's fouled, clean at ")
     == (says_to_clean(advice.decision)
-      and (trend.baseline_of(advice.history) is :curves
-        or advice.current().fresh().size < 5
-        or advice.current().changes.size > 0
-        or advice.current().days.count(day => is_recent(day.date, advice.today)) < 5
-        or is_slight(advice)))
+      and inspection.has_a_reason(
+        advice.current(),
+        trend.baseline_of(advice.history),
+        advice.today,
+      ))
 
   match advice.decision {
     :clean_at(port, saving) =>
