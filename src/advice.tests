@@ -1,5 +1,6 @@
 import ./plan { Dollars }
 import ./samples { assess_lines, calm_days, calm_lines, date, heron, later }
+import ./saving { Saving }
 
 fn port(when: Str, cleaning_usd: Dollars) -> Port {
   Port { name: when, date: date(when), cleaning_usd }
@@ -122,20 +123,6 @@ test "the port that gains most wins, and not the first or the cheapest" {
     port("2026-12-20", 20_000),
   ]
   expect advice_for(fouled(30), ports).chosen() == "2026-12-20"
-}
-
-test "breaking even doesn't pay, and a tie goes to the earlier port" {
-  saving = Saving { tonnes: 1.0, usd: 600, cautious_usd: 500 }
-  expect choose([]) == :no_port_pays
-  expect choose([Quote { port: port("2027-01-01", 500), estimate: :saves(saving) }])
-    == :no_port_pays
-
-  tied = ["2027-01-01", "2027-01-02"].map(when => Quote {
-    port: port(when, 499),
-    estimate: :saves(saving),
-  })
-
-  expect choose(tied) == :clean_at(tied[0].port, saving)
 }
 
 fn Advice.scheduled(self) -> List<Text> {

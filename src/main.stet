@@ -4,9 +4,10 @@ import file_details
 import io
 import json { Json }
 import time
-import ./advice { Goal, advise }
+import ./advice { advise }
 import ./assess { Judge }
 import ./audit { is_safe_target, write_audit }
+import ./choice { Goal }
 import ./first_header { HeaderError }
 import ./itinerary { Itinerary }
 import ./log_file { Log }

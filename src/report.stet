@@ -2,9 +2,11 @@
 import printf
 import time
 import unicode
-import ./advice { Advice, Decision, Quote, max_days_ahead }
+import ./advice { Advice }
+import ./choice { Decision }
 import ./inspection { recent_days, recent_usable_days, was_seen_lately }
 import ./plan { Delay, Plan, Port }
+import ./pricing { Quote, max_days_ahead }
 import ./saving { Saving }
 import ./schedule { Cleaning }
 import ./ship { Ship }

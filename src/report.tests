@@ -1,5 +1,6 @@
-import ./advice { Goal, advise }
+import ./advice { advise }
 import ./assess { Day }
+import ./choice { Goal }
 import ./itinerary { Itinerary }
 import ./samples { date, heron, later }
 
