@@ -1,4 +1,4 @@
-// The plan's legs, checked against one another and the ship's curves, and the fuel that they take.
+// Checks the plan's legs against one another and the ship's curves, and adds up their fuel.
 import time
 import ./correct { Model }
 import ./plan { Leg }
@@ -18,21 +18,33 @@ LegError is Shown {
   }
 }
 
+// Fails for the earliest leg that's at fault.
+pub fn check_legs(ship: Ship, legs: [Leg]) {
+  model = Model.new(ship)
+  in_order = legs.sorted_by(leg => leg.from)
+  for at, leg in in_order {
+    if at > 0 and leg.from < in_order[at - 1].until { fail LegError.share_a_day(leg.from) }
+    if clean_kw_on(leg, model) is none { fail LegError.outside_curves(leg.from) }
+  }
+}
+
 // A leg with its dates as day numbers, and what a clean hull burns on it.
 type Passage { from: Int, until: Int, tonnes_a_day: F64 }
 
 // The passages are in order of date, so that no sum's rounding depends on how the plan lists them.
 pub type Itinerary { passages: List<Passage> }
 
+// The legs must have passed `check_legs`, though a delay may have moved them all since.
 pub fn Itinerary.new(ship: Ship, legs: [Leg]) -> Itinerary {
   model = Model.new(ship)
-  var passages = List<Passage>()
-  for leg in legs.sorted_by(each => each.from) {
-    (from, until) = (leg.from.day_number(), leg.until.day_number())
-    if passages.last() is some(last) and from < last.until { fail LegError.share_a_day(leg.from) }
-    clean_kw = clean_kw_on(leg, model) else fail LegError.outside_curves(leg.from)
-    passages.push(Passage { from, until, tonnes_a_day: ship.fuel_tonnes(F64(clean_kw) * 24.0) })
-  }
+  passages = legs.sorted_by(leg => leg.from).map(leg => {
+    clean_kw = clean_kw_on(leg, model) else panic("check_legs refuses a leg that's off the curves")
+    Passage {
+      from: leg.from.day_number(),
+      until: leg.until.day_number(),
+      tonnes_a_day: ship.fuel_tonnes(F64(clean_kw) * 24.0),
+    }
+  })
 
   Itinerary { passages }
 }

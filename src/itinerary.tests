@@ -21,6 +21,11 @@ fn leg(from: Int, until: Int, speed_kn: F64, draft_m: F64) -> Leg {
   Leg { from: day(from), until: day(until), speed_kn, draft_m }
 }
 
+fn itinerary_of(legs: [Leg]) -> Itinerary {
+  check_legs(heron(), legs)
+  Itinerary.new(heron(), legs)
+}
+
 test "legs in any order burn what their days do one by one, unless two share a day" (
   sketches: Sketches,
   from: DayOffset,
@@ -30,7 +35,7 @@ test "legs in any order burn what their days do one by one, unless two share a d
     sketches.map(one => leg(one.start, one.start + one.length, one.pace.speed_kn, one.pace.draft_m))
   for offset in 0..80 {
     if sketches.count(one => one.covers(offset)) > 1 {
-      expect Itinerary.new(heron(), legs) fails :share_a_day(_)
+      expect itinerary_of(legs) fails :share_a_day(_)
       return
     }
   }
@@ -41,27 +46,25 @@ test "legs in any order burn what their days do one by one, unless two share a d
     expected += if covering is some(one) { one.pace.kw * 24.0 * 175e-6 } else { 10.0 }
   }
 
-  expect Itinerary.new(heron(), legs)
-    .clean_tonnes(day(from), day(until), 10.0)
-    .is_near(expected, 0.001)
+  expect itinerary_of(legs).clean_tonnes(day(from), day(until), 10.0).is_near(expected, 0.001)
 }
 
 test "a leg may start on the day that another ends, and not a day sooner" {
   first = leg(0, 10, 0.0, 7.0)
-  itinerary = Itinerary.new(heron(), [leg(10, 20, 0.0, 7.0), first])
+  itinerary = itinerary_of([leg(10, 20, 0.0, 7.0), first])
   expect itinerary.clean_tonnes(day(-1), day(21), 1.0) == 2.0
-  expect Itinerary.new(heron(), [leg(9, 20, 0.0, 7.0), first]) fails :share_a_day(_)
+  expect itinerary_of([leg(9, 20, 0.0, 7.0), first]) fails :share_a_day(_)
 }
 
 test "speeds and drafts are rounded as a reading's are, and must then be on the curves" {
-  _ = Itinerary.new(heron(), [leg(0, 1, each(0.0, 8.9996, 14.5004), each(6.6496, 14.1754))])
+  _ = itinerary_of([leg(0, 1, each(0.0, 8.9996, 14.5004), each(6.6496, 14.1754))])
   for speed in [-11.0, -0.0004, 0.0004, 0.001, 8.999, 14.501, 1e300] {
-    expect Itinerary.new(heron(), [leg(0, 1, speed, 7.0)]) fails :outside_curves(_)
+    expect itinerary_of([leg(0, 1, speed, 7.0)]) fails :outside_curves(_)
   }
 
   for speed in [0.0, 11.0] {
     for draft in [-1e300, 0.0, 6.649, 14.176] {
-      expect Itinerary.new(heron(), [leg(0, 1, speed, draft)]) fails :outside_curves(_)
+      expect itinerary_of([leg(0, 1, speed, draft)]) fails :outside_curves(_)
     }
   }
 }
@@ -71,5 +74,5 @@ test "without legs, the fuel is the usual day's times the days, to the last bit"
   kg: u32,
 ) {
   usual = F64(kg) / 1000.0
-  expect Itinerary.new(heron(), []).clean_tonnes(day(0), day(days), usual) == usual * F64(days)
+  expect itinerary_of([]).clean_tonnes(day(0), day(days), usual) == usual * F64(days)
 }

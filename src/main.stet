@@ -9,7 +9,7 @@ import ./assess { Judge }
 import ./audit { is_safe_target, write_audit }
 import ./choice { Goal }
 import ./first_header { HeaderError }
-import ./itinerary { Itinerary }
+import ./itinerary { Itinerary, check_legs }
 import ./log_file { Log }
 import ./outcomes { Outcomes }
 import ./plan { Delay, Plan }
@@ -106,10 +106,6 @@ fn Options.review_log(self, judge: Judge) -> Review {
   }
 }
 
-fn Options.itinerary(self, ship: Ship, plan: Plan) -> Itinerary {
-  Itinerary.new(ship, plan.legs) catch e { fail Failure.bad_input("{@plan}: {e}") }
-}
-
 // It looks at the file only once the log has been read, since `tee` may have been filling it.
 fn Options.save_audit(self, take outcomes: List<Outcomes>) {
   out = @audit else return
@@ -138,6 +134,9 @@ fn run(options: Options) {
     Plan.delayed(_, today, options.delay) returned some(plan)
   }
 
+  // The harm: fuel that's counted twice for a day, or a panic over a leg that's off the curves.
+  claim before Plan.delayed(written, _, _) { check_legs(_, written.legs) returned _ }
+
   today = options.today else time.date(Clock.now())
   ship = options.read_json<Ship>(options.ship)
   if ship.last_cleaning() > today {
@@ -154,10 +153,10 @@ fn run(options: Options) {
   }
 
   // Bad legs are refused before they move, so that the message has the dates that the user wrote.
-  _ = options.itinerary(ship, written)
+  check_legs(ship, written.legs) catch e { fail Failure.bad_input("{options.plan}: {e}") }
   plan = written.delayed(today, options.delay)
     else fail Failure.bad_input("{options.plan}: --delay would move a date past 9999-12-31")
-  itinerary = options.itinerary(ship, plan)
+  itinerary = Itinerary.new(ship, plan.legs)
 
   var review = options.review_log(Judge.new(ship, today))
   options.save_audit(review.outcomes.take())
