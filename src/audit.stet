@@ -1,7 +1,6 @@
 // Writes out what became of each reading, so that the report's counts can be checked line by line.
 import io
 import parallel
-import system { Disk }
 import ./audit_rows { text_of }
 import ./first_header { line_number }
 import ./outcomes { Outcomes }
@@ -19,25 +18,6 @@ pub fn write_audit(take outcomes: List<Outcomes>, add: fn([u8]) fails io.Error) 
       outcomes[piece.index] = Outcomes { codes: [], corrected_kw: [] }
     }
   }
-}
-
-// Whether saving an audit here would destroy nothing, or only an earlier audit.
-pub fn is_safe_target(path: Path) -> Bool {
-  existing = io.stat(path) else return true
-  existing.kind is not :file or existing.size == 0 or is_stream(path) or is_audit(path)
-}
-
-// A name such as /dev/stdout may lead to a file, but a save never replaces a file by such a link.
-fn is_stream(path: Path) -> Bool {
-  io.stat_no_follow(path)?.kind == :link and Disk.save_target(path) is :same
-}
-
-// The first line may have a byte-order mark or CR LF, as it does once a spreadsheet has saved it.
-fn is_audit(path: Path) -> Bool {
-  var reader = io.reader(path)
-  room = 2 * audit_rows.header.size
-  first_line = reader.read_line(room) catch io.Error { reason: :too_large, .. } { return false }
-  first_line is some(line) and line == audit_rows.header.trim_end().bytes
 }
 
 type Piece { index: Size, first_line: Size }

@@ -1,17 +1,16 @@
 // The command line and the files.
 import cli
-import file_details
 import io
 import json { Json }
 import time
 import ./advice { advise }
 import ./assess { Judge }
-import ./audit { is_safe_target, write_audit }
+import ./audit_file { is_safe_target }
 import ./choice { Goal }
+import ./failure { Failure, exit_code }
 import ./first_header { HeaderError }
 import ./itinerary { Itinerary, check_legs }
 import ./log_file { Log }
-import ./outcomes { Outcomes }
 import ./plan { Delay, Plan }
 import ./report { report }
 import ./review { Review }
@@ -42,32 +41,10 @@ Options is cli.Cli {
   delay as "--delay DAYS"
 }
 
-type Failure =
-  | bad_input(LogLine)
-  | bad_usage(LogLine)
-  | read_failed(LogLine)
-  | write_failed(LogLine)
-
-table exit_code(failure: Failure) -> u8 {
-  :bad_input(_)    => 1
-  :bad_usage(_)    => 2
-  :read_failed(_)  => 2
-  :write_failed(_) => 3
-}
-
-// Returns the input, unless --audit would overwrite it.
-fn Options.checked(self, take input: io.File) -> io.File {
-  if @audit is some(out) {
-    target = file_details.metadata(out.path(), true) catch e {
-      fail Failure.write_failed("{out}: {e.reason}")
-    }
-
-    if target is some(existing) and existing.is_same_file(file_details.metadata_of(input)) {
-      fail Failure.bad_usage("--audit is one of the inputs")
-    }
-  }
-
-  input
+fn Options.open(self, path: Path) -> io.File {
+  file = io.open(path)
+  if @audit is some(out) { audit_file.refuse_if_input(out, file) }
+  file
 }
 
 fn read_whole(file: io.File) -> List<u8> {
@@ -77,7 +54,7 @@ fn read_whole(file: io.File) -> List<u8> {
 }
 
 fn Options.read_json<T: Json + Owned>(self, file: cli.File) -> T {
-  bytes = read_whole(@checked(io.open(file.path()))) catch io.Error(e) {
+  bytes = read_whole(@open(file.path())) catch io.Error(e) {
     if e.reason is :changed {
       fail Failure.read_failed("{file}: the file changed while it was being read")
     }
@@ -89,9 +66,10 @@ fn Options.read_json<T: Json + Owned>(self, file: cli.File) -> T {
 }
 
 fn Options.open_log(self) -> Log {
-  if @log.path() is some(path) { return Log.open(@checked(io.open(path))) }
+  if @log.path() is some(path) { return Log.open(@open(path)) }
   redirected = io.open_stdin() else return Log.hold(io.stdin())
-  Log.open(@checked(redirected))
+  if @audit is some(out) { audit_file.refuse_if_input(out, redirected) }
+  Log.open(redirected)
 }
 
 fn Options.review_log(self, judge: Judge) -> Review {
@@ -103,23 +81,6 @@ fn Options.review_log(self, judge: Judge) -> Review {
         Failure.read_failed("{@log}: the log changed while it was being read")
       io.Error(cause) => Failure.read_failed("{@log}: {cause.reason}")
     }
-  }
-}
-
-// It looks at the file only once the log has been read, since `tee` may have been filling it.
-fn Options.save_audit(self, take outcomes: List<Outcomes>) {
-  out = @audit else return
-  path = out.path()
-  is_safe = is_safe_target(path) catch e {
-    fail Failure.bad_usage("--audit would replace {out}, which can't be read: {e.reason}")
-  }
-
-  if not is_safe {
-    fail Failure.bad_usage("--audit would replace {out}, which isn't an audit")
-  }
-
-  io.save_or_print(path, add => write_audit(outcomes.take(), add)) catch e {
-    fail Failure.write_failed("{out}: {e.reason}")
   }
 }
 
@@ -159,7 +120,7 @@ fn run(options: Options) {
   itinerary = Itinerary.new(ship, plan.legs)
 
   var review = options.review_log(Judge.new(ship, today))
-  options.save_audit(review.outcomes.take())
+  if options.audit is some(out) { audit_file.save(out, review.outcomes.take()) }
 
   goal: Goal = if options.schedule { :schedule } else { :one_cleaning }
   advice = advise(ship, review.assessment.days, plan, itinerary, today, goal)
@@ -171,11 +132,7 @@ fn run(options: Options) {
 fn main() -> u8 {
   options = cli.read<Options>("hull") catch e { return cli.report(e) }
   run(options) catch failure {
-    message = match failure {
-      :bad_input(line) | :bad_usage(line) | :read_failed(line) | :write_failed(line) => line
-    }
-
-    return io.report(exit_code(failure), "hull: {message}")
+    return io.report(exit_code(failure), "hull: {failure.message()}")
   }
 
   0
