@@ -1,10 +1,10 @@
 import json
 import random
 import ./readings { Reading }
+import ./samples { heron }
 import ./ship { Draft, Knots, Point }
 
 const tolerance = 0.0001
-const example: [u8] = embed "../example/ship.json"
 
 // A clean hull's power in kW, by searching the ship's own file.
 fn plain_clean_power(ship: Ship, knots: F64, draft: F64) -> F64 {
@@ -141,7 +141,7 @@ fn any_ship(edit rng: random.Rng) -> Ship {
   })
 
   Ship {
-    ..json.decode<Ship>(example),
+    ..heron(),
     beam_m: 32.0 * size,
     bow_length_m: 10.0 + 50.0 * rng.float(),
     laden_frontal_area_m2: 640.0 * size.powi(2),
@@ -153,8 +153,7 @@ fn any_ship(edit rng: random.Rng) -> Ship {
 
 test "corrected power agrees with the plain version on the example ship" {
   var rng = random.new(1)
-  heron = json.decode<Ship>(example)
-  expect expect_agreement(heron, any_readings(heron, edit rng, 5000)) > 1000
+  expect expect_agreement(heron(), any_readings(heron(), edit rng, 5000)) > 1000
 }
 
 test "corrected power agrees with the plain version on any ship" (seed: u32, count: u8) {
@@ -189,7 +188,7 @@ test "the clean power for one speed and draft is just what a reading there gets"
 }
 
 test "a draft may be covered though the speed isn't" {
-  model = Model.new(json.decode<Ship>(example))
+  model = Model.new(heron())
   expect model.covers_draft(each(6650, 14_175))
   expect not model.covers_draft(each(6649, 14_176))
   expect model.clean_kw(each(-1, 0, 1), 7000) is none
@@ -230,19 +229,19 @@ fn reading(
 test "the curves' very ends are covered, and a thousandth more isn't" {
   speed = each(i32(8999), 9000, 11_000, 14_500, 14_501)
   draft = each(i32(6649), 6650, 7000, 13_500, 14_175, 14_176)
-  used = expect_agreement(json.decode<Ship>(example), [reading(speed, speed * 550, speed, draft)])
+  used = expect_agreement(heron(), [reading(speed, speed * 550, speed, draft)])
   if speed is 8999 | 14_501 or draft is 6649 | 14_176 { expect used == 0 }
 }
 
 test "in a calm, a ballast reading on its curve corrects to the laden curve" {
-  (_, result) = corrected(json.decode<Ship>(example), [reading(11_000, 3_230_000, 11_000, 7000)])
+  (_, result) = corrected(heron(), [reading(11_000, 3_230_000, 11_000, 7000)])
   expect (result.corrected_kw[0] - 4590.0).abs() < 0.01
   expect result.excess[0].abs() < 1e-5
 }
 
 // By hand: the wind adds 54.23 kN, and waves of 1.274 m add 31.61 kN, which at 6.688 m/s is 820 kW.
 test "a head wind of 15 knots costs what was worked out by hand" {
-  (_, result) = corrected(json.decode<Ship>(example), [reading(13_000, 9_000_000, 28_000, 13_500)])
+  (_, result) = corrected(heron(), [reading(13_000, 9_000_000, 28_000, 13_500)])
   expect (result.corrected_kw[0] - (9000.0 - 820.1)).abs() < 0.1
 }
 
@@ -250,8 +249,7 @@ test "an earlier reason to reject a reading is kept" {
   var readings = Readings.new(), verdicts: List<Verdict> = [:stuck_sensor]
   readings.push(reading(2000, 0, 0, 0))
   var corrections = Corrections {}
-  Model.new(json.decode<Ship>(example))
-    .correct(readings, Span { start: 0, end: 1 }, edit verdicts, edit corrections)
+  Model.new(heron()).correct(readings, Span { start: 0, end: 1 }, edit verdicts, edit corrections)
   expect verdicts == [:stuck_sensor]
 }
 

@@ -1,7 +1,6 @@
 import ./parser { parse_lines }
 import ./readings { off_scale }
-
-const header = "time,speed_kn,power_kw,wind_kn,wind_deg,draft_m"
+import ./samples { header }
 
 fn parse(text: [u8]) -> Batch { parse_lines(Layout.from_header(header), text) }
 

@@ -1,9 +1,7 @@
 // Runs the real main on a simulated machine. The tests that do so are in end_to_end/, by subject.
 import server/scenarios { CommandResult, run_command }
-import ./samples { header, lines_of_every_verdict, ship_file }
+import ./samples { header, lines_of_every_verdict, plan_file, ship_file }
 import ./tern
-
-pub const plan_file: [u8] = embed "../example/plan.json"
 
 pub fn with_tool(scene: fn()) {
   log = "\u{feff}{header}\r\n{lines_of_every_verdict()}"
@@ -15,8 +13,6 @@ pub fn with_tool(scene: fn()) {
   ]
   scenarios.run(main, autostart: false, files: files, scene)
 }
-
-pub const audit_header = "line,verdict,corrected_kw,excess_percent"
 
 pub fn run_tern(life: tern.Life, plan: Str, options: Str) -> CommandResult {
   scenarios.write_file("ship.json", life.ship)

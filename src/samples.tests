@@ -10,7 +10,9 @@ import ./review { Review }
 import ./ship { Ship }
 
 pub const ship_file: [u8] = embed "../example/ship.json"
+pub const plan_file: [u8] = embed "../example/plan.json"
 pub const header = "time,speed_kn,power_kw,wind_kn,wind_deg,draft_m"
+pub const audit_header = "line,verdict,corrected_kw,excess_percent"
 
 // It was cleaned on 2025-01-06 and 2026-02-16.
 pub fn heron() -> Ship {
@@ -24,17 +26,32 @@ pub fn logbook_of(lines: [u8]) -> Logbook {
   Logbook.new(parse_lines(layout, lines))
 }
 
-// Lines for the Heron, laden at 11 knots in a calm, where a clean hull takes 4,590 kW.
-pub fn calm_lines(day: time.Date, minutes: Int, excess: F64) -> Text {
+// A ship that holds its speed in a calm, so that the wind that it feels is its own. Each minute's
+// sensors get the next ending from `flicker`, so that they aren't stuck.
+pub data Calm { knots: Int, power_kw: F64, draft_m: F64, flicker: [Str] }
+
+// A line for each of the day's first minutes.
+pub fn Calm.lines(self, day: time.Date, minutes: Int) -> Text {
   var lines = ""
-  power = (4590.0 * (1.0 + excess)).to_fixed(0)
+  power = @power_kw.to_fixed(0)
   for minute in 0..minutes {
     clock = "{(minute / 60).zero_pad(2)}:{(minute % 60).zero_pad(2)}"
-    flicker = "00{minute % 2}"
-    lines.add("{day} {clock},11.{flicker},{power}.{flicker},11.{flicker},0.{flicker},13.5\n")
+    ending = @flicker[minute % @flicker.size]
+    speed = "{@knots}{ending}"
+    lines.add("{day} {clock},{speed},{power}{ending},{speed},0{ending},{@draft_m}\n")
   }
 
   lines
+}
+
+// Lines for the Heron, laden at 11 knots in a calm, where a clean hull takes 4,590 kW.
+pub fn calm_lines(day: time.Date, minutes: Int, excess: F64) -> Text {
+  Calm {
+    knots: 11,
+    power_kw: 4590.0 * (1.0 + excess),
+    draft_m: 13.5,
+    flicker: [".000", ".001"],
+  }.lines(day, minutes)
 }
 
 // One line or more for each verdict, with 2026-12-01 as today.

@@ -1,13 +1,13 @@
-const example: [u8] = embed "../example/ship.json"
+import ./samples { ship_file }
 
 // Returns why the example is refused, once `from` is replaced with `to`.
 fn refusal(from: Str, to: Str) -> Text {
-  _ = json.decode_strict<Ship>(example.replace(from, to)) catch e { return "{e}" }
+  _ = json.decode_strict<Ship>(ship_file.replace(from, to)) catch e { return "{e}" }
   "accepted"
 }
 
 test "the speeds that count are those on every curve" {
-  ship = json.decode_strict<Ship>(example)
+  ship = json.decode_strict<Ship>(ship_file)
   expect ship.speed_range() == (9, 14.5)
   expect (ship.lightest_draft(), ship.laden_draft()) == (7, 13.5)
   expect "{ship.last_cleaning()}" == "2026-02-16"

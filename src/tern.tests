@@ -2,7 +2,7 @@
 // with its own log, and plans to go with them.
 import json
 import ./plan { Dollars, Leg, Plan, Port }
-import ./samples { date, header, later }
+import ./samples { Calm, date, header, later }
 
 // The ship's file and its log.
 pub data Life { ship: Text, log: Text }
@@ -67,15 +67,11 @@ pub fn cleaned_after_jump() -> Life {
 
 // Four calm hours for each power. The sensors flicker just enough not to be stuck.
 fn voyage(first: Str, days_apart: Int, draft: Int, powers: [Int], knots: Int = 12) -> Text {
+  flicker = List.filled_by(40, minute => if minute == 39 { ".001"[..] } else { "" })
   var lines = ""
   for index, power in powers {
-    day = later(date(first), index * days_apart)
-    for minute in 0..240 {
-      clock = "{(minute / 60).zero_pad(2)}:{(minute % 60).zero_pad(2)}"
-      flicker = if minute % 40 == 39 { ".001" } else { "" }
-      speed = "{knots}{flicker}"
-      lines.add("{day} {clock},{speed},{power}{flicker},{speed},0{flicker},{draft}\n")
-    }
+    calm = Calm { knots, power_kw: F64(power), draft_m: F64(draft), flicker }
+    lines.add(calm.lines(later(date(first), index * days_apart), 240))
   }
 
   lines

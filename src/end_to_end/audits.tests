@@ -1,8 +1,8 @@
 // What --audit writes, and the files that it won't replace.
 import file_details
 import server/scenarios { CommandResult, run_command }
-import ../main { audit_header, run_tern, with_tool }
-import ../samples { header }
+import ../main { run_tern, with_tool }
+import ../samples { audit_header, header }
 import ../tern
 
 with scenarios

@@ -1,6 +1,7 @@
 // Mistakes in the command line and the three files, and how each is reported.
 import server/scenarios { CommandResult, run_command }
-import ../main { plan_file, run_tern, with_tool }
+import ../main { run_tern, with_tool }
+import ../samples { plan_file }
 import ../tern
 
 with scenarios

@@ -1,8 +1,9 @@
 // When the advice says to inspect first, or warns that the hull has hardly been seen lately.
 // sudden_changes.tests has the inspections that a jump calls for.
 import server/scenarios
-import ../main { audit_header, ending, findings, run_tern, with_tool }
+import ../main { ending, findings, run_tern, with_tool }
 import ../plan { Dollars }
+import ../samples { audit_header }
 import ../tern
 
 with scenarios
