@@ -1,8 +1,8 @@
 import ./plan { Dollars }
-import ./samples { date }
+import ./samples { port }
 
 fn quote(when: Str, cleaning_usd: Dollars, saving: Saving) -> Quote {
-  Quote { port: Port { name: when, date: date(when), cleaning_usd }, estimate: :saves(saving) }
+  Quote { port: port(when, when, cleaning_usd), estimate: :saves(saving) }
 }
 
 test "breaking even doesn't pay, and a tie goes to the earlier port" {

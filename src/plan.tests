@@ -1,4 +1,4 @@
-import ./samples { date }
+import ./samples { date, leg, plan_of, port }
 
 fn plan_with(price: Str, share: Str) -> Plan? {
   json.try_decode<Plan>("""
@@ -17,14 +17,8 @@ test "savings may count for ten years, and no longer" {
   expect not plan.is_too_long(date("2027-01-08")) and plan.is_too_long(date("2027-01-07"))
 }
 
-fn plan_on(port: Str, from: Str, until: Str) -> Plan {
-  Plan {
-    fuel_usd_per_tonne: 500.0,
-    share_of_days_at_sea: 0.7,
-    savings_until: date("2028-03-01"),
-    ports: [Port { name: "Santos", date: date(port), cleaning_usd: 30_000 }],
-    legs: [Leg { from: date(from), until: date(until), speed_kn: 10.0, draft_m: 7.0 }],
-  }
+fn plan_on(port_day: Str, from: Str, until: Str) -> Plan {
+  plan_of("2028-03-01", [port("Santos", port_day, 30_000)], [leg(from, until, 10.0, 7.0)])
 }
 
 test "a delay moves the ports and both ends of the legs, and nothing else" {

@@ -2,7 +2,7 @@ import ./advice { advise }
 import ./assess { Day }
 import ./choice { Goal }
 import ./itinerary { Itinerary }
-import ./samples { date, heron, later }
+import ./samples { date, heron, later, plan_of, port }
 
 fn today() -> time.Date { date("2026-12-01") }
 
@@ -24,13 +24,8 @@ fn summer_days(fresh: F64, growth: F64) -> List<Day> {
 
 // The lines of the report's last paragraph.
 fn last_lines(days: [Day], cleaning_usd: Size, goal: Goal) -> List<Text> {
-  plan = Plan {
-    fuel_usd_per_tonne: 500.0,
-    share_of_days_at_sea: 0.5,
-    savings_until: date("2027-12-01"),
-    ports: [Port { name: "Santos", date: date("2026-12-10"), cleaning_usd }],
-  }
-
+  ports = [port("Santos", "2026-12-10", cleaning_usd)]
+  plan = plan_of("2027-12-01", ports, share_of_days_at_sea: 0.5)
   advice = advise(heron(), days, plan, Itinerary.new(heron(), []), today(), goal)
   paragraphs = report(heron(), plan, 0, Tally.new(), advice).split_text("\n\n").list()
   paragraphs[paragraphs.size - 1].lines().map(line => copy line)

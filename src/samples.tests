@@ -1,4 +1,4 @@
-// Made-up ships and logs, for other modules' tests.
+// Made-up ships, plans and logs, for other modules' tests.
 import json
 import time
 import ./assess { Assessment, Judge }
@@ -6,6 +6,7 @@ import ./first_header { Layout }
 import ./log_file { Log }
 import ./logbook { Logbook }
 import ./parser { parse_lines }
+import ./plan { Dollars, Leg, Plan, Port }
 import ./review { Review }
 import ./ship { Ship }
 
@@ -20,6 +21,24 @@ pub fn heron() -> Ship {
 }
 
 pub fn date(text: Str) -> time.Date { time.Date.parse(text) else panic("not a date") }
+
+pub fn port(name: Str, day: Str, cleaning_usd: Dollars) -> Port {
+  Port { name, date: date(day), cleaning_usd }
+}
+
+pub fn leg(from: Str, until: Str, speed_kn: F64, draft_m: F64) -> Leg {
+  Leg { from: date(from), until: date(until), speed_kn, draft_m }
+}
+
+pub fn plan_of(
+  savings_until: Str,
+  ports: [Port],
+  legs: [Leg] = [],
+  fuel_usd_per_tonne: F64 = 500.0,
+  share_of_days_at_sea: F64 = 0.7,
+) -> Plan {
+  Plan { fuel_usd_per_tonne, share_of_days_at_sea, savings_until: date(savings_until), ports, legs }
+}
 
 pub fn logbook_of(lines: [u8]) -> Logbook {
   layout = Layout.from_header(header) catch e { panic("{e}") }

@@ -1,8 +1,8 @@
 // The MV Tern, a made-up ship for the tests that run the whole command. It has several lives, each
 // with its own log, and plans to go with them.
 import json
-import ./plan { Dollars, Leg, Plan, Port }
-import ./samples { Calm, date, header, later }
+import ./plan { Leg, Port }
+import ./samples { Calm, date, header, later, leg, plan_of, port }
 
 // The ship's file and its log.
 pub data Life { ship: Text, log: Text }
@@ -92,100 +92,83 @@ fn curve(draft: Int, kw: [Int; 3]) -> Text {
   "\{\"draft_m\": {draft}, \"points\": [{points.join(", ")}]}"
 }
 
-// Each port has its name, its date and the cost of cleaning there. Each leg has its dates, its
-// speed and its draft.
-pub fn plan(
-  fuel_usd_per_tonne: F64,
-  savings_until: Str,
-  ports: [(Str, Str, Dollars)],
-  legs: [(Str, Str, F64, F64)] = [],
-) -> Text {
-  json.encode(Plan {
-    fuel_usd_per_tonne,
-    share_of_days_at_sea: 0.7,
-    savings_until: date(savings_until),
-    ports: ports.map(((name, day, cleaning_usd)) => Port { name, date: date(day), cleaning_usd }),
-    legs: legs.map(((from, until, speed_kn, draft_m)) => Leg {
-      from: date(from),
-      until: date(until),
-      speed_kn,
-      draft_m,
-    }),
-  })
+// The plan's file.
+pub fn plan(fuel_usd_per_tonne: F64, savings_until: Str, ports: [Port], legs: [Leg] = []) -> Text {
+  json.encode(plan_of(savings_until, ports, legs, fuel_usd_per_tonne))
 }
 
 // For the jumping life, early in 2026.
-pub const port_after_wrong_draft: [(Str, Str, Dollars)] = [("Richards Bay", "2026-01-20", 20_000)]
+pub const port_after_wrong_draft: List<Port> = [port("Richards Bay", "2026-01-20", 20_000)]
 
 // For the jumping life, in November 2026.
-pub const ports_before_anchor: [(Str, Str, Dollars)] = [
-  ("Durban", "2026-11-20", 14_000),
-  ("Singapore", "2026-12-18", 12_000),
+pub const ports_before_anchor: List<Port> = [
+  port("Durban", "2026-11-20", 14_000),
+  port("Singapore", "2026-12-18", 12_000),
 ]
 
 // For the jumping life, once the hull has come back foul.
-pub const ports_after_anchor: [(Str, Str, Dollars)] = [
-  ("Qingdao", "2027-01-14", 35_000),
-  ("Singapore", "2027-02-12", 27_000),
+pub const ports_after_anchor: List<Port> = [
+  port("Qingdao", "2027-01-14", 35_000),
+  port("Singapore", "2027-02-12", 27_000),
 ]
 
 // Both pay, for a hull that was cleaned after its jump.
-pub const paying_ports: [(Str, Str, Dollars)] = [
-  ("Durban", "2026-11-20", 30_000),
-  ("Singapore", "2026-12-18", 24_000),
+pub const paying_ports: List<Port> = [
+  port("Durban", "2026-11-20", 30_000),
+  port("Singapore", "2026-12-18", 24_000),
 ]
 
 // Two have the same date and cost. Santos is 181 days past the steady life's last usable day.
-pub const tied_ports: [(Str, Str, Dollars)] = [
-  ("Santos", "2027-05-04", 15_000),
-  ("Singapore", "2026-11-05", 15_000),
-  ("Batam", "2026-11-05", 15_000),
-  ("Dry dock", "2027-09-30", 0),
+pub const tied_ports: List<Port> = [
+  port("Santos", "2027-05-04", 15_000),
+  port("Singapore", "2026-11-05", 15_000),
+  port("Batam", "2026-11-05", 15_000),
+  port("Dry dock", "2027-09-30", 0),
 ]
 
 // On 2026-11-05, one has been left, three are priced and three are too far ahead.
-pub const ports_to_schedule: [(Str, Str, Dollars)] = [
-  ("Port Hedland", "2026-11-01", 1000),
-  ("Durban", "2026-11-20", 30_000),
-  ("Singapore", "2026-12-18", 24_000),
-  ("Qingdao", "2027-05-03", 26_000),
-  ("Santos", "2027-08-10", 60_000),
-  ("Rotterdam", "2027-10-15", 28_000),
-  ("Norfolk", "2028-03-20", 25_000),
+pub const ports_to_schedule: List<Port> = [
+  port("Port Hedland", "2026-11-01", 1000),
+  port("Durban", "2026-11-20", 30_000),
+  port("Singapore", "2026-12-18", 24_000),
+  port("Qingdao", "2027-05-03", 26_000),
+  port("Santos", "2027-08-10", 60_000),
+  port("Rotterdam", "2027-10-15", 28_000),
+  port("Norfolk", "2028-03-20", 25_000),
 ]
 
 // All are ahead on 2026-11-05. A delay of 24 days takes Qingdao past the 180 days.
-pub const ports_to_delay: [(Str, Str, Dollars)] = [
-  ("Durban", "2026-11-20", 30_000),
-  ("Singapore", "2026-12-18", 24_000),
-  ("Qingdao", "2027-04-10", 26_000),
-  ("Santos", "2027-08-10", 60_000),
-  ("Rotterdam", "2027-10-15", 28_000),
-  ("Norfolk", "2028-03-20", 25_000),
+pub const ports_to_delay: List<Port> = [
+  port("Durban", "2026-11-20", 30_000),
+  port("Singapore", "2026-12-18", 24_000),
+  port("Qingdao", "2027-04-10", 26_000),
+  port("Santos", "2027-08-10", 60_000),
+  port("Rotterdam", "2027-10-15", 28_000),
+  port("Norfolk", "2028-03-20", 25_000),
 ]
 
 // For the fading life, in which Durban and then Singapore are left behind.
-pub const ports_while_fading: [(Str, Str, Dollars)] = [
-  ("Durban", "2026-11-01", 30_000),
-  ("Singapore", "2026-12-28", 24_000),
-  ("Qingdao", "2027-04-01", 26_000),
-  ("Rotterdam", "2027-10-15", 28_000),
+pub const ports_while_fading: List<Port> = [
+  port("Durban", "2026-11-01", 30_000),
+  port("Singapore", "2026-12-28", 24_000),
+  port("Qingdao", "2027-04-01", 26_000),
+  port("Rotterdam", "2027-10-15", 28_000),
 ]
 
 // They're out of order. One is idle, one is between the curves, and one has begun by 2026-11-05.
-pub const mixed_legs: [(Str, Str, F64, F64)] = [
-  ("2027-02-01", "2027-06-01", 0.0, 7.0),
-  ("2026-10-25", "2026-12-18", 10.0, 7.0),
-  ("2026-12-18", "2027-01-20", 11.0, 9.5),
-  ("2027-06-01", "2027-07-11", 13.0, 12.0),
-  ("2027-12-01", "2028-06-01", 10.0, 7.0),
+pub const mixed_legs: List<Leg> = [
+  leg("2027-02-01", "2027-06-01", 0.0, 7.0),
+  leg("2026-10-25", "2026-12-18", 10.0, 7.0),
+  leg("2026-12-18", "2027-01-20", 11.0, 9.5),
+  leg("2027-06-01", "2027-07-11", 13.0, 12.0),
+  leg("2027-12-01", "2028-06-01", 10.0, 7.0),
 ]
 
 // Any delay of over ten days takes the end of the last one past the dry dock on 2028-04-30.
-pub const legs_to_dry_dock: [(Str, Str, F64, F64)] = [
-  ("2027-02-01", "2027-04-01", 0.0, 7.0),
-  ("2026-10-25", "2026-12-18", 10.0, 7.0),
-  ("2026-12-18", "2027-01-20", 11.0, 9.5),
-  ("2027-06-01", "2027-07-11", 13.0, 12.0),
-  ("2027-12-01", "2028-04-20", 10.0, 7.0),
+pub const legs_to_dry_dock: List<Leg> = [
+  leg("2027-02-01", "2027-04-01", 0.0, 7.0),
+  leg("2026-10-25", "2026-12-18", 10.0, 7.0),
+  leg("2026-12-18", "2027-01-20", 11.0, 9.5),
+  leg("2027-06-01", "2027-07-11", 13.0, 12.0),
+  leg("2027-12-01", "2028-04-20", 10.0, 7.0),
 ]

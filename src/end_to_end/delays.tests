@@ -2,7 +2,7 @@
 import time
 import server/scenarios { CommandResult }
 import ../main { ending, run_tern, with_tool }
-import ../samples { later }
+import ../samples { later, leg, port }
 import ../tern
 
 with scenarios
@@ -122,9 +122,9 @@ test "a delay changes nothing about the readings, the trend or the audit" {
 test "one day's delay can take a port past the 180 days" {
   with_tool(() => {
     plan = tern.plan(500.06, "2027-06-30", [
-      ("Santos", "2027-05-03", 15_000),
-      ("Singapore", "2026-11-06", 15_000),
-      ("Batam", "2027-05-02", 15_000),
+      port("Santos", "2027-05-03", 15_000),
+      port("Singapore", "2026-11-06", 15_000),
+      port("Batam", "2027-05-02", 15_000),
     ])
     run = run_tern(tern.not_seen_fresh(), plan, "--today 2026-11-05 --delay 1")
     expect ending(run) == """
@@ -186,7 +186,7 @@ test "a leg that's delayed to the dry dock counts for nothing, and a day sooner 
     (days, counts) = each((9, true), (10, false))
     options = "--today 2026-11-05 --schedule --delay {days}"
     plan = tern.plan(500.0, "2028-04-30", tern.ports_to_delay, [
-      ("2028-04-20", "2028-04-30", 14.0, 12.0),
+      leg("2028-04-20", "2028-04-30", 14.0, 12.0),
     ])
     without = run_tern(tern.steady(), tern.plan(500.0, "2028-04-30", tern.ports_to_delay), options)
     expect (ending(run_tern(tern.steady(), plan, options)) != ending(without)) == counts
@@ -215,7 +215,7 @@ test "a delay moves the ports ahead, and not the one that the ship has left" {
 test "a port that the ship has left keeps its date, and stays passed" {
   with_tool(() => {
     days = each(3, 4, 24)
-    plan = tern.plan(500.0, "2027-06-30", [("Port Hedland", "2026-11-01", 0)])
+    plan = tern.plan(500.0, "2027-06-30", [port("Port Hedland", "2026-11-01", 0)])
     run = run_tern(
       tern.steady(),
       plan,
@@ -234,7 +234,7 @@ test "a port that the ship has left keeps its date, and stays passed" {
 
 test "today doesn't move, so it may be the calendar's last day" {
   with_tool(() => {
-    plan = tern.plan(500.0, "9999-12-31", [("Santos", "9999-12-24", 0)])
+    plan = tern.plan(500.0, "9999-12-31", [port("Santos", "9999-12-24", 0)])
     run = run_tern(tern.steady(), plan, "--today 9999-12-31 --schedule --delay 7")
     expect ending(run).contains("already passed")
   })
@@ -254,9 +254,9 @@ test "a delay can't move a date past 9999-12-31, even with too few readings" {
   with_tool(() => {
     plan = each(
       tern.plan(500.0, "2028-04-30", tern.ports_to_delay, [
-        ("2027-12-01", "9999-12-31", 10.0, 7.0),
+        leg("2027-12-01", "9999-12-31", 10.0, 7.0),
       ]),
-      tern.plan(500.0, "2028-04-30", [("Santos", "9999-12-25", 0)]),
+      tern.plan(500.0, "2028-04-30", [port("Santos", "9999-12-25", 0)]),
     )
     expect run_tern(tern.steady(), plan, "--today {each("2026-11-05", "2026-10-09")} --delay 7")
       == CommandResult {
@@ -277,8 +277,8 @@ test "bad legs are refused by the plan's own dates, even if the delay is too lon
       ),
     )
     plan = tern.plan(500.0, "2028-04-30", tern.ports_to_delay, [
-      ("2026-12-18", "2027-01-20", 11.0, 9.5),
-      (from, each("2027-01-25", "9999-12-31"), speed, 12.0),
+      leg("2026-12-18", "2027-01-20", 11.0, 9.5),
+      leg(from, each("2027-01-25", "9999-12-31"), speed, 12.0),
     ])
     expect run_tern(tern.steady(), plan, "--today 2026-11-05 --delay 30")
       == CommandResult { exit_code: 1, stderr: "hull: plan.json: {message}\n" }

@@ -2,7 +2,7 @@
 // sudden_changes.tests has the inspections that a jump calls for.
 import server/scenarios
 import ../main { ending, findings, run_tern, with_tool }
-import ../plan { Dollars }
+import ../plan { Port }
 import ../samples { audit_header }
 import ../tern
 
@@ -79,8 +79,7 @@ test "one day after a long outage gets a warning, and an inspection" {
 
 test "a hull that has sailed below its curves for weeks gets a warning" {
   with_tool(() => {
-    costly: List<(Str, Str, Dollars)> =
-      tern.ports_while_fading.map(((name, day, _)) => (name, day, 400_000))
+    costly = tern.ports_while_fading.map(port => Port { ..port, cleaning_usd: 400_000 })
     plan = tern.plan(500.1, "2028-04-30", costly)
     run = run_tern(tern.fading(), plan, "--today 2026-12-20")
     expect ending(run) == """

@@ -2,7 +2,7 @@
 import time
 import server/scenarios { CommandResult, run_command }
 import ../main { ending, findings, run_tern, with_tool }
-import ../samples { calm_days, date, header, lines_of_every_verdict }
+import ../samples { calm_days, date, header, lines_of_every_verdict, port }
 import ../tern
 
 with scenarios
@@ -209,8 +209,8 @@ test "savings may end today, and then no port pays" {
 test "a port that only breaks even by its cautious saving loses to one that gains less" {
   with_tool(() => {
     plan = tern.plan(500.11, "2027-09-30", [
-      ("Durban", "2026-11-20", 133_700),
-      ("Singapore", "2026-12-18", 141_520),
+      port("Durban", "2026-11-20", 133_700),
+      port("Singapore", "2026-12-18", 141_520),
     ])
     expect ending(run_tern(tern.cleaned_after_jump(), plan, "--today 2026-11-05")) == """
       Fuel that a cleaning would save by 2027-09-30
