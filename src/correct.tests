@@ -176,26 +176,8 @@ test "a reading's numbers don't depend on the others in its span" (seed: u32) {
   }
 }
 
-test "the clean power for one speed and draft is just what a reading there gets" (seed: u32) {
-  var rng = random.new(seed)
-  vessel = any_ship(edit rng)
-  log = any_readings(vessel, edit rng, 40)
-  (verdicts, numbers) = corrected(vessel, log)
-  for i, one in log {
-    expected: F32? = if verdicts[i] is :outside_curves { none } else { numbers.clean_kw[i] }
-    expect Model.new(vessel).clean_kw(one.speed, one.draft) == expected
-  }
-}
-
-test "a draft may be covered though the speed isn't" {
-  model = Model.new(heron())
-  expect model.covers_draft(each(6650, 14_175))
-  expect not model.covers_draft(each(6649, 14_176))
-  expect model.clean_kw(each(-1, 0, 1), 7000) is none
-}
-
 // As in a run, the span starts partway, some of it is already rejected, and the lists were in use.
-test "nor on rejected readings, or on what an earlier span left behind" (seed: u32) {
+test "a reading's numbers don't depend on rejected readings, or on an earlier span's" (seed: u32) {
   var rng = random.new(seed)
   vessel = any_ship(edit rng)
   log = any_readings(vessel, edit rng, 80)
@@ -215,6 +197,24 @@ test "nor on rejected readings, or on what an earlier span left behind" (seed: u
     expect numbers.clean_kw[i] == all_numbers.clean_kw[start + i]
     expect numbers.excess[i] == all_numbers.excess[start + i]
   }
+}
+
+test "the clean power for one speed and draft is just what a reading there gets" (seed: u32) {
+  var rng = random.new(seed)
+  vessel = any_ship(edit rng)
+  log = any_readings(vessel, edit rng, 40)
+  (verdicts, numbers) = corrected(vessel, log)
+  for i, one in log {
+    expected: F32? = if verdicts[i] is :outside_curves { none } else { numbers.clean_kw[i] }
+    expect Model.new(vessel).clean_kw(one.speed, one.draft) == expected
+  }
+}
+
+test "a draft may be covered though the speed isn't" {
+  model = Model.new(heron())
+  expect model.covers_draft(each(6650, 14_175))
+  expect not model.covers_draft(each(6649, 14_176))
+  expect model.clean_kw(each(-1, 0, 1), 7000) is none
 }
 
 fn reading(

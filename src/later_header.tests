@@ -59,7 +59,7 @@ test "the first header may come again, even on the end of a row that's cut anywh
   for size in 0..=whole.size { expect not is_other(first, whole[..size] + again) }
 }
 
-test "so it may after a last cell that isn't a number, or a row that's too long" {
+test "the first header may follow a last cell that isn't a number, or a row that's too long" {
   last = each("", "NaN", "N/A", "null", "--", "11,1")
   expect not is_other(header, row + last + header)
 }

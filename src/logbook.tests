@@ -42,7 +42,7 @@ test "the first reading of each minute is kept whole, in order of time" (given: 
   expect_first_of_each_minute(given.map(minute => Minute(minute)))
 }
 
-test "so it is in every order of six readings in four minutes" {
+test "the first reading of each minute is kept in every order of six readings in four minutes" {
   for order in 0..4.pow(6) {
     expect_first_of_each_minute(List.filled_by(6, at => Minute(order / 4.pow(at) % 4)))
   }

@@ -138,7 +138,7 @@ test "a stuck sensor is seen wherever a piece ends" {
   expect review.assessment.tally.count(:stuck_sensor) == if length == 60 { 60 } else { 0 }
 }
 
-test "so is one that drops out near the end of a piece" {
+test "a stuck sensor is seen though it drops out near the end of a piece" {
   var lines = cruise(600)
   start = 300 + each(-50, -30, -10)
   for at in start..start + 60 { lines[at] = line_at(at, 4650) }
@@ -147,7 +147,7 @@ test "so is one that drops out near the end of a piece" {
   expect expect_plain_answers(lines, [300]).assessment.tally.count(:stuck_sensor) == 59
 }
 
-test "so is each of the other sensors" {
+test "a stuck speed, wind speed or wind angle is seen across the end of a piece" {
   var lines = cruise(600)
   (column, value) = each((1, "11.009"), (3, "11.009"), (4, "0.009"))
   start = 300 + each(-59, -30, -1)

@@ -24,7 +24,8 @@ fn Route.chosen(self) -> Text {
   @best_schedule().map(cleaning => cleaning.port.name).join(" ")
 }
 
-// Prices a cleaning at each of these stops, in the ticket's words. It's none if that isn't allowed.
+// The plain version, which prices a cleaning at each of these stops with none of the code's
+// helpers. It's none if one of them doesn't pay by its cautious saving.
 fn plain_schedule(route: Route, picks: [Int]) -> List<Cleaning>? {
   var schedule = List<Cleaning>()
   for at in picks {
