@@ -3,9 +3,9 @@
 import time
 import cpu/simd512
 import ./correct { Corrections, Model }
-import ./logbook { Logbook, Span, rises }
+import ./logbook { Logbook, rises }
 import ./outcomes { Outcomes }
-import ./readings { Minute, Readings, date_of, minutes_per_day }
+import ./readings { Minute, Readings, Span, date_of, minutes_per_day }
 import ./screen { screen }
 import ./ship { Ship }
 import ./verdict { Tally, Verdict, are_judged, is_dropped }

@@ -5,8 +5,8 @@ import ./verdict { Verdict }
 
 pub const header = "line,verdict,corrected_kw,excess_percent\n"
 
-// The plain version, which takes any numbers.
-fn plain_row(line: Int, code: Code, corrected_kw: F32) -> Text {
+// The slow way, for a group that has a number outside the tables.
+fn fallback_row(line: Int, code: Code, corrected_kw: F32) -> Text {
   if code == blank { return "" }
   if code >= rejected { return "{line}{rejection(Verdict.all[code - rejected])}" }
   "{line},used,{corrected_kw.to_fixed(2)}{last_cell(code)}"
@@ -34,7 +34,7 @@ pub fn text_of(outcomes: Outcomes, first_line: Size) -> List<u8> {
     if put_group(edit buffer, line, codes, corrected_kw) is some(size) {
       text.extend(buffer[..size])
     } else {
-      for at, code in codes { text.extend(plain_row(line + at, code, corrected_kw[at])) }
+      for at, code in codes { text.extend(fallback_row(line + at, code, corrected_kw[at])) }
     }
 
     start = end

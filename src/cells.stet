@@ -44,7 +44,7 @@ inline fn bytes_of(words: Words) -> WordBytes {
   bytes
 }
 
-inline fn each_lane(word_for: fn(masks.Lane16) -> u64) -> Words {
+inline fn words_by_lane(word_for: fn(masks.Lane16) -> u64) -> Words {
   var words = [u64(0); lanes]
   for k in 0..lanes { words[k] = word_for(k) }
   words
@@ -53,7 +53,7 @@ inline fn each_lane(word_for: fn(masks.Lane16) -> u64) -> Words {
 inline fn words_before(text: Window, ends: Offsets, row: Int) -> Words {
   require 0 <= row < block_rows
 
-  each_lane(k => text.load_be64(margin - 8 + Int(ends[row * lanes + k])))
+  words_by_lane(k => text.load_be64(margin - 8 + Int(ends[row * lanes + k])))
 }
 
 // Has 0xff for each byte that passes the test, and 0 for the others.
@@ -63,7 +63,7 @@ inline fn mark(words: Words, passes: fn(u8) -> Bool) -> Words {
     bytes[k] = if passes(bytes[k]) { 0xff } else { 0 }
   }
 
-  each_lane(k => bytes.load_le64(8 * k))
+  words_by_lane(k => bytes.load_le64(8 * k))
 }
 
 // Has 0xff for each byte below the first that's marked, or for all of them if none is.
@@ -74,7 +74,7 @@ inline fn overshoot(words: Words, limits: u64) -> Words {
   var bytes = bytes_of(words)
   most = bytes_of([limits; lanes])
   for k in 0..8 * lanes { bytes[k] = bytes[k].saturating_sub(most[k]) }
-  each_lane(k => bytes.load_le64(8 * k))
+  words_by_lane(k => bytes.load_le64(8 * k))
 }
 
 // Multiplies the bytes by their weights and adds them in pairs, and does the same with the pairs.
@@ -145,15 +145,15 @@ pub simd fn read_values(
     if row < 0 { continue }
     first = row * lanes
     stops = mark(words, byte => byte == opener)
-    cell = each_lane(k => below(stops[k]))
+    cell = words_by_lane(k => below(stops[k]))
     for k in 0..lanes {
       openers[first + k] = ends[first + k] -% u16(cell[k].count_ones() / 8 + 1)
     }
 
-    digits = each_lane(k => (words[k] ^ usual_shape) & (cell[k] | shortest))
+    digits = words_by_lane(k => (words[k] ^ usual_shape) & (cell[k] | shortest))
     faults = overshoot(digits, usual_limits)
     if masks.bitmask_x16(k => (faults[k] | (cell[k] & too_long)) != 0) == 0 {
-      numbers = number_of(each_lane(k => close_up(digits[k], usual_fraction)))
+      numbers = number_of(words_by_lane(k => close_up(digits[k], usual_fraction)))
       for k in 0..lanes {
         values[first + k] = i32(min(numbers[k] *% scales[usual_places], off_scale))
       }
@@ -174,12 +174,13 @@ inline fn read_any_places(words: Words, stops: Words, edit values: [Thousandths]
   require values.size == lanes
 
   // Byte 0 has to be a digit, so it's never taken for a stop, a sign or a point.
-  cell = each_lane(k => below(stops[k]) | 0xff)
+  cell = words_by_lane(k => below(stops[k]) | 0xff)
   dashes = mark(words, byte => byte == '-')
-  signs = each_lane(k => dashes[k] & (stops[k] >> 8) & cell[k] & ~0xff)
+  signs = words_by_lane(k => dashes[k] & (stops[k] >> 8) & cell[k] & ~0xff)
   dots = mark(words, byte => byte == '.')
-  fractions = each_lane(k => below(dots[k] & cell[k] & 0xffff_ff00))
-  digits = each_lane(k => close_up((words[k] ^ (ones * '0')) & cell[k] & ~signs[k], fractions[k]))
+  fractions = words_by_lane(k => below(dots[k] & cell[k] & 0xffff_ff00))
+  digits =
+    words_by_lane(k => close_up((words[k] ^ (ones * '0')) & cell[k] & ~signs[k], fractions[k]))
   faults = overshoot(digits, 0x0000_0909_0909_0909)
 
   numbers = number_of(digits)
@@ -280,7 +281,7 @@ pub simd fn read_times(
     for index in 0..shape.word_count {
       word = shape.words[index]
       earlier = text[margin - 8 - 8 * index..]
-      digits = each_lane(k => earlier.load_be64(Int(ends[first + k])) ^ word.expected)
+      digits = words_by_lane(k => earlier.load_be64(Int(ends[first + k])) ^ word.expected)
       over = overshoot(digits, word.limits)
       for k in 0..lanes { faults[k] |= over[k] }
       weighed = weigh(digits, word.byte_weights, word.pair_weights)
@@ -341,7 +342,7 @@ pub simd fn skip_cells(
     }
 
     _ = go_back_to(text, edit at, byte => (byte == '"') | (byte == '\n'))
-    before = each_lane(k => text.load_be64(margin - 8 + Int(at[k])))
+    before = words_by_lane(k => text.load_be64(margin - 8 + Int(at[k])))
     opened = masks.bitmask_x16(k => (before[k] & 0xffff) == (u64(opener) << 8 | '"'))
     for k in 0..lanes {
       openers[first + k] = if (opened >> k) & 1 != 0 { at[k] -% 2 } else { openers[first + k] }
@@ -356,12 +357,12 @@ pub simd fn skip_cells(
 // Moves each offset back until the byte before it is a stop, and returns those bytes.
 inline fn go_back_to(text: Window, edit at: [Offset; lanes], is_stop: fn(u8) -> Bool) -> Words {
   loop {
-    words = each_lane(k => text.load_be64(margin - 8 + Int(at[k])))
+    words = words_by_lane(k => text.load_be64(margin - 8 + Int(at[k])))
     stops = mark(words, is_stop)
-    passed = each_lane(k => u64(below(stops[k]).count_ones()))
+    passed = words_by_lane(k => u64(below(stops[k]).count_ones()))
     for k in 0..lanes { at[k] = at[k] -% u16(passed[k] / 8) }
     if masks.bitmask_x16(k => stops[k] == 0) == 0 {
-      return each_lane(k => (words[k] >> Int(passed[k] & 63)) & 0xff)
+      return words_by_lane(k => (words[k] >> Int(passed[k] & 63)) & 0xff)
     }
   }
 }

@@ -3,8 +3,7 @@
 // `plain_correction` in correct.tests has the same physics in its textbook form.
 import math { pi }
 import cpu/simd512
-import ./logbook { Span }
-import ./readings { Readings, Thousandths, beyond, off_scale }
+import ./readings { Readings, Span, Thousandths, beyond, off_scale }
 import ./ship { Ship, air_density }
 import ./verdict { Verdict, any_used, are_judged }
 
@@ -94,8 +93,8 @@ pub fn Model.covers_draft(self, draft: Thousandths) -> Bool { @covers(@slowest, 
 pub fn Model.clean_kw(self, speed: Thousandths, draft: Thousandths) -> F32? {
   if not @covers(speed, draft) { return none }
 
-  var laden = [F32(0)], own = [F32(0)], lighter = [F32(0)]
-  look_up(@curves, [:used], [speed], [draft], edit laden, edit own, edit lighter)
+  var laden = [F32(0)], own = [F32(0)], scratch = [F32(0)]
+  look_up(@curves, [:used], [speed], [draft], edit laden, edit own, edit scratch)
   own[0] * @overhang(draft) * cubed(speed)
 }
 
@@ -130,13 +129,14 @@ pub simd fn Model.correct(
   wind_angle = readings.wind_angle[span.start..span.end]
   draft = readings.draft[span.start..span.end]
 
-  // These start as power over speed cubed, at the laden draft and at the reading's own.
+  // The first two start as power over speed cubed, at the laden draft and at the reading's own.
+  // `excess` is look_up's scratch space until the loop below fills it, which saves a list.
   edit corrected_kw = out.corrected_kw[..verdicts.size]
   edit clean_kw = out.clean_kw[..verdicts.size]
   edit excess = out.excess[..verdicts.size]
   look_up(@curves, verdicts, speed, draft, edit corrected_kw, edit clean_kw, edit excess)
 
-  var outcomes = List.filled(verdicts.size, Verdict.used)
+  var later_verdicts = List.filled(verdicts.size, Verdict.used)
   for i in 0..verdicts.size {
     cube = cubed(speed[i])
     clean = clean_kw[i] * @overhang(draft[i]) * cube
@@ -163,7 +163,7 @@ pub simd fn Model.correct(
     is_mild = (true_squared <= max_true_wind * max_true_wind)
       & (weather_kw.abs() <= max_weather_share * clean)
     is_plausible = (min_calm_share <= calm_share) & (calm_share <= max_calm_share)
-    outcomes[i] = if not is_covered {
+    later_verdicts[i] = if not is_covered {
       :outside_curves
     } else if not is_mild {
       :heavy_weather
@@ -178,7 +178,7 @@ pub simd fn Model.correct(
     excess[i] = calm_share - 1.0
   }
 
-  verdict.add_reasons(edit verdicts, outcomes)
+  verdict.add_reasons(edit verdicts, later_verdicts)
 }
 
 // The least and the greatest value among the used readings.
@@ -198,7 +198,8 @@ inline fn extent_of_used(verdicts: [Verdict], values: [Thousandths]) -> Extent {
 
 // Interpolates in speed along each curve, and then in draft between curves. A search would differ
 // from lane to lane, so each interval that a used reading may be in is tried in turn, and
-// overwrites the lanes that reach it. A day's readings are usually all in one.
+// overwrites the lanes that reach it. A day's readings are usually all in one. What it leaves in
+// `scratch` means nothing.
 simd fn look_up(
   curves: [Curve],
   verdicts: [Verdict],
@@ -206,9 +207,9 @@ simd fn look_up(
   draft: [Thousandths],
   edit laden: [F32],
   edit own: [F32],
-  edit lighter: [F32],
+  edit scratch: [F32],
 ) {
-  require curves.size >= 1, verdicts.size == speed.size, lighter.size == speed.size
+  require curves.size >= 1, verdicts.size == speed.size, scratch.size == speed.size
   require draft.size == speed.size, laden.size == speed.size, own.size == speed.size
 
   simd512.enable()
@@ -220,6 +221,7 @@ simd fn look_up(
     follow(curves[0].knots, speeds, speed, edit own)
   }
 
+  edit lighter = scratch
   var followed: Int? = none  // the curve that's in `laden`
   for index in 1..curves.size {
     (low, high) = (curves[index - 1].draft, curves[index].draft)

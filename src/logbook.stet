@@ -184,8 +184,3 @@ fn sort(edit log: Readings, edit duplicate_lines: List<Int>) {
   log.pick(order[..kept])
   prove log.line == kept_lines and log.minute == kept_times
 }
-
-// The readings from index `start` up to, but not including, `end`.
-pub data Span { start: Size, end: Size } where start <= end
-
-pub fn Span.size(self) -> Size { @end - @start }

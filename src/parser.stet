@@ -227,11 +227,11 @@ fn first_marked(doubts: Doubts, first: Size) -> Size {
 // Visits a block's doubtful lines.
 inline fn each_doubt(doubts: Doubts, visit: fn(Size)) {
   if doubts == [0; block_rows] { return }
-  for row, doubtful in doubts { each_lane(row, doubtful, visit) }
+  for row, doubtful in doubts { each_doubt_in_row(row, doubtful, visit) }
 }
 
-inline fn each_lane(row: Size, mask: u16, visit: fn(Size)) {
-  var left = u64(mask)
+inline fn each_doubt_in_row(row: Size, doubtful: u16, visit: fn(Size)) {
+  var left = u64(doubtful)
   while left != 0 {
     visit(row * lanes + masks.first_set_bit(left))
     left = masks.clear_first_set_bit(left)
@@ -351,7 +351,7 @@ fn Block.read_times(edit self, text: Window, opener: u8, rows: RowCount) {
       }
     }
 
-    each_lane(row, doubts, line => if line != last { _ = @read_time(text, opener, line) })
+    each_doubt_in_row(row, doubts, line => if line != last { _ = @read_time(text, opener, line) })
     start = row + 1
   }
 }

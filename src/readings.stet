@@ -44,6 +44,11 @@ pub data Reading {
   draft: Thousandths,       // meters
 }
 
+// The readings from index `start` up to, but not including, `end`.
+pub data Span { start: Size, end: Size } where start <= end
+
+pub fn Span.size(self) -> Size { @end - @start }
+
 pub type Readings {
   pub readonly line: List<Int> = [],
   pub readonly minute: List<Minute> = [],

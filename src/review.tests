@@ -5,7 +5,7 @@ import time
 import ./assess { Day }
 import ./audit { write_audit }
 import ./correct { Corrections }
-import ./logbook { Logbook, Span }
+import ./readings { Span }
 import ./samples { header, judge, logbook_of, review_of }
 import ./verdict { Verdict }
 

@@ -1,8 +1,8 @@
 // Masks out bad sensors and maneuvering, which needs no knowledge of the ship. The loops use `&`
 // and `|` so that they have no branches, and compile to vector instructions.
 import cpu/simd512
-import ./logbook { Span, rises }
-import ./readings { Readings, Thousandths, beyond, missing, off_scale }
+import ./logbook { rises }
+import ./readings { Readings, Span, Thousandths, beyond, missing, off_scale }
 import ./verdict { Verdict, any_used, are_judged }
 
 const slowest_under_way: i32 = 4000

@@ -1,9 +1,9 @@
 // Joins the readings that the surveys left loose, so that the unsettled ones can be judged.
 import ./assess { Assessment, Judge }
 import ./log_format { Batch }
-import ./logbook { Logbook, Span, have_same_minutes }
+import ./logbook { Logbook, have_same_minutes }
 import ./outcomes { Outcomes }
-import ./readings { Minute, Readings }
+import ./readings { Minute, Readings, Span }
 import ./survey { Survey, TimeRange, covers }
 
 // Every piece's loose readings, as one log. Its lines are numbered by their places in `origins`.

@@ -8,9 +8,9 @@
 part proofs/survey
 
 import ./assess { Assessment, Judge }
-import ./logbook { Logbook, Span, rises }
+import ./logbook { Logbook, rises }
 import ./outcomes { Outcomes }
-import ./readings { Minute, Readings, minutes_per_day }
+import ./readings { Minute, Readings, Span, minutes_per_day }
 import ./screen { max_reach, reach_from }
 
 // It includes both ends.
