@@ -41,7 +41,7 @@ Neither SPEC.md nor README.md gives these.
 
 ### Rejecting a reading
 - A reading that has several faults gets the reason that the report lists first.
-- `unreadable` includes a time outside the years 1970 to 4999, and a stray quote in any column.
+- `unreadable` includes a time outside the years 1970 to 4999.
 - `duplicate`: a minute's first line is the one that's kept even if it's faulty.
 - `future`, `before_first_cleaning` and `cleaning_day` go by whole days in UTC.
 - `out_of_range`: outside -10 to 40 kn, ±100,000 kW, 0 to 150 kn of wind, -180 to 360 degrees, or
@@ -53,8 +53,7 @@ Neither SPEC.md nor README.md gives these.
   in once for a voyage.
 - A reading's neighbors are those within 5 minutes whose speed and power are in range.
   `maneuvering`: one differs by over 0.5 kn or 10% of the reading's power, so a gentle turn that
-  changes neither isn't seen. `isolated`: there are fewer than 3, so a log with a reading only every
-  3 minutes or more is of no use.
+  changes neither isn't seen. `isolated`: there are fewer than 3.
 - `outside_curves`: a speed that isn't on every curve, or a draft over 5% beyond the outermost ones.
 - `heavy_weather`: a true wind over 10.8 m/s, or a correction of over half the clean hull's power.
 - `implausible_power`: under 60% or over 250% of the clean hull's power, once it's corrected.
@@ -75,7 +74,6 @@ Neither SPEC.md nor README.md gives these.
 - A saving uses the fuel of the days from its port's date up to the day before `savings_until`. It's
   rounded down to whole dollars, and is never below 0.
 - A day outside the legs assumes the mean clean-hull power of the usable days since the last cleaning.
-- A port that's over 180 days past the last usable day isn't priced in the table of ports.
 - Without `--schedule`, a distant `savings_until` favors waiting, even where two cleanings would do
   better.
 - A schedule's first cleaning is priced as a single one is. Each later one removes the fitted daily
